@@ -1,0 +1,42 @@
+// Times, which are exact to a millisecond, and how a photographer writes them.
+
+pub type Seconds = Decimal(3)
+
+pub const day: Seconds = 86_400
+pub const half_day: Seconds = 43_200
+
+pub type TimeOfDay = Seconds where 0 <= it < day
+
+// Reads a time such as 18:27:10 or 18:27:10.4.
+pub fn parse_clock(text: Str) -> TimeOfDay? {
+  [hour_text, minute_text, second_text] = text.split(':').list() else return none
+  hours = try hour_text.parse_digits(10)
+  minutes = try minute_text.parse_digits(10)
+  seconds = try Seconds.read(second_text)
+  if hours >= 24 or minutes >= 60 or not 0 <= seconds < 60 { return none }
+  Seconds.units((hours * 60 + minutes) * 60_000) + seconds
+}
+
+// Writes a time of day so that `parse_clock` reads it back exactly.
+pub fn exact_clock_text(time: TimeOfDay) -> Text {
+  fraction = (time.units % 1000).zero_pad(3)
+  "{clock_text(time)}{fraction[1..].trim_suffix("00")}"
+}
+
+// Writes a time of day to the tenth of a second that a clock would show.
+pub fn clock_text(time: TimeOfDay) -> Text {
+  minutes = time.units / 60_000
+  "{(minutes / 60).zero_pad(2)}:{(minutes % 60).zero_pad(2)}:{seconds_field(time)}"
+}
+
+// Writes a length of time as a stopwatch would, as in 2:05.3.
+pub fn stopwatch_text(length: Seconds) -> Text {
+  require length >= 0
+
+  "{length.units / 60_000}:{seconds_field(length)}"
+}
+
+fn seconds_field(time: Seconds) -> Text {
+  tenths = time.units / 100 % 600
+  "{(tenths / 10).zero_pad(2)}.{tenths % 10}"
+}

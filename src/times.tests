@@ -1,0 +1,16 @@
+test "a clock time has hours, minutes and seconds" {
+  expect parse_clock("18:27:10.4") == 66_430.4
+  expect parse_clock("0:00:05") == 5
+  expect clock_text(66_430.499) == "18:27:10.4"
+}
+
+test "what isn't a clock time is refused" {
+  expect parse_clock(each("", "18:27", "24:00:00", "18:60:00", "18:27:60", "18:27:-1")) is none
+  expect parse_clock(each("-1:00:00", "1:2:3:4", "99999999999999999999:00:00")) is none
+}
+
+test "a clock time reads back exactly" (time: TimeOfDay) {
+  expect parse_clock(exact_clock_text(time)) == time
+}
+
+expect stopwatch_text(125.35) == "2:05.3"
