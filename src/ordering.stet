@@ -1,0 +1,53 @@
+// Finds an order in which a camera can take one more burst. The search only proposes orders, and
+// `lay_out` decides whether each works.
+import ./camera { Body, Burst }
+import ./timeline { Job, Layout, lay_out }
+
+// The jobs that have been accepted so far, in the order that they're taken.
+pub data Draft { jobs: List<Job>, layout: Layout }
+
+pub fn Draft.empty(body: Body) -> Draft { Draft { jobs: [], layout: Layout.empty(body) } }
+
+pub spec fn Draft.is_sound(self, bursts: [Burst]) -> Bool { @layout.carries_out(@jobs, bursts) }
+
+// Returns a draft with this job too, or none if no place is found for it.
+pub fn Draft.adding(self, job: Job, body: Body, bursts: [Burst]) -> Draft? {
+  claim if result is some(next) {
+    next.layout.timeline.body == body and next.is_sound(bursts) and next.jobs.has(job)
+  }
+
+  claim if result is some(next) {
+    (every kept in @jobs { next.jobs.has(kept) })
+      and every other in next.jobs { other == job or @jobs.has(other) }
+  }
+
+  for place in @places_for(job, body, bursts) {
+    var jobs = @jobs
+    jobs.insert(place, job)
+    if lay_out(body, bursts, jobs) is some(layout) { return Draft { jobs, layout } }
+  }
+
+  none
+}
+
+// Returns the places that are worth trying. The job first tries waiting its turn, and only then
+// going ahead of bursts that would have begun before it.
+fn Draft.places_for(self, job: Job, body: Body, bursts: [Burst]) -> List<Size> {
+  slots = @layout.slots
+  length = bursts[job.burst].length(body)
+  turn = slots.count(slot => slot.opens <= job.earliest)
+  var places = List<Size>()
+  if job.earliest + length > job.deadline { return places }
+
+  for place in turn..=slots.size {
+    if place > 0 and slots[place - 1].closes + length > job.deadline { break }
+    places.push(place)
+  }
+
+  for place in reverse 0..turn {
+    if job.earliest + length > slots[place].job.deadline { break }
+    places.push(place)
+  }
+
+  places
+}
