@@ -10,15 +10,51 @@ pub fn Draft.empty(body: Body) -> Draft { Draft { jobs: [], layout: Layout.empty
 
 pub spec fn Draft.is_sound(self, bursts: [Burst]) -> Bool { @layout.carries_out(@jobs, bursts) }
 
+// This draft has the earlier one's jobs and the added one, and no others.
+pub spec fn Draft.extends(self, earlier: Draft, added: Job) -> Bool {
+  @jobs.has(added)
+    and (every job in earlier.jobs { @jobs.has(job) })
+    and every job in @jobs { job == added or earlier.jobs.has(job) }
+}
+
 // Returns a draft with this job too, or none if no place is found for it.
+//
+// Trying every order would take too long. This tries each place in the present order, and then
+// moving any one burst that's in the way.
 pub fn Draft.adding(self, job: Job, body: Body, bursts: [Burst]) -> Draft? {
   claim if result is some(next) {
-    next.layout.timeline.body == body and next.is_sound(bursts) and next.jobs.has(job)
+    next.layout.timeline.body == body and next.is_sound(bursts) and next.extends(self, job)
   }
 
+  if not @has_card_room(bursts[job.burst], body) { return none }
+  if @inserting(job, body, bursts) is some(next) { return next }
+
+  for at, other in @jobs {
+    if other.deadline <= job.earliest or job.deadline <= other.earliest { continue }
+    rest = @removing(at, body, bursts) else continue
+    with_job = rest.inserting(job, body, bursts) else continue
+    if with_job.inserting(other, body, bursts) is some(next) { return next }
+  }
+
+  none
+}
+
+pub fn Draft.has_card_room(self, burst: Burst, body: Body) -> Bool {
+  @layout.timeline.shots.size + burst.frame_count() <= body.card_frames()
+}
+
+fn Draft.removing(self, at: Size, body: Body, bursts: [Burst]) -> Draft? {
+  claim if result is some(rest) { @extends(rest, @jobs[at]) }
+
+  var jobs = @jobs
+  _ = jobs.remove(at)
+  layout = try lay_out(body, bursts, jobs)
+  Draft { jobs, layout }
+}
+
+fn Draft.inserting(self, job: Job, body: Body, bursts: [Burst]) -> Draft? {
   claim if result is some(next) {
-    (every kept in @jobs { next.jobs.has(kept) })
-      and every other in next.jobs { other == job or @jobs.has(other) }
+    next.layout.timeline.body == body and next.is_sound(bursts) and next.extends(self, job)
   }
 
   for place in @places_for(job, body, bursts) {

@@ -27,3 +27,8 @@ test "a patient burst waits for a gap that's long enough" {
 }
 
 test "no burst is pushed past its deadline" { expect order_of([(5, 0, 5), (5, 1, 6)]) is none }
+
+test "a patient burst gives up its place in the order" {
+  // The third has to come before the second, and then the first only fits after both.
+  expect order_of([(5, 0, 30), (5, 4, 11), (5, 0, 5)]) == [2, 1, 0]
+}
