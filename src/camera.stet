@@ -79,6 +79,14 @@ pub data Burst {
 
 pub fn Burst.is_required(self) -> Bool { @priority is :required }
 
+// Orders bursts by how much they matter, with required ones above every value.
+pub fn Burst.rank(self) -> Int {
+  match @priority {
+    :optional(value) => value
+    :required => 10
+  }
+}
+
 pub fn Burst.frame_count(self) -> Int { @exposures.size * @repeats }
 
 // Returns the exposure of a frame, counting from 0.

@@ -39,6 +39,22 @@ pub fn Draft.adding(self, job: Job, body: Body, bursts: [Burst]) -> Draft? {
   none
 }
 
+// Moves this job's deadline to the time at which it now finishes. No shot moves.
+pub fn Draft.bring_deadline_forward(edit self, job: Job, body: Body, bursts: [Burst]) {
+  proved require @is_sound(bursts)
+  claim @layout.timeline.body == body and @is_sound(bursts)
+  claim every other in @jobs {
+    (old @jobs).has(other)
+      or other.burst == job.burst
+        and other.earliest == job.earliest
+        and other.deadline <= job.deadline
+  }
+
+  at = @jobs.find(job) else panic("the job is in the draft")
+  @jobs[at].deadline = @layout.slots[at].closes
+  @layout = lay_out(body, bursts, @jobs) else panic("the same order gives the same times")
+}
+
 pub fn Draft.has_card_room(self, burst: Burst, body: Body) -> Bool {
   @layout.timeline.shots.size + burst.frame_count() <= body.card_frames()
 }
@@ -46,7 +62,7 @@ pub fn Draft.has_card_room(self, burst: Burst, body: Body) -> Bool {
 fn Draft.removing(self, at: Size, body: Body, bursts: [Burst]) -> Draft? {
   claim if result is some(rest) { @extends(rest, @jobs[at]) }
 
-  var jobs = @jobs
+  var jobs = copy @jobs
   _ = jobs.remove(at)
   layout = try lay_out(body, bursts, jobs)
   Draft { jobs, layout }
@@ -58,7 +74,7 @@ fn Draft.inserting(self, job: Job, body: Body, bursts: [Burst]) -> Draft? {
   }
 
   for place in @places_for(job, body, bursts) {
-    var jobs = @jobs
+    var jobs = copy @jobs
     jobs.insert(place, job)
     if lay_out(body, bursts, jobs) is some(layout) { return Draft { jobs, layout } }
   }

@@ -1,0 +1,117 @@
+// Fits one camera's bursts to a site. The required ones go in first, and then the others from the
+// most valued down. Once a burst is in, it stays in.
+import ./camera { Burst, Camera }
+import ./light { due, is_lit, lit_period }
+import ./ordering { Draft }
+import ./site { Site }
+import ./timeline { Job, Shot }
+import ./times { Seconds }
+
+// When the burst would finish if nothing held it up.
+pub fn planned_end(burst: Burst, camera: Camera, site: Site) -> Seconds {
+  due(burst, site) + burst.length(camera.body)
+}
+
+// Returns the times between which the burst is in its light and on time. They may leave no room.
+pub fn on_time_job(camera: Camera, site: Site, index: Size) -> Job? {
+  burst = camera.bursts[index]
+  lit = try lit_period(burst, camera.filter, site)
+  Job {
+    burst: index,
+    earliest: max(lit.start, due(burst, site)),
+    deadline: min(lit.end, planned_end(burst, camera, site) + burst.may_wait),
+  }
+}
+
+// These times are tied to the burst's own moment at this site, and have the light that it needs.
+pub spec fn suits(burst: Burst, camera: Camera, site: Site, from: Seconds, to: Seconds) -> Bool {
+  moment = site.time_of(burst.anchor) + burst.offset
+  from >= moment
+    and (burst.is_required() or to <= moment + burst.length(camera.body) + burst.may_wait)
+    and is_lit(burst.light, camera.filter, site, from, to)
+}
+
+spec fn is_fair(job: Job, camera: Camera, site: Site) -> Bool {
+  job.burst < camera.bursts.size
+    and suits(camera.bursts[job.burst], camera, site, job.earliest, job.deadline)
+}
+
+spec fn is_fitted(draft: Draft, camera: Camera, site: Site) -> Bool {
+  draft.layout.timeline.body == camera.body
+    and draft.is_sound(camera.bursts)
+    and every job in draft.jobs { is_fair(job, camera, site) }
+}
+
+// Returns whether the burst was added.
+fn add_on_time(edit draft: Draft, camera: Camera, site: Site, index: Size) -> Bool {
+  proved require is_fitted(draft, camera, site)
+  claim is_fitted(draft, camera, site)
+  claim every job in (old draft).jobs { draft.jobs.has(job) }
+  claim every job in draft.jobs { job.burst == index or (old draft).jobs.has(job) }
+
+  job = on_time_job(camera, site, index) else return false
+  draft = draft.adding(job, camera.body, camera.bursts) else return false
+  true
+}
+
+// Adds a required burst at any time while its light lasts. Its deadline is then brought forward to
+// when it finishes, so that nothing that's added afterward makes it later still.
+fn add_late(edit draft: Draft, camera: Camera, site: Site, index: Size) {
+  proved require is_fitted(draft, camera, site)
+  require camera.bursts[index].is_required()
+  claim is_fitted(draft, camera, site)
+  claim every job in draft.jobs { job.burst == index or (old draft).jobs.has(job) }
+
+  lit = lit_period(camera.bursts[index], camera.filter, site) else return
+  on_time = on_time_job(camera, site, index) else return
+  patient = Job { ..on_time, deadline: lit.end }
+  var late = draft.adding(patient, camera.body, camera.bursts) else return
+  late.bring_deadline_forward(patient, camera.body, camera.bursts)
+  draft = late
+}
+
+// Fits the required bursts as if the camera had no others.
+pub fn fit_required(camera: Camera, site: Site) -> Draft {
+  claim is_fitted(result, camera, site)
+  claim every job in result.jobs { camera.bursts[job.burst].is_required() }
+
+  var draft = Draft.empty(camera.body), left_over = List<Size>()
+  for index in required_by_urgency(camera, site) {
+    if not add_on_time(edit draft, camera, site, index) { left_over.push(index) }
+  }
+
+  for index in left_over { add_late(edit draft, camera, site, index) }
+  draft
+}
+
+pub fn fit(camera: Camera, site: Site) -> Draft {
+  claim result.layout.timeline.body == camera.body and result.is_sound(camera.bursts)
+
+  // Every shot is tied to its own moment, in its own light, and clear of the filter changes.
+  claim every shot in result.layout.timeline.shots {
+    suits(camera.bursts[shot.job.burst], camera, site, shot.opens, shot.closes)
+  }
+
+  // No optional burst costs a required one its place, or moves its deadline.
+  claim every job in fit_required(camera, site).jobs { result.jobs.has(job) }
+
+  var draft = fit_required(camera, site)
+  for index in optional_by_value(camera) { _ = add_on_time(edit draft, camera, site, index) }
+  draft
+}
+
+fn required_by_urgency(camera: Camera, site: Site) -> List<Size> {
+  positions(camera).filter(index => camera.bursts[index].is_required()).sorted_by(index => {
+    burst = camera.bursts[index]
+    planned_end(burst, camera, site) + burst.may_wait
+  })
+}
+
+// Of two that are valued the same, the one that was entered first comes first.
+fn optional_by_value(camera: Camera) -> List<Size> {
+  positions(camera)
+    .filter(index => not camera.bursts[index].is_required())
+    .sorted_by(index => -camera.bursts[index].rank())
+}
+
+fn positions(camera: Camera) -> List<Size> { List.filled_by(camera.bursts.size, index => index) }

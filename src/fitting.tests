@@ -1,0 +1,73 @@
+import ./camera { Body }
+import ./helpers { burst, filter, quick_body, site_with, slow_body }
+import ./site { Totality }
+
+// Returns each burst that's kept, with the time at which it begins.
+fn kept(bursts: [Burst], totality: Totality = 120, body: Body = quick_body) -> Text {
+  draft = fit(Camera { name: "Tele", body, filter, bursts }, site_with(totality))
+  draft.layout.slots
+    .map(slot => {
+      "{bursts[slot.job.burst].name} {slot.opens.text().without_trailing_zeros()}"
+    })
+    .join(", ")
+}
+
+test "each burst follows its own moment from site to site" {
+  bursts = [burst("A", :beginning, 2, 1), burst("B", :middle, -1, 1), burst("C", :end, -5, 1)]
+  expect kept(bursts) == "A 2, B 59, C 115"
+  expect kept(bursts, totality: 41) == "A 2, B 19.5, C 36"
+}
+
+test "a shorter totality drops the least valued" {
+  bursts = [
+    burst("Low", :beginning, 0, 20, :optional(2)),
+    burst("High", :middle, -10, 20, :optional(8)),
+    burst("Must", :end, -5, 5, :required),
+  ]
+
+  expect kept(bursts) == "Low 0, High 50, Must 115"
+  expect kept(bursts, totality: 50) == "High 15, Must 45"
+  expect kept(bursts, totality: 20) == "Must 15"
+}
+
+test "of two that are valued the same, the one entered first is kept" {
+  expect kept([burst("A", :beginning, 1, 5), burst("B", :beginning, 0, 5)]) == "A 1"
+}
+
+test "a burst that would fill the buffer before a better one is dropped" {
+  bursts = [
+    burst("Low", :beginning, 0, 3, :optional(1)),
+    burst("Must", :beginning, 4, 3, :required),
+  ]
+  expect kept(bursts) == "Low 0, Must 4"
+  expect kept(bursts, body: slow_body) == "Must 4"
+}
+
+test "the card is saved for required bursts, even if they come last" {
+  bursts = [burst("High", :beginning, 0, 2, :optional(9)), burst("Must", :end, -5, 2, :required)]
+  expect kept(bursts, body: Body { ..quick_body, card_gb: 0.03 }) == "Must 115"
+}
+
+test "required bursts that overlap are both taken, and nothing makes the late one later" {
+  bursts = [
+    burst("A", :beginning, 0, 5, :required),
+    burst("B", :beginning, 2, 5, :required),
+    burst("High", :beginning, 5, 1, :optional(9)),
+  ]
+
+  expect kept(bursts) == "A 0, B 5"
+}
+
+test "a burst waits for its light if it may" {
+  ring = Burst { ..burst("Ring", :beginning, -14, 2), light: :filter_off }
+  expect kept([ring]) == ""
+  expect kept([Burst { ..ring, may_wait: 2 }]) == "Ring -12"
+}
+
+test "no burst holds up the filter, however much it matters" {
+  ring = Burst { ..burst("Ring", :end, 5, 5, :required), light: :filter_off }
+  expect kept([ring]) == "Ring 125"
+  expect kept([Burst { ..ring, repeats: 6 }]) == ""
+}
+
+test "a camera with no bursts has no shots" { expect kept([]) == "" }
