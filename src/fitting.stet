@@ -13,7 +13,7 @@ pub fn planned_end(burst: Burst, camera: Camera, site: Site) -> Seconds {
 }
 
 // Returns the times between which the burst is in its light and on time. They may leave no room.
-pub fn on_time_job(camera: Camera, site: Site, index: Size) -> Job? {
+fn on_time_job(camera: Camera, site: Site, index: Size) -> Job? {
   burst = camera.bursts[index]
   lit = try lit_period(burst, camera.filter, site)
   Job {
@@ -21,6 +21,14 @@ pub fn on_time_job(camera: Camera, site: Site, index: Size) -> Job? {
     earliest: max(lit.start, due(burst, site)),
     deadline: min(lit.end, planned_end(burst, camera, site) + burst.may_wait),
   }
+}
+
+// Returns the widest times that the burst may be given. A required one has all of its light.
+pub fn last_chance(camera: Camera, site: Site, index: Size) -> Job? {
+  burst = camera.bursts[index]
+  on_time = try on_time_job(camera, site, index)
+  lit = try lit_period(burst, camera.filter, site)
+  if burst.is_required() { Job { ..on_time, deadline: lit.end } } else { on_time }
 }
 
 // These times are tied to the burst's own moment at this site, and have the light that it needs.
@@ -62,9 +70,7 @@ fn add_late(edit draft: Draft, camera: Camera, site: Site, index: Size) {
   claim is_fitted(draft, camera, site)
   claim every job in draft.jobs { job.burst == index or (old draft).jobs.has(job) }
 
-  lit = lit_period(camera.bursts[index], camera.filter, site) else return
-  on_time = on_time_job(camera, site, index) else return
-  patient = Job { ..on_time, deadline: lit.end }
+  patient = last_chance(camera, site, index) else return
   var late = draft.adding(patient, camera.body, camera.bursts) else return
   late.bring_deadline_forward(patient, camera.body, camera.bursts)
   draft = late

@@ -8,6 +8,12 @@ pub data Draft { jobs: List<Job>, layout: Layout }
 
 pub fn Draft.empty(body: Body) -> Draft { Draft { jobs: [], layout: Layout.empty(body) } }
 
+// Returns none if the jobs can't be taken in this order.
+pub fn Draft.of(take jobs: List<Job>, body: Body, bursts: [Burst]) -> Draft? {
+  layout = try lay_out(body, bursts, jobs)
+  Draft { jobs, layout }
+}
+
 pub spec fn Draft.is_sound(self, bursts: [Burst]) -> Bool { @layout.carries_out(@jobs, bursts) }
 
 // This draft has the earlier one's jobs and the added one, and no others.
@@ -55,7 +61,7 @@ pub fn Draft.bring_deadline_forward(edit self, job: Job, body: Body, bursts: [Bu
   @layout = lay_out(body, bursts, @jobs) else panic("the same order gives the same times")
 }
 
-pub fn Draft.has_card_room(self, burst: Burst, body: Body) -> Bool {
+fn Draft.has_card_room(self, burst: Burst, body: Body) -> Bool {
   @layout.timeline.shots.size + burst.frame_count() <= body.card_frames()
 }
 
@@ -64,8 +70,7 @@ fn Draft.removing(self, at: Size, body: Body, bursts: [Burst]) -> Draft? {
 
   var jobs = copy @jobs
   _ = jobs.remove(at)
-  layout = try lay_out(body, bursts, jobs)
-  Draft { jobs, layout }
+  Draft.of(jobs, body, bursts)
 }
 
 fn Draft.inserting(self, job: Job, body: Body, bursts: [Burst]) -> Draft? {
@@ -76,7 +81,7 @@ fn Draft.inserting(self, job: Job, body: Body, bursts: [Burst]) -> Draft? {
   for place in @places_for(job, body, bursts) {
     var jobs = copy @jobs
     jobs.insert(place, job)
-    if lay_out(body, bursts, jobs) is some(layout) { return Draft { jobs, layout } }
+    if Draft.of(jobs, body, bursts) is some(next) { return next }
   }
 
   none

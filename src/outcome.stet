@@ -1,0 +1,118 @@
+// What became of each burst at a site, and why.
+import ./camera { Body, Burst, Camera }
+import ./fitting
+import ./light { due }
+import ./ordering { Draft }
+import ./site { Site }
+import ./timeline { Job, Slot }
+import ./times { Seconds }
+
+pub type Obstacle =
+  | overlap(other_burst: Size)
+  | buffer_full
+  | card_full
+  | outside_totality
+  | filter_on
+  | filter_off
+  | no_filter
+
+// How much later than planned a burst finishes, and the main reason.
+pub data Delay { length: Seconds, cause: Obstacle }
+
+pub type Outcome =
+  | on_time(Slot)
+  // It's held up, but no more than it may be.
+  | waits(Slot, Delay)
+  // It's required, and so it's taken even though it can't be on time.
+  | late(Slot, Delay)
+  | dropped(Obstacle)
+  // It's required, and there's no room for it even without the optional bursts.
+  | blocked(Obstacle)
+
+pub fn Outcome.slot(self) -> Slot? {
+  match self {
+    :on_time(slot) | :waits(slot, _) | :late(slot, _) => slot
+    :dropped(_) | :blocked(_) => none
+  }
+}
+
+// Says what became of one of the camera's bursts. `draft` is the camera's fit to this site.
+pub fn outcome_of(index: Size, draft: Draft, camera: Camera, site: Site) -> Outcome {
+  spec wish = camera.bursts[index]
+  claim if wish.is_required() { result is not :dropped(_) } else { result is not :blocked(_) }
+  claim (result.slot() is none) == every slot in draft.layout.slots { slot.job.burst != index }
+  claim if result.slot() is some(slot) {
+    draft.layout.slots.has(slot)
+      and slot.job.burst == index
+      and (result is :late(_, _))
+        == (slot.closes > fitting.planned_end(wish, camera, site) + wish.may_wait)
+  }
+
+  burst = camera.bursts[index]
+  place = draft.layout.slots.find_where(slot => slot.job.burst == index) else {
+    obstacle = why_left_out(index, draft, camera, site)
+    return if burst.is_required() { :blocked(obstacle) } else { :dropped(obstacle) }
+  }
+
+  slot = draft.layout.slots[place]
+  length = slot.closes - fitting.planned_end(burst, camera, site)
+  if length == 0 { return :on_time(slot) }
+  delay = Delay { length, cause: why_delayed(place, length, draft, camera, site) }
+  if length > burst.may_wait { :late(slot, delay) } else { :waits(slot, delay) }
+}
+
+// A delay can have three parts. This names the largest.
+fn why_delayed(place: Size, delay: Seconds, draft: Draft, camera: Camera, site: Site) -> Obstacle {
+  slot = draft.layout.slots[place]
+  burst = camera.bursts[slot.job.burst]
+  light_wait = slot.job.earliest - due(burst, site)
+  camera_wait = delay - light_wait - slot.buffer_wait
+  if camera_wait > max(light_wait, slot.buffer_wait) {
+    :overlap(draft.layout.slots[place - 1].job.burst)
+  } else if slot.buffer_wait > light_wait {
+    :buffer_full
+  } else {
+    wrong_light(burst, camera, site)
+  }
+}
+
+fn why_left_out(index: Size, draft: Draft, camera: Camera, site: Site) -> Obstacle {
+  burst = camera.bursts[index]
+  job = fitting.last_chance(camera, site, index) else return :no_filter
+  if job.earliest + burst.length(camera.body) > job.deadline {
+    return wrong_light(burst, camera, site)
+  }
+
+  // What's less valued has only had the room that this one couldn't use, so it's not to blame.
+  rivals = draft.jobs.filter(other => camera.bursts[other.burst].rank() >= burst.rank())
+  frames = rivals.sum(other => camera.bursts[other.burst].frame_count()) + burst.frame_count()
+  if frames > camera.body.card_frames() { return :card_full }
+
+  nearest = rivals.max_by(other => shared_time(job, other)) else return :buffer_full
+  if fits_without_buffer(job, rivals, camera) { :buffer_full } else { :overlap(nearest.burst) }
+}
+
+// This is negative for jobs that are apart.
+fn shared_time(one: Job, other: Job) -> Seconds {
+  min(one.deadline, other.deadline) - max(one.earliest, other.earliest)
+}
+
+// Returns whether the job would fit among the others on a camera whose buffer never fills.
+fn fits_without_buffer(job: Job, others: [Job], camera: Camera) -> Bool {
+  body = Body { ..camera.body, frame_mb: 0.001, buffer_mb: 1_000_000, write_mb_per_second: 1000 }
+  draft = Draft.of(copy others, body, camera.bursts) else panic("fewer jobs take no longer")
+  draft.adding(job, body, camera.bursts) is not none
+}
+
+// Says what's wrong with the light, for a burst that can't have it for all of its planned time.
+fn wrong_light(burst: Burst, camera: Camera, site: Site) -> Obstacle {
+  match burst.light {
+    :filter_on => :filter_off
+    :filter_off => :filter_on
+    :totality => {
+      is_inside =
+        due(burst, site) >= 0 and fitting.planned_end(burst, camera, site) <= site.totality
+      if is_inside { :filter_on } else { :outside_totality }
+    }
+  }
+}

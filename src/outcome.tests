@@ -1,0 +1,56 @@
+import ./camera { Filter }
+import ./helpers { burst, filter, quick_body, site_with, slow_body }
+
+// Returns what becomes of the last of these bursts, in two minutes of totality.
+fn last_outcome(bursts: [Burst], body: Body = quick_body, fitted: Filter? = filter) -> Outcome {
+  camera = Camera { name: "Tele", body, filter: fitted, bursts }
+  site = site_with(120)
+  outcome_of(bursts.size - 1, fitting.fit(camera, site), camera, site)
+}
+
+test "an overlap names the other burst" {
+  first = burst("First", :beginning, 0, 5, :required)
+  far = burst("Far", :middle, 0, 5, :required)
+  second = burst("Second", :beginning, 3, 2)
+  delay = Delay { length: 2, cause: :overlap(1) }
+  expect last_outcome([far, second]) is :on_time(_)
+  expect last_outcome([far, first, second]) == :dropped(:overlap(1))
+  expect last_outcome([far, first, Burst { ..second, may_wait: 2 }]) is :waits(_, held)
+    and held == delay
+  expect last_outcome([far, first, Burst { ..second, offset: 3, repeats: 3, priority: :required }])
+      is :late(_, by_how)
+    and by_how == delay
+}
+
+test "a full buffer is told from an overlap" {
+  long = burst("Long", :beginning, 0, 5)
+  expect last_outcome([long], slow_body) == :dropped(:buffer_full)
+  expect last_outcome([Burst { ..long, may_wait: 5 }], slow_body)
+    is :waits(_, Delay { cause: :buffer_full, .. })
+
+  first = burst("First", :beginning, 0, 3)
+  expect last_outcome([first, burst("Next", :beginning, 3, 1)], slow_body) == :dropped(:buffer_full)
+  expect last_outcome([first, burst("Same", :beginning, 2, 1)], slow_body) == :dropped(:overlap(0))
+}
+
+test "a required burst that the card can't hold is blocked, and not dropped" {
+  small = Body { ..quick_body, card_gb: 0.03 }
+  expect last_outcome([burst("Long", :middle, 0, 4)], small) == :dropped(:card_full)
+  expect last_outcome([burst("Long", :middle, 0, 4, :required)], small) == :blocked(:card_full)
+}
+
+test "the wrong light is named" {
+  ring = Burst { ..burst("Ring", :beginning, -14, 2), light: :filter_off }
+  partial = Burst { ..burst("Partial", :middle, 0, 1), light: :filter_on }
+  expect last_outcome([burst("Early", :end, -130, 2)]) == :dropped(:outside_totality)
+  expect last_outcome([burst("Long", :end, -1, 2, :required)]) == :blocked(:outside_totality)
+  expect last_outcome([ring]) == :dropped(:filter_on)
+  expect last_outcome([partial]) == :dropped(:filter_off)
+  expect last_outcome([partial], fitted: none) == :dropped(:no_filter)
+}
+
+test "a filter that comes off too late holds up the corona" {
+  corona = burst("Corona", :beginning, 0, 2, :required)
+  outcome = last_outcome([corona], fitted: Filter { ..filter, off_at: -1 })
+  expect outcome is :late(_, delay) and delay == Delay { length: 2, cause: :filter_on }
+}
