@@ -1,5 +1,5 @@
 import ./camera { Body }
-import ./helpers { burst, filter, quick_body, site_with, slow_body }
+import ./helpers { burst, filter, Setup, quick_body, site_with, slow_body, whole }
 import ./site { Totality }
 
 // Returns each burst that's kept, with the time at which it begins.
@@ -71,3 +71,61 @@ test "no burst holds up the filter, however much it matters" {
 }
 
 test "a camera with no bursts has no shots" { expect kept([]) == "" }
+
+// Plays the shots on a model of the camera, a second at a time. It shares no code with the fit.
+fn expect_camera_keeps_up(setup: Setup, shots: [Shot]) {
+  totality = setup.totality * 6
+  var taken = 0, on_card = 0, seconds_written = 0, busy_until = -99
+  for now in -20..400 {
+    // Each exposure lasts a second, so all that were taken before now can be written.
+    waiting = taken - on_card
+    for shot in shots.filter(shot => shot.opens == whole(now)) {
+      expect now >= busy_until and taken - on_card < setup.buffer_frames
+      taken += 1
+      busy_until = now + if setup.has_gap { 2 } else { 1 }
+
+      light = setup.wishes[shot.job.burst].light
+      if light is :totality { expect 0 <= now < totality }
+      if setup.filter is some((off, on)) {
+        back_on = max(totality + on, off + 3)
+        expect not off <= now < off + 3 and not back_on <= now < back_on + 3
+        expect (light is :filter_on) == not off <= now < back_on
+      } else {
+        expect light is not :filter_on
+      }
+    }
+
+    if waiting > 0 { seconds_written += 1 }
+    if seconds_written == setup.write_seconds { (on_card, seconds_written) = (on_card + 1, 0) }
+  }
+
+  expect on_card == shots.size and on_card <= setup.card_frames * 4
+}
+
+test "a model camera keeps up with every script" (setup: Setup) {
+  draft = fit(setup.camera(), setup.site())
+  expect_camera_keeps_up(setup, draft.layout.timeline.shots)
+}
+
+test "a burst is taken whole and once, or not at all" (setup: Setup) {
+  camera = setup.camera()
+  shots = fit(camera, setup.site()).layout.timeline.shots
+  for index, wish in camera.bursts {
+    count = shots.count(shot => shot.job.burst == index)
+    expect count == 0 or count == wish.repeats
+  }
+}
+
+test "taking away less valued bursts never changes which others are kept" (setup: Setup) {
+  camera = setup.camera()
+  all_jobs = fit(camera, setup.site()).jobs
+  for cutoff in 1..=9 {
+    better = positions(camera).filter(index => {
+      camera.bursts[index].priority is not :optional(value) or value > cutoff
+    })
+
+    smaller = Camera { ..camera, bursts: better.map(index => camera.bursts[index]) }
+    kept_alone = fit(smaller, setup.site()).jobs.map(job => better[job.burst])
+    expect kept_alone.sorted() == better.filter(index => all_jobs.any(job => job.burst == index))
+  }
+}

@@ -1,6 +1,7 @@
 // Cameras and bursts with round numbers, for the other tests.
-import ./camera { Body, Burst, Filter, Offset, Priority, Repeats, Wait }
+import ./camera { Amount, Body, Burst, Camera, Filter, Light, Offset, Priority, Repeats, Wait }
 import ./site { Anchor, Name, Site, Totality }
+import ./times { Seconds }
 
 // It's ready as soon as its shutter closes, and its memory never holds it up.
 pub const quick_body = Body {
@@ -39,3 +40,51 @@ pub fn burst(
     may_wait,
   }
 }
+
+// These small numbers make generated bursts run into each other, the buffer and the filter.
+pub type Few = Int where 1 <= it <= 6
+pub type Near = Int where -12 <= it <= 12
+
+pub data Wish {
+  anchor: Anchor,
+  offset: Near,
+  frames: Few,
+  light: Light,
+  priority: Priority,
+  patience: Few,
+}
+
+pub data Setup {
+  totality: Few,
+  buffer_frames: Few,
+  card_frames: Few,
+  write_seconds: Few,
+  has_gap: Bool,
+  // When it comes off and goes back on.
+  filter: (Near, Near)?,
+  wishes: List<Wish>,
+}
+
+pub fn Setup.site(self) -> Site { site_with(Seconds.units(@totality * 6000)) }
+
+// Every time in its script is a whole number of seconds.
+pub fn Setup.camera(self) -> Camera {
+  body = Body {
+    frame_mb: 60,
+    buffer_mb: Amount.units(@buffer_frames * 60_000 + 59_000),
+    card_gb: Amount.units(@card_frames * 4 * 60 + 59),
+    write_mb_per_second: Amount.units(60_000 / @write_seconds),
+    frame_gap: if @has_gap { 1 } else { 0 },
+  }
+
+  bursts = @wishes.first_items(12).map(wish => Burst {
+    ..burst("Wish", wish.anchor, whole(wish.offset), wish.frames, wish.priority),
+    light: wish.light,
+    may_wait: whole((wish.patience - 1) * (wish.patience - 1)),
+  })
+
+  fitted = @filter.map(((off, on)) => Filter { ..filter, off_at: whole(off), on_at: whole(on) })
+  Camera { name: "Tele", body, filter: fitted, bursts }
+}
+
+pub fn whole(seconds: Int) -> Seconds { Seconds.units(seconds * 1000) }

@@ -1,5 +1,5 @@
 import ./camera { Filter }
-import ./helpers { burst, filter, quick_body, site_with, slow_body }
+import ./helpers { Setup, burst, filter, quick_body, site_with, slow_body }
 
 // Returns what becomes of the last of these bursts, in two minutes of totality.
 fn last_outcome(bursts: [Burst], body: Body = quick_body, fitted: Filter? = filter) -> Outcome {
@@ -53,4 +53,20 @@ test "a filter that comes off too late holds up the corona" {
   corona = burst("Corona", :beginning, 0, 2, :required)
   outcome = last_outcome([corona], fitted: Filter { ..filter, off_at: -1 })
   expect outcome is :late(_, delay) and delay == Delay { length: 2, cause: :filter_on }
+}
+
+test "every burst has an outcome, and never blames itself" (setup: Setup) {
+  camera = setup.camera()
+  draft = fitting.fit(camera, setup.site())
+  for index in 0..camera.bursts.size {
+    obstacle = match outcome_of(index, draft, camera, setup.site()) {
+      :on_time(_) => continue
+      :waits(_, delay) | :late(_, delay) => delay.cause
+      :dropped(reason) | :blocked(reason) => reason
+    }
+
+    if obstacle is :overlap(other) {
+      expect other != index and draft.jobs.any(job => job.burst == other)
+    }
+  }
 }
