@@ -89,6 +89,8 @@ pub fn Burst.rank(self) -> Int {
 
 pub fn Burst.frame_count(self) -> Int { @exposures.size * @repeats }
 
+pub fn Burst.exposures_text(self) -> Text { @exposures.map(exposure => "{exposure}").join(" ") }
+
 // Returns the exposure of a frame, counting from 0.
 pub fn Burst.exposure(self, frame: Size) -> Exposure { @exposures[frame % @exposures.size] }
 

@@ -16,6 +16,17 @@ pub type Action =
 // A row of the script. A burst that isn't taken has the times that were planned for it.
 pub data Cue { camera: Size, start: Seconds, end: Seconds, action: Action }
 
+pub fn Cue.is_scheduled(self) -> Bool { @action is not :burst(_, :dropped(_) | :blocked(_)) }
+
+// Returns whether both are the same burst or filter change, perhaps at different sites.
+pub fn Cue.is_same_step(self, other: Cue) -> Bool {
+  @camera == other.camera and match (@action, other.action) {
+    (:burst(one, _), :burst(another, _)) => one == another
+    (:remove_filter(_), :remove_filter(_)) | (:replace_filter(_), :replace_filter(_)) => true
+    else => false
+  }
+}
+
 // `trimmed` means that only optional bursts were lost.
 pub type Verdict = keeps_up | trimmed | fails_here
 

@@ -40,3 +40,15 @@ fn seconds_field(time: Seconds) -> Text {
   tenths = time.units / 100 % 600
   "{(tenths / 10).zero_pad(2)}.{tenths % 10}"
 }
+
+// Writes a length of time such as 1.5s. It's rounded up to a tenth, so that no delay shows as 0.
+pub fn seconds_text(length: Seconds) -> Text {
+  "{plain_text(Seconds.units(length.units.round_up(100)))}s"
+}
+
+// Writes an offset from a moment, such as +0 or -2.5.
+pub fn signed_text(offset: Seconds) -> Text {
+  "{if offset >= 0 { "+" } else { "" }}{plain_text(offset)}"
+}
+
+pub fn plain_text<D: Decimal>(number: D) -> Text { number.text().without_trailing_zeros() }

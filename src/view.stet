@@ -1,34 +1,34 @@
-// What the screen shows, and what each key does.
+// The frame around the pages, and the keys that work on all of them.
 import extra/term_ui as ui
 import extra/tui { Style }
-import ./app { App }
-import ./times
-
-const site_columns = [
-  ui.TableColumn { title: "Site" },
-  ui.TableColumn { title: "C2", width: :fixed(10) },
-  ui.TableColumn { title: "C3", width: :fixed(10) },
-  ui.TableColumn { title: "Totality", width: :fixed(8) },
-]
+import ./app { App, Page }
+import ./script_page
+import ./sites_page
+import ./styles
 
 pub fn show(edit app: App) {
-  ui.label("Two Minutes of Totality", style: Style { bold: true })
-  app.site_index = ui.table_list(
-    "sites",
-    site_columns,
-    app.sites.size,
-    app.site_index,
-    (row, column) => {
-      site = app.sites[row]
-      ui.label(match column {
-        0 => site.name
-        1 => times.clock_text(site.begins)
-        2 => times.clock_text(site.clock_at(site.totality))
-        else => times.stopwatch_text(site.totality)
-      })
-    },
-  )
+  title_bar(edit app)
+  match app.page {
+    :script => script_page.show(edit app)
+    :sites => sites_page.show(edit app)
+  }
 
   if ui.is_pressed(:char('q'), help: "quit") { ui.quit() }
   ui.key_help()
+}
+
+fn title_bar(edit app: App) {
+  ui.row(gap: 2, () => {
+    ui.label("◉ Two Minutes of Totality", style: styles.heading, width: :fill)
+    for page in Page.all {
+      style = if page == app.page {
+        Style { color: :cyan, bold: true, underline: true }
+      } else {
+        styles.muted
+      }
+
+      ui.label("{page.key} {page.title}", style: style)
+      if ui.is_pressed(:char(page.key)) { app.page = page }
+    }
+  })
 }

@@ -1,9 +1,62 @@
-import ./site { Site }
+import ./example
+import ./plan { Plan }
 
-test "the table shows each site's contacts" {
-  var app = App { sites: [Site { name: "Ridge", begins: 66_430, totality: 120.5 }] }
-  var session = ui.Session.new((50, 10))
-  frame = session.render((edit provider) => with ui.View = edit provider { show(edit app) })
-  expect ui.highlighted_text(frame).words().list()
-    == ["Ridge", "18:27:10.0", "18:29:10.5", "2:00.5"]
+const down = "\x1b[B"
+const right = "\x1b[C"
+const left = "\x1b[D"
+
+// The app, on a screen with no terminal.
+type Desk { app: App, session: ui.Session, frame: tui.Frame }
+
+fn desk_with(take plan: Plan) -> Desk {
+  var desk = Desk {
+    app: App.new(plan),
+    session: ui.Session.new((80, 24)),
+    frame: tui.Frame.new((0, 0)),
+  }
+
+  desk.press("")
+  desk
+}
+
+fn Desk.press(edit self, keys: Str) {
+  @session.send_keys(keys)
+  edit app = @app
+  @frame = @session.render((edit provider) => with ui.View = edit provider { show(edit app) })
+}
+
+fn squeezed(line: Str) -> Text { line.words().list().join(" ") }
+
+// Runs of spaces count as one.
+fn Desk.shows(self, text: Str) -> Bool {
+  @frame.text().lines().any(line => squeezed(line).contains(text))
+}
+
+fn Desk.selected_row(self) -> Text { squeezed(ui.highlighted_text(@frame)) }
+
+test "the script shows each cue's clock time, moment and status" {
+  desk = desk_with(example.plan())
+  expect desk.shows("C2 18:27:10.0 MID 18:28:12.0 C3 18:29:14.0 Totality 2:04.0")
+  expect desk.shows("18:26:54.0 C2-16 Tele FILTER OFF ok")
+  expect desk.shows("18:28:05.0 MID-7 Tele Corona bracket 21 req ok")
+}
+
+test "another site refits the script, and the same burst stays selected" {
+  var desk = desk_with(example.plan())
+  desk.press(down.repeat(6))
+  expect desk.selected_row() == "18:27:26.0 C2+16 Tele Inner corona 18 5 ok"
+  desk.press(left)
+  expect desk.shows("3/3 ▶ Path's edge")
+  expect desk.selected_row() == "-- C2+16 Tele Inner corona 18 5 dropped: overlap"
+  expect desk.shows("Dropped at this site: it overlaps Corona bracket.")
+  desk.press(right)
+  expect desk.selected_row().starts_with("18:27:26.0")
+}
+
+test "the sites page shows each site's contacts, and chooses one" {
+  var desk = desk_with(example.plan())
+  desk.press("2{down}")
+  expect desk.selected_row().starts_with("Harbor wall 18:27:27.5 18:28:55.9 1:28.4")
+  desk.press("1")
+  expect desk.shows("2/3 ▶ Harbor wall")
 }

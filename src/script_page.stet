@@ -1,0 +1,79 @@
+// The table of what happens at the chosen site.
+import extra/term_ui as ui
+import ./app { App }
+import ./camera { Camera }
+import ./script { Cue, Script }
+import ./site { Anchor, Site }
+import ./styles
+import ./times
+import ./wording
+
+const columns = [
+  ui.TableColumn { title: "Clock", width: :fixed(10) },
+  ui.TableColumn { title: "Tied to", width: :fit },
+  ui.TableColumn { title: "Camera", width: :at_most(10) },
+  ui.TableColumn { title: "What" },
+  ui.TableColumn { title: "Shots", width: :fit, align: :right },
+  ui.TableColumn { title: "Value", width: :fit, align: :right },
+  ui.TableColumn { title: "Status", width: :fixed(20) },
+]
+
+pub fn show(edit app: App) {
+  fitted = app.fitted
+  script = fitted.scripts.get(app.site_index) else return welcome()
+  cameras = fitted.plan.cameras
+  site_heading(script, app.site_index, fitted.scripts.size)
+  ui.separator()
+  app.cue_index = ui.table_list("cues", columns, script.cues.size, app.cue_index, (row, column) => {
+    cue = script.cues[row]
+    cell(cue, cameras[cue.camera], script.site, column)
+  })
+
+  ui.separator()
+  if app.selected_cue() is some(cue) { details(cue, cameras[cue.camera]) }
+  if ui.is_pressed(:left) { app.step_site(-1) }
+  if ui.is_pressed(:right, help: "next site") { app.step_site(1) }
+}
+
+fn welcome() {
+  ui.column(height: :fill, gap: 1, padding: (2, 1), () => {
+    ui.text("A script needs a site, with the times at which the sun disappears and returns.")
+  })
+}
+
+fn site_heading(script: Script, index: Size, count: Size) {
+  site = script.site
+  tally = script.total_tally()
+  ui.row(gap: 2, () => {
+    ui.label("◀ {index + 1}/{count} ▶ {site.name}", style: styles.heading, width: :fill)
+    ui.label(wording.summary(tally), style: styles.of_verdict(tally.verdict()))
+  })
+
+  contacts = Anchor.all.map(anchor => {
+    "{anchor.label} {times.clock_text(site.clock_at(site.time_of(anchor)))}"
+  })
+
+  ui.label("{contacts.join("   ")}   Totality {times.stopwatch_text(site.totality)}")
+}
+
+fn cell(cue: Cue, camera: Camera, site: Site, column: Size) {
+  style = styles.of_cue(cue)
+  burst = if cue.action is :burst(index, _) { camera.bursts.get(index) } else { none }
+  match column {
+    0 => {
+      clock = if cue.is_scheduled() { times.clock_text(site.clock_at(cue.start)) } else { "--" }
+      ui.label(clock, style: style)
+    }
+    1 => ui.label(wording.tie(cue, camera), style: style)
+    2 => ui.label(camera.name, style: style)
+    3 => ui.label(wording.title(cue, camera), style: style)
+    4 => ui.label(burst.map(it => "{it.frame_count()}") else "", style: style, align: :right)
+    5 => ui.label(burst.map(it => wording.priority(it)) else "", style: style, align: :right)
+    else => ui.label(wording.status(cue), style: styles.of_verdict(cue.verdict()))
+  }
+}
+
+fn details(cue: Cue, camera: Camera) {
+  ui.label("{wording.title(cue, camera)}: {wording.instruction(cue, camera)}")
+  ui.label(wording.explanation(cue, camera), style: styles.of_verdict(cue.verdict()))
+}
