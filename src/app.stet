@@ -5,6 +5,7 @@ import ./script { Cue, Script }
 pub table Page | key: Char | title: Str {
   script       | '1'       | "Script"
   sites        | '2'       | "Sites"
+  cameras      | '3'       | "Cameras"
 }
 
 pub data App {
@@ -13,6 +14,7 @@ pub data App {
   page: Page = :script,
   // Each of these is a position in its list, or 0 if the list is empty.
   site_index: Size = 0,
+  camera_index: Size = 0,
   cue_index: Size = 0,
 }
 

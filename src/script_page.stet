@@ -2,6 +2,7 @@
 import extra/term_ui as ui
 import ./app { App }
 import ./camera { Camera }
+import ./chart
 import ./script { Cue, Script }
 import ./site { Anchor, Site }
 import ./styles
@@ -23,7 +24,8 @@ pub fn show(edit app: App) {
   script = fitted.scripts.get(app.site_index) else return welcome()
   cameras = fitted.plan.cameras
   site_heading(script, app.site_index, fitted.scripts.size)
-  ui.separator()
+  selected = app.selected_cue()
+  chart.show(script, cameras, selected?.camera else 0, selected?.start)
   app.cue_index = ui.table_list("cues", columns, script.cues.size, app.cue_index, (row, column) => {
     cue = script.cues[row]
     cell(cue, cameras[cue.camera], script.site, column)

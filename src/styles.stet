@@ -6,6 +6,9 @@ pub const heading = Style { bold: true }
 pub const muted = Style { dim: true }
 pub const alarm = Style { color: :red, bold: true }
 pub const filter = Style { color: :magenta, bold: true }
+pub const shooting = Style { color: :cyan }
+pub const sunlight = Style { color: :yellow }
+pub const marker = Style { color: :green, bold: true }
 
 pub table of_verdict(verdict: Verdict) -> Style {
   :keeps_up   => Style { color: :green }

@@ -160,3 +160,9 @@ pub fn Timeline.buffered_at(self, time: Seconds) -> Int {
 pub fn Timeline.taken_by(self, time: Seconds) -> Size {
   @shots.partition_point(shot => shot.opens <= time)
 }
+
+// Returns the shot whose shutter is open at this time.
+pub fn Timeline.open_at(self, time: Seconds) -> Shot? {
+  latest = try @shots.get(@taken_by(time) - 1)
+  if time < latest.closes { latest } else { none }
+}

@@ -2,6 +2,7 @@
 import extra/term_ui as ui
 import extra/tui { Style }
 import ./app { App, Page }
+import ./cameras_page
 import ./script_page
 import ./sites_page
 import ./styles
@@ -11,6 +12,7 @@ pub fn show(edit app: App) {
   match app.page {
     :script => script_page.show(edit app)
     :sites => sites_page.show(edit app)
+    :cameras => cameras_page.show(edit app)
   }
 
   if ui.is_pressed(:char('q'), help: "quit") { ui.quit() }

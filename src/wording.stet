@@ -2,7 +2,7 @@
 import ./camera { Burst, Camera }
 import ./light { FilterFault }
 import ./outcome { Obstacle, Outcome }
-import ./script { Cue, Tally, Verdict }
+import ./script { Cue, Script, Tally, Verdict }
 import ./times { Seconds, seconds_text, signed_text }
 
 table obstacle_label(obstacle: Obstacle) -> Str {
@@ -120,6 +120,19 @@ pub fn summary(tally: Tally) -> Text {
 
   if tally.problems > 0 { parts.push(tally.problems.with_noun("problem", "problems")) }
   "{verdict_label(tally.verdict())}: {parts.join(", ")}"
+}
+
+// Gives the worst of the cameras' verdicts, and names those that have it.
+pub fn site_verdict(script: Script, cameras: [Camera]) -> Text {
+  verdict = script.total_tally().verdict()
+  if verdict == :keeps_up { return verdict_label(verdict) }
+
+  var names = List<Str>()
+  for index, camera in cameras {
+    if script.camera_tally(index).verdict() == verdict { names.push(camera.name) }
+  }
+
+  "{verdict_label(verdict)}: {names.join(", ")}"
 }
 
 table verdict_label(verdict: Verdict) -> Str {

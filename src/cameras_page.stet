@@ -1,0 +1,55 @@
+// The table of cameras, and how the chosen one does at every site.
+import extra/term_ui as ui
+import ./app { App }
+import ./camera { Camera }
+import ./sites_page { tally_line }
+import ./styles
+import ./times { plain_text, signed_text }
+
+const columns = [
+  ui.TableColumn { title: "Camera" },
+  ui.TableColumn { title: "Buffer", width: :fit },
+  ui.TableColumn { title: "Card", width: :fit },
+  ui.TableColumn { title: "Writes", width: :fit },
+  ui.TableColumn { title: "Gap", width: :fit },
+  ui.TableColumn { title: "Filter off", width: :fit },
+]
+
+pub fn show(edit app: App) {
+  fitted = app.fitted
+  cameras = fitted.plan.cameras
+  ui.separator()
+  app.camera_index = ui.table_list(
+    "cameras",
+    columns,
+    cameras.size,
+    app.camera_index,
+    (row, column) => { ui.label(cell_text(cameras[row], column)) },
+  )
+
+  ui.separator()
+  camera = cameras.get(app.camera_index) else return ui.label("There are no cameras yet.")
+  ui.label("{camera.name} at each site", style: styles.heading)
+  ui.column(
+    height: :at_most(10),
+    () => for script in fitted.scripts {
+      tally_line(script.site.name, script.camera_tally(app.camera_index))
+    },
+  )
+}
+
+fn cell_text(camera: Camera, column: Size) -> Text {
+  body = camera.body
+  match column {
+    0 => camera.name
+    1 => "{body.buffer_frames().with_noun("frame", "frames")} "
+    2 => "{body.card_frames().with_noun("frame", "frames")} "
+    3 => "{plain_text(body.write_time())}s each "
+    4 => "{plain_text(body.frame_gap)}s "
+    else => if camera.filter is some(filter) {
+      "C2{signed_text(filter.off_at)} to C3{signed_text(filter.on_at)}"
+    } else {
+      "no filter"
+    }
+  }
+}
