@@ -7,7 +7,8 @@ pub type Offset = Seconds where -half_day <= it <= half_day
 pub type Wait = Seconds where 0 <= it <= half_day
 
 // Megabytes, gigabytes or megabytes a second.
-pub type Amount = Decimal(3) where 0 < it <= 1_000_000
+pub type Quantity = Decimal(3)
+pub type Amount = Quantity where 0 < it <= 1_000_000
 
 pub data Body {
   frame_mb: Amount,

@@ -1,0 +1,66 @@
+import ./example
+
+fn with_text(take form: Form, field: Field, text: Str) -> Form {
+  for edit entry in form.entries {
+    if entry.field == field { entry.input = :typed(text) }
+  }
+
+  form
+}
+
+fn tele() -> Camera { example.plan().cameras[0] }
+
+test "opening a site's form and saving it changes nothing" (site: Site) {
+  expect read_site(site_form(site)) == Site { ..site, name: site.name.trim() }
+}
+
+test "opening a camera's form and saving it changes nothing" (body: Body, filter: Filter?) {
+  camera = Camera { name: "Tele", body, filter }
+  expect read_camera(camera_form(camera)) == camera
+}
+
+test "opening a burst's form and saving it changes nothing" (burst: Burst) {
+  expect read_burst(burst_form(burst, [tele()], 0)) == Burst { ..burst, name: burst.name.trim() }
+}
+
+test "a site needs a name, and a sun that returns after it disappears" {
+  form = site_form(example.plan().sites[0])
+  expect read_site(with_text(form, :name, " ")) fails Mistake { field: :name }
+  expect read_site(with_text(form, :begins, "18:27")) fails Mistake { field: :begins }
+  expect read_site(with_text(form, :ends, "18:27:09")) fails Mistake { field: :ends }
+}
+
+test "a camera's numbers are checked" {
+  (field, text) = each(
+    (Field.frame_mb, "0"),
+    (Field.buffer_mb, "44.9"),
+    (Field.card_gb, "1000001"),
+    (Field.write_speed, "fast"),
+    (Field.frame_gap, "-1"),
+    (Field.on_at, ""),
+    (Field.change_time, "0"),
+  )
+
+  expect read_camera(with_text(camera_form(tele()), field, text)) fails Mistake { field: wrong }
+    and wrong == field
+}
+
+test "a burst's numbers are checked" {
+  (field, text) = each(
+    (Field.offset, "43201"),
+    (Field.offset, "0.0001"),
+    (Field.exposures, ""),
+    (Field.exposures, "1/250 0,5"),
+    (Field.repeats, "0"),
+    (Field.priority, "10"),
+    (Field.may_wait, "-2"),
+  )
+
+  form = burst_form(tele().bursts[0], [tele()], 0)
+  expect read_burst(with_text(form, field, text)) fails Mistake { field: wrong } and wrong == field
+}
+
+test "an offset may have a plus sign, as it does in the table" {
+  form = burst_form(tele().bursts[0], [tele()], 0)
+  expect read_burst(with_text(form, :offset, " +2.5 ")).offset == 2.5
+}

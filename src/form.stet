@@ -1,0 +1,63 @@
+// The fields of a form, as text that's being typed, and how each kind is read.
+
+pub table Field  | label: Str           | hint: Str {
+  name           | "Name"               | "Any name that you'll know in the dark."
+  begins         | "Sun disappears"     | "Second contact (C2), as in 18:27:10.4."
+  ends           | "Sun returns"        | "Third contact (C3), as in 18:29:14, within 12 hours of C2."
+  frame_mb       | "Frame (MB)"         | "The size of one picture, from 0.001 to 1000000."
+  buffer_mb      | "Buffer (MB)"        | "Memory for unwritten pictures, from one frame to 1000000."
+  card_gb        | "Card (GB)"          | "Free space on the card, from 0.001 to 1000000."
+  write_speed    | "Writes (MB/s)"      | "Speed from buffer to card, from 0.001 to 1000000."
+  frame_gap      | "Frame gap (s)"      | "From one frame's end until the next can begin, 0 to 43200."
+  has_filter     | "Solar filter"       | "Left and Right choose."
+  off_at         | "Off at C2 (s)"      | "When to start taking it off. -15 is 15 seconds before C2."
+  on_at          | "On at C3 (s)"       | "When to start putting it back. 10 is 10 seconds after C3."
+  change_time    | "Change takes (s)"   | "How long your hands are on the filter, 0.001 to 43200."
+  bare_sun_limit | "Bare sun limit (s)" | "How long it may be off before C2, and after C3, 0 to 43200."
+  camera         | "Camera"             | "Left and Right choose."
+  anchor         | "Tied to"            | "The beginning (C2), middle or end (C3) of totality."
+  offset         | "Offset (s)"         | "From that moment, negative for before. At most 43200."
+  exposures      | "Exposures"          | "Shutter speeds with spaces between, as in 1/500 1/30 0.5 2."
+  repeats        | "Repeats"            | "How many times to go through the exposures, 1 to 9999."
+  light          | "Needs"              | "Beads and diamond rings need only the filter off."
+  priority       | "Value"              | "From 1 (dropped first) to 9, or r for required."
+  may_wait       | "May wait (s)"       | "How much later than planned it may finish, 0 to 43200."
+}
+
+pub type Input = typed(Text) | chosen(choices: List<Text>, Size)
+pub data Entry { field: Field, input: Input }
+pub data Form { entries: List<Entry> }
+
+// The field's hint says what it takes.
+pub data Mistake { field: Field }
+
+pub fn typed(field: Field, text: Str) -> Entry { Entry { field, input: :typed(text) } }
+
+pub fn chosen(field: Field, take choices: List<Text>, choice: Size) -> Entry {
+  Entry { field, input: :chosen(choices, choice) }
+}
+
+fn Form.input(self, field: Field) -> read Input {
+  entry = @entries.first_where(entry => entry.field == field) else panic("the form has that field")
+  entry.input
+}
+
+pub fn Form.text(self, field: Field) -> Str {
+  :typed(text) = @input(field) else panic("that field is typed")
+  text.trim()
+}
+
+pub fn Form.choice(self, field: Field) -> Size {
+  :chosen(_, choice) = @input(field) else panic("that field is chosen")
+  choice
+}
+
+// Reads a field with `parse`, and fails if that returns none.
+pub fn Form.read<T: Owned>(self, field: Field, parse: fn(Str) -> T?) -> T {
+  parse(@text(field)) else fail Mistake { field }
+}
+
+// The filter's fields only count if there's a filter.
+pub fn Form.uses(self, field: Field) -> Bool {
+  field is not :off_at | :on_at | :change_time | :bare_sun_limit or @choice(:has_filter) == 0
+}
