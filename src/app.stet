@@ -1,5 +1,7 @@
 // The state of the interface, and what the user can do to it. It uses no ports.
-import ./plan { FittedPlan, Plan }
+import ./entries
+import ./form { Field, Form }
+import ./plan { FittedPlan, Item, Plan }
 import ./script { Cue, Script }
 
 pub table Page | key: Char | title: Str {
@@ -8,9 +10,17 @@ pub table Page | key: Char | title: Str {
   cameras      | '3'       | "Cameras"
 }
 
+// What a form is for, and the position of what it replaces, unless it's for something new.
+pub type Target = site(Size?) | camera(Size?) | burst((Size, Size)?)
+
+pub data Editing { target: Target, form: Form, mistake: Field? = none }
+
+pub type Mode = browsing | editing(Editing) | removing(Item)
+
 pub data App {
   // The state is copied for every event, so its large part is shared.
   fitted: Frozen<FittedPlan>,
+  mode: Mode = :browsing,
   page: Page = :script,
   // Each of these is a position in its list, or 0 if the list is empty.
   site_index: Size = 0,
@@ -43,4 +53,92 @@ fn App.select_cue(edit self, is_wanted: fn(Cue) -> Bool) {
   if @script() is some(script) and script.cues.find_where(is_wanted) is some(index) {
     @cue_index = index
   }
+}
+
+// Refits every script, and moves any selection that has fallen off the end of its list.
+pub fn App.set_plan(edit self, take plan: Plan) {
+  @fitted = Frozen.of(FittedPlan.new(plan))
+  @site_index = nearest_position(@site_index, @plan().sites.size)
+  @camera_index = nearest_position(@camera_index, @plan().cameras.size)
+  @cue_index = nearest_position(@cue_index, @script()?.cues.size else 0)
+}
+
+fn nearest_position(index: Size, count: Size) -> Size {
+  if count == 0 { 0 } else { min(index, count - 1) }
+}
+
+// A filter change is part of its camera.
+pub fn App.selected_item(self) -> Item? {
+  match @page {
+    :sites => if @plan().sites.is_empty() { none } else { :site(@site_index) }
+    :cameras => if @plan().cameras.is_empty() { none } else { :camera(@camera_index) }
+    :script => {
+      cue = try @selected_cue()
+      if cue.action is :burst(index, _) { :burst(cue.camera, index) } else { :camera(cue.camera) }
+    }
+  }
+}
+
+// The script needs a site and a camera before it can have a burst, so those are asked for first.
+pub fn App.next_addition(self) -> Target {
+  match @page {
+    :sites => :site(none)
+    :cameras => :camera(none)
+    :script if @plan().sites.is_empty() => :site(none)
+    :script if @plan().cameras.is_empty() => :camera(none)
+    :script => :burst(none)
+  }
+}
+
+pub fn App.start_editing(edit self, item: Item) {
+  @open_form(match item {
+    :site(index) => :site(index)
+    :camera(index) => :camera(index)
+    :burst(camera, index) => :burst((camera, index))
+  })
+}
+
+pub fn App.open_form(edit self, target: Target) {
+  plan = @plan()
+  form = match target {
+    :site(place) => entries.site_form(place.map(index => plan.sites[index]))
+    :camera(place) => entries.camera_form(place.map(index => plan.cameras[index]))
+    :burst(none) =>
+      entries.burst_form(none, plan.cameras, @selected_cue()?.camera else @camera_index)
+    :burst(some((camera, index))) => {
+      entries.burst_form(plan.cameras[camera].bursts[index], plan.cameras, camera)
+    }
+  }
+
+  @mode = :editing(Editing { target, form })
+}
+
+// Puts what the form says in the plan, and selects it. After a mistake, nothing has changed.
+pub fn App.accept(edit self, target: Target, form: Form) {
+  var plan = copy @plan()
+  item = match target {
+    :site(place) => plan.put_site(place, entries.read_site(form))
+    :camera(place) => plan.put_camera(place, entries.read_camera(form))
+    :burst(place) => plan.put_burst(place, form.choice(:camera), entries.read_burst(form))
+  }
+
+  selected = @selected_cue()
+  @set_plan(plan)
+  @mode = :browsing
+  match item {
+    :site(index) => @site_index = index
+    :camera(index) => @camera_index = index
+    :burst(camera, index) => return @select_cue(cue => {
+      cue.camera == camera and cue.action is :burst(other, _) and other == index
+    })
+  }
+
+  if selected is some(cue) { @select_cue(other => other.is_same_step(cue)) }
+}
+
+pub fn App.remove(edit self, item: Item) {
+  var plan = copy @plan()
+  plan.remove(item)
+  @set_plan(plan)
+  @mode = :browsing
 }

@@ -7,7 +7,7 @@ import screen_io { ScreenIo }
 import terminal
 import extra/term_ui as ui
 import ./app { App }
-import ./example
+import ./plan { Plan }
 import ./view
 
 // Plans and rehearses the photographs of a total eclipse.
@@ -31,7 +31,7 @@ fn run_on_screen(edit app: App) -> ui.Ending {
 
 fn main() -> u8 {
   _ = cli.read<Options>("totality") catch e { return cli.report(e) }
-  var app = App.new(example.plan())
+  var app = App.new(Plan {})
   ending = run_on_screen(edit app) catch e {
     return io.report(1, "totality: can't use the terminal: {e}")
   }

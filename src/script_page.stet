@@ -34,12 +34,13 @@ pub fn show(edit app: App) {
   ui.separator()
   if app.selected_cue() is some(cue) { details(cue, cameras[cue.camera]) }
   if ui.is_pressed(:left) { app.step_site(-1) }
-  if ui.is_pressed(:right, help: "next site") { app.step_site(1) }
+  if ui.is_pressed(:right, help: "site") { app.step_site(1) }
 }
 
 fn welcome() {
   ui.column(height: :fill, gap: 1, padding: (2, 1), () => {
     ui.text("A script needs a site, with the times at which the sun disappears and returns.")
+    ui.text("Press a to add one. Then add a camera, and then its bursts of exposures.")
   })
 }
 

@@ -1,7 +1,7 @@
-import ./example
-import ./plan { Plan }
-
+const up = "\x1b[A"
 const down = "\x1b[B"
+const escape = "\x1b"
+const erase = "\x15"  // Ctrl-U
 const right = "\x1b[C"
 const left = "\x1b[D"
 
@@ -70,4 +70,63 @@ test "every camera is checked at every site" {
   expect desk.selected_row() == "Tele 16 frames 1,422 frames 0.75s each 0.25s C2-16 to C3+9"
   expect desk.shows("Center line Keeps up: 106 shots")
   expect desk.shows("Path's edge Trimmed: 71 shots, 3 bursts dropped")
+}
+
+test "a site, a camera and a burst can be entered from nothing" {
+  var desk = desk_with(Plan {})
+  desk.press("aRidge\t18:00:00\t18:02:00\r")
+  desk.press("aTele\r")
+  desk.press("aCorona\t\t{right}\t{erase}-10\t{erase}1/500 2\t{erase}3\t\t{erase}r\r")
+  expect desk.selected_row() == "18:01:50.0 C3-10 Tele Corona 6 req ok"
+  expect desk.shows("18:02:10.0 C3+10 Tele FILTER ON ok")
+}
+
+test "a mistake keeps the form open at its field, and Escape discards it" {
+  var desk = desk_with(example.plan())
+  desk.press("2\r{down}{down}{erase}18:00:00{up}\r")
+  expect desk.shows("Check Sun returns") and desk.session.focused_name() == "ends"
+  desk.press(escape)
+  expect desk.app.mode is :browsing and desk.app.plan() == example.plan()
+}
+
+test "a filter change that's too late is shown, and its camera keeps its bursts" {
+  var desk = desk_with(example.plan())
+  desk.press("{down}\r{down.repeat(8)}{erase}30\r\x1b[F")
+  expect desk.selected_row() == "18:29:44.0 C3+30 Tele FILTER ON 14s TOO LATE"
+  expect desk.shows("FAILS: 135 shots, 1 problem")
+}
+
+test "a burst can move to another camera" {
+  var desk = desk_with(example.plan())
+  desk.press("\r\t{right}\r")
+  expect desk.selected_row() == "-- C2-24 Wide Last crescent 3 3 dropped: no filter"
+  expect desk.app.plan().cameras.map(camera => camera.bursts.size) == [9, 5]
+}
+
+test "deleting asks first" {
+  var desk = desk_with(example.plan())
+  desk.press("3d")
+  expect desk.shows("Delete Tele, and its 10 bursts?")
+  desk.press("n")
+  expect desk.app.plan() == example.plan()
+  desk.press("dy")
+  expect desk.app.plan().cameras == [example.plan().cameras[1]]
+}
+
+test "a filter reminder can't be deleted, and the example never replaces a plan" {
+  var desk = desk_with(example.plan())
+  desk.press("{down}dy")
+  expect desk.app.plan() == example.plan()
+  desk.press("2dyx")
+  expect desk.app.plan().sites.size == 2
+}
+
+test "no keys or clicks break the screen, at any size" (choices: List<u8>, columns: u8, rows: u8) {
+  var desk = desk_with(example.plan())
+  for step, choice in choices.first_items(40) {
+    if step == 10 { desk.session.resize((Int(columns), Int(rows) / 4)) }
+    events = desk.session.active_events()
+    desk.session.send_event(events[choice % events.size])
+    desk.press("")
+  }
 }
