@@ -26,6 +26,7 @@ pub data App {
   site_index: Size = 0,
   camera_index: Size = 0,
   cue_index: Size = 0,
+  save_problem: Text? = none,
 }
 
 pub fn App.new(take plan: Plan) -> App { App { fitted: Frozen.of(FittedPlan.new(plan)) } }

@@ -1,26 +1,45 @@
-// totality
+// totality FILE
 //
-// Plans and rehearses the photographs of a total eclipse.
+// Plans and rehearses the photographs of a total eclipse. Each change is saved in FILE at once.
 import cli
 import io
 import screen_io { ScreenIo }
 import terminal
 import extra/term_ui as ui
 import ./app { App }
-import ./plan { Plan }
+import ./plan_file { PlanFile }
 import ./view
 
-// Plans and rehearses the photographs of a total eclipse.
-data Options is cli.Cli {}
+// Plans and rehearses the photographs of a total eclipse, and keeps the plan in FILE.
+data Options { file: cli.File }
+
+Options is cli.Cli { file as "FILE" }
 
 // How long the program has to finish after a signal such as SIGTERM.
 const time_to_stop = 5s
+const retry_interval = 2s
+
+data State { app: App, file: PlanFile }
+
+// A save that failed may have changed the file, so it's repeated even if the edit has been undone.
+fn State.needs_saving(self) -> Bool {
+  @app.plan() != @file.saved_plan() or @app.save_problem is not none
+}
+
+fn autosave(edit state: State) {
+  if not state.needs_saving() { return }
+  if state.app.save_problem is not none and not ui.every("retry", retry_interval) { return }
+
+  state.app.save_problem = none
+  state.file.save(state.app.plan()) catch e { state.app.save_problem = "{e}" }
+}
 
 // Takes over the terminal, runs the view until it ends, and then puts the terminal back.
-fn run_on_screen(edit app: App) -> ui.Ending {
+fn run_on_screen(edit state: State) -> ui.Ending {
   (ending, received) = terminal.full_screen(time_to_stop, screen => with ScreenIo = screen.io() {
-    ui.run(edit app, (edit draft, edit provider) => with ui.View = edit provider {
-      view.show(edit draft)
+    ui.run(edit state, (edit draft, edit provider) => with ui.View = edit provider {
+      view.show(edit draft.app)
+      autosave(edit draft)
     })
   })
 
@@ -30,13 +49,23 @@ fn run_on_screen(edit app: App) -> ui.Ending {
 }
 
 fn main() -> u8 {
-  _ = cli.read<Options>("totality") catch e { return cli.report(e) }
-  var app = App.new(Plan {})
-  ending = run_on_screen(edit app) catch e {
+  options = cli.read<Options>("totality") catch e { return cli.report(e) }
+  file = PlanFile.open(options.file.path()) catch e {
+    return io.report(1, "totality: can't read the plan: {e}")
+  }
+
+  var state = State { app: App.new(file.saved_plan()), file }
+  ending = run_on_screen(edit state) catch e {
     return io.report(1, "totality: can't use the terminal: {e}")
   }
 
-  // Save the user's work however it ended, but act on what they chose only after a quit.
+  if state.needs_saving() {
+    state.file.save(state.app.plan()) catch e {
+      Console.print(plan_file.encode(state.app.plan()))
+      return io.report(1, "totality: can't save the plan, so it's printed above: {e}")
+    }
+  }
+
   match ending {
     :quit => 0
     :interrupted => 130  // as a shell reports Ctrl-C

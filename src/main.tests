@@ -1,37 +1,86 @@
-// These tests run the real main on a fake terminal. Time is simulated, so waiting takes no time.
-import sockets { FakeSignals }
-import system { FakeEnv, FakeLog, FakeStdin, FakeStdout }
-import unix { FakeTerminal }
+// These tests run the real main on a simulated machine, where waiting takes no time.
+import extra/tui
+import server/scenarios {
+  HostProcess, becomes_true, main_host, read_file, run_command, start_command, write_file,
+}
+import ./example
 
-with Env = FakeEnv.new(),
-  Log = FakeLog.new(),
-  Signals = FakeSignals.new(),
-  Stdin = FakeStdin { input: [], stays_open: true },
-  Stdout, Console = FakeStdout.new(),
-  Terminal = FakeTerminal.new()
-
-test "q quits, and the terminal is put back" {
-  // If the q were lost, the program would rightly keep running.
-  run_as_written()
-  Stdin.after(2s, "q")
-  expect main() == 0 and Terminal.mode is :normal
-  expect Stdout.out.contains("Totality")
+fn screen(app: HostProcess) -> Text {
+  var pane = tui.Pane.new(80, 24, 0)
+  _ = pane.push(app.terminal_output().bytes)
+  pane.frame(0).text()
 }
 
-test "Ctrl-C isn't a success" {
-  run_as_written()
-  Stdin.after(1s, "\x03")
-  expect main() == 130
+// Types the keys, and waits for the screen to show the text.
+fn press(app: HostProcess, keys: Str, expected: Str) {
+  app.type_text(keys)
+  expect becomes_true(5s, () => screen(app).contains(expected))
 }
 
-test "the terminal is put back after SIGTERM" {
-  run_as_written()  // If the signal were lost, the program would rightly keep running.
-  Signals.after(1s, :term)
-  _ = main()
-  expect Terminal.mode is :normal and Signals.exit_signal == :term
+fn start() -> HostProcess {
+  app = start_command("plan.json", has_terminal: true)
+  press(app, "", "Two Minutes of Totality")
+  app
 }
 
-test "it says so if there's no terminal" {
-  Terminal.attached = false
-  expect main() == 1 and Log.lines.any(line => line.contains("can't use the terminal"))
+test "a change survives a kill as soon as it's on the screen" with scenarios {
+  scenarios.run(main, autostart: false, () => {
+    first = start()
+    press(first, "x", "Center line")
+    first.signal(:kill)
+
+    second = start()
+    press(second, "", "Keeps up: 135 shots")
+    second.type_text("q")
+    expect second.wait_for_exit(1s) == 0
+  })
+}
+
+test "Ctrl-C isn't a success, and an empty plan makes no file" with scenarios {
+  scenarios.run(main, autostart: false, () => {
+    app = start()
+    app.type_text("\x03")
+    expect app.wait_for_exit(1s) == 130 and read_file("plan.json") is none
+  })
+}
+
+test "two copies don't overwrite each other, and the one that loses prints its plan"
+    with scenarios {
+  scenarios.run(main, autostart: false, () => {
+    first = start()
+    second = start()
+    press(first, "x", "Center line")
+    press(second, "aRidge\t1:00:00\t1:02:00\r", "NOT SAVED: something else has changed the file")
+    second.type_text("q")
+    expect second.wait_for_exit(1s) == 1 and second.terminal_output().contains(`"name": "Ridge"`)
+    expect read_file("plan.json") == plan_file.encode(example.plan())
+  })
+}
+
+test "a full disk is reported, and the plan is saved once there's room" with scenarios {
+  scenarios.run(main, autostart: false, () => {
+    app = start()
+    main_host().edit_disk(disk => disk.free_bytes = 0)
+    press(app, "x", "NOT SAVED")
+    main_host().edit_disk(disk => disk.free_bytes = 1_000_000)
+    expect becomes_true(5s, () => not screen(app).contains("NOT SAVED"))
+    expect read_file("plan.json") == plan_file.encode(example.plan())
+  })
+}
+
+test "a file that isn't a valid plan is left alone" with scenarios {
+  good = plan_file.encode(example.plan())
+  bad = each("shopping list", `{"shopping": []}`, good.replace(`"repeats": 3`, `"repeats": 0`))
+  scenarios.run(main, autostart: false, () => {
+    write_file("plan.json", bad)
+    app = start_command("plan.json", has_terminal: true)
+    expect app.wait_for_exit(1s) == 1 and read_file("plan.json") == bad
+  })
+}
+
+test "it says so if there's no terminal" with scenarios {
+  scenarios.run(main, autostart: false, () => {
+    result = run_command("plan.json")
+    expect result.exit_code == 1 and result.stderr.contains("can't use the terminal")
+  })
 }

@@ -1,9 +1,12 @@
 // All that the photographer has entered, and the script that it gives at each site.
+import json { Json }
 import ./camera { Burst, Camera }
 import ./script { Script }
 import ./site { Site }
 
 pub data Plan { sites: List<Site> = [], cameras: List<Camera> = [] }
+
+pub Plan is Json { is_saved = true }
 
 // Something in a plan, by its position.
 pub type Item = site(Size) | camera(Size) | burst(camera: Size, index: Size)

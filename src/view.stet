@@ -20,6 +20,7 @@ pub fn show(edit app: App) {
 
   editing_keys(edit app)
   if ui.is_pressed(:char('q'), help: "quit") { ui.quit() }
+  if app.save_problem is some(problem) { ui.label("NOT SAVED: {problem}", style: styles.alarm) }
   if app.mode is :browsing { ui.key_help() } else { ui.label("") }
   dialogs.show(edit app)
 }

@@ -26,10 +26,12 @@ fn main() {
   }
 
   // To pass arguments, write "{program} ARG" in place of `program`.
-  :started(child) = exec.start(program, options) else panic("it didn't start")
+  :started(child) = exec.start("{program} plan.json", options) else panic("it didn't start")
   terminal = Exec.stream(child, :input) else panic("it has no terminal")
   var screen = tui.Pane.new(80, 24, 0)
   wait_for(terminal, edit screen, "Two Minutes of Totality")
+  terminal.add("x".bytes)
+  wait_for(terminal, edit screen, "Keeps up: 135 shots")
   terminal.add("q".bytes)
 
   // Read to the end, since it can't end while the terminal's buffer is full.

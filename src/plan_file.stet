@@ -1,0 +1,50 @@
+// Keeps the plan in a JSON file.
+import io
+import json
+import ./plan { Plan }
+
+// How long a save waits for another run's. The screen is frozen meanwhile.
+const longest_wait = 1s
+
+pub data ChangedElsewhere {}
+
+pub ChangedElsewhere is Shown {
+  fn text(self) -> LogLine { "something else has changed the file" }
+}
+
+pub type PlanFile {
+  path: Path,
+  saved: Frozen<Plan>,
+  // What the file may hold if nobody else has written it. A save that failed may have got there.
+  own_contents: List<Frozen<List<u8>>>,
+}
+
+// A file that's missing counts as an empty plan, and isn't created until there's something to save.
+pub fn PlanFile.open(take path: Path) -> PlanFile {
+  contents = io.read(path) catch io.Error { reason: :missing, .. } {
+    return PlanFile { path, saved: Frozen.of(Plan {}), own_contents: [] }
+  }
+
+  saved = Frozen.of(json.decode_saved<Plan>(contents))
+  PlanFile { path, saved, own_contents: [Frozen.of(contents)] }
+}
+
+pub fn PlanFile.saved_plan(self) -> read Plan { @saved.value }
+
+// Replaces the whole file or none of it, and refuses to overwrite someone else's changes.
+pub fn PlanFile.save(edit self, plan: Plan) {
+  contents = Frozen.of(encode(plan).into_bytes())
+  @own_contents.push_unique(contents)
+  io.update(@path, wait: longest_wait, f: found => {
+    if found is some(bytes) and not @own_contents.any(own => own.value == bytes) {
+      fail ChangedElsewhere {}
+    }
+
+    contents.value
+  })
+
+  @saved = Frozen.of(plan)
+  @own_contents = [contents]
+}
+
+pub fn encode(plan: Plan) -> Text { "{json.pretty(json.encode(plan))}\n" }
