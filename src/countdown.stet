@@ -1,0 +1,100 @@
+// A rehearsal of one site's script. It uses no ports, so the caller says how much time has passed.
+import ./script { Cue, Script }
+import ./times { Seconds }
+
+// The rehearsal starts this long before the first cue, and ends this long after the last.
+const margin: Seconds = 10
+
+// A skip lands this long before a cue.
+const run_up: Seconds = 3
+
+const speeds: [Int; 4] = [1, 2, 5, 10]
+
+pub type Countdown {
+  // The time in the script.
+  pub readonly time: Seconds,
+  pub readonly is_paused: Bool = false,
+  speed_index: Size = 0,
+  // The cameras whose filters the photographer has said are back on.
+  pub readonly confirmed: List<Size> = [],
+}
+
+pub fn Countdown.new(script: Script) -> Countdown { Countdown { time: start_time(script) } }
+
+fn start_time(script: Script) -> Seconds {
+  min(rehearsed(script).map(cue => cue.start).min() else 0, 0) - margin
+}
+
+fn end_time(script: Script) -> Seconds {
+  max(rehearsed(script).map(cue => cue.end).max() else 0, script.site.totality) + margin
+}
+
+// A required burst that's blocked is still called out, so that it can't be forgotten.
+fn rehearsed(script: Script) -> List<Cue> {
+  script.cues.filter(cue => cue.action is not :burst(_, :dropped(_)))
+}
+
+pub fn Countdown.speed(self) -> Int { speeds[@speed_index] }
+
+pub fn Countdown.next_speed(edit self) { @speed_index = (@speed_index + 1) % speeds.size }
+
+pub fn Countdown.toggle_pause(edit self) { @is_paused = not @is_paused }
+
+pub fn Countdown.is_over(self, script: Script) -> Bool { @time >= end_time(script) }
+
+// Returns whether a cue began in that time.
+pub fn Countdown.advance(edit self, passed_ms: Int, script: Script) -> Bool {
+  if @is_paused { return false }
+  before = @time
+  @time = min(before + Seconds.units(passed_ms * @speed()), end_time(script))
+  rehearsed(script).any(cue => before < cue.start <= @time)
+}
+
+pub fn Countdown.skip_forward(edit self, script: Script) {
+  next = rehearsed(script).first_where(cue => cue.start - run_up > @time)?.start
+  @time = if next is some(start) { start - run_up } else { end_time(script) }
+}
+
+// Goes back to the last cue that has begun. A filter that's off again has to be confirmed again.
+pub fn Countdown.skip_back(edit self, script: Script) {
+  previous = rehearsed(script).last_where(cue => cue.start <= @time)?.start
+  time = if previous is some(start) { start - run_up } else { start_time(script) }
+  @time = time
+  @confirmed.retain(
+    camera => script.cues.any(cue => cue.camera == camera and is_due_reminder(cue, time))
+  )
+}
+
+pub fn Countdown.upcoming(self, script: Script) -> List<Cue> {
+  rehearsed(script).filter(cue => cue.start > @time)
+}
+
+// Returns what this camera is in the middle of.
+pub fn Countdown.current(self, script: Script, camera: Size) -> Cue? {
+  script.cues.first_where(cue => {
+    cue.camera == camera and cue.is_scheduled() and cue.start <= @time < cue.end
+  })
+}
+
+fn is_due_reminder(cue: Cue, time: Seconds) -> Bool {
+  cue.action is :replace_filter(_) and cue.start <= time
+}
+
+// Returns the cameras whose filters should be going back on. A reminder stays until it's confirmed,
+// even if the rehearsal skipped over it or has ended.
+pub fn Countdown.reminders(self, script: Script) -> List<Size> {
+  claim every cue in script.cues {
+    if cue.action is :replace_filter(_) and cue.start <= @time {
+      result.has(cue.camera) or @confirmed.has(cue.camera)
+    }
+  }
+
+  script.cues
+    .filter(cue => is_due_reminder(cue, @time) and not @confirmed.has(cue.camera))
+    .map(cue => cue.camera)
+}
+
+// Confirms the reminder that has waited longest.
+pub fn Countdown.confirm_filter(edit self, script: Script) {
+  if @reminders(script).first() is some(camera) { @confirmed.push(camera) }
+}
