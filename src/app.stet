@@ -1,4 +1,5 @@
 // The state of the interface, and what the user can do to it. It uses no ports.
+import ./countdown { Countdown }
 import ./entries
 import ./form { Field, Form }
 import ./plan { FittedPlan, Item, Plan }
@@ -15,7 +16,11 @@ pub type Target = site(Size?) | camera(Size?) | burst((Size, Size)?)
 
 pub data Editing { target: Target, form: Form, mistake: Field? = none }
 
-pub type Mode = browsing | editing(Editing) | removing(Item)
+pub type Mode =
+  | browsing
+  | editing(Editing)
+  | removing(Item)
+  | rehearsing(Countdown, read_at: Duration)
 
 pub data App {
   // The state is copied for every event, so its large part is shared.
@@ -27,6 +32,8 @@ pub data App {
   camera_index: Size = 0,
   cue_index: Size = 0,
   save_problem: Text? = none,
+  // A rehearsal has reached a cue. Whoever has the terminal rings the bell, and clears this.
+  wants_bell: Bool = false,
 }
 
 pub fn App.new(take plan: Plan) -> App { App { fitted: Frozen.of(FittedPlan.new(plan)) } }

@@ -13,7 +13,7 @@ pub table noun(target: Target) -> Str {
 
 pub fn show(edit app: App) {
   match copy app.mode {
-    :browsing => {}
+    :browsing | :rehearsing(_, _) => {}
     :editing(editing) => form_dialog(edit app, editing)
     :removing(item) => removal_dialog(edit app, item)
   }

@@ -40,6 +40,7 @@ fn run_on_screen(edit state: State) -> ui.Ending {
     ui.run(edit state, (edit draft, edit provider) => with ui.View = edit provider {
       view.show(edit draft.app)
       autosave(edit draft)
+      if replace(edit draft.app.wants_bell, false) { ScreenIo.write("\x07") }
     })
   })
 

@@ -1,4 +1,5 @@
 // These tests run the real main on a simulated machine, where waiting takes no time.
+import tasks
 import extra/tui
 import server/scenarios {
   HostProcess, becomes_true, main_host, read_file, run_command, start_command, write_file,
@@ -75,6 +76,18 @@ test "a file that isn't a valid plan is left alone" with scenarios {
     write_file("plan.json", bad)
     app = start_command("plan.json", has_terminal: true)
     expect app.wait_for_exit(1s) == 1 and read_file("plan.json") == bad
+  })
+}
+
+test "a rehearsal keeps real time, and rings at a cue" with scenarios {
+  scenarios.run(main, autostart: false, () => {
+    app = start()
+    press(app, "xr ", "0:34.0 until")
+    app.type_text(" ")
+    _ = tasks.sleep(9s)
+    expect not app.terminal_output().contains("\x07")
+    _ = tasks.sleep(2s)
+    expect app.terminal_output().count("\x07") == 1
   })
 }
 

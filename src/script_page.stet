@@ -34,7 +34,7 @@ pub fn show(edit app: App) {
   ui.separator()
   if app.selected_cue() is some(cue) { details(cue, cameras[cue.camera]) }
   if ui.is_pressed(:left) { app.step_site(-1) }
-  if ui.is_pressed(:right, help: "site") { app.step_site(1) }
+  if ui.is_pressed(:right, help: "next site") { app.step_site(1) }
 }
 
 fn welcome() {

@@ -41,10 +41,11 @@ fn seconds_field(time: Seconds) -> Text {
   "{(tenths / 10).zero_pad(2)}.{tenths % 10}"
 }
 
+// Rounds up to a tenth of a second.
+pub fn rounded_up(length: Seconds) -> Seconds { Seconds.units(length.units.round_up(100)) }
+
 // Writes a length of time such as 1.5s. It's rounded up to a tenth, so that no delay shows as 0.
-pub fn seconds_text(length: Seconds) -> Text {
-  "{plain_text(Seconds.units(length.units.round_up(100)))}s"
-}
+pub fn seconds_text(length: Seconds) -> Text { "{plain_text(rounded_up(length))}s" }
 
 // Writes an offset from a moment, such as +0 or -2.5.
 pub fn signed_text(offset: Seconds) -> Text {

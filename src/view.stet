@@ -3,6 +3,8 @@ import extra/term_ui as ui
 import extra/tui { Style }
 import ./app { App, Page }
 import ./cameras_page
+import ./countdown { Countdown }
+import ./countdown_page
 import ./dialogs
 import ./example
 import ./plan { Plan }
@@ -11,6 +13,21 @@ import ./sites_page
 import ./styles
 
 pub fn show(edit app: App) {
+  if app.mode is :rehearsing(countdown, read_at) {
+    countdown_page.show(edit app, countdown, read_at)
+  } else {
+    planning_page(edit app)
+  }
+
+  if ui.is_pressed(:char('q'), help: "quit") { ui.quit() }
+  if app.save_problem is some(problem) { ui.label("NOT SAVED: {problem}", style: styles.alarm) }
+
+  // A dialog lists its own keys.
+  if app.mode is :editing(_) | :removing(_) { ui.label("") } else { ui.key_help() }
+  dialogs.show(edit app)
+}
+
+fn planning_page(edit app: App) {
   title_bar(edit app)
   match app.page {
     :script => script_page.show(edit app)
@@ -19,10 +36,9 @@ pub fn show(edit app: App) {
   }
 
   editing_keys(edit app)
-  if ui.is_pressed(:char('q'), help: "quit") { ui.quit() }
-  if app.save_problem is some(problem) { ui.label("NOT SAVED: {problem}", style: styles.alarm) }
-  if app.mode is :browsing { ui.key_help() } else { ui.label("") }
-  dialogs.show(edit app)
+  if app.script() is some(script) and ui.is_pressed(:char('r'), help: "rehearse") {
+    app.mode = :rehearsing(Countdown.new(script), ui.elapsed())
+  }
 }
 
 fn editing_keys(edit app: App) {

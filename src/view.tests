@@ -1,3 +1,5 @@
+import ./helpers { Setup }
+
 const up = "\x1b[A"
 const down = "\x1b[B"
 const escape = "\x1b"
@@ -121,12 +123,57 @@ test "a filter reminder can't be deleted, and the example never replaces a plan"
   expect desk.app.plan().sites.size == 2
 }
 
+fn Desk.wait(edit self, time: Duration) {
+  @session.advance(time)
+  @press("")
+}
+
+test "a rehearsal counts down to each contact, and shows each camera's frame" {
+  var desk = desk_with(example.plan())
+  desk.press("r")
+  expect desk.shows("0:34.0 until the sun disappears") and desk.shows("in 0:18.0 Tele FILTER OFF")
+  desk.wait(19s)
+  expect desk.shows("Tele ● FILTER OFF") and desk.app.wants_bell
+  desk.wait(7300ms)
+  expect desk.shows("Tele ● First diamond, 2 of 12, at 1/1000 buffer 2/16 shot 5/106")
+  desk.wait(8700ms)
+  expect desk.shows("2:03.0 of totality left") and desk.shows("18:27:11.0")
+}
+
+test "a paused rehearsal stands still, and goes on from there" {
+  var desk = desk_with(example.plan())
+  desk.press("r ")
+  desk.wait(1m)
+  expect desk.shows("PAUSED") and desk.shows("0:34.0 until")
+  desk.press(" s")
+  desk.wait(2s)
+  expect desk.shows("0:30.0 until")
+}
+
+test "the filter's reminder outlasts the rehearsal, until it's confirmed" {
+  var desk = desk_with(example.plan())
+  desk.press("r")
+  desk.wait(1h)
+  expect desk.shows("Rehearsal over") and desk.shows("PUT THE FILTER BACK: Tele.")
+  desk.press("\r")
+  expect not desk.shows("PUT THE FILTER BACK")
+  desk.press(escape)
+  expect desk.shows("1/3 ▶ Center line")
+}
+
+test "a rehearsal of any script can be drawn at every step" (setup: Setup, columns: u8) {
+  var desk = desk_with(Plan { sites: [setup.site()], cameras: [setup.camera()] })
+  desk.session.resize((Int(columns), 24))
+  desk.press("r")
+  for _ in 0..30 { desk.wait(2500ms) }
+}
+
 test "no keys or clicks break the screen, at any size" (choices: List<u8>, columns: u8, rows: u8) {
   var desk = desk_with(example.plan())
   for step, choice in choices.first_items(40) {
     if step == 10 { desk.session.resize((Int(columns), Int(rows) / 4)) }
     events = desk.session.active_events()
     desk.session.send_event(events[choice % events.size])
-    desk.press("")
+    desk.wait(3s)
   }
 }

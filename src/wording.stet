@@ -73,15 +73,17 @@ fn fault_label(fault: FilterFault) -> Text {
 
 // What the photographer has to do, in one line.
 pub fn instruction(cue: Cue, camera: Camera) -> Text {
-  match cue.action {
+  work: Text = match cue.action {
     :burst(index, _) => {
       burst = camera.bursts[index]
       repeats = if burst.repeats > 1 { " ×{burst.repeats}" } else { "" }
-      "{burst.exposures_text()}{repeats}, in {seconds_text(cue.end - cue.start)}"
+      "{burst.exposures_text()}{repeats}"
     }
-    :remove_filter(_) => "Take the solar filter off, in {seconds_text(cue.end - cue.start)}"
-    :replace_filter(_) => "Put the solar filter back, in {seconds_text(cue.end - cue.start)}"
+    :remove_filter(_) => "Take the solar filter off"
+    :replace_filter(_) => "Put the solar filter back"
   }
+
+  "{work} (takes {seconds_text(cue.end - cue.start)})"
 }
 
 // A sentence on what became of the cue, and why.
