@@ -2,6 +2,11 @@
 // `lay_out` decides whether each works.
 import ./camera { Body, Burst }
 import ./timeline { Job, Layout, lay_out }
+import ./times { Seconds }
+
+// How many other bursts the search tries moving to make room for one. Without a limit, a refit of
+// a few hundred bursts that may all wait takes minutes.
+const most_neighbors = 8
 
 // The jobs that have been accepted so far, in the order that they're taken.
 pub data Draft { jobs: List<Job>, layout: Layout }
@@ -26,7 +31,7 @@ pub spec fn Draft.extends(self, earlier: Draft, added: Job) -> Bool {
 // Returns a draft with this job too, or none if no place is found for it.
 //
 // Trying every order would take too long. This tries each place in the present order, and then
-// moving any one burst that's in the way.
+// moving one of the bursts that are in the way.
 pub fn Draft.adding(self, job: Job, body: Body, bursts: [Burst]) -> Draft? {
   claim if result is some(next) {
     next.layout.timeline.body == body and next.is_sound(bursts) and next.extends(self, job)
@@ -35,8 +40,8 @@ pub fn Draft.adding(self, job: Job, body: Body, bursts: [Burst]) -> Draft? {
   if not @has_card_room(bursts[job.burst], body) { return none }
   if @inserting(job, body, bursts) is some(next) { return next }
 
-  for at, other in @jobs {
-    if other.deadline <= job.earliest or job.deadline <= other.earliest { continue }
+  for at in @neighbors(job) {
+    other = @jobs[at]
     rest = @removing(at, body, bursts) else continue
     with_job = rest.inserting(job, body, bursts) else continue
     if with_job.inserting(other, body, bursts) is some(next) { return next }
@@ -87,24 +92,39 @@ fn Draft.inserting(self, job: Job, body: Body, bursts: [Burst]) -> Draft? {
   none
 }
 
-// Returns the places that are worth trying. The job first tries waiting its turn, and only then
-// going ahead of bursts that would have begun before it.
+// Returns the positions of the nearest jobs that could be in this one's way.
+fn Draft.neighbors(self, job: Job) -> List<Size> {
+  slots = @layout.slots
+  var near = List<Size>()
+  for at, slot in slots {
+    if slot.job.earliest < job.deadline and job.earliest < slot.job.deadline { near.push(at) }
+  }
+
+  near.sort_by(at => (slots[at].opens - job.earliest).abs())
+  near.truncate(most_neighbors)
+  near
+}
+
+// Returns the places that would have time for the job if the buffer never filled. It first tries
+// waiting its turn, and only then going ahead of bursts that would have begun before it.
 fn Draft.places_for(self, job: Job, body: Body, bursts: [Burst]) -> List<Size> {
   slots = @layout.slots
   length = bursts[job.burst].length(body)
-  turn = slots.count(slot => slot.opens <= job.earliest)
   var places = List<Size>()
-  if job.earliest + length > job.deadline { return places }
 
-  for place in turn..=slots.size {
-    if place > 0 and slots[place - 1].closes + length > job.deadline { break }
-    places.push(place)
+  // Whatever comes before the place in hand has to close by this time, for the rest to fit.
+  var close_by: Seconds? = none
+  for place in reverse 0..=slots.size {
+    if slots.get(place) is some(next) {
+      latest_close = min(next.job.deadline, close_by else next.job.deadline)
+      close_by = latest_close - bursts[next.job.burst].length(body) - body.frame_gap
+    }
+
+    free_at = slots.get(place - 1).map(previous => previous.closes + body.frame_gap)
+    closes = max(job.earliest, free_at else job.earliest) + length
+    if closes <= job.deadline and closes <= (close_by else closes) { places.push(place) }
   }
 
-  for place in reverse 0..turn {
-    if job.earliest + length > slots[place].job.deadline { break }
-    places.push(place)
-  }
-
-  places
+  turn = slots.count(slot => slot.opens <= job.earliest)
+  places.sorted_by(place => (place < turn, (place - turn).abs()))
 }

@@ -1,5 +1,4 @@
-import ./helpers { burst, quick_body }
-import ./times { Seconds }
+import ./helpers { Setup, burst, quick_body, whole }
 
 // Adds bursts that are each given as (frames, earliest, deadline), and returns their order.
 fn order_of(wishes: [(Int, Seconds, Seconds)]) -> List<Size>? {
@@ -31,4 +30,25 @@ test "no burst is pushed past its deadline" { expect order_of([(5, 0, 5), (5, 1,
 test "a patient burst gives up its place in the order" {
   // The third has to come before the second, and then the first only fits after both.
   expect order_of([(5, 0, 30), (5, 4, 11), (5, 0, 5)]) == [2, 1, 0]
+}
+
+test "no place that would work is passed over" (setup: Setup) {
+  camera = setup.camera()
+  var draft = Draft.empty(camera.body)
+  for index, wish in camera.bursts {
+    job = Job {
+      burst: index,
+      earliest: wish.offset,
+      deadline: wish.offset + whole(wish.repeats) + wish.may_wait,
+    }
+
+    places = draft.places_for(job, camera.body, camera.bursts)
+    for place in 0..=draft.jobs.size {
+      var jobs = copy draft.jobs
+      jobs.insert(place, job)
+      expect places.has(place) or lay_out(camera.body, camera.bursts, jobs) is none
+    }
+
+    if draft.adding(job, camera.body, camera.bursts) is some(next) { draft = next }
+  }
 }

@@ -1,0 +1,81 @@
+#!/usr/bin/env python3
+"""Opens, edits and rehearses a plan far larger than any expedition's, in the built program."""
+import fcntl
+import json
+import os
+import pty
+import random
+import select
+import struct
+import subprocess
+import termios
+import time
+
+random.seed(1)
+
+
+def burst(number, may_wait):
+    return {
+        "name": f"Burst {number}",
+        "anchor": "middle",
+        "offset": random.randint(-200, 200),
+        "exposures": ["1/500", "1/30", "0.5"],
+        "repeats": random.randint(1, 5),
+        "light": "totality",
+        "priority": "required" if number % 10 == 0 else {"optional": random.randint(1, 9)},
+        "may_wait": may_wait,
+    }
+
+
+def camera(write_speed, may_wait):
+    return {
+        "name": f"W{write_speed}/{may_wait}",
+        "body": {
+            "frame_mb": 40,
+            "buffer_mb": 800,
+            "card_gb": 512,
+            "write_mb_per_second": write_speed,
+            "frame_gap": 0.1,
+        },
+        "filter": {"off_at": -15, "on_at": 10, "change_time": 3, "bare_sun_limit": 20},
+        "bursts": [burst(number, may_wait) for number in range(200)],
+    }
+
+
+# Every camera is overbooked. Bursts that may wait for all of totality are the slowest to fit.
+sites = [{"name": f"Site {n}", "begins": 60000, "totality": 400 - 30 * n} for n in range(10)]
+cameras = [camera(speed, may_wait) for speed in (40, 200) for may_wait in (5, 400)]
+with open("plan.json", "w") as file:
+    json.dump({"sites": sites, "cameras": cameras}, file)
+
+keyboard, terminal = pty.openpty()
+fcntl.ioctl(terminal, termios.TIOCSWINSZ, struct.pack("4H", 24, 80, 0, 0))
+program = subprocess.Popen([os.environ["PROGRAM"], "plan.json"], stdin=terminal, stdout=terminal)
+os.close(terminal)
+
+
+def press(keys, expected):
+    os.write(keyboard, keys)
+    output, give_up = b"", time.monotonic() + 40
+    while expected not in output:
+        assert time.monotonic() < give_up, f"it didn't show {expected}"
+        if select.select([keyboard], [], [], 1)[0]:
+            output += os.read(keyboard, 65536)
+
+
+try:
+    press(b"", b"rehearse")
+    press(b"2d", b"Delete")
+    press(b"yr", b"Rehearsal")
+    os.write(keyboard, b"q")
+    try:
+        while os.read(keyboard, 65536):
+            pass
+    except OSError:
+        pass  # On Linux, this is how a read says that the program has closed the terminal.
+    assert program.wait() == 0
+finally:
+    program.kill()
+
+with open("plan.json") as file:
+    assert json.load(file) == {"sites": sites[1:], "cameras": cameras}
