@@ -81,8 +81,27 @@ pub fn fit_required(camera: Camera, site: Site) -> Draft {
   claim is_fitted(result, camera, site)
   claim every job in result.jobs { camera.bursts[job.burst].is_required() }
 
+  by_urgency = required_by_urgency(camera, site)
+  draft = fit_in_turn(by_urgency, camera, site)
+  if draft.jobs.size == by_urgency.size { return draft }
+
+  // Those that were shut out may fit if they go first, at the cost of making others late.
+  shut_out_first = by_urgency.sorted_by(index => draft.jobs.any(job => job.burst == index))
+  second_try = fit_in_turn(shut_out_first, camera, site)
+  if second_try.jobs.size > draft.jobs.size { second_try } else { draft }
+}
+
+// Adds as many of these required bursts as it can on time, and then the others late.
+fn fit_in_turn(required: [Size], camera: Camera, site: Site) -> Draft {
+  proved require every index in required {
+    index < camera.bursts.size and camera.bursts[index].is_required()
+  }
+
+  claim is_fitted(result, camera, site)
+  claim every job in result.jobs { camera.bursts[job.burst].is_required() }
+
   var draft = Draft.empty(camera.body), left_over = List<Size>()
-  for index in required_by_urgency(camera, site) {
+  for index in required {
     if not add_on_time(edit draft, camera, site, index) { left_over.push(index) }
   }
 

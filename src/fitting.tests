@@ -58,6 +58,11 @@ test "required bursts that overlap are both taken, and nothing makes the late on
   expect kept(bursts) == "A 0, B 5"
 }
 
+test "a required burst isn't shut out just so that another can be on time" {
+  ring = Burst { ..burst("Ring", :end, -6, 5, :required), light: :filter_off }
+  expect kept([ring, burst("Last", :end, -4, 4, :required)]) == "Last 116, Ring 120"
+}
+
 test "a burst waits for its light if it may" {
   ring = Burst { ..burst("Ring", :beginning, -14, 2), light: :filter_off }
   expect kept([ring]) == ""

@@ -1,4 +1,6 @@
+import ./camera { Camera }
 import ./helpers { Setup }
+import ./site { Site }
 
 const up = "\x1b[A"
 const down = "\x1b[B"
@@ -166,6 +168,18 @@ test "a rehearsal of any script can be drawn at every step" (setup: Setup, colum
   desk.session.resize((Int(columns), 24))
   desk.press("r")
   for _ in 0..30 { desk.wait(2500ms) }
+}
+
+test "any plan that the file can hold can be fitted, shown and rehearsed" (
+  site: Site,
+  camera: Camera,
+) {
+  few_bursts = Camera { ..camera, bursts: copy camera.bursts.first_items(3) }
+  var desk = desk_with(Plan { sites: [site], cameras: [few_bursts] })
+  for keys in [down, down, "2", "3", "r", right, right, right] {
+    desk.press(keys)
+    desk.wait(4s)
+  }
 }
 
 test "no keys or clicks break the screen, at any size" (choices: List<u8>, columns: u8, rows: u8) {
