@@ -1,5 +1,5 @@
 // The script for one site: everything that all the cameras do there, in order of time.
-import ./camera { Camera, Filter }
+import ./camera { Burst, Camera, Filter }
 import ./fitting
 import ./light { FilterFault }
 import ./ordering { Draft }
@@ -50,13 +50,40 @@ spec fn has_reminder(cues: [Cue], at: Size, camera: Camera, site: Site) -> Bool 
   if camera.filter is some(filter) { cues.has(replacement_cue(at, filter, site)) } else { true }
 }
 
+spec fn is_row_for(cue: Cue, at: Size, index: Size, burst: Burst) -> Bool {
+  cue.camera == at
+    and cue.action is :burst(listed, outcome)
+    and listed == index
+    and not (burst.is_required() and outcome is :dropped(_))
+}
+
+spec fn lists_bursts(cues: [Cue], at: Size, camera: Camera) -> Bool {
+  every index, burst in camera.bursts {
+    any cue in cues { is_row_for(cue, at, index, burst) }
+  }
+}
+
 pub fn Script.new(cameras: [Camera], site: Site) -> Script {
   // Every filter has its reminder, at a time that the bursts have no say in.
   claim every at, camera in cameras { has_reminder(result.cues, at, camera, site) }
 
+  // Every burst has a row, and a required one's never says that it's dropped.
+  claim every at, camera in cameras { lists_bursts(result.cues, at, camera) }
+
+  // The shots are those that were fitted to this site.
+  claim result.site == site and result.timelines.size == cameras.size
+  claim every at, camera in cameras {
+    result.timelines[at] == fitting.fit(camera, site).layout.timeline
+  }
+
   var cues = List<Cue>(), timelines = List<Timeline>()
   for at, camera in cameras {
     invariant every done in 0..at { has_reminder(cues, done, cameras[done], site) }
+    invariant every done in 0..at { lists_bursts(cues, done, cameras[done]) }
+    invariant timelines.size == at
+    invariant every done in 0..at {
+      timelines[done] == fitting.fit(cameras[done], site).layout.timeline
+    }
 
     if camera.filter is some(filter) {
       cues.push(removal_cue(at, filter))
@@ -88,6 +115,9 @@ fn replacement_cue(camera: Size, filter: Filter, site: Site) -> Cue {
 }
 
 fn burst_cues(at: Size, camera: Camera, draft: Draft, site: Site) -> List<Cue> {
+  claim result.size == camera.bursts.size
+  claim every index, burst in camera.bursts { is_row_for(result[index], at, index, burst) }
+
   List.filled_by(camera.bursts.size, index => {
     burst = camera.bursts[index]
     outcome = outcome_of(index, draft, camera, site)
