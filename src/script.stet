@@ -81,9 +81,6 @@ pub fn Script.new(cameras: [Camera], site: Site) -> Script {
     invariant every done in 0..at { has_reminder(cues, done, cameras[done], site) }
     invariant every done in 0..at { lists_bursts(cues, done, cameras[done]) }
     invariant timelines.size == at
-    invariant every done in 0..at {
-      timelines[done] == fitting.fit(cameras[done], site).layout.timeline
-    }
 
     if camera.filter is some(filter) {
       cues.push(removal_cue(at, filter))

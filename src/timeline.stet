@@ -106,10 +106,13 @@ pub fn lay_out(body: Body, bursts: [Burst], jobs: [Job]) -> Layout? {
   var timeline = Timeline { body, shots: [] }, slots = List<Slot>()
   for done, job in jobs {
     invariant timeline.body == body and slots.size == done
+
+    // The layout so far carries out the jobs so far, and a later burst only adds shots after it.
     invariant every at, slot in slots {
       slot.job == jobs[at] and is_whole(slot, timeline.shots, bursts)
     }
 
+    // No shot comes from anywhere else.
     invariant every shot in timeline.shots { jobs.has(shot.job) and keeps_to_job(shot, bursts) }
 
     slots.push(try timeline.shoot_burst(job, bursts))
@@ -135,7 +138,6 @@ fn Timeline.shoot_burst(edit self, job: Job, bursts: [Burst]) -> Slot? {
 
   var buffer_wait: Seconds = 0
   for frame in 0..burst.frame_count() {
-    invariant @body == old @body
     invariant @shots.size == first_shot + frame and @shots[..first_shot] == old @shots
     invariant every at in first_shot..@shots.size {
       @shots[at].job == job
