@@ -58,6 +58,19 @@ test "required bursts that overlap are both taken, and nothing makes the late on
   expect kept(bursts) == "A 0, B 5"
 }
 
+test "an optional burst doesn't make a late one later, even if that one has been moved up" {
+  body = Body { ..quick_body, frame_mb: 30, buffer_mb: 90, write_mb_per_second: 20 }
+  required = [
+    burst("A", :beginning, 15, 8, :required),
+    burst("B", :beginning, 15, 6, :required, may_wait: 11),
+    burst("C", :beginning, 12, 9, :required, may_wait: 29),
+    burst("D", :beginning, 3, 9, :required, may_wait: 1),
+  ]
+
+  optional = burst("E", :beginning, 4, 1, may_wait: 11)
+  expect kept(required + [optional], 56, body) == kept(required, 56, body)
+}
+
 test "a required burst isn't shut out just so that another can be on time" {
   ring = Burst { ..burst("Ring", :end, -6, 5, :required), light: :filter_off }
   expect kept([ring, burst("Last", :end, -4, 4, :required)]) == "Last 116, Ring 120"
