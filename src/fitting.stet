@@ -4,12 +4,17 @@ import ./camera { Burst, Camera }
 import ./light { due, is_lit, lit_period }
 import ./ordering { Draft }
 import ./site { Site }
-import ./timeline { Job, Shot }
+import ./timeline { Job, Shot, Slot }
 import ./times { Seconds }
 
 // When the burst would finish if nothing held it up.
 pub fn planned_end(burst: Burst, camera: Camera, site: Site) -> Seconds {
   due(burst, site) + burst.length(camera.body)
+}
+
+// A burst that finishes after this is late.
+pub fn allowed_end(burst: Burst, camera: Camera, site: Site) -> Seconds {
+  planned_end(burst, camera, site) + burst.may_wait
 }
 
 // Returns the times between which the burst is in its light and on time. They may leave no room.
@@ -19,7 +24,7 @@ fn on_time_job(camera: Camera, site: Site, index: Size) -> Job? {
   Job {
     burst: index,
     earliest: max(lit.start, due(burst, site)),
-    deadline: min(lit.end, planned_end(burst, camera, site) + burst.may_wait),
+    deadline: min(lit.end, allowed_end(burst, camera, site)),
   }
 }
 
@@ -109,6 +114,14 @@ fn fit_in_turn(required: [Size], camera: Camera, site: Site) -> Draft {
   draft
 }
 
+// Both slots are for the same burst, and the first is within its wait or no later than the other.
+spec fn is_no_worse(slot: Slot, other: Slot, camera: Camera, site: Site) -> Bool {
+  burst = camera.bursts.get(other.job.burst) else return false
+  moment = site.time_of(burst.anchor) + burst.offset
+  slot.job.burst == other.job.burst
+    and slot.closes <= max(other.closes, moment + burst.length(camera.body) + burst.may_wait)
+}
+
 pub fn fit(camera: Camera, site: Site) -> Draft {
   claim result.layout.timeline.body == camera.body and result.is_sound(camera.bursts)
 
@@ -120,16 +133,20 @@ pub fn fit(camera: Camera, site: Site) -> Draft {
   // No optional burst costs a required one its place, or moves its deadline.
   claim every job in fit_required(camera, site).jobs { result.jobs.has(job) }
 
+  // Nor does one make a required burst late, or a late one later.
+  claim every alone in fit_required(camera, site).layout.slots {
+    any slot in result.layout.slots { is_no_worse(slot, alone, camera, site) }
+  }
+
   var draft = fit_required(camera, site)
   for index in optional_by_value(camera) { _ = add_on_time(edit draft, camera, site, index) }
   draft
 }
 
 fn required_by_urgency(camera: Camera, site: Site) -> List<Size> {
-  positions(camera).filter(index => camera.bursts[index].is_required()).sorted_by(index => {
-    burst = camera.bursts[index]
-    planned_end(burst, camera, site) + burst.may_wait
-  })
+  positions(camera)
+    .filter(index => camera.bursts[index].is_required())
+    .sorted_by(index => allowed_end(camera.bursts[index], camera, site))
 }
 
 // Of two that are valued the same, the one that was entered first comes first.
