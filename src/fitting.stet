@@ -114,11 +114,30 @@ fn fit_in_turn(required: [Size], camera: Camera, site: Site) -> Draft {
   draft
 }
 
-// Both slots are for the same burst, and the first is within its wait or no later than the other.
+// The slot's job, with no time to spare but what's left of the burst's own wait.
+fn tight_job(slot: Slot, camera: Camera, site: Site) -> Job {
+  limit = max(slot.closes, allowed_end(camera.bursts[slot.job.burst], camera, site))
+  Job { ..slot.job, deadline: min(slot.job.deadline, limit) }
+}
+
+// Brings deadlines forward, so that nothing that's added afterward can add to any lateness.
+fn without_slack(draft: Draft, camera: Camera, site: Site) -> Draft {
+  proved require is_fitted(draft, camera, site)
+  claim is_fitted(result, camera, site)
+  claim every slot in draft.layout.slots { result.jobs.has(tight_job(slot, camera, site)) }
+
+  jobs = draft.layout.slots.map(slot => tight_job(slot, camera, site))
+  Draft.of(jobs, camera.body, camera.bursts) else panic("the same order gives the same times")
+}
+
+// Both slots are for the same burst. The first keeps to the other's times, and is within its wait
+// or no later than the other.
 spec fn is_no_worse(slot: Slot, other: Slot, camera: Camera, site: Site) -> Bool {
   burst = camera.bursts.get(other.job.burst) else return false
   moment = site.time_of(burst.anchor) + burst.offset
   slot.job.burst == other.job.burst
+    and other.job.earliest <= slot.opens
+    and slot.closes <= other.job.deadline
     and slot.closes <= max(other.closes, moment + burst.length(camera.body) + burst.may_wait)
 }
 
@@ -130,16 +149,30 @@ pub fn fit(camera: Camera, site: Site) -> Draft {
     suits(camera.bursts[shot.job.burst], camera, site, shot.opens, shot.closes)
   }
 
-  // No optional burst costs a required one its place, or moves its deadline.
-  claim every job in fit_required(camera, site).jobs { result.jobs.has(job) }
-
-  // Nor does one make a required burst late, or a late one later.
+  // No optional burst costs a required one its place, makes it late, or makes a late one later.
   claim every alone in fit_required(camera, site).layout.slots {
     any slot in result.layout.slots { is_no_worse(slot, alone, camera, site) }
   }
 
-  var draft = fit_required(camera, site)
-  for index in optional_by_value(camera) { _ = add_on_time(edit draft, camera, site, index) }
+  required = fit_required(camera, site)
+  var draft = without_slack(required, camera, site)
+  for index in optional_by_value(camera) {
+    invariant is_fitted(draft, camera, site)
+    invariant every alone in required.layout.slots {
+      draft.jobs.has(tight_job(alone, camera, site))
+    }
+
+    _ = add_on_time(edit draft, camera, site, index)
+  }
+
+  prove every slot in draft.layout.slots {
+    slot.job.earliest <= slot.opens and slot.closes <= slot.job.deadline
+  }
+
+  prove every job in draft.jobs {
+    any slot in draft.layout.slots { slot.job == job }
+  }
+
   draft
 }
 
