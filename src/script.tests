@@ -1,4 +1,8 @@
+import ./camera { Body, Offset, Repeats, Wait }
 import ./helpers { Setup, burst, filter, quick_body, site_with }
+import ./site { Name, Totality }
+import ./times { plain_text }
+import ./wording
 
 fn cameras() -> List<Camera> {
   bursts = [burst("Corona", :beginning, 0, 30), burst("Last", :end, -10, 10, :required)]
@@ -37,4 +41,99 @@ test "every burst has one row, and every filter that comes off goes back on" (se
 
   reminders = cues.filter(cue => cue.action is :replace_filter(_))
   expect reminders.size == cues.count(cue => cue.action is :remove_filter(_))
+}
+
+const roomy_body = Body {
+  frame_mb: 30,
+  buffer_mb: 600,
+  card_gb: 64,
+  write_mb_per_second: 60,
+  frame_gap: 0,
+}
+
+fn required(name: Name, offset: Offset, frames: Repeats, may_wait: Wait) -> Burst {
+  burst(name, :beginning, offset, frames, :required, may_wait)
+}
+
+// Returns each row's name, start and status, and then the site's summary.
+fn rows(bursts: [Burst], totality: Totality, body: Body = roomy_body) -> List<Text> {
+  camera = Camera { name: "Tele", body, bursts }
+  script = Script.new([camera], site_with(totality))
+  var lines = script.cues.map(cue => {
+    start = if cue.is_scheduled() { plain_text(cue.start) } else { "--" }
+    "{wording.title(cue, camera)} {start} {wording.status(cue)}"
+  })
+
+  lines.push(wording.summary(script.total_tally()))
+  lines
+}
+
+fn crowded() -> List<Burst> {
+  [required("A", 10, 7, 20), required("B", 14, 10, 0), required("C", 28, 10, 0)]
+}
+
+test "a required burst isn't left out so that another can be on time" {
+  expect rows(crowded(), 40)
+    == ["A 10 ok", "B 17 LATE: overlap", "C 28 ok", "FAILS: 27 shots, 1 problem"]
+}
+
+test "optional bursts are fitted around the order that takes every required one" {
+  optional = [
+    burst("D", :beginning, 17, 5, :optional(9)),
+    burst("E", :beginning, 0, 5, :optional(1)),
+  ]
+  expect rows(crowded() + optional, 40) == [
+    "E 0 ok",
+    "A 10 ok",
+    "B 17 LATE: overlap",
+    "D -- dropped: overlap",
+    "C 28 ok",
+    "FAILS: 32 shots, 1 burst dropped, 1 problem",
+  ]
+}
+
+test "no burst is made late for one that no order can take" {
+  expect rows(crowded(), 36)
+    == ["B 14 ok", "A 24 +14s overlap", "C -- BLOCKED: sun is out", "FAILS: 17 shots, 1 problem"]
+}
+
+test "two required bursts are late if that makes room for all four" {
+  bursts = [
+    required("A", 5, 10, 0),
+    required("B", 10, 6, 0),
+    required("C", 18, 8, 20),
+    required("D", 27, 8, 0),
+  ]
+  expect rows(bursts, 40) == [
+    "A 5 ok",
+    "B 15 LATE: overlap",
+    "C 21 +3s overlap",
+    "D 29 LATE: overlap",
+    "FAILS: 32 shots, 2 problems",
+  ]
+}
+
+test "of the orders that take every required burst, the least late is used" {
+  bursts = [
+    required("A", 27, 3, 0),
+    required("B", 19, 8, 10),
+    required("C", 5, 10, 20),
+    required("D", 12, 9, 2),
+  ]
+  expect rows(bursts, each(40, 60)) == [
+    "C 5 ok",
+    "D 15 LATE: overlap",
+    "A 27 ok",
+    "B 30 LATE: overlap",
+    "FAILS: 30 shots, 2 problems",
+  ]
+}
+
+test "the least late order still waits for room in the buffer" {
+  expect rows(crowded(), 50, Body { ..roomy_body, buffer_mb: 90, write_mb_per_second: 20 }) == [
+    "A 10 +1s buffer full",
+    "B 18.5 LATE: buffer full",
+    "C 33.5 LATE: buffer full",
+    "FAILS: 27 shots, 2 problems",
+  ]
 }
