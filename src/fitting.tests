@@ -1,6 +1,9 @@
-import ./camera { Body }
-import ./helpers { burst, filter, Setup, quick_body, site_with, slow_body, whole }
-import ./site { Totality }
+import random
+import ./camera { Amount, Body, Light }
+import ./every_order
+import ./exposure { Exposure }
+import ./helpers { burst, Few, filter, Setup, quick_body, site_with, slow_body, whole }
+import ./site { Anchor, Totality }
 
 // Returns each burst that's kept, with the time at which it begins.
 fn kept(bursts: [Burst], totality: Totality = 120, body: Body = quick_body) -> Text {
@@ -146,4 +149,64 @@ test "taking away less valued bursts never changes which others are kept" (setup
     kept_alone = fit(smaller, setup.site()).jobs.map(job => better[job.burst])
     expect kept_alone.sorted() == better.filter(index => all_jobs.any(job => job.burst == index))
   }
+}
+
+// Expects as many required bursts as any order takes, and the least lateness of those that do.
+fn expect_no_order_is_better(camera: Camera, site: Site) {
+  var taken = 0, lateness: Seconds = 0
+  for slot in fit(camera, site).layout.slots {
+    wish = camera.bursts[slot.job.burst]
+    if wish.is_required() {
+      taken += 1
+      lateness += every_order.lateness(wish, camera, site, slot.closes)
+    }
+  }
+
+  expect (taken, lateness) == every_order.best(camera, site)
+}
+
+test "no order does better, whatever the light, the buffer and the card" (setup: Setup) {
+  var camera = setup.camera()
+  for index, edit wish in camera.bursts {
+    wish.priority = if index < 6 { :required } else { :optional(5) }
+  }
+
+  expect_no_order_is_better(camera, setup.site())
+}
+
+// Returns a camera whose bursts compete for about a minute, at times that aren't whole seconds.
+fn crowded_camera(seed: u64, required_count: Int) -> Camera {
+  var rng = random.new(seed)
+  body = Body {
+    frame_mb: 30,
+    buffer_mb: Amount.units(30_000 + rng.below(200_000)),
+    card_gb: Amount.units(600 + rng.below(3000)),
+    write_mb_per_second: Amount.units(15_000 + rng.below(60_000)),
+    frame_gap: Seconds.units(rng.below(3) * 150),
+  }
+
+  bursts = List.filled_by(required_count + 3, index => Burst {
+    name: "Wish",
+    anchor: [Anchor.beginning, :middle][rng.below(2)],
+    offset: Seconds.units(rng.below(25_000) - 5000),
+    exposures: List.filled_by(
+      1 + rng.below(2),
+      _ => Exposure.seconds(Seconds.units(1 + rng.below(2000))),
+    ),
+    repeats: 1 + rng.below(5),
+    light: if rng.below(5) == 0 { Light.filter_off } else { :totality },
+    priority: if index < required_count { :required } else { :optional(1 + rng.below(9)) },
+    may_wait: Seconds.units(rng.below(2) * rng.below(25_000)),
+  })
+
+  Camera { name: "Tele", body, filter, bursts }
+}
+
+test "no order does better on a crowded script" (seed: u64, required_count: Few) {
+  expect_no_order_is_better(crowded_camera(seed, required_count), site_with(36))
+}
+
+test "no order does better with seven or eight required bursts" {
+  set_time_limit(120s)
+  expect_no_order_is_better(crowded_camera(u64(each(0..8)), each(7, 8)), site_with(each(40, 60)))
 }

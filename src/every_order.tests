@@ -1,0 +1,55 @@
+// A slow model of the best that a camera can do with its required bursts. It plays every order of
+// every choice of them, a frame at a time, and shares none of the fit's search or timing.
+import ./camera { Burst, Camera }
+import ./light { due, lit_period }
+import ./site { Site }
+import ./times { Seconds }
+
+data Frame { closes: Seconds, stored: Seconds }
+
+// Returns the most bursts that any order takes, and the least lateness of those that take as many.
+pub fn best(camera: Camera, site: Site) -> (Int, Seconds) {
+  best_after([], camera.bursts.filter(burst => burst.is_required()), camera, site)
+}
+
+pub fn lateness(burst: Burst, camera: Camera, site: Site, finish: Seconds) -> Seconds {
+  max(finish - due(burst, site) - burst.length(camera.body) - burst.may_wait, 0)
+}
+
+fn best_after(earlier: [Frame], waiting: [Burst], camera: Camera, site: Site) -> (Int, Seconds) {
+  var most = 0, least: Seconds = 0
+  for at, burst in waiting {
+    frames = with_burst(earlier, burst, camera, site) else continue
+    var others = copy waiting
+    _ = others.remove(at)
+    (others_taken, others_lateness) = best_after(frames, others, camera, site)
+    taken = others_taken + 1
+    total = others_lateness + lateness(burst, camera, site, frames[frames.size - 1].closes)
+    if taken > most or taken == most and total < least { (most, least) = (taken, total) }
+  }
+
+  (most, least)
+}
+
+// Returns none if the burst would outlast its light, or overfill the card.
+fn with_burst(earlier: [Frame], burst: Burst, camera: Camera, site: Site) -> List<Frame>? {
+  body = camera.body
+  lit = try lit_period(burst, camera.filter, site)
+  var frames = copy earlier
+  for _ in 0..burst.repeats {
+    for exposure in burst.exposures {
+      var opens = max(due(burst, site), lit.start)
+      if frames.last() is some(last) { opens = max(opens, last.closes + body.frame_gap) }
+      if frames.get(frames.size - body.buffer_frames()) is some(oldest) {
+        opens = max(opens, oldest.stored)
+      }
+
+      closes = opens + exposure.length()
+      stored = max(closes, frames.last()?.stored else closes) + body.write_time()
+      frames.push(Frame { closes, stored })
+      if closes > lit.end or frames.size > body.card_frames() { return none }
+    }
+  }
+
+  frames
+}
