@@ -1,9 +1,9 @@
-import random
-import ./camera { Amount, Body, Light }
+import ./camera { Body }
 import ./every_order
-import ./exposure { Exposure }
-import ./helpers { burst, Few, filter, Setup, quick_body, site_with, slow_body, whole }
-import ./site { Anchor, Totality }
+import ./helpers {
+  burst, crowded_camera, Few, filter, Setup, quick_body, site_with, slow_body, whole,
+}
+import ./site { Totality }
 
 // Returns each burst that's kept, with the time at which it begins.
 fn kept(bursts: [Burst], totality: Totality = 120, body: Body = quick_body) -> Text {
@@ -172,34 +172,6 @@ test "no order does better, whatever the light, the buffer and the card" (setup:
   }
 
   expect_no_order_is_better(camera, setup.site())
-}
-
-// Returns a camera whose bursts compete for about a minute, at times that aren't whole seconds.
-fn crowded_camera(seed: u64, required_count: Int) -> Camera {
-  var rng = random.new(seed)
-  body = Body {
-    frame_mb: 30,
-    buffer_mb: Amount.units(30_000 + rng.below(200_000)),
-    card_gb: Amount.units(600 + rng.below(3000)),
-    write_mb_per_second: Amount.units(15_000 + rng.below(60_000)),
-    frame_gap: Seconds.units(rng.below(3) * 150),
-  }
-
-  bursts = List.filled_by(required_count + 3, index => Burst {
-    name: "Wish",
-    anchor: [Anchor.beginning, :middle][rng.below(2)],
-    offset: Seconds.units(rng.below(25_000) - 5000),
-    exposures: List.filled_by(
-      1 + rng.below(2),
-      _ => Exposure.seconds(Seconds.units(1 + rng.below(2000))),
-    ),
-    repeats: 1 + rng.below(5),
-    light: if rng.below(5) == 0 { Light.filter_off } else { :totality },
-    priority: if index < required_count { :required } else { :optional(1 + rng.below(9)) },
-    may_wait: Seconds.units(rng.below(2) * rng.below(25_000)),
-  })
-
-  Camera { name: "Tele", body, filter, bursts }
 }
 
 test "no order does better on a crowded script" (seed: u64, required_count: Few) {

@@ -1,5 +1,7 @@
 // Cameras and bursts with round numbers, for the other tests.
+import random
 import ./camera { Amount, Body, Burst, Camera, Filter, Light, Offset, Priority, Repeats, Wait }
+import ./exposure { Exposure }
 import ./site { Anchor, Name, Site, Totality }
 import ./times { Seconds }
 
@@ -85,6 +87,34 @@ pub fn Setup.camera(self) -> Camera {
 
   fitted = @filter.map(((off, on)) => Filter { ..filter, off_at: whole(off), on_at: whole(on) })
   Camera { name: "Tele", body, filter: fitted, bursts }
+}
+
+// Returns a camera whose bursts compete for about a minute, at times that aren't whole seconds.
+pub fn crowded_camera(seed: u64, required_count: Int) -> Camera {
+  var rng = random.new(seed)
+  body = Body {
+    frame_mb: 30,
+    buffer_mb: Amount.units(30_000 + rng.below(200_000)),
+    card_gb: Amount.units(600 + rng.below(3000)),
+    write_mb_per_second: Amount.units(15_000 + rng.below(60_000)),
+    frame_gap: Seconds.units(rng.below(3) * 150),
+  }
+
+  bursts = List.filled_by(required_count + 3, index => Burst {
+    name: "Wish",
+    anchor: [Anchor.beginning, :middle][rng.below(2)],
+    offset: Seconds.units(rng.below(25_000) - 5000),
+    exposures: List.filled_by(
+      1 + rng.below(2),
+      _ => Exposure.seconds(Seconds.units(1 + rng.below(2000))),
+    ),
+    repeats: 1 + rng.below(5),
+    light: if rng.below(5) == 0 { Light.filter_off } else { :totality },
+    priority: if index < required_count { :required } else { :optional(1 + rng.below(9)) },
+    may_wait: Seconds.units(rng.below(2) * rng.below(25_000)),
+  })
+
+  Camera { name: "Tele", body, filter, bursts }
 }
 
 pub fn whole(seconds: Int) -> Seconds { Seconds.units(seconds * 1000) }
