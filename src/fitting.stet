@@ -1,5 +1,6 @@
 // Fits one camera's bursts to a site. The required ones go in first, and then the others from the
 // most valued down. Once a burst is in, it stays in.
+import ./best_order { Candidate, Score }
 import ./camera { Burst, Camera }
 import ./light { due, is_lit, lit_period }
 import ./ordering { Draft }
@@ -81,8 +82,47 @@ fn add_late(edit draft: Draft, camera: Camera, site: Site, index: Size) {
   draft = late
 }
 
-// Fits the required bursts as if the camera had no others.
+// Returns whether the camera has few enough required bursts for every order to be considered.
+pub fn is_exact(camera: Camera) -> Bool {
+  camera.bursts.count(burst => burst.is_required()) <= best_order.most_bursts
+}
+
+// Fits the required bursts as if the camera had no others. The quick fit stands unless an order is
+// found that beats it.
 pub fn fit_required(camera: Camera, site: Site) -> Draft {
+  claim is_fitted(result, camera, site)
+  claim every job in result.jobs { camera.bursts[job.burst].is_required() }
+
+  quick = fit_quickly(camera, site)
+  if not is_exact(camera) { return quick }
+
+  candidates = required_by_urgency(camera, site).filter_map(index => candidate(camera, site, index))
+  best = best_order.search(candidates, camera.body, camera.bursts)
+  if not best.score().beats(score(quick, camera, site)) { return quick }
+
+  jobs = best.positions.map(at => candidates[at].job)
+  Draft.of(jobs, camera.body, camera.bursts) else panic("the search's times are the timeline's")
+}
+
+// Returns none if the burst is too long for its light or for the card, even with no others.
+fn candidate(camera: Camera, site: Site, index: Size) -> Candidate? {
+  burst = camera.bursts[index]
+  job = try last_chance(camera, site, index)
+  if job.earliest + burst.length(camera.body) > job.deadline { return none }
+  if burst.frame_count() > camera.body.card_frames() { return none }
+  Candidate { job, allowed_end: allowed_end(burst, camera, site) }
+}
+
+fn score(draft: Draft, camera: Camera, site: Site) -> Score {
+  lateness = draft.layout.slots.sum(slot => {
+    max(slot.closes - allowed_end(camera.bursts[slot.job.burst], camera, site), 0)
+  })
+
+  Score { taken: draft.jobs.size, lateness }
+}
+
+// Fits any number of required bursts, but may miss an order that takes more or is less late.
+fn fit_quickly(camera: Camera, site: Site) -> Draft {
   claim is_fitted(result, camera, site)
   claim every job in result.jobs { camera.bursts[job.burst].is_required() }
 
@@ -141,6 +181,20 @@ spec fn is_no_worse(slot: Slot, other: Slot, camera: Camera, site: Site) -> Bool
     and slot.closes <= max(other.closes, moment + burst.length(camera.body) + burst.may_wait)
 }
 
+proof fn tight_job_is_no_worse(alone: Slot, draft: Draft, camera: Camera, site: Site) {
+  require draft.is_sound(camera.bursts) and alone.job.burst < camera.bursts.size
+  require draft.jobs.has(tight_job(alone, camera, site))
+  claim any slot in draft.layout.slots { is_no_worse(slot, alone, camera, site) }
+
+  prove every slot in draft.layout.slots {
+    slot.job.earliest <= slot.opens and slot.closes <= slot.job.deadline
+  }
+
+  prove every job in draft.jobs {
+    any slot in draft.layout.slots { slot.job == job }
+  }
+}
+
 pub fn fit(camera: Camera, site: Site) -> Draft {
   claim result.layout.timeline.body == camera.body and result.is_sound(camera.bursts)
 
@@ -165,12 +219,10 @@ pub fn fit(camera: Camera, site: Site) -> Draft {
     _ = add_on_time(edit draft, camera, site, index)
   }
 
-  prove every slot in draft.layout.slots {
-    slot.job.earliest <= slot.opens and slot.closes <= slot.job.deadline
-  }
-
-  prove every job in draft.jobs {
-    any slot in draft.layout.slots { slot.job == job }
+  prove every alone in required.layout.slots {
+    any slot in draft.layout.slots { is_no_worse(slot, alone, camera, site) }
+  } by {
+    tight_job_is_no_worse(alone, draft, camera, site)
   }
 
   draft

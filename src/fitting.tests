@@ -182,3 +182,11 @@ test "no order does better with seven or eight required bursts" {
   set_time_limit(120s)
   expect_no_order_is_better(crowded_camera(u64(each(0..8)), each(7, 8)), site_with(each(40, 60)))
 }
+
+test "an order is only changed for a better one" (seed: u64, required_count: Few) {
+  camera = crowded_camera(seed, required_count * 2)
+  site = site_with(90)
+  quick = fit_quickly(camera, site)
+  chosen = fit_required(camera, site)
+  expect chosen.jobs == quick.jobs or score(chosen, camera, site).beats(score(quick, camera, site))
+}
