@@ -1,5 +1,5 @@
 import ./camera { Camera }
-import ./helpers { Setup }
+import ./helpers { Setup, burst, quick_body, site_with, whole }
 import ./site { Site }
 
 const up = "\x1b[A"
@@ -55,6 +55,26 @@ test "another site refits the script, and the same burst stays selected" {
   expect desk.shows("Dropped at this site: it overlaps Corona bracket.")
   desk.press(right)
   expect desk.selected_row().starts_with("18:27:26.0")
+}
+
+// Opens a plan with this many required bursts, of which all but one fit, and selects that one.
+fn desk_with_one_too_many(count: Size) -> Desk {
+  bursts = List.filled(count, burst("Corona", :beginning, 0, 5, :required))
+  camera = Camera { name: "Tele", body: quick_body, bursts }
+  var desk = desk_with(Plan { sites: [site_with(whole(count * 5 - 5))], cameras: [camera] })
+  desk.press(down)
+  desk
+}
+
+test "a blocked burst can't be taken only if every order was considered" {
+  eight = desk_with_one_too_many(8)
+  expect eight.selected_row() == "-- C2+0 Tele Corona 5 req BLOCKED: overlap"
+  expect eight.shows("Required, but can't be taken: it overlaps Corona.")
+
+  nine = desk_with_one_too_many(9)
+  expect nine.selected_row() == "-- C2+0 Tele Corona 5 req BLOCKED: overlap"
+  expect nine.shows("FAILS: 40 shots, 8 problems")
+  expect nine.shows("Required; no place was found: it overlaps Corona.")
 }
 
 test "the sites page shows each site's contacts, and chooses one" {
