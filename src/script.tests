@@ -1,5 +1,6 @@
 import ./camera { Body, Offset, Repeats, Wait }
-import ./helpers { Setup, burst, filter, quick_body, site_with }
+import ./every_order
+import ./helpers { Few, Setup, burst, crowded_camera, filter, quick_body, site_with }
 import ./site { Name, Totality }
 import ./times { plain_text }
 import ./wording
@@ -136,4 +137,19 @@ test "the least late order still waits for room in the buffer" {
     "C 33.5 LATE: buffer full",
     "FAILS: 27 shots, 2 problems",
   ]
+}
+
+test "a burst is said to be impossible just when that's known" (seed: u64, pairs: Few) {
+  camera = crowded_camera(seed, pairs * 2)
+  site = site_with(24)
+  for cue in Script.new([camera], site).cues {
+    :burst(index, _) = cue.action else continue
+    if not wording.status(cue).starts_with("BLOCKED") { continue }
+
+    (taken_alone, _) = every_order.best(Camera { ..camera, bursts: [camera.bursts[index]] }, site)
+    is_known = pairs * 2 <= 8 or taken_alone == 0
+    line = wording.explanation(cue, camera)
+    expect line.contains("can't be taken") == is_known
+    expect line.contains("no place was found") == not is_known
+  }
 }
