@@ -19,6 +19,9 @@ pub type Obstacle =
 // How much later than planned a burst finishes, and the main reason.
 pub data Delay { length: Seconds, cause: Obstacle }
 
+// `not_found` means that the search stopped short, so some order may have a place for the burst.
+pub type Certainty = impossible | not_found
+
 pub type Outcome =
   | on_time(Slot)
   // It's held up, but no more than it may be.
@@ -26,20 +29,20 @@ pub type Outcome =
   // It's required, and so it's taken even though it can't be on time.
   | late(Slot, Delay)
   | dropped(Obstacle)
-  // It's required, and there's no room for it even without the optional bursts.
-  | blocked(Obstacle)
+  // It's required, and has no place even without the optional bursts.
+  | blocked(Obstacle, Certainty)
 
 pub fn Outcome.slot(self) -> Slot? {
   match self {
     :on_time(slot) | :waits(slot, _) | :late(slot, _) => slot
-    :dropped(_) | :blocked(_) => none
+    :dropped(_) | :blocked(_, _) => none
   }
 }
 
 // Says what became of one of the camera's bursts. `draft` is the camera's fit to this site.
 pub fn outcome_of(index: Size, draft: Draft, camera: Camera, site: Site) -> Outcome {
   spec wish = camera.bursts[index]
-  claim if wish.is_required() { result is not :dropped(_) } else { result is not :blocked(_) }
+  claim if wish.is_required() { result is not :dropped(_) } else { result is not :blocked(_, _) }
   claim (result.slot() is none) == every slot in draft.layout.slots { slot.job.burst != index }
   claim if result.slot() is some(slot) {
     draft.layout.slots.has(slot)
@@ -51,7 +54,8 @@ pub fn outcome_of(index: Size, draft: Draft, camera: Camera, site: Site) -> Outc
   burst = camera.bursts[index]
   place = draft.layout.slots.find_where(slot => slot.job.burst == index) else {
     obstacle = why_left_out(index, draft, camera, site)
-    return if burst.is_required() { :blocked(obstacle) } else { :dropped(obstacle) }
+    if not burst.is_required() { return :dropped(obstacle) }
+    return :blocked(obstacle, certainty(index, camera, site))
   }
 
   slot = draft.layout.slots[place]
@@ -59,6 +63,13 @@ pub fn outcome_of(index: Size, draft: Draft, camera: Camera, site: Site) -> Outc
   if length == 0 { return :on_time(slot) }
   delay = Delay { length, cause: why_delayed(place, length, draft, camera, site) }
   if length > burst.may_wait { :late(slot, delay) } else { :waits(slot, delay) }
+}
+
+// However many others there are, a burst that the camera can't take alone has no place.
+fn certainty(index: Size, camera: Camera, site: Site) -> Certainty {
+  if fitting.is_exact(camera) { return :impossible }
+  job = fitting.last_chance(camera, site, index) else return :impossible
+  if Draft.of([job], camera.body, camera.bursts) is none { :impossible } else { :not_found }
 }
 
 // A delay can have three parts. This names the largest.

@@ -36,14 +36,16 @@ test "a full buffer is told from an overlap" {
 test "a required burst that the card can't hold is blocked, and not dropped" {
   small = Body { ..quick_body, card_gb: 0.03 }
   expect last_outcome([burst("Long", :middle, 0, 4)], small) == :dropped(:card_full)
-  expect last_outcome([burst("Long", :middle, 0, 4, :required)], small) == :blocked(:card_full)
+  expect last_outcome([burst("Long", :middle, 0, 4, :required)], small)
+    == :blocked(:card_full, :impossible)
 }
 
 test "the wrong light is named" {
   ring = Burst { ..burst("Ring", :beginning, -14, 2), light: :filter_off }
   partial = Burst { ..burst("Partial", :middle, 0, 1), light: :filter_on }
   expect last_outcome([burst("Early", :end, -130, 2)]) == :dropped(:outside_totality)
-  expect last_outcome([burst("Long", :end, -1, 2, :required)]) == :blocked(:outside_totality)
+  expect last_outcome([burst("Long", :end, -1, 2, :required)])
+    == :blocked(:outside_totality, :impossible)
   expect last_outcome([ring]) == :dropped(:filter_on)
   expect last_outcome([partial]) == :dropped(:filter_off)
   expect last_outcome([partial], fitted: none) == :dropped(:no_filter)
@@ -62,7 +64,7 @@ test "every burst has an outcome, and never blames itself" (setup: Setup) {
     obstacle = match outcome_of(index, draft, camera, setup.site()) {
       :on_time(_) => continue
       :waits(_, delay) | :late(_, delay) => delay.cause
-      :dropped(reason) | :blocked(reason) => reason
+      :dropped(reason) | :blocked(reason, _) => reason
     }
 
     if obstacle is :overlap(other) {

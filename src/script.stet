@@ -16,7 +16,7 @@ pub type Action =
 // A row of the script. A burst that isn't taken has the times that were planned for it.
 pub data Cue { camera: Size, start: Seconds, end: Seconds, action: Action }
 
-pub fn Cue.is_scheduled(self) -> Bool { @action is not :burst(_, :dropped(_) | :blocked(_)) }
+pub fn Cue.is_scheduled(self) -> Bool { @action is not :burst(_, :dropped(_) | :blocked(_, _)) }
 
 // Returns whether both are the same burst or filter change, perhaps at different sites.
 pub fn Cue.is_same_step(self, other: Cue) -> Bool {
@@ -34,7 +34,7 @@ pub fn Cue.verdict(self) -> Verdict {
   match @action {
     :burst(_, :on_time(_) | :waits(_, _)) => :keeps_up
     :burst(_, :dropped(_)) => :trimmed
-    :burst(_, :late(_, _) | :blocked(_)) => :fails_here
+    :burst(_, :late(_, _) | :blocked(_, _)) => :fails_here
     :remove_filter(fault) | :replace_filter(fault) => if fault is none {
       :keeps_up
     } else {

@@ -59,7 +59,7 @@ pub fn status(cue: Cue) -> Text {
     :burst(_, :waits(_, delay)) => "+{seconds_text(delay.length)} {obstacle_label(delay.cause)}"
     :burst(_, :late(_, delay)) => "LATE: {obstacle_label(delay.cause)}"
     :burst(_, :dropped(obstacle)) => "dropped: {obstacle_label(obstacle)}"
-    :burst(_, :blocked(obstacle)) => "BLOCKED: {obstacle_label(obstacle)}"
+    :burst(_, :blocked(obstacle, _)) => "BLOCKED: {obstacle_label(obstacle)}"
     :remove_filter(some(fault)) | :replace_filter(some(fault)) => fault_label(fault)
   }
 }
@@ -110,7 +110,10 @@ fn outcome_sentence(outcome: Outcome, camera: Camera) -> Text {
       "Required, so taken {seconds_text(delay.length)} late: {obstacle_reason(delay.cause, camera)}."
     }
     :dropped(obstacle) => "Dropped at this site: {obstacle_reason(obstacle, camera)}."
-    :blocked(obstacle) => "Required, but can't be taken: {obstacle_reason(obstacle, camera)}."
+    :blocked(obstacle, :impossible) =>
+      "Required, but can't be taken: {obstacle_reason(obstacle, camera)}."
+    :blocked(obstacle, :not_found) =>
+      "Required; no place was found: {obstacle_reason(obstacle, camera)}."
   }
 }
 
