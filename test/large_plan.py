@@ -45,6 +45,14 @@ def camera(write_speed, may_wait):
 # Every camera is overbooked. Bursts that may wait for all of totality are the slowest to fit.
 sites = [{"name": f"Site {n}", "begins": 60000, "totality": 400 - 30 * n} for n in range(10)]
 cameras = [camera(speed, may_wait) for speed in (40, 200) for may_wait in (5, 400)]
+
+# The exact search has most to do when every order works, since the light never runs out.
+longest = {"repeats": 9999, "light": "filter_off", "priority": "required"}
+eight = {**camera(40, 0), "bursts": [{**burst(number, 0), **longest} for number in range(8)]}
+eight["body"]["card_gb"] = 10_000
+del eight["filter"]
+cameras.append(eight)
+
 with open("plan.json", "w") as file:
     json.dump({"sites": sites, "cameras": cameras}, file)
 
