@@ -1,7 +1,7 @@
 # Notes
 
 ## Open questions
-- **What if required bursts can't all fit?** The spec says that they're never dropped, and also that no shot is scheduled without a free camera and room. Here, a required burst that can't be on time is taken late, while its light lasts. If even that's impossible, it stays in the script as BLOCKED, with no shots scheduled. Either way the site is marked as failing, and the photographer has to choose.
+- **What if required bursts can't all fit?** The spec says that they're never dropped, and also that no shot is scheduled without a free camera and room. Here, as many as possible are taken, late if need be, while their light lasts. Any that's left over stays in the script as BLOCKED, with no shots scheduled. Either way the site is marked as failing, and the photographer has to choose.
 - **When is a filter change too late?** The spec doesn't say. Here, the filter has to be off by the start of totality, and back on within a time after its end that the photographer gives for each camera.
 - **Is a camera's "memory" its buffer or its card?** Here it has both, and a shot needs room in each.
 - **Can one person work all the cameras?** Here each camera is checked by itself, so two filter changes at the same time aren't reported.
@@ -14,12 +14,14 @@
 5. A filter that comes off always has a reminder to put it back, and no shot moves that reminder.
 6. When something has to go, it's the least valued: no burst is dropped for one that I value less.
 7. What I've saved in a form is never lost, by a refit, a crash or a file that can't be read.
+8. On a camera with up to eight required bursts, none is left out when there's a way to take them all.
 
 ## Other rules
 - The middle is halfway between the two contacts. A site's times are read off one clock, with no date or zone, and totality may run past midnight.
 - A frame takes its place in the buffer when the shutter opens, and keeps it until it's wholly written. Frames are written one at a time. Exposures and writing times are rounded up to a millisecond, and a gigabyte is 1,000 megabytes.
 - A full buffer slows a burst down, frame by frame, and that counts against how long it may wait.
 - A burst is kept or dropped whole, and is never split by another. Of two with the same value, the one entered first is kept.
+- Of the orders of required bursts that are equally good, the same plan always gets the same one. The optional bursts have no say in which required ones are taken.
 - A less valued burst may hold up a more valued one, but only within that one's wait. It never makes a late one later.
 - A camera's filter comes off once, timed from C2, and goes back once, timed from C3. If totality is too short for that, it goes back as soon as it's off. Those rows can't be deleted, except by saying that the camera has no filter.
 - A burst that needs the filter on stays on its own side of the middle.
