@@ -185,14 +185,6 @@ proof fn tight_job_is_no_worse(alone: Slot, draft: Draft, camera: Camera, site: 
   require draft.is_sound(camera.bursts) and alone.job.burst < camera.bursts.size
   require draft.jobs.has(tight_job(alone, camera, site))
   claim any slot in draft.layout.slots { is_no_worse(slot, alone, camera, site) }
-
-  prove every slot in draft.layout.slots {
-    slot.job.earliest <= slot.opens and slot.closes <= slot.job.deadline
-  }
-
-  prove every job in draft.jobs {
-    any slot in draft.layout.slots { slot.job == job }
-  }
 }
 
 pub fn fit(camera: Camera, site: Site) -> Draft {

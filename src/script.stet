@@ -78,6 +78,7 @@ pub fn Script.new(cameras: [Camera], site: Site) -> Script {
 
   var cues = List<Cue>(), timelines = List<Timeline>()
   for at, camera in cameras {
+    // The cameras so far have their reminders and rows, and a later one only adds cues.
     invariant every done in 0..at { has_reminder(cues, done, cameras[done], site) }
     invariant every done in 0..at { lists_bursts(cues, done, cameras[done]) }
     invariant timelines.size == at
