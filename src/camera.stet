@@ -37,6 +37,7 @@ pub fn Body.card_frames(self) -> Int {
 // How long one frame takes to reach the card, rounded up.
 pub fn Body.write_time(self) -> Seconds {
   claim result > 0 and result.units * @write_mb_per_second.units >= @frame_mb.units * 1000
+  claim (result.units - 1) * @write_mb_per_second.units < @frame_mb.units * 1000
 
   Seconds.units((@frame_mb.units * 1000).ceil_div(@write_mb_per_second.units))
 }
@@ -95,9 +96,42 @@ pub fn Burst.exposures_text(self) -> Text { @exposures.map(exposure => "{exposur
 // Returns the exposure of a frame, counting from 0.
 pub fn Burst.exposure(self, frame: Size) -> Exposure { @exposures[frame % @exposures.size] }
 
+// How long the first `count` frames take if none has to wait, each with the gap that follows it.
+pub spec fn Burst.time_for(self, count: Int, body: Body) -> Seconds {
+  if count <= 0 { return 0 }
+  @time_for(count - 1, body) + @exposures[(count - 1) % @exposures.size].length() + body.frame_gap
+}
+
 // The time from the first shutter opening to the last one closing, if no frame has to wait.
 pub fn Burst.length(self, body: Body) -> Seconds {
+  claim result == @time_for(@frame_count(), body) - body.frame_gap
+
+  proof repeats_add_up(self, @repeats, body)
   @exposures.sum(exposure => exposure.length() + body.frame_gap) * @repeats - body.frame_gap
+}
+
+proof fn repeats_add_up(burst: Burst, repeats: Int, body: Body) {
+  require repeats >= 0
+  claim burst.time_for(burst.exposures.size * repeats, body)
+    == burst.exposures.sum(exposure => exposure.length() + body.frame_gap) * repeats
+
+  if repeats > 0 {
+    repeats_add_up(burst, repeats - 1, body)
+    exposures_add_up(burst, repeats - 1, burst.exposures.size, body)
+  }
+}
+
+proof fn exposures_add_up(burst: Burst, repeats: Int, count: Int, body: Body) {
+  require repeats >= 0 and 0 <= count <= burst.exposures.size
+
+  spec done = burst.exposures.size * repeats
+  claim burst.time_for(done + count, body) - burst.time_for(done, body)
+    == burst.exposures[..count].sum(exposure => exposure.length() + body.frame_gap)
+
+  if count > 0 {
+    exposures_add_up(burst, repeats, count - 1, body)
+    prove (done + count - 1) % burst.exposures.size == count - 1
+  }
 }
 
 pub data Camera { name: Name, body: Body, filter: Filter? = none, bursts: List<Burst> = [] }

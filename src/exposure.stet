@@ -9,7 +9,7 @@ pub type Exposure = one_over(Denominator) | seconds(Span)
 // How long the shutter is open. It's rounded up, so that a camera is never thought free too soon.
 pub fn Exposure.length(self) -> Span {
   claim match self {
-    :one_over(denominator) => result.units * denominator >= 1000
+    :one_over(denominator) => (result.units - 1) * denominator < 1000 <= result.units * denominator
     :seconds(length) => result == length
   }
 
