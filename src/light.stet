@@ -65,6 +65,17 @@ pub spec fn is_lit(light: Light, filter: Filter?, site: Site, from: Seconds, to:
   }
 }
 
+// A burst that needs the filter on is taken before it comes off just if it's due before the middle.
+spec fn is_on_its_side(burst: Burst, filter: Filter?, site: Site, period: Period) -> Bool {
+  if burst.light != :filter_on { return true }
+  fitted = filter else return false
+  if site.time_of(burst.anchor) + burst.offset < site.time_of(:middle) {
+    period.end <= removal(fitted).start
+  } else {
+    replacement(fitted, site).end <= period.start
+  }
+}
+
 // When the burst is meant to begin at this site.
 pub fn due(burst: Burst, site: Site) -> Seconds { site.time_of(burst.anchor) + burst.offset }
 
@@ -72,6 +83,19 @@ pub fn due(burst: Burst, site: Site) -> Seconds { site.time_of(burst.anchor) + b
 pub fn lit_period(burst: Burst, filter: Filter?, site: Site) -> Period? {
   claim (result is none) == (burst.light == :filter_on and filter is none)
   claim if result is some(period) { is_lit(burst.light, filter, site, period.start, period.end) }
+
+  // None of that light is left out, but for what's on the other side of totality.
+  claim if result is some(period) {
+    every other: Period {
+      if is_lit(burst.light, filter, site, other.start, other.end)
+          and is_on_its_side(burst, filter, site, other)
+          and -endless <= other.start <= other.end <= endless {
+        period.start <= other.start and other.end <= period.end
+      }
+    }
+  }
+
+  claim if result is some(period) { is_on_its_side(burst, filter, site, period) }
 
   bare = if filter is some(fitted) {
     Period { start: removal(fitted).end, end: replacement(fitted, site).start }
