@@ -3,7 +3,8 @@
 // A frame takes its place in the buffer as the shutter opens, and keeps it until it has been wholly
 // written. Frames are written one at a time, in order.
 import ./camera { Body, Burst }
-import ./times { Seconds }
+import ./times { Seconds, long_ago }
+import ./timing { Progress }
 
 // A burst, by its position in the camera's list, and the times that all of it must fall between.
 pub data Job { burst: Size, earliest: Seconds, deadline: Seconds }
@@ -32,6 +33,21 @@ pub type Timeline { pub readonly body: Body, pub readonly shots: List<Shot> }
 
   claim @shots.size <= @body.card_frames()
 
+  // The card is never idle while a frame waits, so those that wait are a writing time apart.
+  claim if @shots.last() is some(last) {
+    last.stored <= last.closes + @body.write_time() * min(@shots.size, @body.buffer_frames())
+      and every at, shot in @shots {
+        max(shot.stored, last.closes)
+          == max(last.stored - @body.write_time() * (@shots.size - 1 - at), last.closes)
+      }
+  }
+
+// The last shot tells all that matters to the next.
+spec fn Timeline.progress(self) -> Progress {
+  last = @shots.last() else return Progress { free_at: long_ago, written_at: long_ago }
+  Progress { free_at: last.closes + @body.frame_gap, written_at: last.stored }
+}
+
 // Takes a shot as soon as the camera is free and has room. Returns how long it waited for room.
 fn Timeline.shoot(edit self, job: Job, frame: Size, length: Seconds) -> Seconds {
   proved require length > 0 and @shots.size < @body.card_frames()
@@ -41,6 +57,7 @@ fn Timeline.shoot(edit self, job: Job, frame: Size, length: Seconds) -> Seconds 
     and (shot.job, shot.frame) == (job, frame)
     and shot.opens >= job.earliest
     and shot.closes == shot.opens + length
+  claim @progress() == (old self).progress().waiting_until(job.earliest).after_frame(length, @body)
 
   previous = @shots.last()
   ready = if previous is some(last) {
@@ -103,6 +120,12 @@ pub fn lay_out(body: Body, bursts: [Burst], jobs: [Job]) -> Layout? {
     layout.timeline.body == body and layout.carries_out(jobs, bursts)
   }
 
+  // No shot waits longer than it has to, so an order that works is never refused.
+  claim (result is not none) == timing.works(jobs, body, bursts)
+  claim if result is some(layout) {
+    every at, slot in layout.slots { slot.closes == timing.finish(jobs[..at + 1], body, bursts) }
+  }
+
   var timeline = Timeline { body, shots: [] }, slots = List<Slot>()
   for done, job in jobs {
     invariant timeline.body == body and slots.size == done
@@ -114,6 +137,13 @@ pub fn lay_out(body: Body, bursts: [Burst], jobs: [Job]) -> Layout? {
 
     // No shot comes from anywhere else.
     invariant every shot in timeline.shots { jobs.has(shot.job) and keeps_to_job(shot, bursts) }
+
+    invariant timeline.progress() == timing.after(jobs[..done], body, bursts)
+    invariant timeline.shots.size == timing.total_frames(jobs[..done], bursts)
+    invariant every at, slot in slots {
+      slot.closes == timing.finish(jobs[..at + 1], body, bursts)
+        and slot.closes <= jobs[at].deadline
+    }
 
     slots.push(try timeline.shoot_burst(job, bursts))
   }
@@ -132,10 +162,22 @@ fn Timeline.shoot_burst(edit self, job: Job, bursts: [Burst]) -> Slot? {
       }
   }
 
+  spec frames = timing.frames_of(job, bursts)
+  spec expected = (old self).progress().after_job(job, old @body, bursts)
+  claim (result is not none)
+    == ((old @shots).size + frames <= @body.card_frames()
+      and expected.free_at - @body.frame_gap <= job.deadline)
+  claim if result is some(slot) {
+    @progress() == expected
+      and @shots.size == (old @shots).size + frames
+      and slot.closes == expected.free_at - @body.frame_gap
+  }
+
   burst = bursts[job.burst]
   first_shot = @shots.size
   if burst.frame_count() > @body.card_frames() - first_shot { return none }
 
+  spec start = @progress().waiting_until(job.earliest)
   var buffer_wait: Seconds = 0
   for frame in 0..burst.frame_count() {
     invariant @shots.size == first_shot + frame and @shots[..first_shot] == old @shots
@@ -145,7 +187,16 @@ fn Timeline.shoot_burst(edit self, job: Job, bursts: [Burst]) -> Slot? {
         and keeps_to_job(@shots[at], bursts)
     }
 
+    invariant if frame == 0 {
+      @progress() == (old self).progress()
+    } else {
+      @progress() == start.after_frames(frame, burst, @body)
+        and @progress().written_at >= job.earliest
+    }
+
     buffer_wait += @shoot(job, frame, burst.exposure(frame).length())
+    prove @progress() == start.after_frames(frame + 1, burst, @body)
+    proof timing.more_frames_take_longer(start, frame + 1, frames, burst, @body)
     if @shots[first_shot + frame].closes > job.deadline { return none }
   }
 

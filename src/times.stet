@@ -5,6 +5,9 @@ pub type Seconds = Decimal(3)
 pub const day: Seconds = 86_400
 pub const half_day: Seconds = 43_200
 
+// No time is earlier than this.
+pub const long_ago = Seconds.units(Int.min_value())
+
 pub type TimeOfDay = Seconds where 0 <= it < day
 
 // Reads a time such as 18:27:10 or 18:27:10.4.
