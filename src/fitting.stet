@@ -7,6 +7,7 @@ import ./ordering { Draft }
 import ./site { Site }
 import ./timeline { Job, Shot, Slot }
 import ./times { Seconds }
+import ./timing
 
 // When the burst would finish if nothing held it up.
 pub fn planned_end(burst: Burst, camera: Camera, site: Site) -> Seconds {
@@ -167,7 +168,8 @@ fn without_slack(draft: Draft, camera: Camera, site: Site) -> Draft {
   claim every slot in draft.layout.slots { result.jobs.has(tight_job(slot, camera, site)) }
 
   jobs = draft.layout.slots.map(slot => tight_job(slot, camera, site))
-  Draft.of(jobs, camera.body, camera.bursts) else panic("the same order gives the same times")
+  proof timing.deadlines_move_no_shot(draft.jobs, jobs, camera.body, camera.bursts)
+  Draft.of_working(jobs, camera.body, camera.bursts)
 }
 
 // Both slots are for the same burst. The first keeps to the other's times, and is within its wait

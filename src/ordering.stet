@@ -3,6 +3,7 @@
 import ./camera { Body, Burst }
 import ./timeline { Job, Layout, lay_out }
 import ./times { Seconds }
+import ./timing
 
 // How many other bursts the search tries moving to make room for one. Without a limit, a refit of
 // a few hundred bursts that may all wait takes minutes.
@@ -19,7 +20,27 @@ pub fn Draft.of(take jobs: List<Job>, body: Body, bursts: [Burst]) -> Draft? {
   Draft { jobs, layout }
 }
 
-pub spec fn Draft.is_sound(self, bursts: [Burst]) -> Bool { @layout.carries_out(@jobs, bursts) }
+// Lays out an order that its caller has proved to work.
+pub fn Draft.of_working(take jobs: List<Job>, body: Body, bursts: [Burst]) -> Draft {
+  proved require timing.works(jobs, body, bursts)
+  claim result.jobs == jobs and result.layout.timeline.body == body and result.is_sound(bursts)
+
+  draft = Draft.of(jobs, body, bursts)
+
+  // So no plan can reach the `never`.
+  prove draft is not none
+  draft else never
+}
+
+// The layout has all of the jobs' shots, each as soon as it can be taken.
+pub spec fn Draft.is_sound(self, bursts: [Burst]) -> Bool {
+  body = @layout.timeline.body
+  @layout.carries_out(@jobs, bursts)
+    and timing.works(@jobs, body, bursts)
+    and every at, slot in @layout.slots {
+      slot.closes == timing.finish(@jobs[..at + 1], body, bursts)
+    }
+}
 
 // This draft has the earlier one's jobs and the added one, and no others.
 pub spec fn Draft.extends(self, earlier: Draft, added: Job) -> Bool {
@@ -52,7 +73,7 @@ pub fn Draft.adding(self, job: Job, body: Body, bursts: [Burst]) -> Draft? {
 
 // Moves this job's deadline to the time at which it now finishes. No shot moves.
 pub fn Draft.bring_deadline_forward(edit self, job: Job, body: Body, bursts: [Burst]) {
-  proved require @is_sound(bursts)
+  proved require @layout.timeline.body == body and @is_sound(bursts) and @jobs.has(job)
   claim @layout.timeline.body == body and @is_sound(bursts)
   claim every other in @jobs {
     (old @jobs).has(other)
@@ -62,8 +83,10 @@ pub fn Draft.bring_deadline_forward(edit self, job: Job, body: Body, bursts: [Bu
   }
 
   at = @jobs.find(job) else panic("the job is in the draft")
-  @jobs[at].deadline = @layout.slots[at].closes
-  @layout = lay_out(body, bursts, @jobs) else panic("the same order gives the same times")
+  var jobs = copy @jobs
+  jobs[at].deadline = @layout.slots[at].closes
+  proof timing.deadlines_move_no_shot(@jobs, jobs, body, bursts)
+  self = Draft.of_working(jobs, body, bursts)
 }
 
 fn Draft.has_card_room(self, burst: Burst, body: Body) -> Bool {

@@ -80,3 +80,19 @@ pub proof fn more_frames_take_longer(
   claim start.after_frames(fewer, burst, body).free_at
     <= start.after_frames(more, burst, body).free_at
 }
+
+pub proof fn deadlines_move_no_shot(jobs: [Job], changed: [Job], body: Body, bursts: [Burst]) {
+  require changed.size == jobs.size
+  require every at, job in jobs {
+    changed[at].burst == job.burst and changed[at].earliest == job.earliest
+  }
+
+  claim total_frames(changed, bursts) == total_frames(jobs, bursts)
+  claim every count in 0..=jobs.size {
+    after(changed[..count], body, bursts) == after(jobs[..count], body, bursts)
+  }
+
+  if jobs.size > 0 {
+    deadlines_move_no_shot(jobs[..jobs.size - 1], changed[..jobs.size - 1], body, bursts)
+  }
+}
