@@ -2,7 +2,8 @@
 import ./camera { Body, Burst }
 import ./pace { Load, Pace }
 import ./timeline { Job }
-import ./times { Seconds }
+import ./times { Seconds, long_ago }
+import ./timing
 
 // The search keeps a list for every set of bursts, so each burst doubles its work.
 pub const most_bursts = 8
@@ -17,28 +18,79 @@ pub fn Score.beats(self, other: Score) -> Bool {
 }
 
 // Some of the candidates, by position, in an order that works.
-pub data Order { positions: List<Size>, lateness: Seconds, load: Load }
+pub data Order { positions: List<Size>, frames: Int, lateness: Seconds, load: Load }
 
 pub fn Order.score(self) -> Score { Score { taken: @positions.size, lateness: @lateness } }
+
+pub spec fn jobs_at(positions: [Size], candidates: [Candidate]) -> [Job] {
+  require every at in positions { at < candidates.size }
+
+  positions.map(at => candidates[at].job)
+}
+
+// The camera can take these candidates in this order, and none of them is there twice.
+pub spec fn is_possible(
+  positions: [Size],
+  candidates: [Candidate],
+  body: Body,
+  bursts: [Burst],
+) -> Bool {
+  (every at in positions { at < candidates.size })
+    and positions.all_distinct(at => at)
+    and timing.works(jobs_at(positions, candidates), body, bursts)
+}
+
+pub spec fn lateness_of(
+  positions: [Size],
+  candidates: [Candidate],
+  body: Body,
+  bursts: [Burst],
+) -> Seconds {
+  require every at in positions { at < candidates.size }
+
+  last = positions.last() else return 0
+  closes = timing.finish(jobs_at(positions, candidates), body, bursts)
+  lateness_of(positions[..positions.size - 1], candidates, body, bursts)
+    + max(closes - candidates[last].allowed_end, 0)
+}
+
+// The order is possible, and its figures are the timeline's.
+pub spec fn Order.is_sound(self, candidates: [Candidate], body: Body, bursts: [Burst]) -> Bool {
+  is_possible(@positions, candidates, body, bursts)
+    and @frames == timing.total_frames(jobs_at(@positions, candidates), bursts)
+    and @load.progress() == timing.after(jobs_at(@positions, candidates), body, bursts)
+    and @lateness == lateness_of(@positions, candidates, body, bursts)
+}
 
 // It builds the orders of each set of candidates from those of the sets that have one fewer. A set
 // is a number, with a bit for each candidate.
 pub fn search(candidates: [Candidate], body: Body, bursts: [Burst]) -> Order {
   require candidates.size <= most_bursts
+  claim result.is_sound(candidates, body, bursts)
 
   paces = candidates.map(candidate => Pace(bursts[candidate.job.burst], body))
-  start = candidates.map(candidate => candidate.job.earliest).min() else 0
-  var best = Order { positions: [], lateness: 0, load: Load.idle_at(start) }
+  var best = Order { positions: [], frames: 0, lateness: 0, load: Load.idle_at(long_ago) }
   var orders_of = List.filled(1 << candidates.size, List<Order>())
   orders_of[0].push(best)
 
   for set in 0..orders_of.size {
+    invariant best.is_sound(candidates, body, bursts)
+    invariant every orders in orders_of {
+      every kept in orders { kept.is_sound(candidates, body, bursts) }
+    }
+
     for order in replace(edit orders_of[set], []) {
-      frames = order.positions.sum(at => bursts[candidates[at].job.burst].frame_count())
-      for at, candidate in candidates {
-        if order.positions.has(at) { continue }
-        if frames + bursts[candidate.job.burst].frame_count() > body.card_frames() { continue }
-        longer = order.followed_by(at, candidate, paces[at], body) else continue
+      invariant best.is_sound(candidates, body, bursts)
+      invariant every orders in orders_of {
+        every kept in orders { kept.is_sound(candidates, body, bursts) }
+      }
+
+      for at, pace in paces {
+        invariant every orders in orders_of {
+          every kept in orders { kept.is_sound(candidates, body, bursts) }
+        }
+
+        longer = order.followed_by(at, pace, candidates, body, bursts) else continue
         keep_if_useful(edit orders_of[set | (1 << at)], longer)
       }
 
@@ -49,17 +101,42 @@ pub fn search(candidates: [Candidate], body: Body, bursts: [Burst]) -> Order {
   best
 }
 
-// Returns none if the candidate would miss its deadline.
-fn Order.followed_by(self, at: Size, candidate: Candidate, pace: Pace, body: Body) -> Order? {
-  load = pace.after(Load { ..@load, free_at: max(@load.free_at, candidate.job.earliest) })
+// Returns none if the order has that candidate, or it would overfill the card or miss its deadline.
+fn Order.followed_by(
+  self,
+  at: Size,
+  pace: Pace,
+  candidates: [Candidate],
+  body: Body,
+  bursts: [Burst],
+) -> Order? {
+  proved require @is_sound(candidates, body, bursts) and at < candidates.size
+  proved require bursts.get(candidates[at].job.burst) is some(burst) and pace.is_for(burst, body)
+  claim (result is not none) == is_possible(@positions + [at], candidates, body, bursts)
+  claim if result is some(longer) {
+    longer.positions == @positions + [at] and longer.is_sound(candidates, body, bursts)
+  }
+
+  prove jobs_at(@positions + [at], candidates)
+    == jobs_at(@positions, candidates) + [candidates[at].job]
+  proof timing.one_more_job(jobs_at(@positions, candidates), candidates[at].job, body, bursts)
+
+  if @positions.has(at) { return none }
+  candidate = candidates[at]
+  frames = @frames + bursts[candidate.job.burst].frame_count()
+  if frames > body.card_frames() { return none }
+
+  load = pace.after(@load.waiting_until(candidate.job.earliest))
   closes = load.free_at - body.frame_gap
   if closes > candidate.job.deadline { return none }
   lateness = @lateness + max(closes - candidate.allowed_end, 0)
-  Order { positions: @positions + [at], lateness, load }
+  Order { positions: @positions + [at], frames, lateness, load }
 }
 
 // Keeps just the orders of a set that no other is as good as.
 fn keep_if_useful(edit orders: List<Order>, take order: Order) {
+  claim every kept in orders { kept == old order or (old orders).has(kept) }
+
   if orders.any(other => other.is_as_good_as(order)) { return }
   orders.retain(other => not order.is_as_good_as(other))
   orders.push(order)

@@ -102,7 +102,8 @@ pub fn fit_required(camera: Camera, site: Site) -> Draft {
   if not best.score().beats(score(quick, camera, site)) { return quick }
 
   jobs = best.positions.map(at => candidates[at].job)
-  Draft.of(jobs, camera.body, camera.bursts) else panic("the search's times are the timeline's")
+  prove jobs == best_order.jobs_at(best.positions, candidates)
+  Draft.of_working(jobs, camera.body, camera.bursts)
 }
 
 // Returns none if the burst is too long for its light or for the card, even with no others.

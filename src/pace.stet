@@ -15,6 +15,10 @@ pub spec fn Load.progress(self) -> Progress {
   Progress { free_at: @free_at, written_at: @written_at }
 }
 
+pub fn Load.waiting_until(self, time: Seconds) -> Load {
+  Load { free_at: max(@free_at, time), written_at: max(@written_at, time) }
+}
+
 // The load that a burst leaves if it begins at 0, with the buffer empty, or with room for just
 // one frame.
 pub type Pace { from_empty: Load, from_full: Load, backlog: Seconds }

@@ -96,3 +96,16 @@ pub proof fn deadlines_move_no_shot(jobs: [Job], changed: [Job], body: Body, bur
     deadlines_move_no_shot(jobs[..jobs.size - 1], changed[..jobs.size - 1], body, bursts)
   }
 }
+
+pub proof fn one_more_job(jobs: [Job], job: Job, body: Body, bursts: [Burst]) {
+  claim after(jobs + [job], body, bursts) == after(jobs, body, bursts).after_job(job, body, bursts)
+  claim total_frames(jobs + [job], bursts) == total_frames(jobs, bursts) + frames_of(job, bursts)
+  claim works(jobs + [job], body, bursts)
+    == (works(jobs, body, bursts)
+      and job.burst < bursts.size
+      and total_frames(jobs + [job], bursts) <= body.card_frames()
+      and finish(jobs + [job], body, bursts) <= job.deadline)
+
+  prove (jobs + [job])[..jobs.size] == jobs
+  prove every at in 0..jobs.size { (jobs + [job])[..at + 1] == jobs[..at + 1] }
+}
