@@ -54,13 +54,15 @@ spec fn is_fair(job: Job, camera: Camera, site: Site) -> Bool {
 spec fn is_fitted(draft: Draft, camera: Camera, site: Site) -> Bool {
   draft.layout.timeline.body == camera.body
     and draft.is_sound(camera.bursts)
+    and draft.has_no_repeats()
     and every job in draft.jobs { is_fair(job, camera, site) }
 }
 
 // Returns whether the burst was added.
 fn add_on_time(edit draft: Draft, camera: Camera, site: Site, index: Size) -> Bool {
-  proved require is_fitted(draft, camera, site)
+  proved require is_fitted(draft, camera, site) and not draft.has_burst(index)
   claim is_fitted(draft, camera, site)
+  claim result or draft == old draft
   claim every job in (old draft).jobs { draft.jobs.has(job) }
   claim every job in draft.jobs { job.burst == index or (old draft).jobs.has(job) }
 
@@ -72,7 +74,7 @@ fn add_on_time(edit draft: Draft, camera: Camera, site: Site, index: Size) -> Bo
 // Adds a required burst at any time while its light lasts. Its deadline is then brought forward to
 // when it finishes, so that nothing that's added afterward makes it later still.
 fn add_late(edit draft: Draft, camera: Camera, site: Site, index: Size) {
-  proved require is_fitted(draft, camera, site)
+  proved require is_fitted(draft, camera, site) and not draft.has_burst(index)
   require camera.bursts[index].is_required()
   claim is_fitted(draft, camera, site)
   claim every job in draft.jobs { job.burst == index or (old draft).jobs.has(job) }
@@ -97,13 +99,30 @@ pub fn fit_required(camera: Camera, site: Site) -> Draft {
   quick = fit_quickly(camera, site)
   if not is_exact(camera) { return quick }
 
-  candidates = required_by_urgency(camera, site).filter_map(index => candidate(camera, site, index))
+  candidates = required_candidates(camera, site)
   best = best_order.search(candidates, camera.body, camera.bursts)
   if not best.score().beats(score(quick, camera, site)) { return quick }
 
   jobs = best.positions.map(at => candidates[at].job)
   prove jobs == best_order.jobs_at(best.positions, candidates)
   Draft.of_working(jobs, camera.body, camera.bursts)
+}
+
+fn required_candidates(camera: Camera, site: Site) -> List<Candidate> {
+  claim result.all_distinct(each => each.job.burst)
+  claim every each in result {
+    is_fair(each.job, camera, site) and camera.bursts[each.job.burst].is_required()
+  }
+
+  required = required_by_urgency(camera, site)
+  var candidates = List<Candidate>()
+  for done, index in required {
+    invariant every each in candidates { required[..done].has(each.job.burst) }
+
+    if candidate(camera, site, index) is some(next) { candidates.push(next) }
+  }
+
+  candidates
 }
 
 // Returns none if the burst is too long for its light or for the card, even with no others.
@@ -140,6 +159,7 @@ fn fit_quickly(camera: Camera, site: Site) -> Draft {
 
 // Adds as many of these required bursts as it can on time, and then the others late.
 fn fit_in_turn(required: [Size], camera: Camera, site: Site) -> Draft {
+  proved require required.all_distinct(index => index)
   proved require every index in required {
     index < camera.bursts.size and camera.bursts[index].is_required()
   }
@@ -148,11 +168,26 @@ fn fit_in_turn(required: [Size], camera: Camera, site: Site) -> Draft {
   claim every job in result.jobs { camera.bursts[job.burst].is_required() }
 
   var draft = Draft.empty(camera.body), left_over = List<Size>()
-  for index in required {
+  for done, index in required {
+    invariant is_fitted(draft, camera, site) and left_over.all_distinct(each => each)
+    invariant every job in draft.jobs {
+      required[..done].has(job.burst) and not left_over.has(job.burst)
+    }
+
+    invariant every each in left_over { required[..done].has(each) }
+
     if not add_on_time(edit draft, camera, site, index) { left_over.push(index) }
   }
 
-  for index in left_over { add_late(edit draft, camera, site, index) }
+  for done, index in left_over {
+    invariant is_fitted(draft, camera, site)
+    invariant every job in draft.jobs {
+      required.has(job.burst) and not left_over[done..].has(job.burst)
+    }
+
+    add_late(edit draft, camera, site, index)
+  }
+
   draft
 }
 
@@ -166,6 +201,7 @@ fn tight_job(slot: Slot, camera: Camera, site: Site) -> Job {
 fn without_slack(draft: Draft, camera: Camera, site: Site) -> Draft {
   proved require is_fitted(draft, camera, site)
   claim is_fitted(result, camera, site)
+  claim every job in result.jobs { draft.has_burst(job.burst) }
   claim every slot in draft.layout.slots { result.jobs.has(tight_job(slot, camera, site)) }
 
   jobs = draft.layout.slots.map(slot => tight_job(slot, camera, site))
@@ -193,6 +229,9 @@ proof fn tight_job_is_no_worse(alone: Slot, draft: Draft, camera: Camera, site: 
 pub fn fit(camera: Camera, site: Site) -> Draft {
   claim result.layout.timeline.body == camera.body and result.is_sound(camera.bursts)
 
+  // No burst is taken twice.
+  claim result.has_no_repeats()
+
   // Every shot is tied to its own moment, in its own light, and clear of the filter changes.
   claim every shot in result.layout.timeline.shots {
     suits(camera.bursts[shot.job.burst], camera, site, shot.opens, shot.closes)
@@ -205,7 +244,9 @@ pub fn fit(camera: Camera, site: Site) -> Draft {
 
   required = fit_required(camera, site)
   var draft = without_slack(required, camera, site)
-  for index in optional_by_value(camera) {
+  optional = optional_by_value(camera)
+  for done, index in optional {
+    invariant every job in draft.jobs { not optional[done..].has(job.burst) }
     invariant is_fitted(draft, camera, site)
     invariant every alone in required.layout.slots {
       draft.jobs.has(tight_job(alone, camera, site))
@@ -224,6 +265,15 @@ pub fn fit(camera: Camera, site: Site) -> Draft {
 }
 
 fn required_by_urgency(camera: Camera, site: Site) -> List<Size> {
+  claim result.all_distinct(index => index)
+  claim every index in result {
+    index < camera.bursts.size and camera.bursts[index].is_required()
+  }
+
+  claim every index, burst in camera.bursts {
+    if burst.is_required() { result.has(index) }
+  }
+
   positions(camera)
     .filter(index => camera.bursts[index].is_required())
     .sorted_by(index => allowed_end(camera.bursts[index], camera, site))
@@ -231,6 +281,11 @@ fn required_by_urgency(camera: Camera, site: Site) -> List<Size> {
 
 // Of two that are valued the same, the one that was entered first comes first.
 fn optional_by_value(camera: Camera) -> List<Size> {
+  claim result.all_distinct(index => index)
+  claim every index in result {
+    index < camera.bursts.size and not camera.bursts[index].is_required()
+  }
+
   positions(camera)
     .filter(index => not camera.bursts[index].is_required())
     .sorted_by(index => -camera.bursts[index].rank())

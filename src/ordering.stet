@@ -42,9 +42,16 @@ pub spec fn Draft.is_sound(self, bursts: [Burst]) -> Bool {
     }
 }
 
+pub spec fn Draft.has_burst(self, index: Size) -> Bool {
+  any job in @jobs { job.burst == index }
+}
+
+pub spec fn Draft.has_no_repeats(self) -> Bool { @jobs.all_distinct(job => job.burst) }
+
 // This draft has the earlier one's jobs and the added one, and no others.
 pub spec fn Draft.extends(self, earlier: Draft, added: Job) -> Bool {
-  @jobs.has(added)
+  is_permutation(@jobs, earlier.jobs + [added])
+    and @jobs.has(added)
     and (every job in earlier.jobs { @jobs.has(job) })
     and every job in @jobs { job == added or earlier.jobs.has(job) }
 }
@@ -56,6 +63,10 @@ pub spec fn Draft.extends(self, earlier: Draft, added: Job) -> Bool {
 pub fn Draft.adding(self, job: Job, body: Body, bursts: [Burst]) -> Draft? {
   claim if result is some(next) {
     next.layout.timeline.body == body and next.is_sound(bursts) and next.extends(self, job)
+  }
+
+  claim if result is some(next) and @has_no_repeats() and not @has_burst(job.burst) {
+    next.has_no_repeats()
   }
 
   if not @has_card_room(bursts[job.burst], body) { return none }
@@ -75,6 +86,8 @@ pub fn Draft.adding(self, job: Job, body: Body, bursts: [Burst]) -> Draft? {
 pub fn Draft.bring_deadline_forward(edit self, job: Job, body: Body, bursts: [Burst]) {
   proved require @layout.timeline.body == body and @is_sound(bursts) and @jobs.has(job)
   claim @layout.timeline.body == body and @is_sound(bursts)
+  claim @jobs.size == (old @jobs).size
+  claim every at, other in @jobs { other.burst == (old @jobs)[at].burst }
   claim every other in @jobs {
     (old @jobs).has(other)
       or other.burst == job.burst
