@@ -103,8 +103,12 @@ pub spec fn Burst.time_for(self, count: Int, body: Body) -> Seconds {
 }
 
 // The time from the first shutter opening to the last one closing, if no frame has to wait.
+pub spec fn Burst.planned_length(self, body: Body) -> Seconds {
+  @time_for(@exposures.size * @repeats, body) - body.frame_gap
+}
+
 pub fn Burst.length(self, body: Body) -> Seconds {
-  claim result == @time_for(@frame_count(), body) - body.frame_gap
+  claim result == @planned_length(body)
 
   proof repeats_add_up(self, @repeats, body)
   @exposures.sum(exposure => exposure.length() + body.frame_gap) * @repeats - body.frame_gap

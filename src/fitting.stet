@@ -51,7 +51,7 @@ spec fn is_fair(job: Job, camera: Camera, site: Site) -> Bool {
     and suits(camera.bursts[job.burst], camera, site, job.earliest, job.deadline)
 }
 
-spec fn is_fitted(draft: Draft, camera: Camera, site: Site) -> Bool {
+pub spec fn is_fitted(draft: Draft, camera: Camera, site: Site) -> Bool {
   draft.layout.timeline.body == camera.body
     and draft.is_sound(camera.bursts)
     and draft.has_no_repeats()
@@ -230,7 +230,7 @@ pub fn fit(camera: Camera, site: Site) -> Draft {
   claim result.layout.timeline.body == camera.body and result.is_sound(camera.bursts)
 
   // No burst is taken twice.
-  claim result.has_no_repeats()
+  claim result.has_no_repeats() and is_fitted(result, camera, site)
 
   // Every shot is tied to its own moment, in its own light, and clear of the filter changes.
   claim every shot in result.layout.timeline.shots {

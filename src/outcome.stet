@@ -51,6 +51,15 @@ pub fn outcome_of(index: Size, draft: Draft, camera: Camera, site: Site) -> Outc
         == (slot.closes > fitting.planned_end(wish, camera, site) + wish.may_wait)
   }
 
+  // The status gives the time by which the burst's last shot misses its planned end.
+  claim if result.slot() is some(slot) {
+    delay = slot.closes - fitting.planned_end(wish, camera, site)
+    match result {
+      :waits(_, held) | :late(_, held) => held.length == delay and delay != 0
+      else => delay == 0
+    }
+  }
+
   burst = camera.bursts[index]
   place = draft.layout.slots.find_where(slot => slot.job.burst == index) else {
     obstacle = why_left_out(index, draft, camera, site)

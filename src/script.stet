@@ -5,7 +5,7 @@ import ./light { FilterFault }
 import ./ordering { Draft }
 import ./outcome { Outcome, outcome_of }
 import ./site { Site }
-import ./timeline { Timeline }
+import ./timeline { Shot, Timeline, is_whole }
 import ./times { Seconds }
 
 pub type Action =
@@ -63,6 +63,55 @@ spec fn lists_bursts(cues: [Cue], at: Size, camera: Camera) -> Bool {
   }
 }
 
+// A burst's row begins and ends with its shots, which are its frames in order, each taken once.
+// A row that says that it isn't taken has no shots.
+spec fn has_its_shots(cue: Cue, shots: [Shot], bursts: [Burst]) -> Bool {
+  :burst(index, outcome) = cue.action else return true
+  slot = outcome.slot() else return every shot in shots { shot.job.burst != index }
+  slot.job.burst == index
+    and is_whole(slot, shots, bursts)
+    and (cue.start, cue.end) == (slot.opens, slot.closes)
+    and every at, shot in shots { (shot.job.burst == index) == slot.covers(at, bursts) }
+}
+
+// A row's status is the one that its times call for.
+spec fn has_true_status(cue: Cue, camera: Camera, site: Site) -> Bool {
+  :burst(index, outcome) = cue.action else return true
+  burst = camera.bursts.get(index) else return false
+  moment = site.time_of(burst.anchor) + burst.offset
+  delay = cue.end - moment - burst.planned_length(camera.body)
+  match outcome {
+    :on_time(_) => cue.start == moment and delay == 0
+    :waits(_, held) => cue.start >= moment and held.length == delay and 0 < delay <= burst.may_wait
+    :late(_, held) => cue.start >= moment
+      and held.length == delay
+      and delay > burst.may_wait
+      and burst.is_required()
+    :dropped(_) => cue.start == moment and delay == 0 and not burst.is_required()
+    :blocked(_, _) => cue.start == moment and delay == 0 and burst.is_required()
+  }
+}
+
+// A filter's row has the times that the shots keep clear of, and warns of any fault in them.
+spec fn is_true_of_filter(cue: Cue, camera: Camera, site: Site) -> Bool {
+  match cue.action {
+    :burst(_, _) => true
+    :remove_filter(fault) => camera.filter is some(filter)
+      and (cue.start, cue.end) == (filter.off_at, filter.off_at + filter.change_time)
+      and (fault is none) == (-filter.bare_sun_limit <= cue.start and cue.end <= 0)
+    :replace_filter(fault) => camera.filter is some(filter)
+      and cue.start == max(site.totality + filter.on_at, filter.off_at + filter.change_time)
+      and cue.end == cue.start + filter.change_time
+      and (fault is none) == (cue.end <= site.totality + filter.bare_sun_limit)
+  }
+}
+
+spec fn is_true_row(cue: Cue, timeline: Timeline, camera: Camera, site: Site) -> Bool {
+  has_its_shots(cue, timeline.shots, camera.bursts)
+    and has_true_status(cue, camera, site)
+    and is_true_of_filter(cue, camera, site)
+}
+
 pub fn Script.new(cameras: [Camera], site: Site) -> Script {
   // Every filter has its reminder, at a time that the bursts have no say in.
   claim every at, camera in cameras { has_reminder(result.cues, at, camera, site) }
@@ -76,12 +125,23 @@ pub fn Script.new(cameras: [Camera], site: Site) -> Script {
     result.timelines[at] == fitting.fit(camera, site).layout.timeline
   }
 
+  // The photographer shoots from the rows, so each says just what its camera's timeline does.
+  claim every cue in result.cues {
+    cue.camera < cameras.size
+      and is_true_row(cue, result.timelines[cue.camera], cameras[cue.camera], site)
+  }
+
+  claim every at in 1..result.cues.size { result.cues[at - 1].start <= result.cues[at].start }
+
   var cues = List<Cue>(), timelines = List<Timeline>()
   for at, camera in cameras {
     // The cameras so far have their reminders and rows, and a later one only adds cues.
     invariant every done in 0..at { has_reminder(cues, done, cameras[done], site) }
     invariant every done in 0..at { lists_bursts(cues, done, cameras[done]) }
     invariant timelines.size == at
+    invariant every cue in cues {
+      cue.camera < at and is_true_row(cue, timelines[cue.camera], cameras[cue.camera], site)
+    }
 
     if camera.filter is some(filter) {
       cues.push(removal_cue(at, filter))
@@ -113,20 +173,32 @@ fn replacement_cue(camera: Size, filter: Filter, site: Site) -> Cue {
 }
 
 fn burst_cues(at: Size, camera: Camera, draft: Draft, site: Site) -> List<Cue> {
+  proved require fitting.is_fitted(draft, camera, site)
   claim result.size == camera.bursts.size
+  claim every cue in result {
+    cue.camera == at and is_true_row(cue, draft.layout.timeline, camera, site)
+  }
+
   claim every index, burst in camera.bursts { is_row_for(result[index], at, index, burst) }
 
-  List.filled_by(camera.bursts.size, index => {
-    burst = camera.bursts[index]
-    outcome = outcome_of(index, draft, camera, site)
-    (start, end) = if outcome.slot() is some(slot) {
-      (slot.opens, slot.closes)
-    } else {
-      (light.due(burst, site), fitting.planned_end(burst, camera, site))
-    }
+  List.filled_by(camera.bursts.size, index => burst_cue(at, index, camera, draft, site))
+}
 
-    Cue { camera: at, start, end, action: :burst(index, outcome) }
-  })
+fn burst_cue(at: Size, index: Size, camera: Camera, draft: Draft, site: Site) -> Cue {
+  proved require fitting.is_fitted(draft, camera, site) and index < camera.bursts.size
+  claim is_row_for(result, at, index, camera.bursts[index])
+  claim has_its_shots(result, draft.layout.timeline.shots, camera.bursts)
+  claim has_true_status(result, camera, site)
+
+  burst = camera.bursts[index]
+  outcome = outcome_of(index, draft, camera, site)
+  (start, end) = if outcome.slot() is some(slot) {
+    (slot.opens, slot.closes)
+  } else {
+    (light.due(burst, site), fitting.planned_end(burst, camera, site))
+  }
+
+  Cue { camera: at, start, end, action: :burst(index, outcome) }
 }
 
 // How one camera, or all of them, will do at a site.

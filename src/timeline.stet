@@ -104,11 +104,26 @@ pub spec fn is_whole(slot: Slot, shots: [Shot], bursts: [Burst]) -> Bool {
     }
 }
 
+// This position in the timeline is one of the slot's frames.
+pub spec fn Slot.covers(self, at: Int, bursts: [Burst]) -> Bool {
+  @first_shot <= at < @first_shot + timing.frames_of(@job, bursts)
+}
+
+spec fn is_unhurried(slot: Slot, body: Body, bursts: [Burst]) -> Bool {
+  burst = bursts.get(slot.job.burst) else return false
+  slot.closes >= slot.opens + burst.planned_length(body)
+}
+
 // The layout has all the shots of these jobs, in their times, and no shots of any others.
 pub spec fn Layout.carries_out(self, jobs: [Job], bursts: [Burst]) -> Bool {
   @slots.size == jobs.size
     and (every at, slot in @slots {
-      slot.job == jobs[at] and is_whole(slot, @timeline.shots, bursts)
+      slot.job == jobs[at]
+        and is_whole(slot, @timeline.shots, bursts)
+        and is_unhurried(slot, @timeline.body, bursts)
+    })
+    and (every at, shot in @timeline.shots {
+      any slot in @slots { slot.job == shot.job and slot.covers(at, bursts) }
     })
     and every shot in @timeline.shots { jobs.has(shot.job) and keeps_to_job(shot, bursts) }
 }
@@ -132,10 +147,16 @@ pub fn lay_out(body: Body, bursts: [Burst], jobs: [Job]) -> Layout? {
 
     // The layout so far carries out the jobs so far, and a later burst only adds shots after it.
     invariant every at, slot in slots {
-      slot.job == jobs[at] and is_whole(slot, timeline.shots, bursts)
+      slot.job == jobs[at]
+        and is_whole(slot, timeline.shots, bursts)
+        and is_unhurried(slot, body, bursts)
     }
 
     // No shot comes from anywhere else.
+    invariant every at, shot in timeline.shots {
+      any slot in slots { slot.job == shot.job and slot.covers(at, bursts) }
+    }
+
     invariant every shot in timeline.shots { jobs.has(shot.job) and keeps_to_job(shot, bursts) }
 
     invariant timeline.progress() == timing.after(jobs[..done], body, bursts)
@@ -156,7 +177,9 @@ fn Timeline.shoot_burst(edit self, job: Job, bursts: [Burst]) -> Slot? {
   claim @shots.size >= (old @shots).size and @shots[..(old @shots).size] == old @shots
   claim if result is some(slot) {
     slot.job == job
+      and slot.first_shot == (old @shots).size
       and is_whole(slot, @shots, bursts)
+      and is_unhurried(slot, @body, bursts)
       and every at in (old @shots).size..@shots.size {
         @shots[at].job == job and keeps_to_job(@shots[at], bursts)
       }
@@ -192,6 +215,10 @@ fn Timeline.shoot_burst(edit self, job: Job, bursts: [Burst]) -> Slot? {
     } else {
       @progress() == start.after_frames(frame, burst, @body)
         and @progress().written_at >= job.earliest
+    }
+
+    invariant if frame > 0 {
+      @progress().free_at >= @shots[first_shot].opens + burst.time_for(frame, @body)
     }
 
     buffer_wait += @shoot(job, frame, burst.exposure(frame).length())
