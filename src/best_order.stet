@@ -70,35 +70,65 @@ pub fn search(candidates: [Candidate], body: Body, bursts: [Burst]) -> Order {
 
   paces = candidates.map(candidate => Pace(bursts[candidate.job.burst], body))
   var best = Order { positions: [], frames: 0, lateness: 0, load: Load.idle_at(long_ago) }
-  var orders_of = List.filled(1 << candidates.size, List<Order>())
-  orders_of[0].push(best)
-
-  for set in 0..orders_of.size {
+  var orders_of: List<List<Order>> = [[best]]
+  for set in 1..1 << candidates.size {
     invariant best.is_sound(candidates, body, bursts)
-    invariant every orders in orders_of {
-      every kept in orders { kept.is_sound(candidates, body, bursts) }
-    }
+    invariant every orders in orders_of { are_sound(orders, candidates, body, bursts) }
 
-    for order in replace(edit orders_of[set], []) {
-      invariant best.is_sound(candidates, body, bursts)
-      invariant every orders in orders_of {
-        every kept in orders { kept.is_sound(candidates, body, bursts) }
-      }
-
-      for at, pace in paces {
-        invariant every orders in orders_of {
-          every kept in orders { kept.is_sound(candidates, body, bursts) }
-        }
-
-        longer = order.followed_by(at, pace, candidates, body, bursts) else continue
-        keep_if_useful(edit orders_of[set | (1 << at)], longer)
-      }
-
+    orders = useful_orders(set, orders_of, paces, candidates, body, bursts)
+    for order in orders {
       if order.score().beats(best.score()) { best = order }
     }
+
+    orders_of.push(orders)
   }
 
   best
+}
+
+spec fn are_sound(orders: [Order], candidates: [Candidate], body: Body, bursts: [Burst]) -> Bool {
+  every order in orders { order.is_sound(candidates, body, bursts) }
+}
+
+spec fn are_paces_of(paces: [Pace], candidates: [Candidate], body: Body, bursts: [Burst]) -> Bool {
+  paces.size == candidates.size and every at, pace in paces {
+    bursts.get(candidates[at].job.burst) is some(burst) and pace.is_for(burst, body)
+  }
+}
+
+// Tries each member of the set as the last, after each useful order of the others.
+fn useful_orders(
+  set: Size,
+  orders_of: [List<Order>],
+  paces: [Pace],
+  candidates: [Candidate],
+  body: Body,
+  bursts: [Burst],
+) -> List<Order> {
+  proved require are_paces_of(paces, candidates, body, bursts)
+  proved require every orders in orders_of { are_sound(orders, candidates, body, bursts) }
+  claim are_sound(result, candidates, body, bursts)
+
+  var useful = List<Order>()
+  for last in reverse 0..candidates.size {
+    invariant are_sound(useful, candidates, body, bursts)
+
+    if not has_member(set, last) { continue }
+    for order in orders_of[set - (1 << last)] {
+      invariant are_sound(useful, candidates, body, bursts)
+
+      longer = order.followed_by(last, paces[last], candidates, body, bursts) else continue
+      keep_if_useful(edit useful, longer)
+    }
+  }
+
+  useful
+}
+
+fn has_member(set: Size, position: Size) -> Bool {
+  require position < most_bursts
+
+  (set & (1 << position)) != 0
 }
 
 // Returns none if the order has that candidate, or it would overfill the card or miss its deadline.
