@@ -5,6 +5,8 @@ import ./timeline { Job }
 import ./times { Seconds, long_ago }
 import ./timing
 
+part proofs/best_order
+
 // The search keeps a list for every set of bursts, so each burst doubles its work.
 pub const most_bursts = 8
 
@@ -62,38 +64,71 @@ pub spec fn Order.is_sound(self, candidates: [Candidate], body: Body, bursts: [B
     and @lateness == lateness_of(@positions, candidates, body, bursts)
 }
 
+pub spec fn Order.stands_up_to(
+  self,
+  rival: [Size],
+  candidates: [Candidate],
+  body: Body,
+  bursts: [Burst],
+) -> Bool {
+  require every at in rival { at < candidates.size }
+
+  @positions.size > rival.size
+    or @positions.size == rival.size and @lateness <= lateness_of(rival, candidates, body, bursts)
+}
+
 // It builds the orders of each set of candidates from those of the sets that have one fewer. A set
 // is a number, with a bit for each candidate.
 pub fn search(candidates: [Candidate], body: Body, bursts: [Burst]) -> Order {
   require candidates.size <= most_bursts
   claim result.is_sound(candidates, body, bursts)
 
+  // No order takes more of the candidates, or as many with less lateness.
+  claim every rival: List<Size> {
+    if is_possible(rival, candidates, body, bursts) {
+      result.stands_up_to(rival, candidates, body, bursts)
+    }
+  }
+
   paces = candidates.map(candidate => Pace(bursts[candidate.job.burst], body))
   var best = Order { positions: [], frames: 0, lateness: 0, load: Load.idle_at(long_ago) }
   var orders_of: List<List<Order>> = [[best]]
   for set in 1..1 << candidates.size {
     invariant best.is_sound(candidates, body, bursts)
-    invariant every orders in orders_of { are_sound(orders, candidates, body, bursts) }
+    invariant orders_of.size == set and orders_of[0].size == 1
+    invariant every done, orders in orders_of {
+      are_orders_of(done, orders, candidates, body, bursts)
+        and leaves_none_out(done, orders, orders_of[..done], candidates, body, bursts)
+    }
+
+    invariant every orders in orders_of {
+      every order in orders { not order.score().beats(best.score()) }
+    }
 
     orders = useful_orders(set, orders_of, paces, candidates, body, bursts)
-    for order in orders {
+    for seen, order in orders {
+      invariant best.is_sound(candidates, body, bursts)
+      invariant every earlier in orders_of {
+        every other in earlier { not other.score().beats(best.score()) }
+      }
+
+      invariant every other in orders[..seen] { not other.score().beats(best.score()) }
+
       if order.score().beats(best.score()) { best = order }
     }
 
     orders_of.push(orders)
   }
 
-  best
-}
-
-spec fn are_sound(orders: [Order], candidates: [Candidate], body: Body, bursts: [Burst]) -> Bool {
-  every order in orders { order.is_sound(candidates, body, bursts) }
-}
-
-spec fn are_paces_of(paces: [Pace], candidates: [Candidate], body: Body, bursts: [Burst]) -> Bool {
-  paces.size == candidates.size and every at, pace in paces {
-    bursts.get(candidates[at].job.burst) is some(burst) and pace.is_for(burst, body)
+  prove every rival: List<Size> {
+    if is_possible(rival, candidates, body, bursts) {
+      best.stands_up_to(rival, candidates, body, bursts)
+    }
+  } by {
+    best_kept_is_best(best, rival, orders_of, candidates, body, bursts)
   }
+
+  best
 }
 
 // Tries each member of the set as the last, after each useful order of the others.
@@ -106,16 +141,36 @@ fn useful_orders(
   bursts: [Burst],
 ) -> List<Order> {
   proved require are_paces_of(paces, candidates, body, bursts)
-  proved require every orders in orders_of { are_sound(orders, candidates, body, bursts) }
-  claim are_sound(result, candidates, body, bursts)
+  proved require set == orders_of.size
+    and candidates.size <= most_bursts
+    and set < 1 << candidates.size
+  proved require every done, orders in orders_of {
+    are_orders_of(done, orders, candidates, body, bursts)
+  }
+
+  claim are_orders_of(set, result, candidates, body, bursts)
+  claim leaves_none_out(set, result, orders_of, candidates, body, bursts)
 
   var useful = List<Order>()
   for last in reverse 0..candidates.size {
-    invariant are_sound(useful, candidates, body, bursts)
+    invariant are_orders_of(set, useful, candidates, body, bursts)
+    invariant every tried in last..candidates.size {
+      if has_member(set, tried) {
+        covers_endings(useful, orders_of[set - (1 << tried)], tried, candidates, body, bursts)
+      }
+    }
 
     if not has_member(set, last) { continue }
-    for order in orders_of[set - (1 << last)] {
-      invariant are_sound(useful, candidates, body, bursts)
+    proof one_member_fewer(set, last)
+    shorter = orders_of[set - (1 << last)]
+    spec before = useful
+    for seen, order in shorter {
+      invariant are_orders_of(set, useful, candidates, body, bursts)
+      invariant every earlier in before {
+        any kept in useful { kept.is_as_good_as(earlier) }
+      }
+
+      invariant covers_endings(useful, shorter[..seen], last, candidates, body, bursts)
 
       longer = order.followed_by(last, paces[last], candidates, body, bursts) else continue
       keep_if_useful(edit useful, longer)
@@ -166,6 +221,9 @@ fn Order.followed_by(
 // Keeps just the orders of a set that no other is as good as.
 fn keep_if_useful(edit orders: List<Order>, take order: Order) {
   claim every kept in orders { kept == old order or (old orders).has(kept) }
+  claim every given in old orders + [old order] {
+    any kept in orders { kept.is_as_good_as(given) }
+  }
 
   if orders.any(other => other.is_as_good_as(order)) { return }
   orders.retain(other => not order.is_as_good_as(other))

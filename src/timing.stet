@@ -109,3 +109,30 @@ pub proof fn one_more_job(jobs: [Job], job: Job, body: Body, bursts: [Burst]) {
   prove (jobs + [job])[..jobs.size] == jobs
   prove every at in 0..jobs.size { (jobs + [job])[..at + 1] == jobs[..at + 1] }
 }
+
+pub proof fn sooner_stays_sooner(
+  one: Progress,
+  other: Progress,
+  job: Job,
+  body: Body,
+  bursts: [Burst],
+) {
+  require one.is_no_later_than(other)
+  claim one.after_job(job, body, bursts).is_no_later_than(other.after_job(job, body, bursts))
+
+  if bursts.get(job.burst) is some(burst) {
+    frames_stay_sooner(
+      one.waiting_until(job.earliest),
+      other.waiting_until(job.earliest),
+      frames_of(job, bursts),
+      burst,
+      body,
+    )
+  }
+}
+
+proof fn frames_stay_sooner(one: Progress, other: Progress, count: Int, burst: Burst, body: Body) {
+  require one.is_no_later_than(other)
+  claim one.after_frames(count, burst, body)
+    .is_no_later_than(other.after_frames(count, burst, body))
+}
