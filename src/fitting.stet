@@ -9,6 +9,8 @@ import ./timeline { Job, Shot, Slot }
 import ./times { Seconds }
 import ./timing
 
+part proofs/fitting
+
 // When the burst would finish if nothing held it up.
 pub fn planned_end(burst: Burst, camera: Camera, site: Site) -> Seconds {
   due(burst, site) + burst.length(camera.body)
@@ -90,34 +92,114 @@ pub fn is_exact(camera: Camera) -> Bool {
   camera.bursts.count(burst => burst.is_required()) <= best_order.most_bursts
 }
 
+// The job is for a required burst, from its own moment until its light is gone.
+spec fn has_all_its_light(job: Job, camera: Camera, site: Site) -> Bool {
+  burst = camera.bursts.get(job.burst) else return false
+  lit = lit_period(burst, camera.filter, site) else return false
+  burst.priority is :required
+    and job.earliest == max(lit.start, site.time_of(burst.anchor) + burst.offset)
+    and job.deadline == lit.end
+}
+
+// These are different required bursts, and the camera can take them in this order, late or not.
+spec fn is_a_way(jobs: [Job], camera: Camera, site: Site) -> Bool {
+  jobs.all_distinct(job => job.burst)
+    and (every job in jobs { has_all_its_light(job, camera, site) })
+    and timing.works(jobs, camera.body, camera.bursts)
+}
+
+spec fn has_every_required(jobs: [Job], camera: Camera) -> Bool {
+  every index, burst in camera.bursts {
+    if burst.priority is :required {
+      any job in jobs { job.burst == index }
+    }
+  }
+}
+
+spec fn late_after(index: Size, camera: Camera, site: Site) -> Seconds {
+  burst = camera.bursts.get(index) else return 0
+  site.time_of(burst.anchor) + burst.offset + burst.planned_length(camera.body) + burst.may_wait
+}
+
+spec fn total_lateness(jobs: [Job], camera: Camera, site: Site) -> Seconds {
+  last = jobs.last() else return 0
+  closes = timing.finish(jobs, camera.body, camera.bursts)
+  total_lateness(jobs[..jobs.size - 1], camera, site)
+    + max(closes - late_after(last.burst, camera, site), 0)
+}
+
+// The jobs are more than the rival's, or as many with no more lateness.
+spec fn stands_up_to(jobs: [Job], rival: [Job], camera: Camera, site: Site) -> Bool {
+  jobs.size > rival.size
+    or jobs.size == rival.size
+      and total_lateness(jobs, camera, site) <= total_lateness(rival, camera, site)
+}
+
 // Fits the required bursts as if the camera had no others. The quick fit stands unless an order is
 // found that beats it.
 pub fn fit_required(camera: Camera, site: Site) -> Draft {
   claim is_fitted(result, camera, site)
   claim every job in result.jobs { camera.bursts[job.burst].is_required() }
 
+  // With up to eight, no order takes more of them, or as many with less lateness.
+  claim if camera.bursts.count(burst => burst.is_required()) <= 8 {
+    every rival: List<Job> {
+      if is_a_way(rival, camera, site) { stands_up_to(result.jobs, rival, camera, site) }
+    }
+  }
+
   quick = fit_quickly(camera, site)
   if not is_exact(camera) { return quick }
 
+  (jobs, best_score) = best_jobs(camera, site)
+  if not best_score.beats(score(quick, camera, site)) { return quick }
+  Draft.of_working(jobs, camera.body, camera.bursts)
+}
+
+fn best_jobs(camera: Camera, site: Site) -> (List<Job>, Score) {
+  claim is_a_way(result.0, camera, site) and every job in result.0 { is_fair(job, camera, site) }
+  claim result.1.taken == result.0.size
+    and result.1.lateness == total_lateness(result.0, camera, site)
+  claim every rival: List<Job> {
+    if is_a_way(rival, camera, site) { stands_up_to(result.0, rival, camera, site) }
+  }
+
   candidates = required_candidates(camera, site)
   best = best_order.search(candidates, camera.body, camera.bursts)
-  if not best.score().beats(score(quick, camera, site)) { return quick }
-
   jobs = best.positions.map(at => candidates[at].job)
   prove jobs == best_order.jobs_at(best.positions, candidates)
-  Draft.of_working(jobs, camera.body, camera.bursts)
+  proof lateness_agrees(best.positions, candidates, camera, site)
+  prove every rival: List<Job> {
+    if is_a_way(rival, camera, site) { stands_up_to(jobs, rival, camera, site) }
+  } by {
+    every_way_is_searched(rival, candidates, camera, site)
+    prove best.stands_up_to(positions_of(rival, candidates), candidates, camera.body, camera.bursts)
+  }
+
+  (jobs, best.score())
 }
 
 fn required_candidates(camera: Camera, site: Site) -> List<Candidate> {
   claim result.all_distinct(each => each.job.burst)
   claim every each in result {
-    is_fair(each.job, camera, site) and camera.bursts[each.job.burst].is_required()
+    is_fair(each.job, camera, site) and is_candidate(each, camera, site)
+  }
+
+  claim every job: Job {
+    if may_fit_alone(job, camera, site) {
+      any each in result { each.job == job }
+    }
   }
 
   required = required_by_urgency(camera, site)
   var candidates = List<Candidate>()
   for done, index in required {
     invariant every each in candidates { required[..done].has(each.job.burst) }
+    invariant every job: Job {
+      if may_fit_alone(job, camera, site) and required[..done].has(job.burst) {
+        any each in candidates { each.job == job }
+      }
+    }
 
     if candidate(camera, site, index) is some(next) { candidates.push(next) }
   }
@@ -127,6 +209,17 @@ fn required_candidates(camera: Camera, site: Site) -> List<Candidate> {
 
 // Returns none if the burst is too long for its light or for the card, even with no others.
 fn candidate(camera: Camera, site: Site, index: Size) -> Candidate? {
+  proved require index < camera.bursts.size and camera.bursts[index].is_required()
+  claim if result is some(each) {
+    each.job.burst == index and is_fair(each.job, camera, site) and is_candidate(each, camera, site)
+  }
+
+  claim every job: Job {
+    if job.burst == index and may_fit_alone(job, camera, site) {
+      result is some(each) and each.job == job
+    }
+  }
+
   burst = camera.bursts[index]
   job = try last_chance(camera, site, index)
   if job.earliest + burst.length(camera.body) > job.deadline { return none }
@@ -135,6 +228,11 @@ fn candidate(camera: Camera, site: Site, index: Size) -> Candidate? {
 }
 
 fn score(draft: Draft, camera: Camera, site: Site) -> Score {
+  proved require is_fitted(draft, camera, site)
+  claim result.taken == draft.jobs.size
+    and result.lateness == total_lateness(draft.jobs, camera, site)
+
+  proof slots_give_lateness(draft, draft.jobs.size, camera, site)
   lateness = draft.layout.slots.sum(slot => {
     max(slot.closes - allowed_end(camera.bursts[slot.job.burst], camera, site), 0)
   })
@@ -220,12 +318,6 @@ spec fn is_no_worse(slot: Slot, other: Slot, camera: Camera, site: Site) -> Bool
     and slot.closes <= max(other.closes, moment + burst.length(camera.body) + burst.may_wait)
 }
 
-proof fn tight_job_is_no_worse(alone: Slot, draft: Draft, camera: Camera, site: Site) {
-  require draft.is_sound(camera.bursts) and alone.job.burst < camera.bursts.size
-  require draft.jobs.has(tight_job(alone, camera, site))
-  claim any slot in draft.layout.slots { is_no_worse(slot, alone, camera, site) }
-}
-
 pub fn fit(camera: Camera, site: Site) -> Draft {
   claim result.layout.timeline.body == camera.body and result.is_sound(camera.bursts)
 
@@ -240,6 +332,15 @@ pub fn fit(camera: Camera, site: Site) -> Draft {
   // No optional burst costs a required one its place, makes it late, or makes a late one later.
   claim every alone in fit_required(camera, site).layout.slots {
     any slot in result.layout.slots { is_no_worse(slot, alone, camera, site) }
+  }
+
+  // With up to eight required bursts, none is left out when there's a way to take them all.
+  claim if camera.bursts.count(burst => burst.is_required()) <= 8 {
+    every way: List<Job> {
+      if is_a_way(way, camera, site) and has_every_required(way, camera) {
+        has_every_required(result.jobs, camera)
+      }
+    }
   }
 
   required = fit_required(camera, site)
@@ -259,6 +360,17 @@ pub fn fit(camera: Camera, site: Site) -> Draft {
     any slot in draft.layout.slots { is_no_worse(slot, alone, camera, site) }
   } by {
     tight_job_is_no_worse(alone, draft, camera, site)
+  }
+
+  prove every job in required.jobs { draft.has_burst(job.burst) }
+  prove every way: List<Job> {
+    if is_a_way(way, camera, site)
+        and way.size <= required.jobs.size
+        and has_every_required(way, camera) {
+      has_every_required(required.jobs, camera)
+    }
+  } by {
+    as_many_are_all(required.jobs, way, camera, site)
   }
 
   draft

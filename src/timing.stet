@@ -136,3 +136,14 @@ proof fn frames_stay_sooner(one: Progress, other: Progress, count: Int, burst: B
   claim one.after_frames(count, burst, body)
     .is_no_later_than(other.after_frames(count, burst, body))
 }
+
+pub proof fn each_needs_its_length(jobs: [Job], at: Int, body: Body, bursts: [Burst]) {
+  require works(jobs, body, bursts) and 0 <= at < jobs.size
+
+  spec job = jobs[at]
+  spec start = max(job.earliest, after(jobs[..at], body, bursts).free_at)
+  claim start + bursts[job.burst].planned_length(body) <= finish(jobs[..at + 1], body, bursts)
+  claim frames_of(job, bursts) <= body.card_frames()
+
+  prove jobs[..at + 1][..at] == jobs[..at]
+}

@@ -1,0 +1,89 @@
+// Lemmas for the fit's claims.
+part of fitting
+
+spec fn is_candidate(each: Candidate, camera: Camera, site: Site) -> Bool {
+  has_all_its_light(each.job, camera, site)
+    and each.allowed_end == late_after(each.job.burst, camera, site)
+}
+
+// The job is neither too long for its light, nor too large for the card.
+spec fn may_fit_alone(job: Job, camera: Camera, site: Site) -> Bool {
+  has_all_its_light(job, camera, site)
+    and job.earliest + camera.bursts[job.burst].planned_length(camera.body) <= job.deadline
+    and timing.frames_of(job, camera.bursts) <= camera.body.card_frames()
+}
+
+spec fn positions_of(jobs: [Job], candidates: [Candidate]) -> [Size] {
+  require candidates.size <= best_order.most_bursts
+  claim result.size == jobs.size
+
+  jobs.map(job => candidates.find_where(each => each.job == job) else 0)
+}
+
+proof fn lateness_agrees(order: [Size], candidates: [Candidate], camera: Camera, site: Site) {
+  require every at in order { at < candidates.size }
+  require every each in candidates { is_candidate(each, camera, site) }
+  claim best_order.lateness_of(order, candidates, camera.body, camera.bursts)
+    == total_lateness(best_order.jobs_at(order, candidates), camera, site)
+
+  if order.size > 0 {
+    spec start = order[..order.size - 1]
+    lateness_agrees(start, candidates, camera, site)
+    prove best_order.jobs_at(order, candidates)[..start.size]
+      == best_order.jobs_at(start, candidates)
+  }
+}
+
+// A way to take required bursts is an order of the candidates, since it can't have any others.
+proof fn every_way_is_searched(way: [Job], candidates: [Candidate], camera: Camera, site: Site) {
+  require is_a_way(way, camera, site) and candidates.size <= best_order.most_bursts
+  require every each in candidates { is_candidate(each, camera, site) }
+  require every job: Job {
+    if may_fit_alone(job, camera, site) {
+      any each in candidates { each.job == job }
+    }
+  }
+
+  spec order = positions_of(way, candidates)
+  claim best_order.is_possible(order, candidates, camera.body, camera.bursts)
+  claim best_order.lateness_of(order, candidates, camera.body, camera.bursts)
+    == total_lateness(way, camera, site)
+
+  prove every at in 0..way.size { may_fit_alone(way[at], camera, site) } by {
+    timing.each_needs_its_length(way, at, camera.body, camera.bursts)
+  }
+
+  prove every at, job in way {
+    order[at] < candidates.size and candidates[order[at]].job == job
+  }
+
+  prove best_order.jobs_at(order, candidates) == way
+  lateness_agrees(order, candidates, camera, site)
+}
+
+proof fn slots_give_lateness(draft: Draft, count: Size, camera: Camera, site: Site) {
+  require is_fitted(draft, camera, site) and count <= draft.jobs.size
+  claim total_lateness(draft.jobs[..count], camera, site) == draft.layout.slots[..count].sum(
+    slot => max(slot.closes - late_after(slot.job.burst, camera, site), 0)
+  )
+
+  if count > 0 { slots_give_lateness(draft, count - 1, camera, site) }
+}
+
+proof fn tight_job_is_no_worse(alone: Slot, draft: Draft, camera: Camera, site: Site) {
+  require draft.is_sound(camera.bursts) and alone.job.burst < camera.bursts.size
+  require draft.jobs.has(tight_job(alone, camera, site))
+  claim any slot in draft.layout.slots { is_no_worse(slot, alone, camera, site) }
+}
+
+proof fn as_many_are_all(jobs: [Job], way: [Job], camera: Camera, site: Site) {
+  require jobs.all_distinct(job => job.burst)
+  require every job in jobs {
+    job.burst < camera.bursts.size and camera.bursts[job.burst].is_required()
+  }
+
+  require is_a_way(way, camera, site) and has_every_required(way, camera) and way.size <= jobs.size
+  claim has_every_required(jobs, camera)
+
+  pigeonhole(jobs, job => job.burst, way.map(job => job.burst))
+}
