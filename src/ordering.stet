@@ -5,6 +5,8 @@ import ./timeline { Job, Layout, lay_out }
 import ./times { Seconds }
 import ./timing
 
+part proofs/ordering
+
 // How many other bursts the search tries moving to make room for one. Without a limit, a refit of
 // a few hundred bursts that may all wait takes minutes.
 const most_neighbors = 8
@@ -37,6 +39,7 @@ pub spec fn Draft.is_sound(self, bursts: [Burst]) -> Bool {
   body = @layout.timeline.body
   @layout.carries_out(@jobs, bursts)
     and timing.works(@jobs, body, bursts)
+    and @layout.timeline.shots.size == timing.total_frames(@jobs, bursts)
     and every at, slot in @layout.slots {
       slot.closes == timing.finish(@jobs[..at + 1], body, bursts)
     }
@@ -67,6 +70,16 @@ pub fn Draft.adding(self, job: Job, body: Body, bursts: [Burst]) -> Draft? {
 
   claim if result is some(next) and @has_no_repeats() and not @has_burst(job.burst) {
     next.has_no_repeats()
+  }
+
+  // It only gives up if no place in the present order works.
+  claim if @layout.timeline.body == body and @is_sound(bursts) and result is none {
+    not timing.has_place_for(job, @jobs, body, bursts)
+  }
+
+  prove every place in 0..=@jobs.size {
+    timing.total_frames(@jobs[..place] + [job] + @jobs[place..], bursts)
+      == timing.total_frames(@jobs, bursts) + timing.frames_of(job, bursts)
   }
 
   if not @has_card_room(bursts[job.burst], body) { return none }
@@ -119,9 +132,17 @@ fn Draft.inserting(self, job: Job, body: Body, bursts: [Burst]) -> Draft? {
     next.layout.timeline.body == body and next.is_sound(bursts) and next.extends(self, job)
   }
 
-  for place in @places_for(job, body, bursts) {
+  claim if @layout.timeline.body == body and @is_sound(bursts) and result is none {
+    not timing.has_place_for(job, @jobs, body, bursts)
+  }
+
+  places = @places_for(job, body, bursts)
+  for tried, place in places {
+    invariant every other in places[..tried] { not works_at(other, job, @jobs, body, bursts) }
+
     var jobs = copy @jobs
     jobs.insert(place, job)
+    prove jobs == @jobs[..place] + [job] + @jobs[place..]
     if Draft.of(jobs, body, bursts) is some(next) { return next }
   }
 
@@ -144,13 +165,38 @@ fn Draft.neighbors(self, job: Job) -> List<Size> {
 // Returns the places that would have time for the job if the buffer never filled. It first tries
 // waiting its turn, and only then going ahead of bursts that would have begun before it.
 fn Draft.places_for(self, job: Job, body: Body, bursts: [Burst]) -> List<Size> {
+  spec is_ready = @layout.timeline.body == body and @is_sound(bursts)
+  claim if is_ready {
+    every place in 0..=@jobs.size {
+      if works_at(place, job, @jobs, body, bursts) { result.has(place) }
+    }
+  }
+
   slots = @layout.slots
   length = bursts[job.burst].length(body)
   var places = List<Size>()
 
   // Whatever comes before the place in hand has to close by this time, for the rest to fit.
   var close_by: Seconds? = none
-  for place in reverse 0..=slots.size {
+  for place in reverse 0..slots.size + 1 {
+    invariant if is_ready {
+      if place >= slots.size {
+        close_by is none
+      } else {
+        close_by is some(time) and time == last_close_before(@jobs[place..], body, bursts)
+      }
+    }
+
+    invariant if is_ready {
+      every other in place..=@jobs.size {
+        if works_at(other, job, @jobs, body, bursts) { places.has(other) }
+      }
+    }
+
+    proof if is_ready and works_at(place, job, @jobs, body, bursts) {
+      working_place_has_time(place, job, @jobs, body, bursts)
+    }
+
     if slots.get(place) is some(next) {
       latest_close = min(next.job.deadline, close_by else next.job.deadline)
       close_by = latest_close - bursts[next.job.burst].length(body) - body.frame_gap

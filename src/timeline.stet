@@ -138,7 +138,10 @@ pub fn lay_out(body: Body, bursts: [Burst], jobs: [Job]) -> Layout? {
   // No shot waits longer than it has to, so an order that works is never refused.
   claim (result is not none) == timing.works(jobs, body, bursts)
   claim if result is some(layout) {
-    every at, slot in layout.slots { slot.closes == timing.finish(jobs[..at + 1], body, bursts) }
+    layout.timeline.shots.size == timing.total_frames(jobs, bursts)
+      and every at, slot in layout.slots {
+        slot.closes == timing.finish(jobs[..at + 1], body, bursts)
+      }
   }
 
   var timeline = Timeline { body, shots: [] }, slots = List<Slot>()

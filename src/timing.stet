@@ -69,6 +69,11 @@ pub spec fn works(jobs: [Job], body: Body, bursts: [Burst]) -> Bool {
   }
 }
 
+// The order still works with this job at some place in it.
+pub spec fn has_place_for(job: Job, jobs: [Job], body: Body, bursts: [Burst]) -> Bool {
+  any place in 0..=jobs.size { works(jobs[..place] + [job] + jobs[place..], body, bursts) }
+}
+
 pub proof fn more_frames_take_longer(
   start: Progress,
   fewer: Int,
