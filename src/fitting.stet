@@ -60,11 +60,67 @@ pub spec fn is_fitted(draft: Draft, camera: Camera, site: Site) -> Bool {
     and every job in draft.jobs { is_fair(job, camera, site) }
 }
 
+spec fn late_after(index: Size, camera: Camera, site: Site) -> Seconds {
+  burst = camera.bursts.get(index) else return 0
+  site.time_of(burst.anchor) + burst.offset + burst.planned_length(camera.body) + burst.may_wait
+}
+
+// The job has all the time that its burst may be given: from its own moment until its light is
+// gone, or for an optional one, until its wait is over.
+spec fn has_all_its_time(job: Job, camera: Camera, site: Site) -> Bool {
+  burst = camera.bursts.get(job.burst) else return false
+  lit = lit_period(burst, camera.filter, site) else return false
+  job.earliest == max(lit.start, site.time_of(burst.anchor) + burst.offset)
+    and job.deadline
+      == if burst.priority is :required {
+        lit.end
+      } else {
+        min(lit.end, late_after(job.burst, camera, site))
+      }
+}
+
+// The first burst is required, or more valued than the other, or valued the same and entered first.
+spec fn may_displace(one: Size, other: Size, camera: Camera) -> Bool {
+  match (camera.bursts.get(one)?.priority, camera.bursts.get(other)?.priority) {
+    (some(:required), _) => true
+    (some(:optional(value)), some(:optional(other_value))) =>
+      value > other_value or value == other_value and one < other
+    else => false
+  }
+}
+
+// These jobs may all displace this one, and they work in this order, which has no place for it.
+spec fn shuts_out(others: [Job], job: Job, camera: Camera) -> Bool {
+  others.all_distinct(other => other.burst)
+    and (every other in others { may_displace(other.burst, job.burst, camera) })
+    and timing.works(others, camera.body, camera.bursts)
+    and not timing.has_place_for(job, others, camera.body, camera.bursts)
+}
+
+// The burst is taken, or it has no light, or some of those that are taken shut it out.
+spec fn had_its_chance(index: Size, taken: [Job], camera: Camera, site: Site) -> Bool {
+  (any job in taken { job.burst == index }) or every job: Job {
+    if job.burst == index and has_all_its_time(job, camera, site) {
+      any others: List<Job> {
+        shuts_out(others, job, camera) and every other in others { taken.has(other) }
+      }
+    }
+  }
+}
+
 // Returns whether the burst was added.
 fn add_on_time(edit draft: Draft, camera: Camera, site: Site, index: Size) -> Bool {
   proved require is_fitted(draft, camera, site) and not draft.has_burst(index)
   claim is_fitted(draft, camera, site)
-  claim result or draft == old draft
+  claim if result { draft.has_burst(index) } else { draft == old draft }
+  claim if not result and not camera.bursts[index].is_required() {
+    every job: Job {
+      if job.burst == index and has_all_its_time(job, camera, site) {
+        not timing.has_place_for(job, draft.jobs, camera.body, camera.bursts)
+      }
+    }
+  }
+
   claim every job in (old draft).jobs { draft.jobs.has(job) }
   claim every job in draft.jobs { job.burst == index or (old draft).jobs.has(job) }
 
@@ -94,11 +150,7 @@ pub fn is_exact(camera: Camera) -> Bool {
 
 // The job is for a required burst, from its own moment until its light is gone.
 spec fn has_all_its_light(job: Job, camera: Camera, site: Site) -> Bool {
-  burst = camera.bursts.get(job.burst) else return false
-  lit = lit_period(burst, camera.filter, site) else return false
-  burst.priority is :required
-    and job.earliest == max(lit.start, site.time_of(burst.anchor) + burst.offset)
-    and job.deadline == lit.end
+  has_all_its_time(job, camera, site) and camera.bursts[job.burst].priority is :required
 }
 
 // These are different required bursts, and the camera can take them in this order, late or not.
@@ -114,11 +166,6 @@ spec fn has_every_required(jobs: [Job], camera: Camera) -> Bool {
       any job in jobs { job.burst == index }
     }
   }
-}
-
-spec fn late_after(index: Size, camera: Camera, site: Site) -> Seconds {
-  burst = camera.bursts.get(index) else return 0
-  site.time_of(burst.anchor) + burst.offset + burst.planned_length(camera.body) + burst.may_wait
 }
 
 spec fn total_lateness(jobs: [Job], camera: Camera, site: Site) -> Seconds {
@@ -343,6 +390,11 @@ pub fn fit(camera: Camera, site: Site) -> Draft {
     }
   }
 
+  // No optional burst is dropped for a less valued one, or for no reason.
+  claim every index, burst in camera.bursts {
+    if not burst.is_required() { had_its_chance(index, result.jobs, camera, site) }
+  }
+
   required = fit_required(camera, site)
   var draft = without_slack(required, camera, site)
   optional = optional_by_value(camera)
@@ -353,7 +405,20 @@ pub fn fit(camera: Camera, site: Site) -> Draft {
       draft.jobs.has(tight_job(alone, camera, site))
     }
 
+    invariant every job in draft.jobs {
+      camera.bursts[job.burst].is_required() or optional[..done].has(job.burst)
+    }
+
+    invariant every tried in optional[..done] { had_its_chance(tried, draft.jobs, camera, site) }
+
+    spec before = draft.jobs
+    prove every job in before { may_displace(job.burst, index, camera) }
     _ = add_on_time(edit draft, camera, site, index)
+    prove every tried in optional[..done] { had_its_chance(tried, draft.jobs, camera, site) } by {
+      chance_stays_had(tried, before, draft.jobs, camera, site)
+    }
+
+    proof turn_is_a_chance(index, draft, camera, site)
   }
 
   prove every alone in required.layout.slots {
@@ -396,6 +461,11 @@ fn optional_by_value(camera: Camera) -> List<Size> {
   claim result.all_distinct(index => index)
   claim every index in result {
     index < camera.bursts.size and not camera.bursts[index].is_required()
+  }
+
+  claim every index, burst in camera.bursts { burst.is_required() or result.has(index) }
+  claim every later, index in result {
+    every earlier in 0..later { may_displace(result[earlier], index, camera) }
   }
 
   positions(camera)
