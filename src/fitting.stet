@@ -137,6 +137,14 @@ fn add_late(edit draft: Draft, camera: Camera, site: Site, index: Size) {
   claim is_fitted(draft, camera, site)
   claim every job in draft.jobs { job.burst == index or (old draft).jobs.has(job) }
 
+  claim every job in (old draft).jobs { draft.jobs.has(job) }
+  claim draft.has_burst(index)
+    or draft == old draft and every job: Job {
+      if job.burst == index and has_all_its_time(job, camera, site) {
+        not timing.has_place_for(job, draft.jobs, camera.body, camera.bursts)
+      }
+    }
+
   patient = last_chance(camera, site, index) else return
   var late = draft.adding(patient, camera.body, camera.bursts) else return
   late.bring_deadline_forward(patient, camera.body, camera.bursts)
@@ -188,6 +196,11 @@ pub fn fit_required(camera: Camera, site: Site) -> Draft {
   claim is_fitted(result, camera, site)
   claim every job in result.jobs { camera.bursts[job.burst].is_required() }
 
+  // However many there are, one is only left out if others that are taken shut it out.
+  claim every index, burst in camera.bursts {
+    if burst.is_required() { had_its_chance(index, result.jobs, camera, site) }
+  }
+
   // With up to eight, no order takes more of them, or as many with less lateness.
   claim if camera.bursts.count(burst => burst.is_required()) <= 8 {
     every rival: List<Job> {
@@ -200,10 +213,17 @@ pub fn fit_required(camera: Camera, site: Site) -> Draft {
 
   (jobs, best_score) = best_jobs(camera, site)
   if not best_score.beats(score(quick, camera, site)) { return quick }
+  prove every index, burst in camera.bursts {
+    if burst.is_required() { had_its_chance(index, jobs, camera, site) }
+  } by {
+    longest_way_has_no_place(index, jobs, camera, site)
+  }
+
   Draft.of_working(jobs, camera.body, camera.bursts)
 }
 
 fn best_jobs(camera: Camera, site: Site) -> (List<Job>, Score) {
+  claim result.0.size <= best_order.most_bursts
   claim is_a_way(result.0, camera, site) and every job in result.0 { is_fair(job, camera, site) }
   claim result.1.taken == result.0.size
     and result.1.lateness == total_lateness(result.0, camera, site)
@@ -214,6 +234,7 @@ fn best_jobs(camera: Camera, site: Site) -> (List<Job>, Score) {
   candidates = required_candidates(camera, site)
   best = best_order.search(candidates, camera.body, camera.bursts)
   jobs = best.positions.map(at => candidates[at].job)
+  proof pigeonhole_in_range(best.positions, at => at, 0, candidates.size)
   prove jobs == best_order.jobs_at(best.positions, candidates)
   proof lateness_agrees(best.positions, candidates, camera, site)
   prove every rival: List<Job> {
@@ -291,6 +312,9 @@ fn score(draft: Draft, camera: Camera, site: Site) -> Score {
 fn fit_quickly(camera: Camera, site: Site) -> Draft {
   claim is_fitted(result, camera, site)
   claim every job in result.jobs { camera.bursts[job.burst].is_required() }
+  claim every index, burst in camera.bursts {
+    if burst.is_required() { had_its_chance(index, result.jobs, camera, site) }
+  }
 
   by_urgency = required_by_urgency(camera, site)
   draft = fit_in_turn(by_urgency, camera, site)
@@ -312,6 +336,8 @@ fn fit_in_turn(required: [Size], camera: Camera, site: Site) -> Draft {
   claim is_fitted(result, camera, site)
   claim every job in result.jobs { camera.bursts[job.burst].is_required() }
 
+  claim every index in required { had_its_chance(index, result.jobs, camera, site) }
+
   var draft = Draft.empty(camera.body), left_over = List<Size>()
   for done, index in required {
     invariant is_fitted(draft, camera, site) and left_over.all_distinct(each => each)
@@ -320,6 +346,7 @@ fn fit_in_turn(required: [Size], camera: Camera, site: Site) -> Draft {
     }
 
     invariant every each in left_over { required[..done].has(each) }
+    invariant every each in required[..done] { left_over.has(each) or draft.has_burst(each) }
 
     if not add_on_time(edit draft, camera, site, index) { left_over.push(index) }
   }
@@ -330,7 +357,21 @@ fn fit_in_turn(required: [Size], camera: Camera, site: Site) -> Draft {
       required.has(job.burst) and not left_over[done..].has(job.burst)
     }
 
+    invariant every each in required {
+      left_over[done..].has(each) or had_its_chance(each, draft.jobs, camera, site)
+    }
+
+    spec before = draft.jobs
     add_late(edit draft, camera, site, index)
+    prove every each in required {
+      if had_its_chance(each, before, camera, site) {
+        had_its_chance(each, draft.jobs, camera, site)
+      }
+    } by {
+      chance_stays_had(each, before, draft.jobs, camera, site)
+    }
+
+    proof turn_is_a_chance(index, draft, camera, site)
   }
 
   draft

@@ -101,6 +101,7 @@ pub fn Draft.bring_deadline_forward(edit self, job: Job, body: Body, bursts: [Bu
   claim @layout.timeline.body == body and @is_sound(bursts)
   claim @jobs.size == (old @jobs).size
   claim every at, other in @jobs { other.burst == (old @jobs)[at].burst }
+  claim every other in old @jobs { other == job or @jobs.has(other) }
   claim every other in @jobs {
     (old @jobs).has(other)
       or other.burst == job.burst

@@ -103,3 +103,26 @@ proof fn turn_is_a_chance(index: Size, draft: Draft, camera: Camera, site: Site)
 
   claim had_its_chance(index, draft.jobs, camera, site)
 }
+
+// If the way had a place for one more burst, there would be a longer one.
+proof fn longest_way_has_no_place(index: Size, way: [Job], camera: Camera, site: Site) {
+  require is_a_way(way, camera, site) and way.size <= best_order.most_bursts
+  require every rival: List<Job> {
+    if is_a_way(rival, camera, site) { rival.size <= way.size }
+  }
+
+  require index < camera.bursts.size and camera.bursts[index].is_required()
+  claim had_its_chance(index, way, camera, site)
+
+  prove every job: Job {
+    if has_all_its_light(job, camera, site) and (every other in way { other.burst != job.burst }) {
+      shuts_out(way, job, camera)
+    }
+  } by {
+    prove every place in 0..=way.size {
+      not timing.works(way[..place] + [job] + way[place..], camera.body, camera.bursts)
+    } by {
+      prove is_a_way(way[..place] + [job] + way[place..], camera, site)
+    }
+  }
+}
