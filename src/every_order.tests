@@ -1,5 +1,5 @@
-// A slow model of the best that a camera can do with its required bursts. It plays every order of
-// every choice of them, a frame at a time, and shares none of the fit's search or timing.
+// A slow model of the best that a camera can do with its bursts. It plays every order, a frame at a
+// time, and shares none of the fit's search or timing.
 import ./camera { Burst, Camera }
 import ./light { due, lit_period }
 import ./site { Site }
@@ -29,6 +29,33 @@ fn best_after(earlier: [Frame], waiting: [Burst], camera: Camera, site: Site) ->
   }
 
   (most, least)
+}
+
+// A burst, and the most lateness that it may have.
+pub data Demand { burst: Burst, most_late: Seconds = 0 }
+
+// Returns whether some order meets all of the demands.
+pub fn can_meet(demands: [Demand], camera: Camera, site: Site) -> Bool {
+  frames = demands.sum(demand => demand.burst.exposures.size * demand.burst.repeats)
+  frames <= camera.body.card_frames() and can_meet_after([], demands, camera, site)
+}
+
+fn can_meet_after(earlier: [Frame], waiting: [Demand], camera: Camera, site: Site) -> Bool {
+  // One that's too late if it goes next would be too late at any place after that.
+  var choices = List<List<Frame>>()
+  for Demand { burst, most_late } in waiting {
+    frames = with_burst(earlier, burst, camera, site) else return false
+    if lateness(burst, camera, site, frames[frames.size - 1].closes) > most_late { return false }
+    choices.push(frames)
+  }
+
+  for at, frames in choices {
+    var others = copy waiting
+    _ = others.remove(at)
+    if can_meet_after(frames, others, camera, site) { return true }
+  }
+
+  waiting.is_empty()
 }
 
 // Returns none if the burst would outlast its light, or overfill the card.

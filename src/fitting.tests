@@ -1,5 +1,5 @@
 import ./camera { Body }
-import ./every_order
+import ./every_order { Demand }
 import ./helpers {
   burst, crowded_camera, Few, filter, Setup, quick_body, site_with, slow_body, whole,
 }
@@ -189,4 +189,55 @@ test "an order is only changed for a better one" (seed: u64, required_count: Few
   quick = fit_quickly(camera, site)
   chosen = fit_required(camera, site)
   expect chosen.jobs == quick.jobs or score(chosen, camera, site).beats(score(quick, camera, site))
+}
+
+// Returns the optional bursts that were dropped, though some order takes each with all the better
+// ones that were kept, and makes no required one later than it had to be.
+fn needless_drops(camera: Camera, site: Site) -> List<Size> {
+  var demands = fit_required(camera, site).layout.slots.map(slot => {
+    wish = camera.bursts[slot.job.burst]
+    Demand { burst: wish, most_late: every_order.lateness(wish, camera, site, slot.closes) }
+  })
+
+  taken = fit(camera, site).jobs.map(job => job.burst)
+  var needless = List<Size>()
+  for value in reverse 1..=9 {
+    for index, wish in camera.bursts {
+      if wish.priority != :optional(value) { continue }
+      with_it = demands + [Demand { burst: wish }]
+      fits = every_order.can_meet(with_it, camera, site)
+      if taken.has(index) {
+        expect fits
+        demands = with_it
+      } else if fits {
+        needless.push(index)
+      }
+    }
+  }
+
+  needless
+}
+
+fn with_optional(seed: Int, required: Int, optional: Int) -> Camera {
+  var camera = crowded_camera(u64(seed), required + optional - 3)
+  for index, edit wish in camera.bursts[required..] {
+    if wish.is_required() { wish.priority = :optional(1 + (seed + index * 4) % 9) }
+  }
+
+  camera
+}
+
+// The search for a place doesn't try every order, so it misses a few. Each limit is the count when
+// the test was written, so lower it if the search improves.
+test "an optional burst is seldom dropped if some order takes it with all the better ones" {
+  (required, optional, most_misses) =
+    each((0, 3, 0), (1, 3, 1), (3, 3, 2), (5, 3, 8), (2, 6, 13), (0, 8, 15))
+
+  var misses = 0
+  for seed in 0..3000 {
+    camera = with_optional(seed, required, optional)
+    if not needless_drops(camera, site_with(60)).is_empty() { misses += 1 }
+  }
+
+  expect misses <= most_misses
 }
