@@ -241,3 +241,18 @@ test "an optional burst is seldom dropped if some order takes it with all the be
 
   expect misses <= most_misses
 }
+
+// The quick fit misses some too, and these limits are also today's counts.
+test "with nine required bursts, all are usually taken if some order takes them" {
+  (totality, most_misses) = each((70, 23), (90, 14), (120, 1))
+  site = site_with(whole(totality))
+  var misses = 0
+  for seed in 0..300 {
+    camera = crowded_camera(u64(seed), 9)
+    demands = camera.bursts[..9].map(wish => Demand { burst: wish, most_late: 9999 })
+    is_short = fit_required(camera, site).jobs.size < 9
+    if is_short and every_order.can_meet(demands, camera, site) { misses += 1 }
+  }
+
+  expect misses <= most_misses
+}

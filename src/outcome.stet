@@ -6,6 +6,7 @@ import ./ordering { Draft }
 import ./site { Site }
 import ./timeline { Job, Slot }
 import ./times { Seconds }
+import ./timing
 
 pub type Obstacle =
   | overlap(other_burst: Size)
@@ -41,6 +42,7 @@ pub fn Outcome.slot(self) -> Slot? {
 
 // Says what became of one of the camera's bursts. `draft` is the camera's fit to this site.
 pub fn outcome_of(index: Size, draft: Draft, camera: Camera, site: Site) -> Outcome {
+  proved require fitting.is_fitted(draft, camera, site)
   spec wish = camera.bursts[index]
   claim if wish.is_required() { result is not :dropped(_) } else { result is not :blocked(_, _) }
   claim (result.slot() is none) == every slot in draft.layout.slots { slot.job.burst != index }
@@ -97,6 +99,8 @@ fn why_delayed(place: Size, delay: Seconds, draft: Draft, camera: Camera, site: 
 }
 
 fn why_left_out(index: Size, draft: Draft, camera: Camera, site: Site) -> Obstacle {
+  proved require fitting.is_fitted(draft, camera, site)
+
   burst = camera.bursts[index]
   job = fitting.last_chance(camera, site, index) else return :no_filter
   if job.earliest + burst.length(camera.body) > job.deadline {
@@ -107,6 +111,14 @@ fn why_left_out(index: Size, draft: Draft, camera: Camera, site: Site) -> Obstac
   rivals = draft.jobs.filter(other => camera.bursts[other.burst].rank() >= burst.rank())
   frames = rivals.sum(other => camera.bursts[other.burst].frame_count()) + burst.frame_count()
   if frames > camera.body.card_frames() { return :card_full }
+
+  proof timing.fewer_jobs_take_no_longer(
+    draft.jobs,
+    other => camera.bursts.get(other.burst) is some(rival) and rival.rank() >= burst.rank(),
+    camera.body,
+    unhindered(camera.body),
+    camera.bursts,
+  )
 
   nearest = rivals.max_by(other => shared_time(job, other)) else return :buffer_full
   if fits_without_buffer(job, rivals, camera) { :buffer_full } else { :overlap(nearest.burst) }
@@ -119,9 +131,17 @@ fn shared_time(one: Job, other: Job) -> Seconds {
 
 // Returns whether the job would fit among the others on a camera whose buffer never fills.
 fn fits_without_buffer(job: Job, others: [Job], camera: Camera) -> Bool {
-  body = Body { ..camera.body, frame_mb: 0.001, buffer_mb: 1_000_000, write_mb_per_second: 1000 }
-  draft = Draft.of(copy others, body, camera.bursts) else panic("fewer jobs take no longer")
-  draft.adding(job, body, camera.bursts) is not none
+  proved require timing.works(others, unhindered(camera.body), camera.bursts)
+
+  body = unhindered(camera.body)
+  Draft.of_working(copy others, body, camera.bursts).adding(job, body, camera.bursts) is not none
+}
+
+fn unhindered(body: Body) -> Body {
+  claim result.frame_gap == body.frame_gap and result.card_frames() >= body.card_frames()
+  claim result.write_time() == 0.001 and result.buffer_frames() >= 2
+
+  Body { ..body, frame_mb: 0.001, buffer_mb: 1_000_000, write_mb_per_second: 1000 }
 }
 
 // Says what's wrong with the light, for a burst that can't have it for all of its planned time.

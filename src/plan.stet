@@ -58,6 +58,8 @@ pub fn Plan.remove(edit self, item: Item) {
 
 // It can't be edited, so its scripts are never out of date.
 pub type FittedPlan { pub readonly plan: Plan, pub readonly scripts: List<Script> }
+  claim @scripts.size == @plan.sites.size
+  claim every at, site in @plan.sites { @scripts[at] == Script.new(@plan.cameras, site) }
 
 pub fn FittedPlan.new(take plan: Plan) -> FittedPlan {
   scripts = plan.sites.map(site => Script.new(plan.cameras, site))

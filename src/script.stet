@@ -16,7 +16,11 @@ pub type Action =
 // A row of the script. A burst that isn't taken has the times that were planned for it.
 pub data Cue { camera: Size, start: Seconds, end: Seconds, action: Action }
 
-pub fn Cue.is_scheduled(self) -> Bool { @action is not :burst(_, :dropped(_) | :blocked(_, _)) }
+pub fn Cue.is_scheduled(self) -> Bool {
+  claim result == (@action is not :burst(_, outcome) or outcome.slot() is not none)
+
+  @action is not :burst(_, :dropped(_) | :blocked(_, _))
+}
 
 // Returns whether both are the same burst or filter change, perhaps at different sites.
 pub fn Cue.is_same_step(self, other: Cue) -> Bool {
@@ -48,6 +52,10 @@ pub data Script { site: Site, cues: List<Cue>, timelines: List<Timeline> }
 
 spec fn has_reminder(cues: [Cue], at: Size, camera: Camera, site: Site) -> Bool {
   if camera.filter is some(filter) { cues.has(replacement_cue(at, filter, site)) } else { true }
+}
+
+spec fn has_removal(cues: [Cue], at: Size, camera: Camera) -> Bool {
+  camera.filter is none or any cue in cues { cue.camera == at and cue.action is :remove_filter(_) }
 }
 
 spec fn is_row_for(cue: Cue, at: Size, index: Size, burst: Burst) -> Bool {
@@ -116,6 +124,9 @@ pub fn Script.new(cameras: [Camera], site: Site) -> Script {
   // Every filter has its reminder, at a time that the bursts have no say in.
   claim every at, camera in cameras { has_reminder(result.cues, at, camera, site) }
 
+  // It has a row for taking it off too, so a fault in that can't go unreported.
+  claim every at, camera in cameras { has_removal(result.cues, at, camera) }
+
   // Every burst has a row, and a required one's never says that it's dropped.
   claim every at, camera in cameras { lists_bursts(result.cues, at, camera) }
 
@@ -137,6 +148,7 @@ pub fn Script.new(cameras: [Camera], site: Site) -> Script {
   for at, camera in cameras {
     // The cameras so far have their reminders and rows, and a later one only adds cues.
     invariant every done in 0..at { has_reminder(cues, done, cameras[done], site) }
+    invariant every done in 0..at { has_removal(cues, done, cameras[done]) }
     invariant every done in 0..at { lists_bursts(cues, done, cameras[done]) }
     invariant timelines.size == at
     invariant every cue in cues {
@@ -208,11 +220,28 @@ pub fn Tally.verdict(self) -> Verdict {
   if @problems > 0 { :fails_here } else if @dropped > 0 { :trimmed } else { :keeps_up }
 }
 
+// A required burst is late or blocked, or a filter change is at fault.
+spec fn is_problem(cue: Cue) -> Bool {
+  cue.action is :burst(_, :late(_, _) | :blocked(_, _))
+    | :remove_filter(some(_))
+    | :replace_filter(some(_))
+}
+
+spec fn is_loss(cue: Cue) -> Bool { is_problem(cue) or cue.action is :burst(_, :dropped(_)) }
+
 pub fn Script.camera_tally(self, camera: Size) -> Tally {
+  claim (result.verdict() == :fails_here)
+    == any cue in @cues { cue.camera == camera and is_problem(cue) }
+  claim (result.verdict() == :keeps_up)
+    == every cue in @cues { cue.camera != camera or not is_loss(cue) }
+
   tally(@timelines[camera].shots.size, @cues.filter(cue => cue.camera == camera))
 }
 
 pub fn Script.total_tally(self) -> Tally {
+  claim (result.verdict() == :fails_here) == any cue in @cues { is_problem(cue) }
+  claim (result.verdict() == :keeps_up) == every cue in @cues { not is_loss(cue) }
+
   tally(@timelines.sum(timeline => timeline.shots.size), @cues)
 }
 

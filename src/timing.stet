@@ -152,3 +152,66 @@ pub proof fn each_needs_its_length(jobs: [Job], at: Int, body: Body, bursts: [Bu
 
   prove jobs[..at + 1][..at] == jobs[..at]
 }
+
+// The card keeps up with even the shortest exposure, so no frame waits for the buffer.
+spec fn is_unhindered(quick: Body, body: Body) -> Bool {
+  quick.frame_gap == body.frame_gap
+    and quick.card_frames() >= body.card_frames()
+    and quick.write_time() == 0.001
+    and quick.buffer_frames() >= 2
+}
+
+pub proof fn fewer_jobs_take_no_longer(
+  jobs: [Job],
+  is_kept: fn(Job) -> Bool,
+  body: Body,
+  quick: Body,
+  bursts: [Burst],
+) {
+  require works(jobs, body, bursts) and is_unhindered(quick, body)
+  decreases jobs.size
+
+  spec kept = jobs.filter(is_kept)
+  claim works(kept, quick, bursts) and total_frames(kept, bursts) <= total_frames(jobs, bursts)
+  claim after(kept, quick, bursts).free_at <= after(jobs, body, bursts).free_at
+  claim after(kept, quick, bursts).written_at <= after(kept, quick, bursts).free_at + 0.001
+
+  if jobs.last() is some(last) {
+    spec start = jobs[..jobs.size - 1]
+    prove jobs == start + [last]
+    one_more_job(start, last, body, bursts)
+    fewer_jobs_take_no_longer(start, is_kept, body, quick, bursts)
+    if is_kept(last) {
+      prove kept == start.filter(is_kept) + [last]
+      one_more_job(start.filter(is_kept), last, quick, bursts)
+      spec ready = after(start.filter(is_kept), quick, bursts).waiting_until(last.earliest)
+      unhindered_frames_keep_to_plan(
+        ready,
+        frames_of(last, bursts),
+        bursts[last.burst],
+        body,
+        quick,
+      )
+    } else {
+      prove kept == start.filter(is_kept)
+    }
+  }
+}
+
+proof fn unhindered_frames_keep_to_plan(
+  start: Progress,
+  count: Int,
+  burst: Burst,
+  body: Body,
+  quick: Body,
+) {
+  require is_unhindered(quick, body) and start.written_at <= start.free_at + 0.001
+
+  spec end = start.after_frames(count, burst, quick)
+  claim end.free_at == start.free_at + burst.time_for(count, body)
+    and end.written_at <= end.free_at + 0.001
+
+  if count > 0 {
+    unhindered_frames_keep_to_plan(start, count - 1, burst, body, quick)
+  }
+}

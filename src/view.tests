@@ -1,4 +1,5 @@
 import ./camera { Camera }
+import ./fitting
 import ./helpers { Setup, burst, quick_body, site_with, whole }
 import ./site { Site }
 
@@ -55,6 +56,32 @@ test "another site refits the script, and the same burst stays selected" {
   expect desk.shows("Dropped at this site: it overlaps Corona bracket.")
   desk.press(right)
   expect desk.selected_row().starts_with("18:27:26.0")
+}
+
+test "each burst's row shows the clock time of its first shot, and its count" (setup: Setup) {
+  var camera = setup.camera()
+  for index, edit wish in camera.bursts { wish.name = "No.{index}" }
+  var desk = desk_with(Plan { sites: [setup.site()], cameras: [camera] })
+  var rows = List<Text>()
+  for _ in 0..camera.bursts.size + 2 {
+    rows.push(desk.selected_row())
+    desk.press(down)
+  }
+
+  all_shots = fitting.fit(camera, setup.site()).layout.timeline.shots
+  for index, wish in camera.bursts {
+    row = rows.first_where(row => row.contains(" {wish.name} ")) else panic("it has a row")
+    shots = all_shots.filter(shot => shot.job.burst == index)
+    if shots.first() is some(first) {
+      // Totality begins at 18:27:10, and every shot opens on a whole second.
+      seconds = 27 * 60 + 10 + first.opens.units / 1000
+      expect row.starts_with("18:{(seconds / 60).zero_pad(2)}:{(seconds % 60).zero_pad(2)}.0 ")
+      expect row.contains(" {wish.name} {shots.size} ")
+    } else {
+      expect row.starts_with("-- ")
+      expect row.contains(if wish.is_required() { "BLOCKED" } else { "dropped" })
+    }
+  }
 }
 
 // Opens a plan with this many required bursts, of which all but one fit, and selects that one.

@@ -54,6 +54,12 @@ pub fn priority(burst: Burst) -> Text {
 
 // A few words for the table.
 pub fn status(cue: Cue) -> Text {
+  claim (result == "ok")
+    == (cue.action is :burst(_, :on_time(_)) | :remove_filter(none) | :replace_filter(none))
+  claim if cue.action is :burst(_, :late(_, _)) { result.starts_with("LATE") }
+  claim if cue.action is :burst(_, :dropped(_)) { result.starts_with("dropped") }
+  claim if cue.action is :burst(_, :blocked(_, _)) { result.starts_with("BLOCKED") }
+
   match cue.action {
     :burst(_, :on_time(_)) | :remove_filter(none) | :replace_filter(none) => "ok"
     :burst(_, :waits(_, delay)) => "+{seconds_text(delay.length)} {obstacle_label(delay.cause)}"
