@@ -19,13 +19,22 @@ pub type Countdown {
   pub readonly confirmed: List<Size> = [],
 }
 
-pub fn Countdown.new(script: Script) -> Countdown { Countdown { time: start_time(script) } }
+pub fn Countdown.new(script: Script) -> Countdown {
+  claim result.confirmed.is_empty()
+
+  Countdown { time: start_time(script) }
+}
 
 fn start_time(script: Script) -> Seconds {
   min(rehearsed(script).map(cue => cue.start).min() else 0, 0) - margin
 }
 
 fn end_time(script: Script) -> Seconds {
+  // A rehearsal doesn't end before a filter is back on.
+  claim every cue in script.cues {
+    if cue.action is :replace_filter(_) { cue.end < result }
+  }
+
   max(rehearsed(script).map(cue => cue.end).max() else 0, script.site.totality) + margin
 }
 
@@ -36,14 +45,29 @@ fn rehearsed(script: Script) -> List<Cue> {
 
 pub fn Countdown.speed(self) -> Int { speeds[@speed_index] }
 
-pub fn Countdown.next_speed(edit self) { @speed_index = (@speed_index + 1) % speeds.size }
+pub fn Countdown.next_speed(edit self) {
+  claim @confirmed == old @confirmed
 
-pub fn Countdown.toggle_pause(edit self) { @is_paused = not @is_paused }
+  @speed_index = (@speed_index + 1) % speeds.size
+}
+
+pub fn Countdown.toggle_pause(edit self) {
+  claim @confirmed == old @confirmed
+
+  @is_paused = not @is_paused
+}
 
 pub fn Countdown.is_over(self, script: Script) -> Bool { @time >= end_time(script) }
 
 // Returns whether a cue began in that time.
 pub fn Countdown.advance(edit self, passed_ms: Int, script: Script) -> Bool {
+  claim @confirmed == old @confirmed
+
+  // The bell rings for every filter's reminder that the time passes.
+  claim every cue in script.cues {
+    if cue.action is :replace_filter(_) and old @time < cue.start <= @time { result }
+  }
+
   if @is_paused { return false }
   before = @time
   @time = min(before + Seconds.units(passed_ms * @speed()), end_time(script))
@@ -51,12 +75,18 @@ pub fn Countdown.advance(edit self, passed_ms: Int, script: Script) -> Bool {
 }
 
 pub fn Countdown.skip_forward(edit self, script: Script) {
+  claim @confirmed == old @confirmed
+
   next = rehearsed(script).first_where(cue => cue.start - run_up > @time)?.start
   @time = if next is some(start) { start - run_up } else { end_time(script) }
 }
 
 // Goes back to the last cue that has begun. A filter that's off again has to be confirmed again.
 pub fn Countdown.skip_back(edit self, script: Script) {
+  claim every camera in @confirmed {
+    (old @confirmed).has(camera) and is_due(camera, script, @time)
+  }
+
   previous = rehearsed(script).last_where(cue => cue.start <= @time)?.start
   time = if previous is some(start) { start - run_up } else { start_time(script) }
   @time = time
@@ -80,6 +110,12 @@ fn is_due_reminder(cue: Cue, time: Seconds) -> Bool {
   cue.action is :replace_filter(_) and cue.start <= time
 }
 
+spec fn is_due(camera: Size, script: Script, time: Seconds) -> Bool {
+  any cue in script.cues {
+    cue.camera == camera and cue.action is :replace_filter(_) and cue.start <= time
+  }
+}
+
 // Returns the cameras whose filters should be going back on. A reminder stays until it's confirmed,
 // even if the rehearsal skipped over it or has ended.
 pub fn Countdown.reminders(self, script: Script) -> List<Size> {
@@ -96,5 +132,11 @@ pub fn Countdown.reminders(self, script: Script) -> List<Size> {
 
 // Confirms the reminder that has waited longest.
 pub fn Countdown.confirm_filter(edit self, script: Script) {
+  // One key confirms no more than one filter, and never before it's due.
+  claim @confirmed == old @confirmed
+    or @confirmed.last() is some(camera)
+      and @confirmed == old @confirmed + [camera]
+      and is_due(camera, script, @time)
+
   if @reminders(script).first() is some(camera) { @confirmed.push(camera) }
 }
