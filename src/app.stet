@@ -65,6 +65,8 @@ fn App.select_cue(edit self, is_wanted: fn(Cue) -> Bool) {
 
 // Refits every script, and moves any selection that has fallen off the end of its list.
 pub fn App.set_plan(edit self, take plan: Plan) {
+  claim @fitted.plan == old plan
+
   @fitted = Frozen.of(FittedPlan.new(plan))
   @site_index = nearest_position(@site_index, @plan().sites.size)
   @camera_index = nearest_position(@camera_index, @plan().cameras.size)
@@ -123,6 +125,8 @@ pub fn App.open_form(edit self, target: Target) {
 
 // Puts what the form says in the plan, and selects it. After a mistake, nothing has changed.
 pub fn App.accept(edit self, target: Target, form: Form) {
+  claim if fails { @fitted.plan == old @fitted.plan }
+
   var plan = copy @plan()
   item = match target {
     :site(place) => plan.put_site(place, entries.read_site(form))

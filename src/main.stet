@@ -19,6 +19,9 @@ Options is cli.Cli { file as "FILE" }
 const time_to_stop = 5s
 const retry_interval = 2s
 
+// The plan's file is only ever replaced whole, by a save that has first checked what it holds.
+claim never uses files except [io.read, PlanFile.save]
+
 data State { app: App, file: PlanFile }
 
 // A save that failed may have changed the file, so it's repeated even if the edit has been undone.

@@ -69,6 +69,18 @@ test "a full disk is reported, and the plan is saved once there's room" with sce
   })
 }
 
+test "a plan that's waiting to be saved is saved when a signal stops the program" with scenarios {
+  scenarios.run(main, autostart: false, () => {
+    app = start()
+    main_host().edit_disk(disk => disk.free_bytes = 0)
+    press(app, "x", "NOT SAVED")
+    main_host().edit_disk(disk => disk.free_bytes = 1_000_000)
+    app.signal(:term)
+    expect app.wait_for_exit(1s) == 143
+    expect read_file("plan.json") == plan_file.encode(example.plan())
+  })
+}
+
 test "a file that isn't a valid plan is left alone" with scenarios {
   good = plan_file.encode(example.plan())
   bad = each("shopping list", `{"shopping": []}`, good.replace(`"repeats": 3`, `"repeats": 0`))

@@ -11,9 +11,22 @@ pub Plan is Json { is_saved = true }
 // Something in a plan, by its position.
 pub type Item = site(Size) | camera(Size) | burst(camera: Size, index: Size)
 
+// The plans have the same sites and cameras, but for the cameras' bursts.
+spec fn Plan.has_same_setup(self, other: Plan) -> Bool {
+  @sites == other.sites and @cameras.size == other.cameras.size and every at, camera in @cameras {
+    Camera { ..other.cameras[at], bursts: camera.bursts } == camera
+  }
+}
+
 // Each of these `put` methods replaces what's at `place`, or adds to the end if that's none.
 pub fn Plan.put_site(edit self, place: Size?, take site: Site) -> Item {
   claim @cameras == old @cameras
+  claim @sites
+    == if place is some(index) {
+      (old @sites).with_item_at(index, old site)
+    } else {
+      old @sites + [old site]
+    }
 
   if place is some(index) { @sites[index] = site } else { @sites.push(site) }
   :site(place else @sites.size - 1)
@@ -22,6 +35,16 @@ pub fn Plan.put_site(edit self, place: Size?, take site: Site) -> Item {
 // A camera that's replaced hands on its bursts.
 pub fn Plan.put_camera(edit self, place: Size?, take camera: Camera) -> Item {
   claim every index, earlier in old @cameras { @cameras[index].bursts == earlier.bursts }
+  claim @sites == old @sites
+  claim @cameras
+    == if place is some(index) {
+      (old @cameras).with_item_at(index, Camera {
+        ..old camera,
+        bursts: (old @cameras)[index].bursts,
+      })
+    } else {
+      old @cameras + [old camera]
+    }
 
   if place is some(index) {
     swap(edit camera.bursts, edit @cameras[index].bursts)
@@ -35,6 +58,16 @@ pub fn Plan.put_camera(edit self, place: Size?, take camera: Camera) -> Item {
 
 // A burst that moves to another camera goes to the end of that camera's list.
 pub fn Plan.put_burst(edit self, place: (Size, Size)?, camera: Size, take burst: Burst) -> Item {
+  claim @has_same_setup(old self)
+  claim every at, earlier in old @cameras {
+    @cameras[at].bursts == match place {
+      some((from, index)) if at == from and at == camera =>
+        earlier.bursts.with_item_at(index, old burst)
+      some((from, index)) if at == from => earlier.bursts.without(index)
+      else => if at == camera { earlier.bursts + [old burst] } else { earlier.bursts }
+    }
+  }
+
   if place is some((old_camera, index)) {
     if old_camera == camera {
       @cameras[camera].bursts[index] = burst
@@ -49,6 +82,15 @@ pub fn Plan.put_burst(edit self, place: (Size, Size)?, camera: Size, take burst:
 }
 
 pub fn Plan.remove(edit self, item: Item) {
+  claim match item {
+    :site(index) => @sites == (old @sites).without(index) and @cameras == old @cameras
+    :camera(index) => @cameras == (old @cameras).without(index) and @sites == old @sites
+    :burst(camera, index) => @has_same_setup(old self) and every at, earlier in old @cameras {
+      @cameras[at].bursts
+        == if at == camera { earlier.bursts.without(index) } else { earlier.bursts }
+    }
+  }
+
   match item {
     :site(index) => _ = @sites.remove(index)
     :camera(index) => _ = @cameras.remove(index)

@@ -33,6 +33,15 @@ pub fn PlanFile.saved_plan(self) -> read Plan { @saved.value }
 
 // Replaces the whole file or none of it, and refuses to overwrite someone else's changes.
 pub fn PlanFile.save(edit self, plan: Plan) {
+  claim never uses files except [io.update]
+
+  // A plan that didn't reach the file never counts as saved, so it's tried again.
+  claim if succeeds {
+    io.update returned _ and @saved.value == plan
+  } else {
+    @saved.value == (old @saved).value
+  }
+
   contents = Frozen.of(encode(plan).into_bytes())
   @own_contents.push_unique(contents)
   io.update(@path, wait: longest_wait, f: found => {

@@ -140,6 +140,28 @@ test "a mistake keeps the form open at its field, and Escape discards it" {
   expect desk.app.mode is :browsing and desk.app.plan() == example.plan()
 }
 
+test "editing a site refits its script, and changes nothing else" {
+  var desk = desk_with(example.plan())
+  desk.press("2{down}\r{down}{down}{erase}18:28:27.5\r1")
+  var expected = example.plan()
+  expected.sites[1].totality = 60
+  expect desk.app.plan() == expected
+  expect desk.shows("C2 18:27:27.5 MID 18:27:57.5 C3 18:28:27.5 Totality 1:00.0")
+}
+
+test "editing or deleting a burst changes just that one" {
+  var desk = desk_with(example.plan()), expected = example.plan()
+  at = expected.cameras[0].bursts.find_where(it => it.name == "Inner corona")
+    else panic("it's there")
+  desk.press("{down.repeat(6)}\r{erase}Prominences\r")
+  expected.cameras[0].bursts[at].name = "Prominences"
+  expect desk.app.plan() == expected
+
+  desk.press("dy")
+  _ = expected.cameras[0].bursts.remove(at)
+  expect desk.app.plan() == expected
+}
+
 test "a filter change that's too late is shown, and its camera keeps its bursts" {
   var desk = desk_with(example.plan())
   desk.press("{down}\r{down.repeat(8)}{erase}30\r\x1b[F")
