@@ -2,7 +2,11 @@
 // most valued down. Once a burst is in, it stays in.
 import ./best_order { Candidate, Score }
 import ./camera { Burst, Camera }
-import ./light { due, is_lit, lit_period }
+import ./fit_rules {
+  had_its_chance, has_all_its_light, has_all_its_time, has_every_required, is_a_way, is_fair,
+  is_fitted, is_no_worse, late_after, may_displace, shuts_out, stands_up_to, suits, total_lateness,
+}
+import ./light { due, lit_period }
 import ./ordering { Draft }
 import ./site { Site }
 import ./timeline { Job, Shot, Slot }
@@ -38,74 +42,6 @@ pub fn last_chance(camera: Camera, site: Site, index: Size) -> Job? {
   on_time = try on_time_job(camera, site, index)
   lit = try lit_period(burst, camera.filter, site)
   if burst.is_required() { Job { ..on_time, deadline: lit.end } } else { on_time }
-}
-
-// These times are tied to the burst's own moment at this site, and have the light that it needs.
-pub spec fn suits(burst: Burst, camera: Camera, site: Site, from: Seconds, to: Seconds) -> Bool {
-  moment = site.time_of(burst.anchor) + burst.offset
-  from >= moment
-    and (burst.is_required() or to <= moment + burst.length(camera.body) + burst.may_wait)
-    and is_lit(burst.light, camera.filter, site, from, to)
-}
-
-spec fn is_fair(job: Job, camera: Camera, site: Site) -> Bool {
-  job.burst < camera.bursts.size
-    and suits(camera.bursts[job.burst], camera, site, job.earliest, job.deadline)
-}
-
-pub spec fn is_fitted(draft: Draft, camera: Camera, site: Site) -> Bool {
-  draft.layout.timeline.body == camera.body
-    and draft.is_sound(camera.bursts)
-    and draft.has_no_repeats()
-    and every job in draft.jobs { is_fair(job, camera, site) }
-}
-
-spec fn late_after(index: Size, camera: Camera, site: Site) -> Seconds {
-  burst = camera.bursts.get(index) else return 0
-  site.time_of(burst.anchor) + burst.offset + burst.planned_length(camera.body) + burst.may_wait
-}
-
-// The job has all the time that its burst may be given: from its own moment until its light is
-// gone, or for an optional one, until its wait is over.
-spec fn has_all_its_time(job: Job, camera: Camera, site: Site) -> Bool {
-  burst = camera.bursts.get(job.burst) else return false
-  lit = lit_period(burst, camera.filter, site) else return false
-  job.earliest == max(lit.start, site.time_of(burst.anchor) + burst.offset)
-    and job.deadline
-      == if burst.priority is :required {
-        lit.end
-      } else {
-        min(lit.end, late_after(job.burst, camera, site))
-      }
-}
-
-// The first burst is required, or more valued than the other, or valued the same and entered first.
-spec fn may_displace(one: Size, other: Size, camera: Camera) -> Bool {
-  match (camera.bursts.get(one)?.priority, camera.bursts.get(other)?.priority) {
-    (some(:required), _) => true
-    (some(:optional(value)), some(:optional(other_value))) =>
-      value > other_value or value == other_value and one < other
-    else => false
-  }
-}
-
-// These jobs may all displace this one, and they work in this order, which has no place for it.
-spec fn shuts_out(others: [Job], job: Job, camera: Camera) -> Bool {
-  others.all_distinct(other => other.burst)
-    and (every other in others { may_displace(other.burst, job.burst, camera) })
-    and timing.works(others, camera.body, camera.bursts)
-    and not timing.has_place_for(job, others, camera.body, camera.bursts)
-}
-
-// The burst is taken, or it has no light, or some of those that are taken shut it out.
-spec fn had_its_chance(index: Size, taken: [Job], camera: Camera, site: Site) -> Bool {
-  (any job in taken { job.burst == index }) or every job: Job {
-    if job.burst == index and has_all_its_time(job, camera, site) {
-      any others: List<Job> {
-        shuts_out(others, job, camera) and every other in others { taken.has(other) }
-      }
-    }
-  }
 }
 
 // Returns whether the burst was added.
@@ -154,40 +90,6 @@ fn add_late(edit draft: Draft, camera: Camera, site: Site, index: Size) {
 // Returns whether the camera has few enough required bursts for every order to be considered.
 pub fn is_exact(camera: Camera) -> Bool {
   camera.bursts.count(burst => burst.is_required()) <= best_order.most_bursts
-}
-
-// The job is for a required burst, from its own moment until its light is gone.
-spec fn has_all_its_light(job: Job, camera: Camera, site: Site) -> Bool {
-  has_all_its_time(job, camera, site) and camera.bursts[job.burst].priority is :required
-}
-
-// These are different required bursts, and the camera can take them in this order, late or not.
-spec fn is_a_way(jobs: [Job], camera: Camera, site: Site) -> Bool {
-  jobs.all_distinct(job => job.burst)
-    and (every job in jobs { has_all_its_light(job, camera, site) })
-    and timing.works(jobs, camera.body, camera.bursts)
-}
-
-spec fn has_every_required(jobs: [Job], camera: Camera) -> Bool {
-  every index, burst in camera.bursts {
-    if burst.priority is :required {
-      any job in jobs { job.burst == index }
-    }
-  }
-}
-
-spec fn total_lateness(jobs: [Job], camera: Camera, site: Site) -> Seconds {
-  last = jobs.last() else return 0
-  closes = timing.finish(jobs, camera.body, camera.bursts)
-  total_lateness(jobs[..jobs.size - 1], camera, site)
-    + max(closes - late_after(last.burst, camera, site), 0)
-}
-
-// The jobs are more than the rival's, or as many with no more lateness.
-spec fn stands_up_to(jobs: [Job], rival: [Job], camera: Camera, site: Site) -> Bool {
-  jobs.size > rival.size
-    or jobs.size == rival.size
-      and total_lateness(jobs, camera, site) <= total_lateness(rival, camera, site)
 }
 
 // Fits the required bursts as if the camera had no others. The quick fit stands unless an order is
@@ -395,22 +297,12 @@ fn without_slack(draft: Draft, camera: Camera, site: Site) -> Draft {
   Draft.of_working(jobs, camera.body, camera.bursts)
 }
 
-// Both slots are for the same burst. The first keeps to the other's times, and is within its wait
-// or no later than the other.
-spec fn is_no_worse(slot: Slot, other: Slot, camera: Camera, site: Site) -> Bool {
-  burst = camera.bursts.get(other.job.burst) else return false
-  moment = site.time_of(burst.anchor) + burst.offset
-  slot.job.burst == other.job.burst
-    and other.job.earliest <= slot.opens
-    and slot.closes <= other.job.deadline
-    and slot.closes <= max(other.closes, moment + burst.length(camera.body) + burst.may_wait)
-}
-
 pub fn fit(camera: Camera, site: Site) -> Draft {
   claim result.layout.timeline.body == camera.body and result.is_sound(camera.bursts)
+  claim is_fitted(result, camera, site)
 
   // No burst is taken twice.
-  claim result.has_no_repeats() and is_fitted(result, camera, site)
+  claim result.has_no_repeats()
 
   // Every shot is tied to its own moment, in its own light, and clear of the filter changes.
   claim every shot in result.layout.timeline.shots {

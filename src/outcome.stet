@@ -1,5 +1,6 @@
 // What became of each burst at a site, and why.
 import ./camera { Body, Burst, Camera }
+import ./fit_rules { is_fitted }
 import ./fitting
 import ./light { due }
 import ./ordering { Draft }
@@ -42,7 +43,7 @@ pub fn Outcome.slot(self) -> Slot? {
 
 // Says what became of one of the camera's bursts. `draft` is the camera's fit to this site.
 pub fn outcome_of(index: Size, draft: Draft, camera: Camera, site: Site) -> Outcome {
-  proved require fitting.is_fitted(draft, camera, site)
+  proved require is_fitted(draft, camera, site)
   spec wish = camera.bursts[index]
   claim if wish.is_required() { result is not :dropped(_) } else { result is not :blocked(_, _) }
   claim (result.slot() is none) == every slot in draft.layout.slots { slot.job.burst != index }
@@ -99,7 +100,7 @@ fn why_delayed(place: Size, delay: Seconds, draft: Draft, camera: Camera, site: 
 }
 
 fn why_left_out(index: Size, draft: Draft, camera: Camera, site: Site) -> Obstacle {
-  proved require fitting.is_fitted(draft, camera, site)
+  proved require is_fitted(draft, camera, site)
 
   burst = camera.bursts[index]
   job = fitting.last_chance(camera, site, index) else return :no_filter

@@ -1,5 +1,6 @@
 // The script for one site: everything that all the cameras do there, in order of time.
 import ./camera { Burst, Camera, Filter }
+import ./fit_rules { is_fitted }
 import ./fitting
 import ./light { FilterFault }
 import ./ordering { Draft }
@@ -185,7 +186,7 @@ fn replacement_cue(camera: Size, filter: Filter, site: Site) -> Cue {
 }
 
 fn burst_cues(at: Size, camera: Camera, draft: Draft, site: Site) -> List<Cue> {
-  proved require fitting.is_fitted(draft, camera, site)
+  proved require is_fitted(draft, camera, site)
   claim result.size == camera.bursts.size
   claim every cue in result {
     cue.camera == at and is_true_row(cue, draft.layout.timeline, camera, site)
@@ -197,7 +198,7 @@ fn burst_cues(at: Size, camera: Camera, draft: Draft, site: Site) -> List<Cue> {
 }
 
 fn burst_cue(at: Size, index: Size, camera: Camera, draft: Draft, site: Site) -> Cue {
-  proved require fitting.is_fitted(draft, camera, site) and index < camera.bursts.size
+  proved require is_fitted(draft, camera, site) and index < camera.bursts.size
   claim is_row_for(result, at, index, camera.bursts[index])
   claim has_its_shots(result, draft.layout.timeline.shots, camera.bursts)
   claim has_true_status(result, camera, site)
