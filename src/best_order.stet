@@ -94,20 +94,19 @@ pub fn search(candidates: [Candidate], body: Body, bursts: [Burst]) -> Order {
   var best = Order { positions: [], frames: 0, lateness: 0, load: Load.idle_at(long_ago) }
   var orders_of: List<List<Order>> = [[best]]
   for set in 1..1 << candidates.size {
-    invariant best.is_sound(candidates, body, bursts)
-    invariant orders_of.size == set and orders_of[0].size == 1
+    // No order that has been kept beats the best.
+    invariant every orders in orders_of {
+      every order in orders { not order.score().beats(best.score()) }
+    }
+
+    // Each set so far has orders that are as good as any of its others.
     invariant every done, orders in orders_of {
       are_orders_of(done, orders, candidates, body, bursts)
         and leaves_none_out(done, orders, orders_of[..done], candidates, body, bursts)
     }
 
-    invariant every orders in orders_of {
-      every order in orders { not order.score().beats(best.score()) }
-    }
-
     orders = useful_orders(set, orders_of, paces, candidates, body, bursts)
     for seen, order in orders {
-      invariant best.is_sound(candidates, body, bursts)
       invariant every earlier in orders_of {
         every other in earlier { not other.score().beats(best.score()) }
       }

@@ -132,10 +132,7 @@ proof fn exposures_add_up(burst: Burst, repeats: Int, count: Int, body: Body) {
   claim burst.time_for(done + count, body) - burst.time_for(done, body)
     == burst.exposures[..count].sum(exposure => exposure.length() + body.frame_gap)
 
-  if count > 0 {
-    exposures_add_up(burst, repeats, count - 1, body)
-    prove (done + count - 1) % burst.exposures.size == count - 1
-  }
+  if count > 0 { exposures_add_up(burst, repeats, count - 1, body) }
 }
 
 pub data Camera { name: Name, body: Body, filter: Filter? = none, bursts: List<Burst> = [] }

@@ -143,7 +143,6 @@ fn best_jobs(camera: Camera, site: Site) -> (List<Job>, Score) {
     if is_a_way(rival, camera, site) { stands_up_to(jobs, rival, camera, site) }
   } by {
     every_way_is_searched(rival, candidates, camera, site)
-    prove best.stands_up_to(positions_of(rival, candidates), candidates, camera.body, camera.bursts)
   }
 
   (jobs, best.score())
@@ -254,7 +253,6 @@ fn fit_in_turn(required: [Size], camera: Camera, site: Site) -> Draft {
   }
 
   for done, index in left_over {
-    invariant is_fitted(draft, camera, site)
     invariant every job in draft.jobs {
       required.has(job.burst) and not left_over[done..].has(job.burst)
     }
@@ -272,8 +270,6 @@ fn fit_in_turn(required: [Size], camera: Camera, site: Site) -> Draft {
     } by {
       chance_stays_had(each, before, draft.jobs, camera, site)
     }
-
-    proof turn_is_a_chance(index, draft, camera, site)
   }
 
   draft
@@ -336,10 +332,6 @@ pub fn fit(camera: Camera, site: Site) -> Draft {
     invariant is_fitted(draft, camera, site)
     invariant every alone in required.layout.slots {
       draft.jobs.has(tight_job(alone, camera, site))
-    }
-
-    invariant every job in draft.jobs {
-      camera.bursts[job.burst].is_required() or optional[..done].has(job.burst)
     }
 
     invariant every tried in optional[..done] { had_its_chance(tried, draft.jobs, camera, site) }

@@ -77,11 +77,6 @@ pub fn Draft.adding(self, job: Job, body: Body, bursts: [Burst]) -> Draft? {
     not timing.has_place_for(job, @jobs, body, bursts)
   }
 
-  prove every place in 0..=@jobs.size {
-    timing.total_frames(@jobs[..place] + [job] + @jobs[place..], bursts)
-      == timing.total_frames(@jobs, bursts) + timing.frames_of(job, bursts)
-  }
-
   if not @has_card_room(bursts[job.burst], body) { return none }
   if @inserting(job, body, bursts) is some(next) { return next }
 
@@ -143,7 +138,6 @@ fn Draft.inserting(self, job: Job, body: Body, bursts: [Burst]) -> Draft? {
 
     var jobs = copy @jobs
     jobs.insert(place, job)
-    prove jobs == @jobs[..place] + [job] + @jobs[place..]
     if Draft.of(jobs, body, bursts) is some(next) { return next }
   }
 

@@ -147,9 +147,11 @@ pub fn Script.new(cameras: [Camera], site: Site) -> Script {
 
   var cues = List<Cue>(), timelines = List<Timeline>()
   for at, camera in cameras {
-    // The cameras so far have their reminders and rows, and a later one only adds cues.
+    // The cameras so far have their filters' rows, and a later one only adds cues.
     invariant every done in 0..at { has_reminder(cues, done, cameras[done], site) }
     invariant every done in 0..at { has_removal(cues, done, cameras[done]) }
+
+    // The same goes for their bursts' rows.
     invariant every done in 0..at { lists_bursts(cues, done, cameras[done]) }
     invariant timelines.size == at
     invariant every cue in cues {

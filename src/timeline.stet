@@ -160,8 +160,10 @@ pub fn lay_out(body: Body, bursts: [Burst], jobs: [Job]) -> Layout? {
       any slot in slots { slot.job == shot.job and slot.covers(at, bursts) }
     }
 
+    // Each of those shots keeps to its job.
     invariant every shot in timeline.shots { jobs.has(shot.job) and keeps_to_job(shot, bursts) }
 
+    // The camera is just where timing.stet has it after those jobs.
     invariant timeline.progress() == timing.after(jobs[..done], body, bursts)
     invariant timeline.shots.size == timing.total_frames(jobs[..done], bursts)
     invariant every at, slot in slots {
@@ -207,11 +209,6 @@ fn Timeline.shoot_burst(edit self, job: Job, bursts: [Burst]) -> Slot? {
   var buffer_wait: Seconds = 0
   for frame in 0..burst.frame_count() {
     invariant @shots.size == first_shot + frame and @shots[..first_shot] == old @shots
-    invariant every at in first_shot..@shots.size {
-      @shots[at].job == job
-        and @shots[at].frame == at - first_shot
-        and keeps_to_job(@shots[at], bursts)
-    }
 
     invariant if frame == 0 {
       @progress() == (old self).progress()
@@ -225,7 +222,6 @@ fn Timeline.shoot_burst(edit self, job: Job, bursts: [Burst]) -> Slot? {
     }
 
     buffer_wait += @shoot(job, frame, burst.exposure(frame).length())
-    prove @progress() == start.after_frames(frame + 1, burst, @body)
     proof timing.more_frames_take_longer(start, frame + 1, frames, burst, @body)
     if @shots[first_shot + frame].closes > job.deadline { return none }
   }

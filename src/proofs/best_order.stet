@@ -124,10 +124,7 @@ proof fn same_members_take_as_much(
   claim timing.total_frames(jobs_at(one, candidates), bursts)
     == timing.total_frames(jobs_at(other, candidates), bursts)
 
-  prove every at in one { one.count_of(at) == 1 and other.count_of(at) == 1 }
   prove is_permutation(one, other)
-
-  permutation_map(one, other, at => candidates[at].job)
 }
 
 // An order that's as good as a rival of the same set still is when both take one more.
@@ -155,7 +152,6 @@ proof fn stays_as_good(
   claim timing.after(jobs_at(longer, candidates), body, bursts)
     .is_no_later_than(timing.after(jobs_at(rival + [last], candidates), body, bursts))
 
-  prove (rival + [last])[rival.size] == last
   spec job = candidates[last].job
   spec own_jobs = jobs_at(order.positions, candidates)
   spec rival_jobs = jobs_at(rival, candidates)
@@ -189,8 +185,6 @@ proof fn every_order_is_covered(
   if rival.last() is some(last) {
     spec start = rival[..rival.size - 1]
     prove rival == start + [last]
-    prove jobs_at(rival, candidates) == jobs_at(start, candidates) + [candidates[last].job]
-    timing.one_more_job(jobs_at(start, candidates), candidates[last].job, body, bursts)
     every_order_is_covered(start, orders_of, candidates, body, bursts)
     one_member_more(set_of(start), last, candidates.size)
     spec shorter = orders_of[set_of(start)]
@@ -202,8 +196,6 @@ proof fn every_order_is_covered(
     ) is some(order) {
       stays_as_good(order, start, last, candidates, body, bursts)
     }
-  } else {
-    prove orders_of[0][0].positions.is_empty()
   }
 }
 

@@ -29,8 +29,6 @@ proof fn lateness_agrees(order: [Size], candidates: [Candidate], camera: Camera,
   if order.size > 0 {
     spec start = order[..order.size - 1]
     lateness_agrees(start, candidates, camera, site)
-    prove best_order.jobs_at(order, candidates)[..start.size]
-      == best_order.jobs_at(start, candidates)
   }
 }
 
@@ -51,10 +49,6 @@ proof fn every_way_is_searched(way: [Job], candidates: [Candidate], camera: Came
 
   prove every at in 0..way.size { may_fit_alone(way[at], camera, site) } by {
     timing.each_needs_its_length(way, at, camera.body, camera.bursts)
-  }
-
-  prove every at, job in way {
-    order[at] < candidates.size and candidates[order[at]].job == job
   }
 
   prove best_order.jobs_at(order, candidates) == way
@@ -113,16 +107,4 @@ proof fn longest_way_has_no_place(index: Size, way: [Job], camera: Camera, site:
 
   require index < camera.bursts.size and camera.bursts[index].is_required()
   claim had_its_chance(index, way, camera, site)
-
-  prove every job: Job {
-    if has_all_its_light(job, camera, site) and (every other in way { other.burst != job.burst }) {
-      shuts_out(way, job, camera)
-    }
-  } by {
-    prove every place in 0..=way.size {
-      not timing.works(way[..place] + [job] + way[place..], camera.body, camera.bursts)
-    } by {
-      prove is_a_way(way[..place] + [job] + way[place..], camera, site)
-    }
-  }
 }

@@ -23,8 +23,6 @@ proof fn closes_in_time_for_rest(jobs: [Job], count: Int, body: Body, bursts: [B
   decreases jobs.size - count
   claim timing.finish(jobs[..count], body, bursts) <= last_close_before(jobs[count..], body, bursts)
 
-  timing.each_needs_its_length(jobs, count, body, bursts)
-  prove jobs[count..][1..] == jobs[count + 1..]
   if count + 1 < jobs.size { closes_in_time_for_rest(jobs, count + 1, body, bursts) }
 }
 
@@ -39,9 +37,6 @@ proof fn working_place_has_time(place: Int, job: Job, jobs: [Job], body: Body, b
   }
 
   spec longer = jobs[..place] + [job] + jobs[place..]
-  prove longer[place] == job
-    and longer[..place] == jobs[..place]
-    and longer[place + 1..] == jobs[place..]
   timing.each_needs_its_length(longer, place, body, bursts)
   if place < jobs.size { closes_in_time_for_rest(longer, place + 1, body, bursts) }
 }

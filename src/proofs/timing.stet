@@ -37,9 +37,6 @@ pub proof fn one_more_job(jobs: [Job], job: Job, body: Body, bursts: [Burst]) {
       and job.burst < bursts.size
       and total_frames(jobs + [job], bursts) <= body.card_frames()
       and finish(jobs + [job], body, bursts) <= job.deadline)
-
-  prove (jobs + [job])[..jobs.size] == jobs
-  prove every at in 0..jobs.size { (jobs + [job])[..at + 1] == jobs[..at + 1] }
 }
 
 pub proof fn sooner_stays_sooner(
@@ -76,8 +73,6 @@ pub proof fn each_needs_its_length(jobs: [Job], at: Int, body: Body, bursts: [Bu
   spec start = max(job.earliest, after(jobs[..at], body, bursts).free_at)
   claim start + bursts[job.burst].planned_length(body) <= finish(jobs[..at + 1], body, bursts)
   claim frames_of(job, bursts) <= body.card_frames()
-
-  prove jobs[..at + 1][..at] == jobs[..at]
 }
 
 // The card keeps up with even the shortest exposure, so no frame waits for the buffer.
@@ -119,8 +114,6 @@ pub proof fn fewer_jobs_take_no_longer(
         body,
         quick,
       )
-    } else {
-      prove kept == start.filter(is_kept)
     }
   }
 }
