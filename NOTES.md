@@ -2,6 +2,7 @@
 
 ## Open questions
 - **What if required bursts can't all fit?** The spec says that they're never dropped, and also that no shot is scheduled without a free camera and room. Here, as many as possible are taken, late if need be, while their light lasts. Any that's left over stays in the script as BLOCKED, with no shots scheduled. Either way the site is marked as failing, and the photographer has to choose.
+- **Must an optional burst be kept whenever some order has room for it?** The spec only says that the least valued are dropped. Here the search for its place doesn't try every order, so now and then one is dropped that would have fitted, and a less valued one may then be kept.
 - **When is a filter change too late?** The spec doesn't say. Here, the filter has to be off by the start of totality, and back on within a time after its end that the photographer gives for each camera.
 - **Is a camera's "memory" its buffer or its card?** Here it has both, and a shot needs room in each.
 - **Can one person work all the cameras?** Here each camera is checked by itself, so two filter changes at the same time aren't reported.

@@ -42,19 +42,41 @@ That's exact for a camera with **up to eight required bursts**. With more, the s
 
 ## What's proved
 
-These hold for every plan and site, by the figures that you give for each camera.
+These hold for every plan and site, by the figures that you give for each camera. They're about what the program works out, and don't say that it always finishes or never panics.
 
+**The shots**
 - No shot begins until the one before it and the frame gap are over, or overlaps a change of that camera's filter.
 - No shot begins without room for it in the buffer and on the card.
-- No shot comes before its own moment and offset, or outside the light that it needs. An optional burst ends within the wait that it's allowed. Working out a burst's planned length is only tested.
-- A burst that's scheduled has all of its frames.
-- Every burst has a row in the script, and a required one is never marked as dropped. A required burst that was given a place with no optional bursts there still has one once they're added, and they never make it late, or later if it's late already.
-- Every filter has a cue to put it back, at a time that no burst affects. In a rehearsal, it's among the reminders from then until it's confirmed. Drawing the reminder is only tested.
+- No shot comes before its own moment and offset, or outside the light that it needs. An optional burst ends within the wait that it's allowed, where its planned length is the sum of its exposures and the gaps between them.
+- A burst that's scheduled has all of its frames, in order, and is taken once.
+
+**What's kept**
+- With up to eight required bursts, no order of them takes more, or as many with less lateness. So none is left out when some order takes them all.
+- With any number, a required burst that has its light is only left out if some of the required ones that are taken have a working order with no place for it.
+- A required burst that was given a place with no optional bursts there still has one once they're added, and they never make it late, or later if it's late already.
+- An optional burst that has its light is only dropped if some of the better ones that are kept have a working order with no place for it. A better one is required, more valued, or valued the same and entered first. Another order of them might have had a place, and how often that happens is only tested.
+- The search works out the same times as the shots have, and laying out an order that the fit has chosen never fails.
+
+**The rows**
+- Each site's script is the one for the present plan, and its rows are in order of time.
+- Every burst has a row. It begins with the burst's first shot and ends with its last, and a row that's dropped or blocked has no shots.
+- A burst's row says `ok` just when it's taken exactly as planned. It says `LATE` if it ends after its wait, which only a required one does. A required one that isn't taken says `BLOCKED`, and never `dropped`. Drawing the rows, and writing out their clock times and delays, is only tested.
+- Every filter has a row to take it off and one to put it back, at times that no burst affects. Each says `ok` just when it's within the camera's limits.
+- A camera or a site fails just when one of its rows is late, blocked, or a filter change outside its limits. It keeps up just when nothing is dropped either.
+- In a rehearsal, a filter is among the reminders from its cue until it's confirmed. Passing time and skipping confirm nothing, and confirming takes one filter that's due. Drawing the reminder, and which key does what, are only tested.
+
+**The plan**
+- Adding, replacing or deleting a site, a camera or a burst changes nothing else in the plan. Fitting a plan doesn't change it, and nor does a form with a mistake. The keys and forms that ask for those edits, and keep their results, are only tested.
+- The file is only written by replacing it whole, and a save that fails isn't counted as done.
 
 ## What's only tested
 
-- That no order of up to eight required bursts takes more of them, or as many with less lateness. The tests compare generated scripts with a model that plays every order.
-- That optional bursts which fit are kept, that each burst is taken once, and that none is dropped for a less valued one. The search for an optional burst's place doesn't try every order, so on a crowded script it can now and then leave out one that would fit.
-- The reasons that the table gives, the verdicts, the forms and the screens.
-- Saving: after a crash the file holds the old plan or the new one, a file that can't be read is left alone, and two copies of the program don't overwrite each other.
+- How often the search misses an order, against a model that plays every one. The tests fail if either count rises.
+  - In 39 of 18,000 crowded scripts, an optional burst is dropped though some order takes it with all the better ones.
+  - In 38 of 900 crowded scripts with nine required bursts, one is blocked though some order takes them all.
+- That taking away less valued bursts never changes which others are kept.
+- The reasons that the table gives, whether a blocked burst "can't be taken", the forms and the screens.
+- Saving: each change is saved, after a crash the file holds the old plan or the new one, a file that can't be read is left alone, and two copies of the program don't overwrite each other.
 - Size: the tests open, edit and rehearse 10 sites with 4 cameras of 200 bursts each, and a fifth with eight required bursts of 30,000 frames.
+
+The limits on the numbers in a form or a file are checked as they're read. Indexes and arithmetic that the compiler can't prove safe are checked as the program runs.
