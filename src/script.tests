@@ -1,6 +1,6 @@
 import ./camera { Body, Offset, Repeats, Wait }
 import ./every_order
-import ./helpers { Few, Setup, burst, crowded_camera, filter, quick_body, site_with }
+import ./helpers { Few, Setup, burst, crowded_camera, filter, quick_body, site_with, whole }
 import ./site { Name, Totality }
 import ./times { plain_text }
 import ./wording
@@ -76,6 +76,31 @@ fn crowded() -> List<Burst> {
 test "a required burst isn't left out so that another can be on time" {
   expect rows(crowded(), 40)
     == ["A 10 ok", "B 17 LATE: overlap", "C 28 ok", "FAILS: 27 shots, 1 problem"]
+}
+
+// Six required pictures of the partial eclipse, which are over long before totality.
+fn partial_phases() -> List<Burst> {
+  List.filled_by(6, at => Burst {
+    ..required("Partial", whole(at * 600 - 3600), 1, 0),
+    light: :filter_off,
+  })
+}
+
+test "pictures of the partial eclipse don't cost a required burst its place in totality" {
+  expect rows(partial_phases() + crowded(), 40)[6..]
+    == ["A 10 ok", "B 17 LATE: overlap", "C 28 ok", "FAILS: 33 shots, 1 problem"]
+}
+
+test "pictures of the partial eclipse don't make a site fail where all can be on time" {
+  tight = [
+    required("A", 11, 5, 0),
+    required("B", 3, 8, 15),
+    required("C", 7, 3, 10),
+    required("D", 15, 7, 5),
+  ]
+
+  expect rows(partial_phases() + tight, 120)[6..]
+    == ["B 3 ok", "A 11 ok", "C 16 +9s overlap", "D 19 +4s overlap", "Keeps up: 29 shots"]
 }
 
 test "optional bursts are fitted around the order that takes every required one" {
