@@ -98,7 +98,9 @@ pub fn fit_required(camera: Camera, site: Site) -> Draft {
   claim is_fitted(result, camera, site)
   claim every job in result.jobs { camera.bursts[job.burst].is_required() }
 
-  // However many there are, one is only left out if others that are taken shut it out.
+  // However many there are, one is only left out if others that are taken shut it out, even when
+  // they may all be as late as their light allows.
+  claim is_a_way(result.jobs, camera, site)
   claim every index, burst in camera.bursts {
     if burst.is_required() { had_its_chance(index, result.jobs, camera, site) }
   }

@@ -242,17 +242,40 @@ test "an optional burst is seldom dropped if some order takes it with all the be
   expect misses <= most_misses
 }
 
-// The quick fit misses some too, and these limits are also today's counts.
-test "with nine required bursts, all are usually taken if some order takes them" {
-  (totality, most_misses) = each((70, 23), (90, 14), (120, 1))
-  site = site_with(whole(totality))
-  var misses = 0
-  for seed in 0..300 {
-    camera = crowded_camera(u64(seed), 9)
-    demands = camera.bursts[..9].map(wish => Demand { burst: wish, most_late: 9999 })
-    is_short = fit_required(camera, site).jobs.size < 9
-    if is_short and every_order.can_meet(demands, camera, site) { misses += 1 }
-  }
+// Returns whether some order takes every required burst with no more than this much lateness each.
+fn has_order(camera: Camera, site: Site, most_late: Seconds) -> Bool {
+  required = camera.bursts.filter(wish => wish.is_required())
+  every_order.can_meet(required.map(wish => Demand { burst: wish, most_late }), camera, site)
+}
 
-  expect misses <= most_misses
+// Expects every required burst if some order takes them all, and none late if none need be.
+fn expect_all_that_can_be(fitted: Camera, crowded: Camera, site: Site) {
+  found = score(fit_required(fitted, site), fitted, site)
+  is_whole = found.taken == fitted.bursts.count(wish => wish.is_required())
+  expect is_whole or not has_order(crowded, site, most_late: 9999)
+  expect is_whole and found.lateness == 0 or not has_order(crowded, site, most_late: 0)
+}
+
+test "with nine or ten required bursts, all are taken if some order takes them" {
+  (count, totality) = each((9, 70), (9, 90), (9, 120), (10, 90))
+  for seed in 0..300 {
+    camera = crowded_camera(u64(seed), count)
+    expect_all_that_can_be(camera, camera, site_with(whole(totality)))
+  }
+}
+
+test "required bursts that are far from totality don't shut out or hold up those in it" {
+  (count, totality, more_wait) = each((4, 36, 0), (6, 50, 0), (8, 70, 0), (5, 90, 12), (7, 90, 24))
+  partials = List.filled_by(20, at => Burst {
+    ..burst("Partial", :middle, whole(at * 400 - 3800), 1, :required),
+    light: :filter_on,
+  })
+
+  for seed in 0..300 {
+    var crowded = crowded_camera(u64(seed), count)
+    crowded.body.card_gb = 64
+    for edit wish in crowded.bursts { wish.may_wait += whole(more_wait) }
+    camera = Camera { ..crowded, bursts: partials + crowded.bursts }
+    expect_all_that_can_be(camera, crowded, site_with(whole(totality)))
+  }
 }
