@@ -231,7 +231,5 @@ fn keep_if_useful(edit orders: List<Order>, take order: Order) {
 
 // Less lateness isn't enough, since a later order may free the camera or its buffer sooner.
 fn Order.is_as_good_as(self, other: Order) -> Bool {
-  @lateness <= other.lateness
-    and @load.free_at <= other.load.free_at
-    and @load.written_at <= other.load.written_at
+  @lateness <= other.lateness and @load.is_no_later_than(other.load)
 }

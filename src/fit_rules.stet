@@ -15,9 +15,13 @@ pub spec fn suits(burst: Burst, camera: Camera, site: Site, from: Seconds, to: S
     and is_lit(burst.light, camera.filter, site, from, to)
 }
 
+// The job may begin as soon as its burst is due and has its light, and its times suit that burst.
 pub spec fn is_fair(job: Job, camera: Camera, site: Site) -> Bool {
-  job.burst < camera.bursts.size
-    and suits(camera.bursts[job.burst], camera, site, job.earliest, job.deadline)
+  burst = camera.bursts.get(job.burst) else return false
+  lit = lit_period(burst, camera.filter, site) else return false
+  suits(burst, camera, site, job.earliest, job.deadline)
+    and job.earliest == max(lit.start, site.time_of(burst.anchor) + burst.offset)
+    and job.deadline <= lit.end
 }
 
 pub spec fn is_fitted(draft: Draft, camera: Camera, site: Site) -> Bool {

@@ -65,6 +65,26 @@ fn add_on_time(edit draft: Draft, camera: Camera, site: Site, index: Size) -> Bo
   true
 }
 
+// Adds the burst at any time that it may be given, if an order is found that has room for it.
+fn add_if_possible(edit draft: Draft, camera: Camera, site: Site, index: Size) {
+  proved require is_fitted(draft, camera, site) and not draft.has_burst(index)
+  claim is_fitted(draft, camera, site)
+  claim every job in (old draft).jobs { draft.jobs.has(job) }
+  claim every job in draft.jobs {
+    (old draft).jobs.has(job) or job.burst == index and has_all_its_time(job, camera, site)
+  }
+
+  claim draft.has_burst(index)
+    or draft == old draft and every job: Job {
+      if job.burst == index and has_all_its_time(job, camera, site) {
+        not timing.has_place_for(job, draft.jobs, camera.body, camera.bursts)
+      }
+    }
+
+  job = last_chance(camera, site, index) else return
+  draft = draft.making_room_for(job, camera.body, camera.bursts) else return
+}
+
 // Adds a required burst at any time while its light lasts. Its deadline is then brought forward to
 // when it finishes, so that nothing that's added afterward makes it later still.
 fn add_late(edit draft: Draft, camera: Camera, site: Site, index: Size) {
@@ -72,14 +92,6 @@ fn add_late(edit draft: Draft, camera: Camera, site: Site, index: Size) {
   require camera.bursts[index].is_required()
   claim is_fitted(draft, camera, site)
   claim every job in draft.jobs { job.burst == index or (old draft).jobs.has(job) }
-
-  claim every job in (old draft).jobs { draft.jobs.has(job) }
-  claim draft.has_burst(index)
-    or draft == old draft and every job: Job {
-      if job.burst == index and has_all_its_time(job, camera, site) {
-        not timing.has_place_for(job, draft.jobs, camera.body, camera.bursts)
-      }
-    }
 
   patient = last_chance(camera, site, index) else return
   var late = draft.adding(patient, camera.body, camera.bursts) else return
@@ -112,17 +124,77 @@ pub fn fit_required(camera: Camera, site: Site) -> Draft {
     }
   }
 
-  quick = fit_quickly(camera, site)
-  if not is_exact(camera) { return quick }
+  if not is_exact(camera) { return fit_many(camera, site) }
 
+  quick = fit_quickly(camera, site)
   (jobs, best_score) = best_jobs(camera, site)
-  if not best_score.beats(score(quick, camera, site)) { return quick }
+  is_beaten = best_score.beats(score(quick, camera, site))
+  chosen = if is_beaten { Draft.of_working(jobs, camera.body, camera.bursts) } else { quick }
   prove every index, burst in camera.bursts {
-    if burst.is_required() { had_its_chance(index, jobs, camera, site) }
+    if burst.is_required() { had_its_chance(index, chosen.jobs, camera, site) }
   } by {
-    longest_way_has_no_place(index, jobs, camera, site)
+    longest_way_has_no_place(index, chosen.jobs, camera, site)
   }
 
+  chosen
+}
+
+// Fits more required bursts than the exact search can. It looks for an order that has them all on
+// time, and failing that, for room for each that the quick fit left out.
+fn fit_many(camera: Camera, site: Site) -> Draft {
+  claim is_fitted(result, camera, site) and is_a_way(result.jobs, camera, site)
+  claim every index, burst in camera.bursts {
+    if burst.is_required() { had_its_chance(index, result.jobs, camera, site) }
+  }
+
+  var draft = fit_quickly(camera, site)
+  candidates = required_candidates(camera, site)
+  if Score { taken: candidates.size, lateness: 0 }.beats(score(draft, camera, site)) {
+    if all_on_time(candidates, camera, site) is some(punctual) { draft = punctual }
+  }
+
+  required = required_by_urgency(camera, site)
+  for done, index in required {
+    invariant is_fitted(draft, camera, site) and is_a_way(draft.jobs, camera, site)
+    invariant every tried in required[..done] { had_its_chance(tried, draft.jobs, camera, site) }
+
+    if draft.jobs.any(job => job.burst == index) { continue }
+    spec before = draft.jobs
+    add_if_possible(edit draft, camera, site, index)
+    prove every tried in required[..done] { had_its_chance(tried, draft.jobs, camera, site) } by {
+      chance_stays_had(tried, before, draft.jobs, camera, site)
+    }
+
+    proof turn_is_a_chance(index, draft, camera, site)
+  }
+
+  draft
+}
+
+fn all_on_time(candidates: [Candidate], camera: Camera, site: Site) -> Draft? {
+  proved require candidates.all_distinct(each => each.job.burst)
+  proved require every each in candidates {
+    is_fair(each.job, camera, site) and is_candidate(each, camera, site)
+  }
+
+  claim if result is some(draft) {
+    is_fitted(draft, camera, site) and is_a_way(draft.jobs, camera, site)
+  }
+
+  jobs =
+    candidates.map(each => Job { ..each.job, deadline: min(each.job.deadline, each.allowed_end) })
+
+  with_all_their_light(try Draft.of_any_order(jobs, camera.body, camera.bursts), camera, site)
+}
+
+// Lets each of these required bursts run on until its light is gone. No shot moves.
+fn with_all_their_light(draft: Draft, camera: Camera, site: Site) -> Draft {
+  proved require is_fitted(draft, camera, site)
+  proved require every job in draft.jobs { camera.bursts[job.burst].is_required() }
+  claim is_fitted(result, camera, site) and is_a_way(result.jobs, camera, site)
+
+  jobs = draft.jobs.map(job => last_chance(camera, site, job.burst) else panic("it has its light"))
+  proof timing.deadlines_move_no_shot(draft.jobs, jobs, camera.body, camera.bursts)
   Draft.of_working(jobs, camera.body, camera.bursts)
 }
 
@@ -213,20 +285,17 @@ fn score(draft: Draft, camera: Camera, site: Site) -> Score {
 
 // Fits any number of required bursts, but may miss an order that takes more or is less late.
 fn fit_quickly(camera: Camera, site: Site) -> Draft {
-  claim is_fitted(result, camera, site)
-  claim every job in result.jobs { camera.bursts[job.burst].is_required() }
-  claim every index, burst in camera.bursts {
-    if burst.is_required() { had_its_chance(index, result.jobs, camera, site) }
-  }
+  claim is_fitted(result, camera, site) and is_a_way(result.jobs, camera, site)
 
   by_urgency = required_by_urgency(camera, site)
   draft = fit_in_turn(by_urgency, camera, site)
-  if draft.jobs.size == by_urgency.size { return draft }
+  if draft.jobs.size == by_urgency.size { return with_all_their_light(draft, camera, site) }
 
   // Those that were shut out may fit if they go first, at the cost of making others late.
   shut_out_first = by_urgency.sorted_by(index => draft.jobs.any(job => job.burst == index))
   second_try = fit_in_turn(shut_out_first, camera, site)
-  if second_try.jobs.size > draft.jobs.size { second_try } else { draft }
+  better = if second_try.jobs.size > draft.jobs.size { second_try } else { draft }
+  with_all_their_light(better, camera, site)
 }
 
 // Adds as many of these required bursts as it can on time, and then the others late.
@@ -239,8 +308,6 @@ fn fit_in_turn(required: [Size], camera: Camera, site: Site) -> Draft {
   claim is_fitted(result, camera, site)
   claim every job in result.jobs { camera.bursts[job.burst].is_required() }
 
-  claim every index in required { had_its_chance(index, result.jobs, camera, site) }
-
   var draft = Draft.empty(camera.body), left_over = List<Size>()
   for done, index in required {
     invariant is_fitted(draft, camera, site) and left_over.all_distinct(each => each)
@@ -249,7 +316,6 @@ fn fit_in_turn(required: [Size], camera: Camera, site: Site) -> Draft {
     }
 
     invariant every each in left_over { required[..done].has(each) }
-    invariant every each in required[..done] { left_over.has(each) or draft.has_burst(each) }
 
     if not add_on_time(edit draft, camera, site, index) { left_over.push(index) }
   }
@@ -259,19 +325,7 @@ fn fit_in_turn(required: [Size], camera: Camera, site: Site) -> Draft {
       required.has(job.burst) and not left_over[done..].has(job.burst)
     }
 
-    invariant every each in required {
-      left_over[done..].has(each) or had_its_chance(each, draft.jobs, camera, site)
-    }
-
-    spec before = draft.jobs
     add_late(edit draft, camera, site, index)
-    prove every each in required {
-      if had_its_chance(each, before, camera, site) {
-        had_its_chance(each, draft.jobs, camera, site)
-      }
-    } by {
-      chance_stays_had(each, before, draft.jobs, camera, site)
-    }
   }
 
   draft

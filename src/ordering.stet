@@ -1,5 +1,6 @@
 // Finds an order in which a camera can take one more burst. The search only proposes orders, and
 // `lay_out` decides whether each works.
+import ./any_order
 import ./camera { Body, Burst }
 import ./timeline { Job, Layout, lay_out }
 import ./times { Seconds }
@@ -20,6 +21,17 @@ pub fn Draft.empty(body: Body) -> Draft { Draft { jobs: [], layout: Layout.empty
 pub fn Draft.of(take jobs: List<Job>, body: Body, bursts: [Burst]) -> Draft? {
   layout = try lay_out(body, bursts, jobs)
   Draft { jobs, layout }
+}
+
+// Returns none if no order is found in which the jobs can be taken.
+pub fn Draft.of_any_order(jobs: [Job], body: Body, bursts: [Burst]) -> Draft? {
+  claim if result is some(draft) {
+    draft.layout.timeline.body == body
+      and draft.is_sound(bursts)
+      and is_permutation(draft.jobs, jobs)
+  }
+
+  Draft.of_working(try any_order.find(jobs, body, bursts), body, bursts)
 }
 
 // Lays out an order that its caller has proved to work.
@@ -88,6 +100,26 @@ pub fn Draft.adding(self, job: Job, body: Body, bursts: [Burst]) -> Draft? {
   }
 
   none
+}
+
+// Like `adding`, but if that finds no place, it rearranges as many of the jobs as it has to.
+pub fn Draft.making_room_for(self, job: Job, body: Body, bursts: [Burst]) -> Draft? {
+  claim if result is some(next) {
+    next.layout.timeline.body == body and next.is_sound(bursts) and next.extends(self, job)
+  }
+
+  claim if result is some(next) and @has_no_repeats() and not @has_burst(job.burst) {
+    next.has_no_repeats()
+  }
+
+  claim if @layout.timeline.body == body and @is_sound(bursts) and result is none {
+    not timing.has_place_for(job, @jobs, body, bursts)
+  }
+
+  if @adding(job, body, bursts) is some(next) { return next }
+  var jobs = copy @jobs
+  jobs.insert(@turn_of(job), job)
+  Draft.of_any_order(jobs, body, bursts)
 }
 
 // Moves this job's deadline to the time at which it now finishes. No shot moves.
@@ -202,6 +234,9 @@ fn Draft.places_for(self, job: Job, body: Body, bursts: [Burst]) -> List<Size> {
     if closes <= job.deadline and closes <= (close_by else closes) { places.push(place) }
   }
 
-  turn = slots.count(slot => slot.opens <= job.earliest)
+  turn = @turn_of(job)
   places.sorted_by(place => (place < turn, (place - turn).abs()))
 }
+
+// Returns the place after all the jobs that have begun by the time that this one may.
+fn Draft.turn_of(self, job: Job) -> Size { @layout.slots.count(slot => slot.opens <= job.earliest) }

@@ -19,6 +19,10 @@ pub fn Load.waiting_until(self, time: Seconds) -> Load {
   Load { free_at: max(@free_at, time), written_at: max(@written_at, time) }
 }
 
+pub fn Load.is_no_later_than(self, other: Load) -> Bool {
+  @free_at <= other.free_at and @written_at <= other.written_at
+}
+
 // The load that a burst leaves if it begins at 0, with the buffer empty, or with room for just
 // one frame.
 pub type Pace { from_empty: Load, from_full: Load, backlog: Seconds }

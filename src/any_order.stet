@@ -1,0 +1,106 @@
+// Looks for an order in which a camera can take all of its jobs, however many there are. Unlike
+// best_order.stet, it settles for the first that works, and may give up.
+import ./camera { Body, Burst }
+import ./pace { Load, Pace }
+import ./timeline { Job }
+import ./times { Seconds, long_ago }
+import ./timing
+
+// The search gives up after this many dead ends. It's a count and not a time, so that the same plan
+// always gets the same script.
+const most_dead_ends = 2000
+
+data PacedJob { job: Job, pace: Pace }
+
+fn PacedJob.after(self, load: Load) -> Load { @pace.after(load.waiting_until(@job.earliest)) }
+
+// For each list of bursts that were left to take, the loads after which no order of them worked.
+type DeadEnds { loads: Map<List<Size>, List<Load>> = Map(), count: Int = 0 }
+
+fn DeadEnds.rule_out(self, left: [Size], load: Load) -> Bool {
+  @loads.get(left) is some(failed) and failed.any(other => other.is_no_later_than(load))
+}
+
+fn DeadEnds.add(edit self, left: [Size], load: Load) {
+  @loads.get_or_insert(left, []).push(load)
+  @count += 1
+}
+
+// Returns the jobs in an order that works, which keeps to the given one for as long as it can.
+pub fn find(jobs: [Job], body: Body, bursts: [Burst]) -> List<Job>? {
+  require every job in jobs { job.burst < bursts.size }
+  claim if result is some(order) {
+    is_permutation(order, jobs) and timing.works(order, body, bursts)
+  }
+
+  if jobs.sum(job => bursts[job.burst].frame_count()) > body.card_frames() { return none }
+  waiting = jobs.map(job => PacedJob { job, pace: Pace(bursts[job.burst], body) })
+  prove jobs_of(waiting) == jobs
+  var dead_ends = DeadEnds {}
+  complete([], Load.idle_at(long_ago), waiting, edit dead_ends, body, bursts)
+}
+
+spec fn jobs_of(waiting: [PacedJob]) -> [Job] { waiting.map(each => each.job) }
+
+// Puts the waiting jobs after those that are done, which have left the camera with this load.
+fn complete(
+  done: [Job],
+  load: Load,
+  waiting: [PacedJob],
+  edit dead_ends: DeadEnds,
+  body: Body,
+  bursts: [Burst],
+) -> List<Job>? {
+  proved require timing.works(done, body, bursts)
+    and load.progress() == timing.after(done, body, bursts)
+  proved require every each in waiting {
+    bursts.get(each.job.burst) is some(burst) and each.pace.is_for(burst, body)
+  }
+
+  proved require timing.total_frames(done, bursts) + timing.total_frames(jobs_of(waiting), bursts)
+    <= body.card_frames()
+  claim if result is some(order) {
+    is_permutation(order, done + jobs_of(waiting)) and timing.works(order, body, bursts)
+  }
+
+  if waiting.is_empty() { return copy done }
+  left = waiting.map(each => each.job.burst)
+  if dead_ends.rule_out(left, load) { return none }
+
+  for place in worth_taking_next(load, waiting, body) {
+    var rest = copy waiting
+    next = rest.remove(place)
+    prove jobs_of(rest) == jobs_of(waiting).without(place)
+    proof timing.one_more_job(done, next.job, body, bursts)
+    found = complete(done + [next.job], next.after(load), rest, edit dead_ends, body, bursts)
+    if found is not none or dead_ends.count >= most_dead_ends { return found }
+  }
+
+  dead_ends.add(left, load)
+  none
+}
+
+// Returns the places of the waiting jobs that are worth trying next.
+fn worth_taking_next(load: Load, waiting: [PacedJob], body: Body) -> List<Size> {
+  claim every place in result {
+    place < waiting.size
+      and waiting[place].after(load).free_at - body.frame_gap <= waiting[place].job.deadline
+  }
+
+  var idle_at = Seconds.units(Int.max_value())
+  for each in waiting {
+    next = each.after(load)
+
+    // A job that's too late if it goes next would be too late at any place after that.
+    if next.free_at - body.frame_gap > each.job.deadline { return [] }
+    idle_at = min(idle_at, max(next.free_at, next.written_at))
+  }
+
+  // If one job can be over and on the card before another may begin, it may as well go first.
+  var places = List<Size>()
+  for place, each in waiting {
+    if each.job.earliest < idle_at { places.push(place) }
+  }
+
+  places
+}
