@@ -37,6 +37,18 @@ test "of two that are valued the same, the one entered first is kept" {
   expect kept([burst("A", :beginning, 1, 5), burst("B", :beginning, 0, 5)]) == "A 1"
 }
 
+test "a burst isn't dropped, and a worse one kept, when two better ones can wait for it" {
+  bursts = [
+    burst("A", :beginning, 18, 3, :optional(9)),
+    burst("B", :beginning, 7, 3, :optional(8), may_wait: 5),
+    burst("C", :beginning, 14, 4, :optional(7), may_wait: 15),
+    burst("D", :beginning, 5, 7, :optional(6)),
+    burst("Low", :beginning, 5, 1, :optional(1)),
+  ]
+
+  expect kept(bursts) == "D 5, B 12, A 18, C 21"
+}
+
 test "a burst that would fill the buffer before a better one is dropped" {
   bursts = [
     burst("Low", :beginning, 0, 3, :optional(1)),
