@@ -239,19 +239,11 @@ fn with_optional(seed: Int, required: Int, optional: Int) -> Camera {
   camera
 }
 
-// The search for a place doesn't try every order, so it misses a few. Each limit is the count when
-// the test was written, so lower it if the search improves.
-test "an optional burst is seldom dropped if some order takes it with all the better ones" {
-  (required, optional, most_misses) =
-    each((0, 3, 0), (1, 3, 1), (3, 3, 2), (5, 3, 8), (2, 6, 13), (0, 8, 15))
-
-  var misses = 0
+test "an optional burst is kept if some order takes it with all the better ones" {
+  (required, optional) = each((0, 3), (1, 3), (3, 3), (5, 3), (2, 6), (0, 8), (3, 9))
   for seed in 0..3000 {
-    camera = with_optional(seed, required, optional)
-    if not needless_drops(camera, site_with(60)).is_empty() { misses += 1 }
+    expect needless_drops(with_optional(seed, required, optional), site_with(60)) == []
   }
-
-  expect misses <= most_misses
 }
 
 // Returns whether some order takes every required burst with no more than this much lateness each.
