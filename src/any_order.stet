@@ -34,10 +34,32 @@ pub fn find(jobs: [Job], body: Body, bursts: [Burst]) -> List<Job>? {
   }
 
   if jobs.sum(job => bursts[job.burst].frame_count()) > body.card_frames() { return none }
+  if is_overbooked(jobs, body, bursts) { return none }
+
   waiting = jobs.map(job => PacedJob { job, pace: Pace(bursts[job.burst], body) })
   prove jobs_of(waiting) == jobs
   var dead_ends = DeadEnds {}
   complete([], Load.idle_at(long_ago), waiting, edit dead_ends, body, bursts)
+}
+
+// Returns whether the jobs that fall within some period need more shooting or writing than it has
+// time for. An overbooked camera would otherwise search in vain for every burst that it leaves out.
+fn is_overbooked(jobs: [Job], body: Body, bursts: [Burst]) -> Bool {
+  (write_time, buffer_frames) = (body.write_time(), body.buffer_frames())
+  by_deadline = jobs.sorted_by(job => job.deadline)
+  lengths = by_deadline.map(job => bursts[job.burst].length(body))
+  for start in jobs.map(job => job.earliest) {
+    var shooting = -body.frame_gap, frames = 0
+    for at, job in by_deadline {
+      if job.earliest < start { continue }
+      shooting += body.frame_gap + lengths[at]
+      frames += bursts[job.burst].frame_count()
+      writing = write_time * (frames - buffer_frames)
+      if start + max(shooting, writing) > job.deadline { return true }
+    }
+  }
+
+  false
 }
 
 spec fn jobs_of(waiting: [PacedJob]) -> [Job] { waiting.map(each => each.job) }

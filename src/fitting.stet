@@ -49,14 +49,6 @@ fn add_on_time(edit draft: Draft, camera: Camera, site: Site, index: Size) -> Bo
   proved require is_fitted(draft, camera, site) and not draft.has_burst(index)
   claim is_fitted(draft, camera, site)
   claim if result { draft.has_burst(index) } else { draft == old draft }
-  claim if not result and not camera.bursts[index].is_required() {
-    every job: Job {
-      if job.burst == index and has_all_its_time(job, camera, site) {
-        not timing.has_place_for(job, draft.jobs, camera.body, camera.bursts)
-      }
-    }
-  }
-
   claim every job in (old draft).jobs { draft.jobs.has(job) }
   claim every job in draft.jobs { job.burst == index or (old draft).jobs.has(job) }
 
@@ -394,7 +386,7 @@ pub fn fit(camera: Camera, site: Site) -> Draft {
 
     spec before = draft.jobs
     prove every job in before { may_displace(job.burst, index, camera) }
-    _ = add_on_time(edit draft, camera, site, index)
+    add_if_possible(edit draft, camera, site, index)
     prove every tried in optional[..done] { had_its_chance(tried, draft.jobs, camera, site) } by {
       chance_stays_had(tried, before, draft.jobs, camera, site)
     }

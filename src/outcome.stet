@@ -135,7 +135,8 @@ fn fits_without_buffer(job: Job, others: [Job], camera: Camera) -> Bool {
   proved require timing.works(others, unhindered(camera.body), camera.bursts)
 
   body = unhindered(camera.body)
-  Draft.of_working(copy others, body, camera.bursts).adding(job, body, camera.bursts) is not none
+  draft = Draft.of_working(copy others, body, camera.bursts)
+  draft.making_room_for(job, body, camera.bursts) is not none
 }
 
 fn unhindered(body: Body) -> Body {
