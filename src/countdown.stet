@@ -138,5 +138,14 @@ pub fn Countdown.confirm_filter(edit self, script: Script) {
       and @confirmed == old @confirmed + [camera]
       and is_due(camera, script, @time)
 
+  // If any filter is waiting, it confirms one that was.
+  claim every cue in script.cues {
+    if cue.action is :replace_filter(_)
+        and cue.start <= @time
+        and not (old @confirmed).has(cue.camera) {
+      any camera in @confirmed { not (old @confirmed).has(camera) }
+    }
+  }
+
   if @reminders(script).first() is some(camera) { @confirmed.push(camera) }
 }
