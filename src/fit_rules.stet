@@ -50,6 +50,13 @@ pub spec fn has_all_its_time(job: Job, camera: Camera, site: Site) -> Bool {
       }
 }
 
+// The job may be held up for as long as its burst may wait, while its light lasts.
+pub spec fn has_its_wait(job: Job, camera: Camera, site: Site) -> Bool {
+  burst = camera.bursts.get(job.burst) else return false
+  lit = lit_period(burst, camera.filter, site) else return false
+  job.deadline >= min(lit.end, late_after(job.burst, camera, site))
+}
+
 // The first burst is required, or more valued than the other, or valued the same and entered first.
 pub spec fn may_displace(one: Size, other: Size, camera: Camera) -> Bool {
   match (camera.bursts.get(one)?.priority, camera.bursts.get(other)?.priority) {

@@ -3,8 +3,9 @@
 import ./best_order { Candidate, Score }
 import ./camera { Burst, Camera }
 import ./fit_rules {
-  had_its_chance, has_all_its_light, has_all_its_time, has_every_required, is_a_way, is_fair,
-  is_fitted, is_no_worse, late_after, may_displace, shuts_out, stands_up_to, suits, total_lateness,
+  had_its_chance, has_all_its_light, has_all_its_time, has_every_required, has_its_wait, is_a_way,
+  is_fair, is_fitted, is_no_worse, late_after, may_displace, shuts_out, stands_up_to, suits,
+  total_lateness,
 }
 import ./light { due, lit_period }
 import ./ordering { Draft }
@@ -331,9 +332,12 @@ fn tight_job(slot: Slot, camera: Camera, site: Site) -> Job {
 
 // Brings deadlines forward, so that nothing that's added afterward can add to any lateness.
 fn without_slack(draft: Draft, camera: Camera, site: Site) -> Draft {
-  proved require is_fitted(draft, camera, site)
+  proved require is_fitted(draft, camera, site) and is_a_way(draft.jobs, camera, site)
   claim is_fitted(result, camera, site)
-  claim every job in result.jobs { draft.has_burst(job.burst) }
+  claim every job in result.jobs {
+    draft.has_burst(job.burst) and has_its_wait(job, camera, site)
+  }
+
   claim every slot in draft.layout.slots { result.jobs.has(tight_job(slot, camera, site)) }
 
   jobs = draft.layout.slots.map(slot => tight_job(slot, camera, site))
@@ -367,7 +371,9 @@ pub fn fit(camera: Camera, site: Site) -> Draft {
     }
   }
 
-  // No optional burst is dropped for a less valued one, or for no reason.
+  // No optional burst is dropped for a less valued one, or for no reason, or because a better one
+  // wasn't asked to wait.
+  claim every job in result.jobs { has_its_wait(job, camera, site) }
   claim every index, burst in camera.bursts {
     if not burst.is_required() { had_its_chance(index, result.jobs, camera, site) }
   }
@@ -377,6 +383,7 @@ pub fn fit(camera: Camera, site: Site) -> Draft {
   optional = optional_by_value(camera)
   for done, index in optional {
     invariant every job in draft.jobs { not optional[done..].has(job.burst) }
+    invariant every job in draft.jobs { has_its_wait(job, camera, site) }
     invariant is_fitted(draft, camera, site)
     invariant every alone in required.layout.slots {
       draft.jobs.has(tight_job(alone, camera, site))
