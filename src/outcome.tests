@@ -22,6 +22,19 @@ test "an overlap names the other burst" {
     and by_how == delay
 }
 
+test "an overlap isn't blamed on a patient burst that was over long before" {
+  patient = burst("Patient", :beginning, 0, 1, :required, may_wait: 100)
+  corona = burst("Corona", :beginning, 51, 5, :required)
+  expect last_outcome([patient, corona, burst("Lost", :beginning, 50, 3)]) == :dropped(:overlap(1))
+}
+
+test "a burst isn't blamed for taking the room that an equal one couldn't use" {
+  bursts = [burst("Long", :beginning, 0, 5), burst("Later", :beginning, 2, 1)]
+  body = Body { ..slow_body, card_gb: each(100, 0.05) }
+  (camera, site) = (Camera { name: "Tele", body, bursts }, site_with(120))
+  expect outcome_of(0, fitting.fit(camera, site), camera, site) == :dropped(:buffer_full)
+}
+
 test "a full buffer is told from an overlap" {
   long = burst("Long", :beginning, 0, 5)
   expect last_outcome([long], slow_body) == :dropped(:buffer_full)
