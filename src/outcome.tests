@@ -1,5 +1,5 @@
 import ./camera { Filter }
-import ./helpers { Setup, burst, filter, quick_body, site_with, slow_body }
+import ./helpers { Few, Setup, burst, crowded_camera, filter, quick_body, site_with, slow_body }
 
 // Returns what becomes of the last of these bursts, in two minutes of totality.
 fn last_outcome(bursts: [Burst], body: Body = quick_body, fitted: Filter? = filter) -> Outcome {
@@ -82,6 +82,32 @@ test "every burst has an outcome, and never blames itself" (setup: Setup) {
 
     if obstacle is :overlap(other) {
       expect other != index and draft.jobs.any(job => job.burst == other)
+    }
+  }
+}
+
+test "a burst that's left out is only blamed on better ones, by their shots" (
+  seed: u64,
+  required_count: Few,
+) {
+  (camera, site) = (crowded_camera(seed, required_count), site_with(30))
+  draft = fitting.fit(camera, site)
+  gap = camera.body.frame_gap
+  for index, wish in camera.bursts {
+    (:dropped(obstacle) | :blocked(obstacle, _)) =
+      outcome_of(index, draft, camera, site) else continue
+    better_shots = draft.layout.timeline.shots.filter(shot => {
+      other = camera.bursts[shot.job.burst]
+      other.is_required() or (other.rank(), index) > (wish.rank(), shot.job.burst)
+    })
+
+    if obstacle is :card_full {
+      expect better_shots.size + wish.frame_count() > camera.body.card_frames()
+    } else if obstacle is :overlap(other) {
+      shots = better_shots.filter(shot => shot.job.burst == other)
+      start = if wish.light is :totality { max(due(wish, site), 0) } else { due(wish, site) }
+      expect shots.any(shot => shot.opens < start + wish.length(camera.body) + gap)
+        and shots.any(shot => shot.closes + gap > start)
     }
   }
 }
