@@ -1,6 +1,6 @@
 // What became of each burst at a site, and why.
 import ./camera { Body, Burst, Camera }
-import ./fit_rules { is_fitted }
+import ./fit_rules { is_fitted, may_displace }
 import ./fitting
 import ./light { due }
 import ./ordering { Draft }
@@ -108,26 +108,37 @@ fn why_left_out(index: Size, draft: Draft, camera: Camera, site: Site) -> Obstac
     return wrong_light(burst, camera, site)
   }
 
-  // What's less valued has only had the room that this one couldn't use, so it's not to blame.
-  rivals = draft.jobs.filter(other => camera.bursts[other.burst].rank() >= burst.rank())
+  // What's worse has only had the room that this one couldn't use, so it's not to blame.
+  rivals = draft.jobs.filter(other => comes_first(other.burst, index, camera))
   frames = rivals.sum(other => camera.bursts[other.burst].frame_count()) + burst.frame_count()
   if frames > camera.body.card_frames() { return :card_full }
 
   proof timing.fewer_jobs_take_no_longer(
     draft.jobs,
-    other => camera.bursts.get(other.burst) is some(rival) and rival.rank() >= burst.rank(),
+    other => may_displace(other.burst, index, camera),
     camera.body,
     unhindered(camera.body),
     camera.bursts,
   )
 
-  nearest = rivals.max_by(other => shared_time(job, other)) else return :buffer_full
-  if fits_without_buffer(job, rivals, camera) { :buffer_full } else { :overlap(nearest.burst) }
+  end = job.earliest + burst.length(camera.body)
+  rival_slots = draft.layout.slots.filter(slot => rivals.has(slot.job))
+  nearest =
+    rival_slots.max_by(slot => shared_time(slot, job.earliest, end)) else return :buffer_full
+  if fits_without_buffer(job, rivals, camera) { :buffer_full } else { :overlap(nearest.job.burst) }
 }
 
-// This is negative for jobs that are apart.
-fn shared_time(one: Job, other: Job) -> Seconds {
-  min(one.deadline, other.deadline) - max(one.earliest, other.earliest)
+// Returns whether the first burst has the better right to the camera.
+fn comes_first(one: Size, other: Size, camera: Camera) -> Bool {
+  (first, second) = (camera.bursts[one], camera.bursts[other])
+  first.is_required()
+    or first.rank() > second.rank()
+    or first.rank() == second.rank() and one < other
+}
+
+// How much of the period the slot takes up. This is negative if they're apart.
+fn shared_time(slot: Slot, start: Seconds, end: Seconds) -> Seconds {
+  min(slot.closes, end) - max(slot.opens, start)
 }
 
 // Returns whether the job would fit among the others on a camera whose buffer never fills.
