@@ -1,7 +1,7 @@
 import ./camera { Camera }
 import ./fitting
-import ./helpers { Setup, burst, quick_body, site_with, whole }
-import ./site { Site }
+import ./helpers { Setup, burst, filter, quick_body, site_with, whole }
+import ./site { Name, Site }
 
 const up = "\x1b[A"
 const down = "\x1b[B"
@@ -230,6 +230,21 @@ test "the filter's reminder outlasts the rehearsal, until it's confirmed" {
   expect not desk.shows("PUT THE FILTER BACK")
   desk.press(escape)
   expect desk.shows("1/3 ▶ Center line")
+}
+
+// Each camera has a filter, and a burst at C2.
+fn desk_with_cameras(names: [Name]) -> Desk {
+  bursts = [burst("Corona", :beginning, 0, 3)]
+  cameras = names.map(name => Camera { name, body: quick_body, filter, bursts })
+  desk_with(Plan { sites: [site_with(120)], cameras })
+}
+
+test "the fourth camera's reminder isn't cut off" {
+  var desk =
+    desk_with_cameras(["Canon R5 600mm", "Canon R5 24mm", "Nikon Z8 400mm", "Nikon Z8 50mm"])
+  desk.press("r")
+  desk.wait(1h)
+  expect desk.shows("Nikon Z8 50mm.") and desk.shows("Enter")
 }
 
 test "a rehearsal of any script can be drawn at every step" (setup: Setup, columns: u8) {
