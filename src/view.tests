@@ -247,6 +247,21 @@ test "the fourth camera's reminder isn't cut off" {
   expect desk.shows("Nikon Z8 50mm.") and desk.shows("Enter")
 }
 
+test "the banner names every filter that's due, and the one that Enter confirms" {
+  (count, length) = (each(1..=12), each(1, 8, 16))
+  var desk = desk_with_cameras(List.filled_by(count, at => Name("{"x".repeat(length)}#{at}#")))
+  desk.app.save_problem = "the disk is full"
+  desk.press("r")
+  desk.wait(1h)
+  for confirmed in 0..count {
+    (above_clock, _) = squeezed(desk.frame.text()).cut_text("since the sun returned")
+    for at in 0..count { expect above_clock.contains("#{at}#") == (at >= confirmed) }
+    expect above_clock.contains("Press Enter when it's on {"x".repeat(length)}#{confirmed}#")
+    expect desk.shows("NOT SAVED")
+    desk.press("\r")
+  }
+}
+
 test "a rehearsal of any script can be drawn at every step" (setup: Setup, columns: u8) {
   var desk = desk_with(Plan { sites: [setup.site()], cameras: [setup.camera()] })
   desk.session.resize((Int(columns), 24))
