@@ -55,6 +55,12 @@ fn draw(countdown: Countdown, script: Script, cameras: [Camera]) {
   })
 
   filter_banner(countdown, script, cameras)
+
+  // This only gets the rows that the banner leaves.
+  ui.column(height: :fill, () => progress(countdown, script, cameras))
+}
+
+fn progress(countdown: Countdown, script: Script, cameras: [Camera]) {
   clock_face(countdown, script)
   ui.label("")
   chart.show(script, cameras, 0, countdown.time)
@@ -75,11 +81,11 @@ fn draw(countdown: Countdown, script: Script, cameras: [Camera]) {
   )
 }
 
-// This is at the top, so that a small terminal doesn't cut it off.
+// This is at the top and wraps, so that neither a small terminal nor many names can cut it off.
 fn filter_banner(countdown: Countdown, script: Script, cameras: [Camera]) {
   names = countdown.reminders(script).map(camera => cameras[camera].name)
   first = names.first() else return ui.label("")
-  ui.label(
+  ui.text(
     "PUT THE FILTER BACK: {names.join(", ")}. Press Enter when it's on {first}.",
     style: banner,
     align: :center,

@@ -244,7 +244,7 @@ test "the fourth camera's reminder isn't cut off" {
     desk_with_cameras(["Canon R5 600mm", "Canon R5 24mm", "Nikon Z8 400mm", "Nikon Z8 50mm"])
   desk.press("r")
   desk.wait(1h)
-  expect desk.shows("Nikon Z8 50mm.") and desk.shows("Enter")
+  expect squeezed(desk.frame.text()).contains("Nikon Z8 50mm.") and desk.shows("Enter")
 }
 
 test "the banner names every filter that's due, and the one that Enter confirms" {
