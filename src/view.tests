@@ -239,6 +239,12 @@ fn desk_with_cameras(names: [Name]) -> Desk {
   desk_with(Plan { sites: [site_with(120)], cameras })
 }
 
+test "a rehearsal tells two cameras of the same make apart" {
+  var desk = desk_with_cameras(["Canon R5 600mm", "Canon R5 24mm"])
+  desk.press("r")
+  expect desk.shows("Canon R5 600mm FILTER OFF") and desk.shows("Canon R5 24mm FILTER OFF")
+}
+
 test "the fourth camera's reminder isn't cut off" {
   var desk =
     desk_with_cameras(["Canon R5 600mm", "Canon R5 24mm", "Nikon Z8 400mm", "Nikon Z8 50mm"])
