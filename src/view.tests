@@ -245,6 +245,28 @@ test "a rehearsal tells two cameras of the same make apart" {
   expect desk.shows("Canon R5 600mm FILTER OFF") and desk.shows("Canon R5 24mm FILTER OFF")
 }
 
+test "wherever a cue is shown or edited, a camera's name of up to 20 columns is whole" {
+  (count, stem) =
+    (each(1..=5), each("A", "Canon R5 600m", "Canon R5 with 600mm", "望遠鏡の一眼レフ機"))
+  names = List.filled_by(count, at => Name("{stem}{at}"))
+  var desk = desk_with_cameras(names)
+  for name in names {
+    expect desk.shows("FILTER OFF, on {name}:")
+    desk.press(down)
+  }
+
+  for name in names {
+    desk.press("\r\t")
+    expect desk.shows("{name}. Left and Right choose.")
+    desk.press(escape)
+    desk.press(down)
+  }
+
+  desk.press("r")
+  expect desk.shows("{names[0]} FILTER OFF")
+  for name in names { expect desk.shows("{name} ○ ready") }
+}
+
 test "the fourth camera's reminder isn't cut off" {
   var desk =
     desk_with_cameras(["Canon R5 600mm", "Canon R5 24mm", "Nikon Z8 400mm", "Nikon Z8 50mm"])
