@@ -1,6 +1,6 @@
 // The screen during a rehearsal.
 import extra/term_ui as ui
-import extra/tui { Style }
+import extra/tui { Style, display_width }
 import ./app { App }
 import ./camera { Camera }
 import ./chart
@@ -17,6 +17,9 @@ const tick = 50ms
 
 // Cues that are this close are emphasized.
 const warning_time: Seconds = 3
+
+// A longer name is cut short, to leave room for its cue.
+const widest_name = 20
 
 const banner = Style { color: :red, bold: true, reverse: true }
 
@@ -61,6 +64,7 @@ fn draw(countdown: Countdown, script: Script, cameras: [Camera]) {
 }
 
 fn progress(countdown: Countdown, script: Script, cameras: [Camera]) {
+  name_width = min(cameras.map(camera => display_width(camera.name)).max() else 0, widest_name)
   clock_face(countdown, script)
   ui.label("")
   chart.show(script, cameras, 0, countdown.time)
@@ -68,7 +72,8 @@ fn progress(countdown: Countdown, script: Script, cameras: [Camera]) {
   ui.column(
     height: :at_most(6),
     () => for index, camera in cameras {
-      camera_line(camera, countdown.current(script, index), script.timelines[index], countdown.time)
+      current = countdown.current(script, index)
+      camera_line(camera, name_width, current, script.timelines[index], countdown.time)
     },
   )
 
@@ -76,7 +81,7 @@ fn progress(countdown: Countdown, script: Script, cameras: [Camera]) {
   upcoming = countdown.upcoming(script)
   ui.with_size(
     (_, rows) => for cue in upcoming.first_items(rows) {
-      upcoming_line(cue, cameras[cue.camera], cue.start - countdown.time)
+      upcoming_line(cue, cameras[cue.camera], name_width, cue.start - countdown.time)
     }
   )
 }
@@ -122,10 +127,10 @@ fn clock_face(countdown: Countdown, script: Script) {
   })
 }
 
-fn camera_line(camera: Camera, current: Cue?, timeline: Timeline, time: Seconds) {
+fn camera_line(camera: Camera, name_width: Size, current: Cue?, timeline: Timeline, time: Seconds) {
   (buffered, capacity) = (timeline.buffered_at(time), camera.body.buffer_frames())
   ui.row(gap: 1, () => {
-    ui.label(camera.name, width: :fixed(8))
+    ui.label(camera.name, width: :fixed(name_width))
     if current is some(cue) {
       style = if cue.action is :burst(_, _) { styles.marker } else { styles.filter }
       ui.label("● {activity(cue, camera, timeline, time)}", style: style, width: :fill)
@@ -156,11 +161,11 @@ fn activity(cue: Cue, camera: Camera, timeline: Timeline, time: Seconds) -> Text
   "{burst.name}, {frame + 1} of {burst.frame_count()}, at {burst.exposure(frame)}"
 }
 
-fn upcoming_line(cue: Cue, camera: Camera, wait: Seconds) {
+fn upcoming_line(cue: Cue, camera: Camera, name_width: Size, wait: Seconds) {
   style = Style { ..styles.of_cue(cue), reverse: wait <= warning_time }
   ui.row(gap: 1, style: style, () => {
     ui.label("in {stopwatch_text(times.rounded_up(wait))}", width: :fixed(10))
-    ui.label(camera.name, width: :fixed(8))
+    ui.label(camera.name, width: :fixed(name_width))
     ui.label(wording.title(cue, camera), width: :fixed(18))
     if cue.verdict() == :fails_here { ui.label(wording.status(cue), style: styles.alarm) }
     ui.label(wording.instruction(cue, camera), width: :fill)

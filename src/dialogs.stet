@@ -24,12 +24,12 @@ fn form_dialog(edit app: App, take opened: Editing) {
   is_new = editing.target is :site(none) | :camera(none) | :burst(none)
   title = "{if is_new { "New" } else { "Edit" }} {noun(editing.target)}"
   ui.dialog("form", title, width: :fixed(68), () => {
-    var is_submitted = false, hint = ""
+    var is_submitted = false, hint = Text()
     for index in 0..editing.form.entries.size {
       field = editing.form.entries[index].field
       if not editing.form.uses(field) { continue }
       if entry_row(edit editing.form.entries[index]) { is_submitted = true }
-      if ui.has_focus(field.name) { hint = field.hint }
+      if ui.has_focus(field.name) { hint = editing.form.entries[index].hint() }
     }
 
     ui.separator()

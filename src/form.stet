@@ -37,6 +37,14 @@ pub fn chosen(field: Field, take choices: List<Text>, choice: Size) -> Entry {
   Entry { field, input: :chosen(choices, choice) }
 }
 
+// The row of cameras may have to cut their names short, so the hint spells out the chosen one.
+pub fn Entry.hint(self) -> Text {
+  match @input {
+    :chosen(names, choice) if @field == :camera => "{names[choice]}. {@field.hint}"
+    else => @field.hint
+  }
+}
+
 fn Form.input(self, field: Field) -> read Input {
   entry = @entries.first_where(entry => entry.field == field) else panic("the form has that field")
   entry.input

@@ -77,6 +77,6 @@ fn cell(cue: Cue, camera: Camera, site: Site, column: Size) {
 }
 
 fn details(cue: Cue, camera: Camera) {
-  ui.label("{wording.title(cue, camera)}: {wording.instruction(cue, camera)}")
+  ui.label("{wording.title(cue, camera)}, on {camera.name}: {wording.instruction(cue, camera)}")
   ui.label(wording.explanation(cue, camera), style: styles.of_verdict(cue.verdict()))
 }
