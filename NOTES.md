@@ -2,10 +2,10 @@
 
 ## Open questions
 - **What if required bursts can't all fit?** The spec says that they're never dropped, and also that no shot is scheduled without a free camera and room. Here, as many as possible are taken, late if need be, while their light lasts. Any that's left over stays in the script as BLOCKED, with no shots scheduled. Either way the site is marked as failing, and the photographer has to choose.
-- **Must an optional burst be kept whenever some order has room for it?** The spec only says that the least valued are dropped. Here the search for its place doesn't try every order, so now and then one is dropped that would have fitted, and a less valued one may then be kept.
+- **How long may a refit search?** The spec says that required bursts are never dropped to make room, and that the least valued go first. Trying every order of many bursts takes too long, so the search stops at a limit that README.md gives. With twelve to twenty required bursts that all compete, about one script in a hundred then has a blocked burst that a longer search would take. An optional one can be dropped in the same way, and a less valued one kept. A higher limit makes each edit of such a plan slower.
 - **When is a filter change too late?** The spec doesn't say. Here, the filter has to be off by the start of totality, and back on within a time after its end that the photographer gives for each camera.
 - **Is a camera's "memory" its buffer or its card?** Here it has both, and a shot needs room in each.
-- **Can one person work all the cameras?** Here each camera is checked by itself, so two filter changes at the same time aren't reported.
+- **Can one person work all the cameras?** Here each camera is checked by itself, so two filter changes at the same time aren't reported. Three cameras with the form's usual figures all say `ok`, though one person would have the third filter back 2 seconds past its limit.
 
 ## Rules that must always hold
 1. No shot is scheduled while its camera is busy with another shot or with its filter.
@@ -23,10 +23,13 @@
 - A full buffer slows a burst down, frame by frame, and that counts against how long it may wait.
 - A burst is kept or dropped whole, and is never split by another. Of two with the same value, the one entered first is kept.
 - Of the orders of required bursts that are equally good, the same plan always gets the same one. The optional bursts have no say in which required ones are taken.
+- A burst that's left out for an overlap names the better burst that takes up most of its time.
 - A less valued burst may hold up a more valued one, but only within that one's wait. It never makes a late one later.
 - A camera's filter comes off once, timed from C2, and goes back once, timed from C3. If totality is too short for that, it goes back as soon as it's off. Those rows can't be deleted, except by saying that the camera has no filter.
 - A burst that needs the filter on stays on its own side of the middle.
 - A rehearsal runs from 10 seconds before the first cue to 10 after the last, and always covers totality. It calls out blocked bursts, and leaves out dropped ones.
-- With many cameras, the strips show four, and a rehearsal shows the state of the first six. Every camera's cues and reminders are shown.
+- With many cameras, the strips show four, and a rehearsal shows the state of the first six, and as many of the next cues as there's room for. At 80 by 24 with six cameras, that's two. The banner names every filter that's due.
+- The sites page lists the verdicts of the first eight cameras, and the cameras page those at the first ten sites. A site's own verdict and its script cover every camera.
+- A rehearsal shows up to 20 columns of a camera's name. Clock times are shown cut to a tenth of a second.
 - Times are at most 12 hours, sizes and speeds at most 1,000,000, and repeats at most 9,999. Numbers have up to three decimal places.
 - If a save fails, the screen says so, and it's tried again every two seconds. If it still fails at the end, the plan is printed and the program exits with 1. A file that something else has changed is never overwritten.

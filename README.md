@@ -12,7 +12,7 @@ The file is created at your first change, and saved at every change. With an emp
 | Key | While planning |
 |-|-|
 | `1` `2` `3` | Show the script, the sites or the cameras. The last two give each camera's verdict at each site |
-| Up, Down | Choose a row. Below the script, two lines say what became of it, and why |
+| Up, Down | Choose a row. Below the script, two lines name its camera, and say what became of it and why |
 | Left, Right | Refit the script to another site |
 | `a`, Enter, `d` | Add, edit or delete. In a form, Enter saves and Esc cancels |
 | `r`, `q` | Rehearse, or quit |
@@ -38,7 +38,9 @@ The strips above the table show how full each camera's buffer is, with an F at e
 
 Each camera takes as many of its required bursts as any order of them can. Of those orders it uses one with the least lateness in all, where a burst's lateness is how long it finishes after its planned end plus its wait. The optional bursts are then fitted around them.
 
-That's exact for a camera with **up to eight required bursts**. With more, the search doesn't try every order, so it may leave one out or take one later than it need be. The line under a blocked burst then says "no place was found". It only says "can't be taken" if that burst wouldn't fit even alone.
+That's exact for a camera with **up to eight required bursts**. With more, a wider search looks for an order that has them all on time, and failing that, for room for each that's left out. It gives up after 2,000 dead ends, which takes about a dozen bursts that all compete. If they can't all be on time, it may take them later than they need be, and if they can't all be taken, it may not take the most. The line under a blocked burst then says "no place was found". It only says "can't be taken" if that burst wouldn't fit even alone.
+
+The same search looks for room for each optional burst before it's dropped.
 
 ## What's proved
 
@@ -52,10 +54,11 @@ These hold for every plan and site, by the figures that you give for each camera
 
 **What's kept**
 - With up to eight required bursts, no order of them takes more, or as many with less lateness. So none is left out when some order takes them all.
-- With any number, a required burst that has its light is only left out if some of the required ones that are taken have a working order with no place for it.
+- With any number, a required burst that has its light is only left out if some of the required ones that are taken have a working order with no place for it, however late they may run.
 - A required burst that was given a place with no optional bursts there still has one once they're added, and they never make it late, or later if it's late already.
-- An optional burst that has its light is only dropped if some of the better ones that are kept have a working order with no place for it. A better one is required, more valued, or valued the same and entered first. Another order of them might have had a place, and how often that happens is only tested.
-- The search works out the same times as the shots have, and laying out an order that the fit has chosen never fails.
+- An optional burst that has its light is only dropped if some of the better ones that are kept have a working order with no place for it, even if each waits as long as it may. A better one is required, more valued, or valued the same and entered first.
+- That no other order had a place is only tested, for an optional burst or with more than eight required ones.
+- The searches work out the same times as the shots have, and laying out an order that the fit has chosen never fails.
 
 **The rows**
 - Each site's script is the one for the present plan, and its rows are in order of time.
@@ -71,9 +74,9 @@ These hold for every plan and site, by the figures that you give for each camera
 
 ## What's only tested
 
-- How often the search misses an order, against a model that plays every one. The tests fail if either count rises.
-  - In 39 of 18,000 crowded scripts, an optional burst is dropped though some order takes it with all the better ones.
-  - In 38 of 900 crowded scripts with nine required bursts, one is blocked though some order takes them all.
+- That the wider search finds an order when there is one, against a model that plays them all. The tests allow no miss in:
+  - 21,000 crowded scripts of up to twelve bursts, for an optional burst that some order takes with all the better ones.
+  - 1,200 crowded scripts with nine or ten required bursts, and 1,500 with up to eight among twenty distant ones, for an order that takes them all, or has them all on time.
 - That taking away less valued bursts never changes which others are kept.
 - The reasons that the table gives, whether a blocked burst "can't be taken", the forms and the screens.
 - Saving: each change is saved, after a crash the file holds the old plan or the new one, a file that can't be read is left alone, and two copies of the program don't overwrite each other.
