@@ -268,6 +268,7 @@ fn score(draft: Draft, camera: Camera, site: Site) -> Score {
   claim result.taken == draft.jobs.size
     and result.lateness == total_lateness(draft.jobs, camera, site)
 
+  // Each slot closes when the timing says, so their lateness adds up to the order's.
   proof slots_give_lateness(draft, draft.jobs.size, camera, site)
   lateness = draft.layout.slots.sum(slot => {
     max(slot.closes - allowed_end(camera.bursts[slot.job.burst], camera, site), 0)

@@ -48,6 +48,7 @@ proof fn every_way_is_searched(way: [Job], candidates: [Candidate], camera: Came
     == total_lateness(way, camera, site)
 
   prove every at in 0..way.size { may_fit_alone(way[at], camera, site) } by {
+    // A job that works among others has the time and the room that it needs alone.
     timing.each_needs_its_length(way, at, camera.body, camera.bursts)
   }
 

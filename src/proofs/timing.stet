@@ -104,7 +104,6 @@ pub proof fn fewer_jobs_take_no_longer(
     one_more_job(start, last, body, bursts)
     fewer_jobs_take_no_longer(start, is_kept, body, quick, bursts)
     if is_kept(last) {
-      prove kept == start.filter(is_kept) + [last]
       one_more_job(start.filter(is_kept), last, quick, bursts)
       spec ready = after(start.filter(is_kept), quick, bursts).waiting_until(last.earliest)
       unhindered_frames_keep_to_plan(
