@@ -1,10 +1,6 @@
 # Notes
 
 ## Open questions
-- **What if required bursts can't all fit?** The spec says that they're never dropped, and also that no shot is scheduled without a free camera and room. Here, as many as possible are taken, late if need be, while their light lasts. Any that's left over stays in the script as BLOCKED, with no shots scheduled. Either way the site is marked as failing, and the photographer has to choose.
-- **How long may a refit search?** The spec says that required bursts are never dropped to make room, and that the least valued go first. Trying every order of many bursts takes too long, so the search stops at a limit that README.md gives. With twelve to twenty required bursts that all compete, about one script in a hundred then has a blocked burst that a longer search would take. An optional one can be dropped in the same way, and a less valued one kept. A higher limit makes each edit of such a plan slower.
-- **When is a filter change too late?** The spec doesn't say. Here, the filter has to be off by the start of totality, and back on within a time after its end that the photographer gives for each camera.
-- **Is a camera's "memory" its buffer or its card?** Here it has both, and a shot needs room in each.
 - **Can one person work all the cameras?** Here each camera is checked by itself, so two filter changes at the same time aren't reported. Three cameras with the form's usual figures all say `ok`, though one person would have the third filter back 2 seconds past its limit.
 
 ## Rules that must always hold
@@ -18,6 +14,9 @@
 8. On a camera with up to eight required bursts, none is left out when there's a way to take them all.
 
 ## Other rules
+- If required bursts can't all fit, as many as possible are taken, LATE if need be, while their light lasts. Any that's left over stays in the script as BLOCKED, with no shots.
+- A filter has to be off by the start of totality, and back on within the camera's bare sun limit after its end.
+- A camera's memory is both its buffer and its card.
 - The middle is halfway between the two contacts. A site's times are read off one clock, with no date or zone, and totality may run past midnight.
 - A frame takes its place in the buffer when the shutter opens, and keeps it until it's wholly written. Frames are written one at a time. Exposures and writing times are rounded up to a millisecond, and a gigabyte is 1,000 megabytes.
 - A full buffer slows a burst down, frame by frame, and that counts against how long it may wait.
