@@ -51,6 +51,8 @@ pub data Filter {
   change_time: Span,
   // How long the camera can stand the bare sun, on either side of totality.
   bare_sun_limit: Wait,
+  // Who takes it off and puts it back. Blank means the photographer.
+  changed_by: Text = "",
 }
 
 // What a burst has to be taken in. Beads and the diamond ring need only the filter off.

@@ -64,6 +64,7 @@ pub fn camera_form(camera: Camera?) -> Form {
       typed(:on_at, plain_text(filter.on_at)),
       typed(:change_time, plain_text(filter.change_time)),
       typed(:bare_sun_limit, plain_text(filter.bare_sun_limit)),
+      typed(:changed_by, filter.changed_by),
     ],
   }
 }
@@ -92,6 +93,7 @@ fn read_filter(form: Form) -> Filter {
     on_at: read_offset(form, :on_at),
     change_time: form.read(:change_time, text => Span.of(try Seconds.read(text))),
     bare_sun_limit: read_wait(form, :bare_sun_limit),
+    changed_by: form.text(:changed_by),
   }
 }
 

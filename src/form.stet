@@ -14,6 +14,7 @@ pub table Field  | label: Str           | hint: Str {
   on_at          | "On at C3 (s)"       | "When to start putting it back. 10 is 10 seconds after C3."
   change_time    | "Change takes (s)"   | "How long your hands are on the filter, 0.001 to 43200."
   bare_sun_limit | "Bare sun limit (s)" | "How long it may be off before C2, and after C3, 0 to 43200."
+  changed_by     | "Changed by"         | "Who changes this filter. Leave it blank for yourself."
   camera         | "Camera"             | "Left and Right choose."
   anchor         | "Tied to"            | "The beginning (C2), middle or end (C3) of totality."
   offset         | "Offset (s)"         | "From that moment, negative for before. At most 43200."
@@ -67,5 +68,6 @@ pub fn Form.read<T: Owned>(self, field: Field, parse: fn(Str) -> T?) -> T {
 
 // The filter's fields only count if there's a filter.
 pub fn Form.uses(self, field: Field) -> Bool {
-  field is not :off_at | :on_at | :change_time | :bare_sun_limit or @choice(:has_filter) == 0
+  field is not :off_at | :on_at | :change_time | :bare_sun_limit | :changed_by
+    or @choice(:has_filter) == 0
 }

@@ -169,6 +169,18 @@ test "a filter change that's too late is shown, and its camera keeps its bursts"
   expect desk.shows("FAILS: 135 shots, 1 problem")
 }
 
+test "a camera's form asks who changes its filter, if it has one" {
+  var desk = desk_with(example.plan()), expected = example.plan()
+  desk.press("3\r{down.repeat(11)}Helper 1")
+  expect desk.shows("Changed by Helper 1") and desk.shows("Leave it blank for yourself.")
+  desk.press("\r")
+  if edit expected.cameras[0].filter is some(fitted) { fitted.changed_by = "Helper 1" }
+  expect desk.app.plan() == expected
+
+  desk.press("{down}\r")
+  expect desk.shows("Edit camera") and not desk.shows("Changed by")
+}
+
 test "a burst can move to another camera" {
   var desk = desk_with(example.plan())
   desk.press("\r\t{right}\r")

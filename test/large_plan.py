@@ -85,5 +85,9 @@ try:
 finally:
     program.kill()
 
+# The file didn't say who changes the filters, so they're saved as the photographer's own.
+for filtered in cameras[:-1]:
+    filtered["filter"]["changed_by"] = ""
+
 with open("plan.json") as file:
     assert json.load(file) == {"sites": sites[1:], "cameras": cameras}
