@@ -1,3 +1,4 @@
+import json
 import ./camera { Camera }
 import ./fitting
 import ./helpers { Setup, burst, filter, quick_body, site_with, whole }
@@ -242,6 +243,45 @@ test "the filter's reminder outlasts the rehearsal, until it's confirmed" {
   expect not desk.shows("PUT THE FILTER BACK")
   desk.press(escape)
   expect desk.shows("1/3 ▶ Center line")
+}
+
+// Three cameras with the form's usual figures, as they were saved before there was a "Changed by".
+fn three_cameras_in_an_old_file() -> Plan {
+  body = `"frame_mb":30,"buffer_mb":600,"card_gb":64,"write_mb_per_second":60,"frame_gap":0.25`
+  times = `"off_at":-15,"on_at":10,"change_time":4,"bare_sun_limit":20`
+  cameras = ["A", "B", "C"].map(name => {
+    `{"name":"` + name + `","body":{` + body + `},"filter":{` + times + `},"bursts":[]}`
+  })
+
+  site = `{"name":"Ridge","begins":64800,"totality":120}`
+  json.decode_saved<Plan>(`{"sites":[` + site + `],"cameras":[` + cameras.join(",") + "]}")
+}
+
+test "three filters that one person has to change at once fail the site" {
+  var desk = desk_with(three_cameras_in_an_old_file())
+  expect desk.shows("FAILS: 0 shots, 6 problems")
+  for (time, change) in [("17:59:45.0 C2-15", "OFF"), ("18:02:10.0 C3+10", "ON")] {
+    for (name, other) in [("A", "B"), ("B", "A"), ("C", "A")] {
+      expect desk.selected_row() == "{time} {name} FILTER {change} CLASH"
+      expect desk.shows("Clashes with {other}:") and not desk.shows("On time")
+      desk.press(down)
+    }
+  }
+}
+
+test "filters that clash still have their reminders, and each is confirmed by itself" {
+  var desk = desk_with(three_cameras_in_an_old_file())
+  desk.press("r")
+  desk.wait(154s)
+  expect not desk.shows("PUT THE FILTER BACK")
+  desk.wait(1s)
+  expect desk.shows("0:10.0 since the sun returned")
+  for waiting in ["A, B, C", "B, C", "C"] {
+    expect desk.shows("PUT THE FILTER BACK: {waiting}.")
+    desk.press("\r")
+  }
+
+  expect not desk.shows("PUT THE FILTER BACK")
 }
 
 // Each camera has a filter, and a burst at C2.
