@@ -1,4 +1,5 @@
 // The script for one site: everything that all the cameras do there, in order of time.
+import unicode
 import ./camera { Burst, Camera, Filter }
 import ./fit_rules { is_fitted }
 import ./fitting
@@ -121,6 +122,21 @@ spec fn is_true_row(cue: Cue, timeline: Timeline, camera: Camera, site: Site) ->
     and is_true_of_filter(cue, camera, site)
 }
 
+// Who has their hands on a filter during this row, if anyone has.
+spec fn person_at(cue: Cue, cameras: [Camera]) -> Text? {
+  if cue.action is :burst(_, _) { return none }
+  filter = try (try cameras.get(cue.camera)).filter
+  unicode.name_key(filter.changed_by)
+}
+
+// At some instant, these two rows have one person at two cameras.
+spec fn needs_two_people(one: Cue, other: Cue, cameras: [Camera]) -> Bool {
+  one.camera != other.camera
+    and person_at(one, cameras) is not none
+    and person_at(one, cameras) == person_at(other, cameras)
+    and max(one.start, other.start) < min(one.end, other.end)
+}
+
 pub fn Script.new(cameras: [Camera], site: Site) -> Script {
   // Every filter has its reminder, at a time that the bursts have no say in.
   claim every at, camera in cameras { has_reminder(result.cues, at, camera, site) }
@@ -141,6 +157,13 @@ pub fn Script.new(cameras: [Camera], site: Site) -> Script {
   claim every cue in result.cues {
     cue.camera < cameras.size
       and is_true_row(cue, result.timelines[cue.camera], cameras[cue.camera], site)
+  }
+
+  // Nobody is asked to change two filters at once without both rows failing the site.
+  claim every one in result.cues {
+    every other in result.cues {
+      if needs_two_people(one, other, cameras) { is_problem(one) }
+    }
   }
 
   claim every at in 1..result.cues.size { result.cues[at - 1].start <= result.cues[at].start }

@@ -1,7 +1,7 @@
 import json
-import ./camera { Camera }
+import ./camera { Camera, Filter }
 import ./fitting
-import ./helpers { Setup, burst, filter, quick_body, site_with, whole }
+import ./helpers { Few, Near, Setup, burst, filter, quick_body, site_with, whole }
 import ./site { Name, Site }
 
 const up = "\x1b[A"
@@ -282,6 +282,91 @@ test "filters that clash still have their reminders, and each is confirmed by it
   }
 
   expect not desk.shows("PUT THE FILTER BACK")
+}
+
+// Each row is one person, however it's typed.
+table Person | spellings: [Str; 3] {
+  myself     | ["", " ", "\u{a0}"]
+  helper     | ["Helper 1", " helper 1 ", "HELPER 1"]
+  another    | ["Helper1", "helper1", "HELPER1 "]
+  emile      | ["Émile", "émile", "E\u{301}MILE"]
+}
+
+// A filter whose times are whole seconds.
+data Duty { off_at: Near, on_at: Near, takes: Few, person: Person, spelling: Few }
+
+fn Duty.filter(self) -> Filter {
+  Filter {
+    off_at: whole(@off_at),
+    on_at: whole(@on_at),
+    change_time: whole(@takes),
+    bare_sun_limit: 10,
+    changed_by: @person.spellings[@spelling % 3],
+  }
+}
+
+// The seconds that are spent on taking it off, and on putting it back.
+fn Duty.seconds(self, totality: Int) -> List<List<Int>> {
+  [@off_at, max(totality + @on_at, @off_at + @takes)].map(
+    start => List.filled_by(@takes, second => start + second)
+  )
+}
+
+// Plays the changes second by second, and returns the camera that a row should name.
+fn expected_clash(at: Size, seconds: [Int], duties: [Duty?], totality: Int) -> Size? {
+  var found = List<(Int, Size)>()
+  for other, entry in duties {
+    duty = entry else continue
+    if other == at or duty.person != duties[at]?.person { continue }
+    for busy in duty.seconds(totality) {
+      if busy.any(second => seconds.has(second)) { found.push((busy[0], other)) }
+    }
+  }
+
+  found.min()?.1
+}
+
+test "a filter's row clashes just when its person is at another camera, and names that one" (
+  duties: [Duty?; 6],
+  totality: Few,
+) {
+  var cameras = List<Camera>()
+  for at, duty in duties {
+    cameras.push(Camera { name: "No.{at}", body: quick_body, filter: duty.map(it => it.filter()) })
+  }
+
+  var desk = desk_with(Plan { sites: [site_with(whole(totality * 3))], cameras })
+  var failing = List<Size>()
+  for cue in copy desk.app.fitted.scripts[0].cues {
+    duty = duties[cue.camera] else panic("only a filter has rows")
+    is_removal = cue.action is :remove_filter(_)
+    seconds = duty.seconds(totality * 3)[if is_removal { 0 } else { 1 }]
+    (start, end) = (seconds[0], seconds[0] + duty.takes)
+    expect (cue.start, cue.end) == (whole(start), whole(end))
+
+    clash = expected_clash(cue.camera, seconds, duties, totality * 3)
+    status = if is_removal and start < -10 {
+      " TOO EARLY"
+    } else if end > if is_removal { 0 } else { totality * 3 + 10 } {
+      " TOO LATE"
+    } else if clash is none {
+      " ok"
+    } else {
+      " CLASH"
+    }
+
+    expect desk.selected_row().ends_with(status)
+    expect desk.shows("Clashes with") == (clash is not none)
+    if clash is some(other) { expect desk.shows("Clashes with No.{other}:") }
+    if status != " ok" { failing.push(cue.camera) }
+    desk.press(down)
+  }
+
+  script = desk.app.fitted.scripts[0]
+  expect script.total_tally().problems == failing.size
+  for at in 0..duties.size {
+    expect script.camera_tally(at).problems == failing.count(camera => camera == at)
+  }
 }
 
 // Each camera has a filter, and a burst at C2.
