@@ -1,7 +1,7 @@
 # Notes
 
 ## Open questions
-- **Can one person work all the cameras?** Here each camera is checked by itself, so two filter changes at the same time aren't reported. Three cameras with the form's usual figures all say `ok`, though one person would have the third filter back 2 seconds past its limit.
+- **Is "me" the same person as a blank "Changed by"?** Here it isn't, since two entries only match if they differ in nothing but capitals and spaces at the ends. So if you write "me" or your name for one camera and leave another blank, a clash between them isn't reported. The form's hint says to leave it blank for yourself.
 
 ## Rules that must always hold
 1. No shot is scheduled while its camera is busy with another shot or with its filter.
@@ -12,6 +12,9 @@
 6. When something has to go, it's the least valued: no burst is dropped for one that I value less.
 7. What I've saved in a form is never lost, by a refit, a crash or a file that can't be read.
 8. On a camera with up to eight required bursts, none is left out when there's a way to take them all.
+9. A site fails whenever one person would have to change two filters at once.
+10. A clash, and who changes a filter, never move or remove a shot, a filter change or a reminder.
+11. Old plans still open, and one with no clash has the same rows, statuses and verdicts as it had.
 
 ## Other rules
 - If required bursts can't all fit, as many as possible are taken, LATE if need be, while their light lasts. Any that's left over stays in the script as BLOCKED, with no shots.
@@ -25,6 +28,8 @@
 - A burst that's left out for an overlap names the better burst that takes up most of its time.
 - A less valued burst may hold up a more valued one, but only within that one's wait. It never makes a late one later.
 - A camera's filter comes off once, timed from C2, and goes back once, timed from C3. If totality is too short for that, it goes back as soon as it's off. Those rows can't be deleted, except by saying that the camera has no filter.
+- Of several cameras that a row clashes with, it names the one whose clashing change starts first, and then the one entered first. A row is one problem, however many things are wrong with it.
+- "Changed by" is one of the filter's figures, so it goes with them if I say that the camera has no filter. An accented letter is the same whether it's typed as one character or two.
 - A burst that needs the filter on stays on its own side of the middle.
 - A rehearsal runs from 10 seconds before the first cue to 10 after the last, and always covers totality. It calls out blocked bursts, and leaves out dropped ones.
 - With many cameras, the strips show four, and a rehearsal shows the state of the first six, and as many of the next cues as there's room for. At 80 by 24 with six cameras, that's two. The banner names every filter that's due.

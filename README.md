@@ -1,6 +1,6 @@
 # Two Minutes of Totality
 
-A full-screen terminal program that plans and rehearses the photographs of a total eclipse. You tie bursts of exposures to the beginning (C2), middle (MID) or end (C3) of totality. It fits them to each candidate site, shows overlaps, full buffers and late filter changes, and drops the least valued bursts where a camera can't keep up.
+A full-screen terminal program that plans and rehearses the photographs of a total eclipse. You tie bursts of exposures to the beginning (C2), middle (MID) or end (C3) of totality. It fits them to each candidate site, shows overlaps, full buffers, and filter changes that are late or clash, and drops the least valued bursts where a camera can't keep up.
 
 ## Running it
 
@@ -12,7 +12,7 @@ The file is created at your first change, and saved at every change. With an emp
 | Key | While planning |
 |-|-|
 | `1` `2` `3` | Show the script, the sites or the cameras. The last two give each camera's verdict at each site |
-| Up, Down | Choose a row. Below the script, two lines name its camera, and say what became of it and why |
+| Up, Down | Choose a row. The lines below the script name its camera, and say what became of it and why |
 | Left, Right | Refit the script to another site |
 | `a`, Enter, `d` | Add, edit or delete. In a form, Enter saves and Esc cancels |
 | `r`, `q` | Rehearse, or quit |
@@ -35,6 +35,9 @@ The strips above the table show how full each camera's buffer is, with an F at e
 | `LATE: overlap` | It's required, so it's taken later than you allowed. The site fails |
 | `BLOCKED: card full` | It's required, and has no place even without the optional bursts. The site fails |
 | `4s TOO LATE`, `4s TOO EARLY` | A filter change leaves the camera facing the sun too long, or isn't done by totality. The site fails |
+| `CLASH` | The same person has to change another camera's filter at the same time. The site fails |
+
+A camera's form says who its filter is "Changed by". Blank means you, and capitals and spaces at the ends don't count. One change may begin just as another ends. The lines below the script name the other camera in a clash, even if the row says `TOO LATE` or `TOO EARLY`. Nothing is moved for you, so stagger the times, or give a filter to someone else.
 
 Each camera takes as many of its required bursts as any order of them can. Of those orders it uses one with the least lateness in all, where a burst's lateness is how long it finishes after its planned end plus its wait. The optional bursts are then fitted around them.
 
@@ -64,8 +67,9 @@ These hold for every plan and site, by the figures that you give for each camera
 - Each site's script is the one for the present plan, and its rows are in order of time.
 - Every burst has a row. It begins with the burst's first shot and ends with its last, and a row that's dropped or blocked has no shots.
 - A burst's row says `ok` just when it's taken exactly as planned. It says `LATE` if it ends after its wait, which only a required one does. A required one that isn't taken says `BLOCKED`, and never `dropped`. Drawing the rows, and writing out their clock times and delays, is only tested.
-- Every filter has a row to take it off and one to put it back, at times that no burst affects. Each says `ok` just when it's within the camera's limits.
-- A camera or a site fails just when one of its rows is late, blocked, or a filter change outside its limits. It keeps up just when nothing is dropped either.
+- Every filter has a row to take it off and one to put it back, at times that no burst affects. Each says `ok` just when it's within the camera's limits and in no clash.
+- A row is in a clash just when it shares some time with a change of another camera's filter by the same person. It gives the camera whose clashing change starts first, and then the one entered first. Which spellings are the same person, and writing that camera's name under the table, are only tested.
+- A camera or a site fails just when one of its rows is late, blocked, or a filter change that's outside its limits or in a clash. It keeps up just when nothing is dropped either.
 - In a rehearsal, a filter is among the reminders from its cue until it's confirmed. Passing time and skipping confirm nothing, and confirming takes one filter that's due. Drawing the reminder, and which key does what, are only tested.
 
 **The plan**
@@ -78,6 +82,7 @@ These hold for every plan and site, by the figures that you give for each camera
   - 21,000 crowded scripts of up to twelve bursts, for an optional burst that some order takes with all the better ones.
   - 1,200 crowded scripts with nine or ten required bursts, and 1,500 with up to eight among twenty distant ones, for an order that takes them all, or has them all on time.
 - That taking away less valued bursts never changes which others are kept.
+- That who changes a filter moves no shot, and the count of a site's problems.
 - The reasons that the table gives, whether a blocked burst "can't be taken", the forms and the screens.
 - Saving: each change is saved, after a crash the file holds the old plan or the new one, a file that can't be read is left alone, and two copies of the program don't overwrite each other.
 - Size: the tests open, edit and rehearse 10 sites with 4 cameras of 200 bursts each, and a fifth with eight required bursts of 30,000 frames.

@@ -37,6 +37,22 @@ test "a change survives a kill as soon as it's on the screen" with scenarios {
   })
 }
 
+test "who changes a filter is still known after quitting" with scenarios {
+  scenarios.run(main, autostart: false, () => {
+    to_last_field = "\t".repeat(11)
+    first = start()
+    press(first, "aRidge\t18:00:00\t18:02:00\r3aA\raB\raC\r", "FAILS: 0 shots, 2 problems")
+    press(first, "\r{to_last_field}Helper 2\r", "Keeps up")
+    press(first, "\x1b[A\r{to_last_field}Helper 1\r1", "FILTER ON")
+    first.type_text("q")
+    expect first.wait_for_exit(1s) == 0
+
+    second = start()
+    press(second, "", "Keeps up: 0 shots")
+    press(second, "3\x1b[F\r{to_last_field}\x15 helper 1 \r1", "FAILS: 0 shots, 4 problems")
+  })
+}
+
 test "Ctrl-C isn't a success, and an empty plan makes no file" with scenarios {
   scenarios.run(main, autostart: false, () => {
     app = start()

@@ -1,9 +1,12 @@
 // The script for one site: everything that all the cameras do there, in order of time.
+part proofs/script
+
 import unicode
 import ./camera { Burst, Camera, Filter }
+import ./clash { Change }
 import ./fit_rules { is_fitted }
 import ./fitting
-import ./light { FilterFault }
+import ./light { FilterFault, Period }
 import ./ordering { Draft }
 import ./outcome { Outcome, outcome_of }
 import ./site { Site }
@@ -16,7 +19,14 @@ pub type Action =
   | replace_filter(FilterFault?)
 
 // A row of the script. A burst that isn't taken has the times that were planned for it.
-pub data Cue { camera: Size, start: Seconds, end: Seconds, action: Action }
+pub data Cue {
+  camera: Size,
+  start: Seconds,
+  end: Seconds,
+  action: Action,
+  // For a filter change, another camera whose filter the same person has to change meanwhile.
+  clash: Size? = none,
+}
 
 pub fn Cue.is_scheduled(self) -> Bool {
   claim result == (@action is not :burst(_, outcome) or outcome.slot() is not none)
@@ -37,6 +47,7 @@ pub fn Cue.is_same_step(self, other: Cue) -> Bool {
 pub type Verdict = keeps_up | trimmed | fails_here
 
 pub fn Cue.verdict(self) -> Verdict {
+  if @clash is not none { return :fails_here }
   match @action {
     :burst(_, :on_time(_) | :waits(_, _)) => :keeps_up
     :burst(_, :dropped(_)) => :trimmed
@@ -53,7 +64,12 @@ pub fn Cue.verdict(self) -> Verdict {
 pub data Script { site: Site, cues: List<Cue>, timelines: List<Timeline> }
 
 spec fn has_reminder(cues: [Cue], at: Size, camera: Camera, site: Site) -> Bool {
-  if camera.filter is some(filter) { cues.has(replacement_cue(at, filter, site)) } else { true }
+  filter = camera.filter else return true
+  any cue in cues {
+    cue.camera == at
+      and cue.action is :replace_filter(_)
+      and cue.start == light.replacement(filter, site).start
+  }
 }
 
 spec fn has_removal(cues: [Cue], at: Size, camera: Camera) -> Bool {
@@ -137,6 +153,19 @@ spec fn needs_two_people(one: Cue, other: Cue, cameras: [Camera]) -> Bool {
     and max(one.start, other.start) < min(one.end, other.end)
 }
 
+// A row names the camera whose clashing change starts first, and of those the one entered first.
+spec fn names_its_clash(cue: Cue, cues: [Cue], cameras: [Camera]) -> Bool {
+  opaque
+  named = cue.clash else return every other in cues { not needs_two_people(cue, other, cameras) }
+  any first in cues {
+    first.camera == named and needs_two_people(cue, first, cameras) and every other in cues {
+      if needs_two_people(cue, other, cameras) {
+        first.start < other.start or first.start == other.start and named <= other.camera
+      }
+    }
+  }
+}
+
 pub fn Script.new(cameras: [Camera], site: Site) -> Script {
   // Every filter has its reminder, at a time that the bursts have no say in.
   claim every at, camera in cameras { has_reminder(result.cues, at, camera, site) }
@@ -166,8 +195,12 @@ pub fn Script.new(cameras: [Camera], site: Site) -> Script {
     }
   }
 
+  // No other row is said to clash, and each that is names the right camera.
+  claim every cue in result.cues { names_its_clash(cue, result.cues, cameras) }
+
   claim every at in 1..result.cues.size { result.cues[at - 1].start <= result.cues[at].start }
 
+  changes = clash.changes_at(site, cameras)
   var cues = List<Cue>(), timelines = List<Timeline>()
   for at, camera in cameras {
     // The cameras so far have their filters' rows, and a later one only adds cues.
@@ -181,9 +214,11 @@ pub fn Script.new(cameras: [Camera], site: Site) -> Script {
       cue.camera < at and is_true_row(cue, timelines[cue.camera], cameras[cue.camera], site)
     }
 
+    invariant every cue in cues { is_checked_against(changes, cue, cameras) }
+
     if camera.filter is some(filter) {
-      cues.push(removal_cue(at, filter))
-      cues.push(replacement_cue(at, filter, site))
+      cues.push(removal_cue(at, filter, changes))
+      cues.push(replacement_cue(at, filter, site, changes))
     }
 
     draft = fitting.fit(camera, site)
@@ -192,22 +227,25 @@ pub fn Script.new(cameras: [Camera], site: Site) -> Script {
   }
 
   cues.sort_by(cue => cue.start)
+  proof rows_name_their_clashes(cues, changes, cameras, site)
   Script { site, cues, timelines }
 }
 
-fn removal_cue(camera: Size, filter: Filter) -> Cue {
+fn removal_cue(camera: Size, filter: Filter, changes: [Change]) -> Cue {
   period = light.removal(filter)
   action = Action.remove_filter(light.removal_fault(filter))
-  Cue { camera, start: period.start, end: period.end, action }
+  other = Change.new(camera, filter, period).first_clash(changes)
+  Cue { camera, start: period.start, end: period.end, action, clash: other }
 }
 
-fn replacement_cue(camera: Size, filter: Filter, site: Site) -> Cue {
+fn replacement_cue(camera: Size, filter: Filter, site: Site, changes: [Change]) -> Cue {
   claim result.camera == camera and result.action is :replace_filter(_)
   claim result.start == light.replacement(filter, site).start
 
   period = light.replacement(filter, site)
   action = Action.replace_filter(light.replacement_fault(filter, site))
-  Cue { camera, start: period.start, end: period.end, action }
+  other = Change.new(camera, filter, period).first_clash(changes)
+  Cue { camera, start: period.start, end: period.end, action, clash: other }
 }
 
 fn burst_cues(at: Size, camera: Camera, draft: Draft, site: Site) -> List<Cue> {
@@ -246,11 +284,12 @@ pub fn Tally.verdict(self) -> Verdict {
   if @problems > 0 { :fails_here } else if @dropped > 0 { :trimmed } else { :keeps_up }
 }
 
-// A required burst is late or blocked, or a filter change is at fault.
+// A required burst is late or blocked, or a filter change is at fault or in a clash.
 spec fn is_problem(cue: Cue) -> Bool {
-  cue.action is :burst(_, :late(_, _) | :blocked(_, _))
-    | :remove_filter(some(_))
-    | :replace_filter(some(_))
+  cue.clash is not none
+    or cue.action is :burst(_, :late(_, _) | :blocked(_, _))
+      | :remove_filter(some(_))
+      | :replace_filter(some(_))
 }
 
 spec fn is_loss(cue: Cue) -> Bool { is_problem(cue) or cue.action is :burst(_, :dropped(_)) }

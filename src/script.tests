@@ -173,7 +173,7 @@ test "a burst is said to be impossible just when that's known" (seed: u64, pairs
 
     (taken_alone, _) = every_order.best(Camera { ..camera, bursts: [camera.bursts[index]] }, site)
     is_known = pairs * 2 <= 8 or taken_alone == 0
-    line = wording.explanation(cue, camera)
+    line = wording.explanation(cue, camera) else panic("a burst has one")
     expect line.contains("can't be taken") == is_known
     expect line.contains("no place was found") == not is_known
   }

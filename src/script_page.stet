@@ -32,7 +32,7 @@ pub fn show(edit app: App) {
   })
 
   ui.separator()
-  if app.selected_cue() is some(cue) { details(cue, cameras[cue.camera]) }
+  if app.selected_cue() is some(cue) { details(cue, cameras) }
   if ui.is_pressed(:left) { app.step_site(-1) }
   if ui.is_pressed(:right, help: "next site") { app.step_site(1) }
 }
@@ -76,7 +76,12 @@ fn cell(cue: Cue, camera: Camera, site: Site, column: Size) {
   }
 }
 
-fn details(cue: Cue, camera: Camera) {
+fn details(cue: Cue, cameras: [Camera]) {
+  camera = cameras[cue.camera]
+  style = styles.of_verdict(cue.verdict())
   ui.label("{wording.title(cue, camera)}, on {camera.name}: {wording.instruction(cue, camera)}")
-  ui.label(wording.explanation(cue, camera), style: styles.of_verdict(cue.verdict()))
+  if wording.explanation(cue, camera) is some(line) { ui.label(line, style: style) }
+
+  // This wraps, so that the other camera's name is whole.
+  if cue.clash is some(other) { ui.text(wording.clash_warning(cameras[other]), style: style) }
 }

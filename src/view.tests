@@ -284,6 +284,22 @@ test "filters that clash still have their reminders, and each is confirmed by it
   expect not desk.shows("PUT THE FILTER BACK")
 }
 
+test "a late change in a clash gives both reasons, with the other camera's whole name" {
+  var plan = three_cameras_in_an_old_file()
+  plan.cameras.truncate(2)
+  plan.cameras[0].name = "Canon R5 with the 600mm on the tracker"
+  plan.cameras[1].filter = Filter { off_at: -11, on_at: 13, change_time: 8, bare_sun_limit: 20 }
+
+  // The table is full, so the extra line takes one of its rows.
+  plan.cameras[1].bursts = List.filled_by(20, at => burst("Corona", :beginning, whole(at * 2), 1))
+  var desk = desk_with(plan)
+  desk.press("\x1b[F")
+  expect desk.selected_row() == "18:02:13.0 C3+13 B FILTER ON 1s TOO LATE"
+  expect desk.shows("The camera faces the bare sun for 1s longer than its limit.")
+  expect desk.shows("Clashes with Canon R5 with the 600mm on the tracker:")
+  expect desk.shows("FAILS: 20 shots, 2 problems") and desk.shows("q quit")
+}
+
 // Each row is one person, however it's typed.
 table Person | spellings: [Str; 3] {
   myself     | ["", " ", "\u{a0}"]

@@ -55,13 +55,22 @@ pub fn priority(burst: Burst) -> Text {
 // A few words for the table.
 pub fn status(cue: Cue) -> Text {
   claim (result == "ok")
-    == (cue.action is :burst(_, :on_time(_)) | :remove_filter(none) | :replace_filter(none))
+    == (cue.clash is none
+      and cue.action is :burst(_, :on_time(_)) | :remove_filter(none) | :replace_filter(none))
+  claim if cue.action is :remove_filter(none) | :replace_filter(none) {
+    (result == "CLASH") == (cue.clash is not none)
+  }
+
   claim if cue.action is :burst(_, :late(_, _)) { result.starts_with("LATE") }
   claim if cue.action is :burst(_, :dropped(_)) { result.starts_with("dropped") }
   claim if cue.action is :burst(_, :blocked(_, _)) { result.starts_with("BLOCKED") }
 
   match cue.action {
-    :burst(_, :on_time(_)) | :remove_filter(none) | :replace_filter(none) => "ok"
+    :burst(_, :on_time(_)) | :remove_filter(none) | :replace_filter(none) => if cue.clash is none {
+      "ok"
+    } else {
+      "CLASH"
+    }
     :burst(_, :waits(_, delay)) => "+{seconds_text(delay.length)} {obstacle_label(delay.cause)}"
     :burst(_, :late(_, delay)) => "LATE: {obstacle_label(delay.cause)}"
     :burst(_, :dropped(obstacle)) => "dropped: {obstacle_label(obstacle)}"
@@ -92,15 +101,20 @@ pub fn instruction(cue: Cue, camera: Camera) -> Text {
   "{work} (takes {seconds_text(cue.end - cue.start)})"
 }
 
-// A sentence on what became of the cue, and why.
-pub fn explanation(cue: Cue, camera: Camera) -> Text {
+// A sentence on what became of the cue, and why. It's none if a clash is all there is to tell.
+pub fn explanation(cue: Cue, camera: Camera) -> Text? {
   match cue.action {
     :burst(_, outcome) => outcome_sentence(outcome, camera)
+    :remove_filter(none) | :replace_filter(none) if cue.clash is not none => none
     :remove_filter(none) | :replace_filter(none) => "On time. No shot can move it."
     :remove_filter(some(:too_late(by))) => "It isn't off until {seconds_text(by)} into totality."
     :remove_filter(some(:too_early(by))) | :replace_filter(some(:too_early(by) | :too_late(by))) =>
       bare_sun_warning(by)
   }
+}
+
+pub fn clash_warning(other: Camera) -> Text {
+  "Clashes with {other.name}: one person can't change both filters."
 }
 
 fn bare_sun_warning(excess: Seconds) -> Text {
