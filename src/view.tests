@@ -420,6 +420,44 @@ test "wherever a cue is shown or edited, a camera's name of up to 20 columns is 
   for name in names { expect desk.shows("{name} ○ ready") }
 }
 
+// Each camera has a filter with its own helper, and no bursts.
+fn desk_with_filters(names: [Name]) -> Desk {
+  cameras = List.filled_by(names.size, at => {
+    Camera { name: names[at], body: quick_body, filter: Filter { ..filter, changed_by: "{at}" } }
+  })
+
+  desk_with(Plan { sites: [site_with(120)], cameras })
+}
+
+// Returns what's between the two texts, in each line that has both.
+fn Desk.texts_between(self, before: Str, after: Str) -> List<Text> {
+  @frame.text().lines().filter_map(line => {
+    rest = try line.cut_text(before).1
+    (text, some(_)) = rest.cut_text(after) else return none
+    Text(text.trim())
+  })
+}
+
+fn Desk.names_in_table(self) -> List<Text> { @texts_between("C2-15", "FILTER OFF") }
+
+// A camera with no bursts has nothing on its strip but two Fs.
+fn Desk.names_by_strips(self) -> List<Text> {
+  @frame.text().lines().filter_map(line => {
+    Text((try (try line.strip_suffix("F")).trim_end().strip_suffix(" F")).trim())
+  })
+}
+
+test "two cameras of one make can be told apart in the table and beside the strips" {
+  (before, after) = each(("Canon R5", ""), ("Canon R5 with the", " on the tracker"))
+  var desk = desk_with_filters(["{before} 600mm{after}", "{before} 200mm{after}"])
+  var places = [desk.names_in_table(), desk.names_by_strips()].map(names => names)
+  desk.press("r")
+  places.push(desk.names_by_strips())
+  for names in places {
+    expect names is [first, second] and first.contains("600mm") and second.contains("200mm")
+  }
+}
+
 test "the fourth camera's reminder isn't cut off" {
   var desk =
     desk_with_cameras(["Canon R5 600mm", "Canon R5 24mm", "Nikon Z8 400mm", "Nikon Z8 50mm"])
