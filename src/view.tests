@@ -458,6 +458,65 @@ test "two cameras of one make can be told apart in the table and beside the stri
   }
 }
 
+// Names that are made of these often begin alike, end alike, or differ only deep inside a word.
+table Piece | text: Str {
+  make      | "Canon R5"
+  model     | " R6"
+  long      | " 600mm"
+  short     | " 200mm"
+  mount     | " on the big tracker"
+  joined    | "_telephoto_lens"
+  one       | "1"
+  two       | "2"
+  wide      | "望遠鏡"
+  dots      | "…"
+}
+
+// `shown` has what one place shows for each of these names, where it has `room` columns.
+fn expect_told_apart(shown: [Text], names: [Name], room: Size, cameras_page: [Text]) {
+  expect shown.size == names.size
+  for at, name in names {
+    expect not shown[at].is_blank()
+    if tui.display_width(name) <= room { expect shown[at] == name }
+    for other in 0..at {
+      if names[other] != name { expect shown[other] != shown[at] }
+    }
+
+    if shown[at].starts_with("#") {
+      expect cameras_page[at].starts_with(shown[at].cut(' ').0 + " ")
+    }
+  }
+}
+
+test "cameras with different names never look the same, and a name that fits is whole" (
+  stem: List<Piece>,
+  endings: [(Piece, Piece?, Piece?); 4],
+  extra_columns: u8,
+) {
+  names = endings.map(((first, second, third)) => {
+    pieces = stem.first_items(3) + [first] + [second, third].filter_map(piece => piece)
+    Name(pieces.map(piece => piece.text).join("").trim())
+  })
+
+  var desk = desk_with_filters(names), listed = List<Text>()
+  desk.session.resize((80 + Int(extra_columns) / 4, 24))
+  desk.press("3")
+  for _ in names {
+    listed.push(desk.selected_row())
+    desk.press(down)
+  }
+
+  desk.press("1")
+  expect_told_apart(desk.names_in_table(), names, 10, listed)
+  expect_told_apart(desk.names_by_strips(), names, 8, listed)
+  desk.press("2")
+  expect_told_apart(desk.texts_between("", "Keeps up:"), names, 20, listed)
+  desk.press("r")
+  expect_told_apart(desk.names_by_strips(), names, 8, listed)
+  expect_told_apart(desk.texts_between("", "○ ready"), names, 20, listed)
+  expect_told_apart(desk.texts_between("in 0:10.0", "FILTER OFF"), names, 20, listed)
+}
+
 test "the fourth camera's reminder isn't cut off" {
   var desk =
     desk_with_cameras(["Canon R5 600mm", "Canon R5 24mm", "Nikon Z8 400mm", "Nikon Z8 50mm"])
