@@ -34,6 +34,7 @@
 - A rehearsal runs from 10 seconds before the first cue to 10 after the last, and always covers totality. It calls out blocked bursts, and leaves out dropped ones.
 - With many cameras, the strips show four, and a rehearsal shows the state of the first six, and as many of the next cues as there's room for. At 80 by 24 with six cameras, that's two. The banner names every filter that's due.
 - The sites page lists the verdicts of the first eight cameras, and the cameras page those at the first ten sites. A site's own verdict and its script cover every camera.
-- A rehearsal shows up to 20 columns of a camera's name. Clock times are shown cut to a tenth of a second.
+- A camera's name has 8 columns beside a strip, 10 in the script's table, and 20 in a rehearsal's lists and the sites page's. At 80 by 24 or larger, different names never look the same there. A name that fits stays as it is, unless it would be drawn just like another's, as when they differ only in an invisible character. Then it gets its number too.
+- Clock times are shown cut to a tenth of a second.
 - Times are at most 12 hours, sizes and speeds at most 1,000,000, and repeats at most 9,999. Numbers have up to three decimal places.
 - If a save fails, the screen says so, and it's tried again every two seconds. If it still fails at the end, the plan is printed and the program exits with 1. A file that something else has changed is never overwritten.

@@ -28,6 +28,8 @@ The file is created at your first change, and saved at every change. With an emp
 
 The strips above the table show how full each camera's buffer is, with an F at each filter change.
 
+A camera's name that's too long is cut short. If another begins the same way, it keeps the words that differ, as in `Cano…600mm`. If they'd still look alike, they get numbers such as `#2`, which the cameras page then shows too.
+
 | Status | Meaning |
 |-|-|
 | `+0.3s overlap` | The burst is held up, by no more than you said it may wait |
@@ -83,6 +85,7 @@ These hold for every plan and site, by the figures that you give for each camera
   - 1,200 crowded scripts with nine or ten required bursts, and 1,500 with up to eight among twenty distant ones, for an order that takes them all, or has them all on time.
 - That taking away less valued bursts never changes which others are kept.
 - That who changes a filter moves no shot, and the count of a site's problems.
+- That cameras with different names never look the same in the table, beside the strips or in a rehearsal's lists.
 - The reasons that the table gives, whether a blocked burst "can't be taken", the forms and the screens.
 - Saving: each change is saved, after a crash the file holds the old plan or the new one, a file that can't be read is left alone, and two copies of the program don't overwrite each other.
 - Size: the tests open, edit and rehearse 10 sites with 4 cameras of 200 bursts each, and a fifth with eight required bursts of 30,000 frames.

@@ -2,6 +2,7 @@
 import extra/term_ui as ui
 import ./app { App }
 import ./camera { Camera }
+import ./short_names
 import ./sites_page { tally_line }
 import ./styles
 import ./times { plain_text, signed_text }
@@ -18,13 +19,20 @@ const columns = [
 pub fn show(edit app: App) {
   fitted = app.fitted
   cameras = fitted.plan.cameras
+  has_numbers = short_names.uses_numbers(cameras)
   ui.separator()
   app.camera_index = ui.table_list(
     "cameras",
     columns,
     cameras.size,
     app.camera_index,
-    (row, column) => { ui.label(cell_text(cameras[row], column)) },
+    (row, column) => if column == 0 {
+      ui.with_size((width, _) => {
+        ui.label(short_names.on_cameras_page(row, cameras, width, has_numbers))
+      })
+    } else {
+      ui.label(figure(cameras[row], column))
+    },
   )
 
   ui.separator()
@@ -38,10 +46,9 @@ pub fn show(edit app: App) {
   )
 }
 
-fn cell_text(camera: Camera, column: Size) -> Text {
+fn figure(camera: Camera, column: Size) -> Text {
   body = camera.body
   match column {
-    0 => camera.name
     1 => "{body.buffer_frames().with_noun("frame", "frames")} "
     2 => "{body.card_frames().with_noun("frame", "frames")} "
     3 => "{plain_text(body.write_time())}s each "

@@ -3,12 +3,14 @@ import extra/term_ui as ui
 import extra/tui { Frame, Style }
 import ./camera { Camera }
 import ./script { Script }
+import ./short_names { Place }
 import ./site { Anchor }
 import ./styles
 import ./timeline { Timeline }
 import ./times { Seconds }
 
-const name_width = 9
+// A space follows the name.
+const name_width = Place.strip.width + 1
 const most_strips = 4
 
 // How much is shown on each side of totality.
@@ -32,12 +34,12 @@ fn Scale.start_of(self, column: Int) -> Seconds {
 pub fn show(script: Script, cameras: [Camera], focus: Size, marker: Seconds?) {
   first = focus - focus % most_strips
   count = min(most_strips, cameras.size - first)
+  names = short_names.of(cameras, :strip)
   ui.canvas(height: :fixed(count + 1), (edit frame) => {
     if frame.columns <= name_width { return }
     scale = Scale { span: script.site.totality + margin * 2, columns: frame.columns - name_width }
     for row in 0..count {
-      frame.put(0, row, cameras[first + row].name, styles.muted)
-      frame.put(name_width - 1, row, " ", Style {})
+      frame.put(0, row, names[first + row], styles.muted)
       draw_strip(edit frame, row, script.timelines[first + row], scale)
       draw_filter(edit frame, row, script, first + row, scale)
     }

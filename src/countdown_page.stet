@@ -7,6 +7,7 @@ import ./chart
 import ./countdown { Countdown }
 import ./large_digits
 import ./script { Cue, Script }
+import ./short_names
 import ./site { Site }
 import ./styles
 import ./timeline { Timeline }
@@ -17,9 +18,6 @@ const tick = 50ms
 
 // Cues that are this close are emphasized.
 const warning_time: Seconds = 3
-
-// A longer name is cut short, to leave room for its cue.
-const widest_name = 20
 
 const banner = Style { color: :red, bold: true, reverse: true }
 
@@ -64,7 +62,8 @@ fn draw(countdown: Countdown, script: Script, cameras: [Camera]) {
 }
 
 fn progress(countdown: Countdown, script: Script, cameras: [Camera]) {
-  name_width = min(cameras.map(camera => display_width(camera.name)).max() else 0, widest_name)
+  names = short_names.of(cameras, :list)
+  name_width = names.map(name => display_width(name)).max() else 0
   clock_face(countdown, script)
   ui.label("")
   chart.show(script, cameras, 0, countdown.time)
@@ -73,7 +72,14 @@ fn progress(countdown: Countdown, script: Script, cameras: [Camera]) {
     height: :at_most(6),
     () => for index, camera in cameras {
       current = countdown.current(script, index)
-      camera_line(camera, name_width, current, script.timelines[index], countdown.time)
+      camera_line(
+        camera,
+        names[index],
+        name_width,
+        current,
+        script.timelines[index],
+        countdown.time,
+      )
     },
   )
 
@@ -81,7 +87,8 @@ fn progress(countdown: Countdown, script: Script, cameras: [Camera]) {
   upcoming = countdown.upcoming(script)
   ui.with_size(
     (_, rows) => for cue in upcoming.first_items(rows) {
-      upcoming_line(cue, cameras[cue.camera], name_width, cue.start - countdown.time)
+      wait = cue.start - countdown.time
+      upcoming_line(cue, cameras[cue.camera], names[cue.camera], name_width, wait)
     }
   )
 }
@@ -127,10 +134,17 @@ fn clock_face(countdown: Countdown, script: Script) {
   })
 }
 
-fn camera_line(camera: Camera, name_width: Size, current: Cue?, timeline: Timeline, time: Seconds) {
+fn camera_line(
+  camera: Camera,
+  name: Str,
+  name_width: Size,
+  current: Cue?,
+  timeline: Timeline,
+  time: Seconds,
+) {
   (buffered, capacity) = (timeline.buffered_at(time), camera.body.buffer_frames())
   ui.row(gap: 1, () => {
-    ui.label(camera.name, width: :fixed(name_width))
+    ui.label(name, width: :fixed(name_width))
     if current is some(cue) {
       style = if cue.action is :burst(_, _) { styles.marker } else { styles.filter }
       ui.label("● {activity(cue, camera, timeline, time)}", style: style, width: :fill)
@@ -161,11 +175,11 @@ fn activity(cue: Cue, camera: Camera, timeline: Timeline, time: Seconds) -> Text
   "{burst.name}, {frame + 1} of {burst.frame_count()}, at {burst.exposure(frame)}"
 }
 
-fn upcoming_line(cue: Cue, camera: Camera, name_width: Size, wait: Seconds) {
+fn upcoming_line(cue: Cue, camera: Camera, name: Str, name_width: Size, wait: Seconds) {
   style = Style { ..styles.of_cue(cue), reverse: wait <= warning_time }
   ui.row(gap: 1, style: style, () => {
     ui.label("in {stopwatch_text(times.rounded_up(wait))}", width: :fixed(10))
-    ui.label(camera.name, width: :fixed(name_width))
+    ui.label(name, width: :fixed(name_width))
     ui.label(wording.title(cue, camera), width: :fixed(18))
     if cue.verdict() == :fails_here { ui.label(wording.status(cue), style: styles.alarm) }
     ui.label(wording.instruction(cue, camera), width: :fill)

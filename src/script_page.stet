@@ -4,6 +4,7 @@ import ./app { App }
 import ./camera { Camera }
 import ./chart
 import ./script { Cue, Script }
+import ./short_names { Place }
 import ./site { Anchor, Site }
 import ./styles
 import ./times
@@ -12,7 +13,7 @@ import ./wording
 const columns = [
   ui.TableColumn { title: "Clock", width: :fixed(10) },
   ui.TableColumn { title: "Tied to", width: :fit },
-  ui.TableColumn { title: "Camera", width: :at_most(10) },
+  ui.TableColumn { title: "Camera", width: :at_most(Place.table_row.width) },
   ui.TableColumn { title: "What" },
   ui.TableColumn { title: "Shots", width: :fit, align: :right },
   ui.TableColumn { title: "Value", width: :fit, align: :right },
@@ -26,9 +27,10 @@ pub fn show(edit app: App) {
   site_heading(script, app.site_index, fitted.scripts.size)
   selected = app.selected_cue()
   chart.show(script, cameras, selected?.camera else 0, selected?.start)
+  names = short_names.of(cameras, :table_row)
   app.cue_index = ui.table_list("cues", columns, script.cues.size, app.cue_index, (row, column) => {
     cue = script.cues[row]
-    cell(cue, cameras[cue.camera], script.site, column)
+    cell(cue, cameras[cue.camera], names[cue.camera], script.site, column)
   })
 
   ui.separator()
@@ -59,7 +61,7 @@ fn site_heading(script: Script, index: Size, count: Size) {
   ui.label("{contacts.join("   ")}   Totality {times.stopwatch_text(site.totality)}")
 }
 
-fn cell(cue: Cue, camera: Camera, site: Site, column: Size) {
+fn cell(cue: Cue, camera: Camera, short_name: Str, site: Site, column: Size) {
   style = styles.of_cue(cue)
   burst = if cue.action is :burst(index, _) { camera.bursts.get(index) } else { none }
   match column {
@@ -68,7 +70,7 @@ fn cell(cue: Cue, camera: Camera, site: Site, column: Size) {
       ui.label(clock, style: style)
     }
     1 => ui.label(wording.tie(cue, camera), style: style)
-    2 => ui.label(camera.name, style: style)
+    2 => ui.label(short_name, style: style)
     3 => ui.label(wording.title(cue, camera), style: style)
     4 => ui.label(burst.map(it => "{it.frame_count()}") else "", style: style, align: :right)
     5 => ui.label(burst.map(it => wording.priority(it)) else "", style: style, align: :right)

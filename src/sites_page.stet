@@ -3,6 +3,7 @@ import extra/term_ui as ui
 import ./app { App }
 import ./camera { Camera }
 import ./script { Script, Tally }
+import ./short_names { Place }
 import ./styles
 import ./times
 import ./wording
@@ -29,13 +30,15 @@ pub fn show(edit app: App) {
   ui.label("At {script.site.name}", style: styles.heading)
   ui.column(
     height: :at_most(8),
-    () => for index, camera in cameras { tally_line(camera.name, script.camera_tally(index)) },
+    () => for index, name in short_names.of(cameras, :list) {
+      tally_line(name, script.camera_tally(index))
+    },
   )
 }
 
 pub fn tally_line(name: Str, tally: Tally) {
   ui.row(gap: 1, () => {
-    ui.label(name, width: :fixed(20))
+    ui.label(name, width: :fixed(Place.list.width))
     ui.label(wording.summary(tally), style: styles.of_verdict(tally.verdict()))
   })
 }

@@ -458,6 +458,32 @@ test "two cameras of one make can be told apart in the table and beside the stri
   }
 }
 
+test "the cameras page tells long names apart, and shows them whole if there's room" {
+  names = ["600mm", "200mm"].map(lens => Name("Canon R5 with the {lens} on the tracker"))
+  var desk = desk_with_filters(names)
+  desk.press("3")
+  expect desk.texts_between("", "1,000 frames") == ["Canon R5 with…600mm", "Canon R5 with…200mm"]
+  desk.session.resize((120, 24))
+  desk.press("")
+  expect desk.texts_between("", "1,000 frames") == names.map(name => Text(name))
+}
+
+test "the cameras page shows each name as it's scrolled to" {
+  var desk = desk_with_filters(List.filled_by(30, at => Name("No.{at}")))
+  desk.press("3")
+  for at in 0..30 {
+    expect desk.selected_row().starts_with("No.{at} 1,000 frames")
+    desk.press(down)
+  }
+}
+
+test "the cameras page has the numbers that tell cameras apart" {
+  var desk = desk_with_filters(["Wide", "Telephoto1OnTheTracker", "Telephoto2OnTheTracker"])
+  expect desk.names_by_strips() == ["Wide", "#2 Tele…", "#3 Tele…"]
+  desk.press("3")
+  expect desk.shows("#1 Wide") and desk.shows("#2 Telephoto1") and desk.shows("#3 Telephoto2")
+}
+
 // Names that are made of these often begin alike, end alike, or differ only deep inside a word.
 table Piece | text: Str {
   make      | "Canon R5"

@@ -114,7 +114,7 @@ pub fn explanation(cue: Cue, camera: Camera) -> Text? {
 }
 
 pub fn clash_warning(other: Camera) -> Text {
-  "Clashes with {other.name}: one person can't change both filters."
+  "Clashes with {other.name}: one person changes both."
 }
 
 fn bare_sun_warning(excess: Seconds) -> Text {
