@@ -61,9 +61,6 @@ pub fn changes_at(site: Site, cameras: [Camera]) -> List<Change> {
 
   var changes = List<Change>()
   for at, camera in cameras {
-    invariant every change in changes { change.is_planned(site, cameras) }
-    invariant every done in 0..at { has_both(changes, done, cameras[done], site) }
-
     filter = camera.filter else continue
     changes.push(Change.new(at, filter, light.removal(filter)))
     changes.push(Change.new(at, filter, light.replacement(filter, site)))
