@@ -1,7 +1,7 @@
 # Notes
 
 ## Open questions
-- **Is "me" the same person as a blank "Changed by"?** Here it isn't, since two entries only match if they differ in nothing but capitals and spaces at the ends. So if you write "me" or your name for one camera and leave another blank, a clash between them isn't reported. The form's hint says to leave it blank for yourself.
+None.
 
 ## Rules that must always hold
 1. No shot is scheduled while its camera is busy with another shot or with its filter.
@@ -15,6 +15,9 @@
 9. A site fails whenever one person would have to change two filters at once.
 10. A clash, and who changes a filter, never move or remove a shot, a filter change or a reminder.
 11. Old plans still open, and one with no clash has the same rows, statuses and verdicts as it had.
+12. A live run calls the table's cues at the table's times, by the real clock. No key pauses it or makes it drift.
+13. Once a filter is due, its reminder stays on a live run's screen until I confirm it.
+14. A live run changes nothing in my plan but that site's offset, and an offset changes no row or verdict.
 
 ## Other rules
 - If required bursts can't all fit, as many as possible are taken, LATE if need be, while their light lasts. Any that's left over stays in the script as BLOCKED, with no shots.
@@ -29,9 +32,15 @@
 - A less valued burst may hold up a more valued one, but only within that one's wait. It never makes a late one later.
 - A camera's filter comes off once, timed from C2, and goes back once, timed from C3. If totality is too short for that, it goes back as soon as it's off. Those rows can't be deleted, except by saying that the camera has no filter.
 - Of several cameras that a row clashes with, it names the one whose clashing change starts first, and then the one entered first. A row is one problem, however many things are wrong with it.
-- "Changed by" is one of the filter's figures, so it goes with them if I say that the camera has no filter. An accented letter is the same whether it's typed as one character or two.
+- "Changed by" is one of the filter's figures, so it goes with them if I say that the camera has no filter. "Me" is the same person as a blank, whatever its capitals or spaces at the ends. An accented letter is the same whether it's typed as one character or two.
 - A burst that needs the filter on stays on its own side of the middle.
 - A rehearsal runs from 10 seconds before the first cue to 10 after the last, and always covers totality. It calls out blocked bursts, and leaves out dropped ones.
+- A site's offset from UTC is hours, then optional minutes and seconds, to a millisecond and at most 14 hours either way. As in a clock time, `5:3` is 5:03. New sites and old plans have none, and editing a site keeps it.
+- A live run's time is the computer's UTC time plus the offset. It takes the earliest day whose script isn't yet a full hour over, and keeps to it. A script is over at C3 or when all its cues have ended, whichever is later. A dropped burst isn't a cue, and a blocked one is.
+- A live run rings once whenever its time passes any cues, even for a second time. A cue at the very instant that it starts counts as passed already.
+- A live run's banner has each filter whose cue has passed, even before the run started, and rings every two seconds, counted from when it goes up. Enter confirms the one that has waited longest. Passing a cue again brings back a reminder that was confirmed, and one that wasn't keeps its place. Confirmations aren't saved.
+- In a live run, `+` and `-` change the offset by 0.1 s, or do nothing if that would take it past 14 hours. Ctrl-Z does nothing, since it would stop the bell.
+- A live run never ends by itself. Esc and `q` ask first, and any key but `y` or Ctrl-C only dismisses the question.
 - With many cameras, the strips show four, and a rehearsal shows the state of the first six, and as many of the next cues as there's room for. At 80 by 24 with six cameras, that's two. The banner names every filter that's due.
 - The sites page lists the verdicts of the first eight cameras, and the cameras page those at the first ten sites. A site's own verdict and its script cover every camera.
 - A camera's name has 8 columns beside a strip, 10 in the script's table, and 20 in a rehearsal's lists and the sites page's. At 80 by 24 or larger, different names never look the same there. A name that fits stays as it is, unless it would be drawn just like another's, as when they differ only in an invisible character. Then it gets its number too.
