@@ -39,7 +39,7 @@ A camera's name that's too long is cut short. If another begins the same way, it
 | `4s TOO LATE`, `4s TOO EARLY` | A filter change leaves the camera facing the sun too long, or isn't done by totality. The site fails |
 | `CLASH` | The same person has to change another camera's filter at the same time. The site fails |
 
-A camera's form says who its filter is "Changed by". Blank means you, and capitals and spaces at the ends don't count. One change may begin just as another ends. The lines below the script name the other camera in a clash, even if the row says `TOO LATE` or `TOO EARLY`. Nothing is moved for you, so stagger the times, or give a filter to someone else.
+A camera's form says who its filter is "Changed by". Blank or "me" means you, and capitals and spaces at the ends don't count. Your own name can't be known to be you, so it counts as someone else, and a clash between it and a blank isn't reported. One change may begin just as another ends. The lines below the script name the other camera in a clash, even if the row says `TOO LATE` or `TOO EARLY`. Nothing is moved for you, so stagger the times, or give a filter to someone else.
 
 Each camera takes as many of its required bursts as any order of them can. Of those orders it uses one with the least lateness in all, where a burst's lateness is how long it finishes after its planned end plus its wait. The optional bursts are then fitted around them.
 

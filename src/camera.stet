@@ -51,7 +51,7 @@ pub data Filter {
   change_time: Span,
   // How long the camera can stand the bare sun, on either side of totality.
   bare_sun_limit: Wait,
-  // Who takes it off and puts it back. Blank means the photographer.
+  // Who takes it off and puts it back. Blank or "me" means the photographer.
   changed_by: Text = "",
 }
 

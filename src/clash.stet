@@ -8,7 +8,13 @@ import ./site { Site }
 pub data Change { camera: Size, person: Text, period: Period }
 
 pub fn Change.new(camera: Size, filter: Filter, period: Period) -> Change {
-  Change { camera, person: unicode.name_key(filter.changed_by), period }
+  key = unicode.name_key(filter.changed_by)
+  Change { camera, person: if key == "me" { "" } else { key }, period }
+}
+
+// The photographer is a blank, or "me".
+pub spec fn person_for(filter: Filter) -> Text {
+  if unicode.name_key(filter.changed_by) == "me" { "" } else { unicode.name_key(filter.changed_by) }
 }
 
 // One change may begin just as another ends.
@@ -43,7 +49,7 @@ pub fn Change.first_clash(self, changes: [Change]) -> Size? {
 
 pub spec fn Change.is_planned(self, site: Site, cameras: [Camera]) -> Bool {
   filter = cameras.get(@camera)?.filter else return false
-  @person == unicode.name_key(filter.changed_by)
+  @person == person_for(filter)
     and (@period == light.removal(filter) or @period == light.replacement(filter, site))
 }
 

@@ -59,6 +59,12 @@ test "helpers can change filters at the same time, unless they're one person" {
   ]
 }
 
+test "me is the same person as a blank, and no other name is" {
+  expect rows([usual, by(each("me", " Me ", "ME", "\u{a0}mE"))])
+    == ["A OFF CLASH, B", "B OFF CLASH, A", "A ON CLASH, B", "B ON CLASH, A", "FAILS: A, B (4)"]
+  expect rows([by(each("", "me")), by(each("Mel", "m e", "myself"))]).last() == "Keeps up (0)"
+}
+
 test "at a short totality, putting one filter back can clash with taking another off" {
   filters = [timed(-15, -8), timed(-6, 10)]
   expect rows(filters).last() == "Keeps up (0)"

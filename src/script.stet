@@ -1,7 +1,6 @@
 // The script for one site: everything that all the cameras do there, in order of time.
 part proofs/script
 
-import unicode
 import ./camera { Burst, Camera, Filter }
 import ./clash { Change }
 import ./fit_rules { is_fitted }
@@ -142,7 +141,7 @@ spec fn is_true_row(cue: Cue, timeline: Timeline, camera: Camera, site: Site) ->
 spec fn person_at(cue: Cue, cameras: [Camera]) -> Text? {
   if cue.action is :burst(_, _) { return none }
   filter = try (try cameras.get(cue.camera)).filter
-  unicode.name_key(filter.changed_by)
+  clash.person_for(filter)
 }
 
 // At some instant, these two rows have one person at two cameras.

@@ -301,8 +301,8 @@ test "a late change in a clash gives both reasons, with the other camera's whole
 }
 
 // Each row is one person, however it's typed.
-table Person | spellings: [Str; 3] {
-  myself     | ["", " ", "\u{a0}"]
+table Person | spellings: [Str] {
+  myself     | ["", " ", "\u{a0}", "me", " Me ", "ME"]
   helper     | ["Helper 1", " helper 1 ", "HELPER 1"]
   another    | ["Helper1", "helper1", "HELPER1 "]
   emile      | ["Émile", "émile", "E\u{301}MILE"]
@@ -317,7 +317,7 @@ fn Duty.filter(self) -> Filter {
     on_at: whole(@on_at),
     change_time: whole(@takes),
     bare_sun_limit: 10,
-    changed_by: @person.spellings[@spelling % 3],
+    changed_by: @person.spellings[@spelling % @person.spellings.size],
   }
 }
 
