@@ -1,4 +1,5 @@
 import ./example
+import ./plan { Plan }
 
 fn with_text(take form: Form, field: Field, text: Str) -> Form {
   for edit entry in form.entries {
@@ -11,7 +12,9 @@ fn with_text(take form: Form, field: Field, text: Str) -> Form {
 fn tele() -> Camera { example.plan().cameras[0] }
 
 test "opening a site's form and saving it changes nothing" (site: Site) {
-  expect read_site(site_form(site)) == Site { ..site, name: site.name.trim() }
+  var plan = Plan { sites: [site] }
+  _ = plan.put_site(0, read_site(site_form(site)))
+  expect plan.sites == [Site { ..site, name: site.name.trim() }]
 }
 
 test "opening a camera's form and saving it changes nothing" (body: Body, filter: Filter?) {

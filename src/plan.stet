@@ -3,6 +3,7 @@ import json { Json }
 import ./camera { Burst, Camera }
 import ./script { Script }
 import ./site { Site }
+import ./utc_offset { UtcOffset }
 
 pub data Plan { sites: List<Site> = [], cameras: List<Camera> = [] }
 
@@ -19,16 +20,25 @@ spec fn Plan.has_same_setup(self, other: Plan) -> Bool {
 }
 
 // Each of these `put` methods replaces what's at `place`, or adds to the end if that's none.
+// A site that's replaced hands on its offset.
 pub fn Plan.put_site(edit self, place: Size?, take site: Site) -> Item {
   claim @cameras == old @cameras
   claim @sites
     == if place is some(index) {
-      (old @sites).with_item_at(index, old site)
+      (old @sites).with_item_at(index, Site {
+        ..old site,
+        utc_offset: (old @sites)[index].utc_offset,
+      })
     } else {
       old @sites + [old site]
     }
 
-  if place is some(index) { @sites[index] = site } else { @sites.push(site) }
+  if place is some(index) {
+    @sites[index] = Site { ..site, utc_offset: @sites[index].utc_offset }
+  } else {
+    @sites.push(site)
+  }
+
   :site(place else @sites.size - 1)
 }
 
@@ -98,12 +108,31 @@ pub fn Plan.remove(edit self, item: Item) {
   }
 }
 
-// It can't be edited, so its scripts are never out of date.
+// Its scripts are never out of date. They're fitted without the sites' offsets, which are all that
+// can be edited here.
 pub type FittedPlan { pub readonly plan: Plan, pub readonly scripts: List<Script> }
   claim @scripts.size == @plan.sites.size
-  claim every at, site in @plan.sites { @scripts[at] == Script.new(@plan.cameras, site) }
+  claim every at, site in @plan.sites {
+    @scripts[at] == Script.new(@plan.cameras, site.without_offset())
+  }
 
 pub fn FittedPlan.new(take plan: Plan) -> FittedPlan {
-  scripts = plan.sites.map(site => Script.new(plan.cameras, site))
+  scripts = plan.sites.map(site => Script.new(plan.cameras, site.without_offset()))
   FittedPlan { plan, scripts }
+}
+
+// The plans are the same, but that this one has that offset at that site.
+pub spec fn Plan.is_with_offset(self, earlier: Plan, index: Size, offset: UtcOffset) -> Bool {
+  @cameras == earlier.cameras
+    and index < earlier.sites.size
+    and @sites
+      == earlier.sites.with_item_at(index, Site { ..earlier.sites[index], utc_offset: offset })
+}
+
+// This doesn't refit, which could hold a live run up for seconds.
+pub fn FittedPlan.set_offset(edit self, index: Size, offset: UtcOffset) {
+  claim @plan.is_with_offset(old @plan, index, offset)
+  claim @scripts == old @scripts
+
+  @plan.sites[index].utc_offset = offset
 }

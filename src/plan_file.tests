@@ -22,3 +22,8 @@ test "whatever fails during a save, the file holds the old plan or the new one" 
   found = PlanFile.open("plan.json")
   expect found.saved_plan() == after or not is_saved and found.saved_plan() == before
 }
+
+test "a site that was saved before there were offsets has none" {
+  saved = `{"sites":[{"name":"Ridge","begins":64800,"totality":120}],"cameras":[]}`
+  expect json.decode_saved<Plan>(saved).sites[0].utc_offset is none
+}

@@ -1,5 +1,6 @@
 // A candidate site, and the three moments of its eclipse that everything else is timed from.
 import ./times { Seconds, TimeOfDay, day, half_day }
+import ./utc_offset { UtcOffset }
 
 pub type Name = Text where not it.is_blank(), "can't be blank"
 pub type Totality = Seconds where 0 < it <= half_day
@@ -12,7 +13,9 @@ pub table Anchor | label: Str {
 }
 
 // A script's times are counted in seconds from the beginning of totality.
-pub data Site { name: Name, begins: TimeOfDay, totality: Totality }
+pub data Site { name: Name, begins: TimeOfDay, totality: Totality, utc_offset: UtcOffset? = none }
+
+pub fn Site.without_offset(self) -> Site { Site { ..self, utc_offset: none } }
 
 // Returns none unless `ends` is in the half day after `begins`, which may be past midnight.
 pub fn Site.between(name: Name, begins: TimeOfDay, ends: TimeOfDay) -> Site? {
