@@ -26,7 +26,7 @@ pub fn Countdown.new(script: Script) -> Countdown {
 }
 
 fn start_time(script: Script) -> Seconds {
-  min(rehearsed(script).map(cue => cue.start).min() else 0, 0) - margin
+  min(script.called_cues().map(cue => cue.start).min() else 0, 0) - margin
 }
 
 fn end_time(script: Script) -> Seconds {
@@ -35,12 +35,7 @@ fn end_time(script: Script) -> Seconds {
     if cue.action is :replace_filter(_) { cue.end < result }
   }
 
-  max(rehearsed(script).map(cue => cue.end).max() else 0, script.site.totality) + margin
-}
-
-// A required burst that's blocked is still called out, so that it can't be forgotten.
-fn rehearsed(script: Script) -> List<Cue> {
-  script.cues.filter(cue => cue.action is not :burst(_, :dropped(_)))
+  script.end() + margin
 }
 
 pub fn Countdown.speed(self) -> Int { speeds[@speed_index] }
@@ -71,13 +66,13 @@ pub fn Countdown.advance(edit self, passed_ms: Int, script: Script) -> Bool {
   if @is_paused { return false }
   before = @time
   @time = min(before + Seconds.units(passed_ms * @speed()), end_time(script))
-  rehearsed(script).any(cue => before < cue.start <= @time)
+  script.called_cues().any(cue => before < cue.start <= @time)
 }
 
 pub fn Countdown.skip_forward(edit self, script: Script) {
   claim @confirmed == old @confirmed
 
-  next = rehearsed(script).first_where(cue => cue.start - run_up > @time)?.start
+  next = script.called_cues().first_where(cue => cue.start - run_up > @time)?.start
   @time = if next is some(start) { start - run_up } else { end_time(script) }
 }
 
@@ -87,23 +82,12 @@ pub fn Countdown.skip_back(edit self, script: Script) {
     (old @confirmed).has(camera) and is_due(camera, script, @time)
   }
 
-  previous = rehearsed(script).last_where(cue => cue.start <= @time)?.start
+  previous = script.called_cues().last_where(cue => cue.start <= @time)?.start
   time = if previous is some(start) { start - run_up } else { start_time(script) }
   @time = time
   @confirmed.retain(
     camera => script.cues.any(cue => cue.camera == camera and is_due_reminder(cue, time))
   )
-}
-
-pub fn Countdown.upcoming(self, script: Script) -> List<Cue> {
-  rehearsed(script).filter(cue => cue.start > @time)
-}
-
-// Returns what this camera is in the middle of.
-pub fn Countdown.current(self, script: Script, camera: Size) -> Cue? {
-  script.cues.first_where(cue => {
-    cue.camera == camera and cue.is_scheduled() and cue.start <= @time < cue.end
-  })
 }
 
 fn is_due_reminder(cue: Cue, time: Seconds) -> Bool {

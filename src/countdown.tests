@@ -18,9 +18,9 @@ test "it starts before the first cue, and says when each begins" {
   expect countdown.time == -25
   expect not countdown.advance(9999, script)
   expect countdown.advance(1, script)
-  expect countdown.current(script, 1)?.action == :remove_filter(none)
+  expect script.current(1, countdown.time)?.action == :remove_filter(none)
   expect not countdown.advance(3000, script)
-  expect countdown.current(script, 1) is none
+  expect script.current(1, countdown.time) is none
 }
 
 test "it can be paused and sped up, and stops at the end" {

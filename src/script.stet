@@ -276,6 +276,27 @@ fn burst_cue(at: Size, index: Size, camera: Camera, draft: Draft, site: Site) ->
   Cue { camera: at, start, end, action: :burst(index, outcome) }
 }
 
+// A required burst that's blocked is still called out, so that it can't be forgotten.
+pub fn Script.called_cues(self) -> List<Cue> {
+  @cues.filter(cue => cue.action is not :burst(_, :dropped(_)))
+}
+
+// A script is over once totality and all the cues that are called have ended.
+pub fn Script.end(self) -> Seconds {
+  max(@called_cues().map(cue => cue.end).max() else 0, @site.totality)
+}
+
+pub fn Script.upcoming(self, time: Seconds) -> List<Cue> {
+  @called_cues().filter(cue => cue.start > time)
+}
+
+// Returns what this camera is in the middle of.
+pub fn Script.current(self, camera: Size, time: Seconds) -> Cue? {
+  @cues.first_where(
+    cue => cue.camera == camera and cue.is_scheduled() and cue.start <= time < cue.end
+  )
+}
+
 // How one camera, or all of them, will do at a site.
 pub data Tally { shots: Int, dropped: Int, problems: Int }
 
