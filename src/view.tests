@@ -1,44 +1,9 @@
 import json
 import ./camera { Camera, Filter }
+import ./desk { Desk, desk_with, down, erase, escape, left, right, squeezed, up }
 import ./fitting
 import ./helpers { Few, Near, Setup, burst, filter, quick_body, site_with, whole }
 import ./site { Name, Site }
-
-const up = "\x1b[A"
-const down = "\x1b[B"
-const escape = "\x1b"
-const erase = "\x15"  // Ctrl-U
-const right = "\x1b[C"
-const left = "\x1b[D"
-
-// The app, on a screen with no terminal.
-type Desk { app: App, session: ui.Session, frame: tui.Frame }
-
-fn desk_with(take plan: Plan) -> Desk {
-  var desk = Desk {
-    app: App.new(plan),
-    session: ui.Session.new((80, 24)),
-    frame: tui.Frame.new((0, 0)),
-  }
-
-  desk.press("")
-  desk
-}
-
-fn Desk.press(edit self, keys: Str) {
-  @session.send_keys(keys)
-  edit app = @app
-  @frame = @session.render((edit provider) => with ui.View = edit provider { show(edit app) })
-}
-
-fn squeezed(line: Str) -> Text { line.words().list().join(" ") }
-
-// Runs of spaces count as one.
-fn Desk.shows(self, text: Str) -> Bool {
-  @frame.text().lines().any(line => squeezed(line).contains(text))
-}
-
-fn Desk.selected_row(self) -> Text { squeezed(ui.highlighted_text(@frame)) }
 
 test "the script shows each cue's clock time, moment and status" {
   desk = desk_with(example.plan())
@@ -205,11 +170,6 @@ test "a filter reminder can't be deleted, and the example never replaces a plan"
   expect desk.app.plan() == example.plan()
   desk.press("2dyx")
   expect desk.app.plan().sites.size == 2
-}
-
-fn Desk.wait(edit self, time: Duration) {
-  @session.advance(time)
-  @press("")
 }
 
 test "a rehearsal counts down to each contact, and shows each camera's frame" {

@@ -1,0 +1,47 @@
+// Runs the view with no terminal, for the other tests.
+import extra/term_ui as ui
+import extra/tui
+import ./app { App }
+import ./plan { Plan }
+import ./view
+
+pub const up = "\x1b[A"
+pub const down = "\x1b[B"
+pub const escape = "\x1b"
+pub const erase = "\x15"  // Ctrl-U
+pub const right = "\x1b[C"
+pub const left = "\x1b[D"
+
+// The app, on a screen with no terminal.
+pub data Desk { app: App, session: ui.Session, frame: tui.Frame }
+
+pub fn desk_with(take plan: Plan) -> Desk {
+  var desk = Desk {
+    app: App.new(plan),
+    session: ui.Session.new((80, 24)),
+    frame: tui.Frame.new((0, 0)),
+  }
+
+  desk.press("")
+  desk
+}
+
+pub fn Desk.press(edit self, keys: Str) {
+  @session.send_keys(keys)
+  edit app = @app
+  @frame = @session.render((edit provider) => with ui.View = edit provider { view.show(edit app) })
+}
+
+pub fn Desk.wait(edit self, time: Duration) {
+  @session.advance(time)
+  @press("")
+}
+
+pub fn squeezed(line: Str) -> Text { line.words().list().join(" ") }
+
+// Runs of spaces count as one.
+pub fn Desk.shows(self, text: Str) -> Bool {
+  @frame.text().lines().any(line => squeezed(line).contains(text))
+}
+
+pub fn Desk.selected_row(self) -> Text { squeezed(ui.highlighted_text(@frame)) }
