@@ -118,3 +118,9 @@ pub fn crowded_camera(seed: u64, required_count: Int) -> Camera {
 }
 
 pub fn whole(seconds: Int) -> Seconds { Seconds.units(seconds * 1000) }
+
+// Returns the moment when UTC reads this, on the day of the eclipse.
+pub fn utc(clock: Str) -> Moment {
+  time = times.parse_clock(clock) else panic("that's a clock time")
+  Moment.from_ms(21_032 * times.day.units + time.units)
+}

@@ -2,6 +2,7 @@
 
 pub type Seconds = Decimal(3)
 
+pub const hour: Seconds = 3600
 pub const day: Seconds = 86_400
 pub const half_day: Seconds = 43_200
 

@@ -1,0 +1,87 @@
+// A run of one site's script by the real clock. It uses no ports, so the caller reads the clock.
+import ./script { Cue, Script }
+import ./times { Seconds, day, hour }
+import ./utc_offset { UtcOffset }
+
+pub type LiveRun {
+  // When totality begins on the run's day, by the site's clock, counted from 1970.
+  pub readonly begins: Seconds,
+  // The time in the script, when the clock was last read.
+  pub readonly time: Seconds,
+  // The cameras whose filters are due and not confirmed, with the longest waiting first.
+  pub readonly reminders: List<Size>,
+}
+
+// Returns what a site's clock reads, counted from 1970.
+pub fn site_clock(now: Moment, offset: UtcOffset) -> Seconds { Seconds.units(now.ms()) + offset }
+
+spec fn is_reminder(cue: Cue) -> Bool { cue.action is :replace_filter(_) }
+
+pub fn LiveRun.new(script: Script, now: Moment, offset: UtcOffset) -> LiveRun {
+  // It's on the real clock, and totality begins at the site's time of day.
+  claim (result.begins + result.time).units == now.ms() + offset.units
+  claim (result.begins - script.site.begins).units % day.units == 0
+
+  // That day's script isn't yet an hour over, and the one of the day before is.
+  claim result.time < script.end() + hour <= result.time + day
+
+  // It starts with just the filters whose cues have passed.
+  claim every cue in script.cues {
+    if is_reminder(cue) and cue.start <= result.time { result.reminders.has(cue.camera) }
+  }
+
+  claim every camera in result.reminders {
+    any cue in script.cues {
+      cue.camera == camera and is_reminder(cue) and cue.start <= result.time
+    }
+  }
+
+  clock = site_clock(now, offset)
+  earliest = script.end() + hour - day
+  time =
+    earliest + Seconds.units((clock - script.site.begins - earliest).units.floor_mod(day.units))
+  due = script.cues.filter(cue => cue.action is :replace_filter(_) and cue.start <= time)
+  LiveRun { begins: clock - time, time, reminders: due.map(cue => cue.camera) }
+}
+
+// Takes the time from the clock, whichever way that has moved. Returns whether it passed a cue.
+pub fn LiveRun.follow(edit self, script: Script, now: Moment, offset: UtcOffset) -> Bool {
+  // It keeps to its day, and the time owes nothing to earlier readings, so it can't drift.
+  claim @begins == old @begins and (@begins + @time).units == now.ms() + offset.units
+
+  claim result == any cue in script.cues {
+    cue.action is not :burst(_, :dropped(_)) and old @time < cue.start <= @time
+  }
+
+  // Time never clears a reminder, or takes away its turn.
+  claim @reminders.size >= (old @reminders).size
+  claim every at, camera in old @reminders { @reminders[at] == camera }
+
+  // It adds just the filters whose cues it has passed, even if they were confirmed before.
+  claim every cue in script.cues {
+    if is_reminder(cue) and old @time < cue.start <= @time { @reminders.has(cue.camera) }
+  }
+
+  claim every camera in @reminders {
+    (old @reminders).has(camera) or any cue in script.cues {
+      cue.camera == camera and is_reminder(cue) and old @time < cue.start <= @time
+    }
+  }
+
+  before = @time
+  time = site_clock(now, offset) - @begins
+  passed = script.called_cues().filter(cue => before < cue.start <= time)
+  for cue in passed {
+    if cue.action is :replace_filter(_) { @reminders.push_unique(cue.camera) }
+  }
+
+  @time = time
+  not passed.is_empty()
+}
+
+pub fn LiveRun.confirm_filter(edit self) {
+  claim @begins == old @begins and @time == old @time
+  claim @reminders == if (old @reminders).is_empty() { [] } else { (old @reminders).without(0) }
+
+  if not @reminders.is_empty() { _ = @reminders.remove(0) }
+}
