@@ -2,8 +2,10 @@
 import ./countdown { Countdown }
 import ./entries
 import ./form { Field, Form }
+import ./live_run { LiveRun }
 import ./plan { FittedPlan, Item, Plan }
 import ./script { Cue, Script }
+import ./utc_offset { UtcOffset }
 
 pub table Page | key: Char | title: Str {
   script       | '1'       | "Script"
@@ -21,6 +23,8 @@ pub type Mode =
   | editing(Editing)
   | removing(Item)
   | rehearsing(Countdown, read_at: Duration)
+  | going_live(Form, mistake: Field?)
+  | live(LiveRun)
 
 pub data App {
   // The state is copied for every event, so its large part is shared.
@@ -32,7 +36,7 @@ pub data App {
   camera_index: Size = 0,
   cue_index: Size = 0,
   save_problem: Text? = none,
-  // A rehearsal has reached a cue. Whoever has the terminal rings the bell, and clears this.
+  // A cue or a filter calls for the bell. Whoever has the terminal rings it, and clears this.
   wants_bell: Bool = false,
 }
 
@@ -153,4 +157,31 @@ pub fn App.remove(edit self, item: Item) {
   plan.remove(item)
   @set_plan(plan)
   @mode = :browsing
+}
+
+pub fn App.open_live_form(edit self) {
+  @mode = :going_live(entries.live_form(@plan().sites[@site_index]), none)
+}
+
+// Gives the chosen site the form's offset, and starts its run. After a mistake, nothing has
+// changed.
+pub fn App.go_live(edit self, form: Form, now: Moment) {
+  claim if succeeds {
+    @fitted.plan.is_with_offset(old @fitted.plan, @site_index, @live_offset())
+  } else {
+    @fitted.plan == old @fitted.plan
+  }
+
+  offset = entries.read_utc_offset(form)
+  @set_offset(offset)
+  @mode = :live(LiveRun.new(@fitted.scripts[@site_index], now, offset))
+}
+
+pub fn App.live_offset(self) -> UtcOffset {
+  @plan().sites[@site_index].utc_offset else panic("a live run's site has an offset")
+}
+
+fn App.set_offset(edit self, offset: UtcOffset) {
+  index = @site_index
+  @fitted.edit_value(fitted => fitted.set_offset(index, offset))
 }

@@ -42,6 +42,7 @@ fn dashboard_of(countdown: Countdown, script: Script) -> Dashboard {
   }
 
   Dashboard {
+    kind: :rehearsal,
     time: countdown.time,
     reminders: countdown.reminders(script),
     state,

@@ -20,7 +20,13 @@ const warning_time: Seconds = 3
 
 const banner = Style { color: :red, bold: true, reverse: true }
 
+pub table Kind | title: Str    | title_style: Style {
+  rehearsal    | "◉ Rehearsal" | styles.heading
+  live         | "▶ LIVE"      | Style { color: :green, bold: true, reverse: true }
+}
+
 pub data Dashboard {
+  kind: Kind,
   // The time in the script.
   time: Seconds,
   // The cameras whose filters are due back on. Enter confirms the first.
@@ -33,7 +39,7 @@ pub data Dashboard {
 pub fn Dashboard.show(self, script: Script, cameras: [Camera]) {
   tally = script.total_tally()
   ui.row(gap: 2, () => {
-    ui.label("◉ Rehearsal at {script.site.name}", style: styles.heading, width: :fill)
+    ui.label("{@kind.title} at {script.site.name}", style: @kind.title_style, width: :fill)
     ui.label(wording.summary(tally), style: styles.of_verdict(tally.verdict()))
   })
 

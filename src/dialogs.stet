@@ -1,9 +1,16 @@
 // The forms, and the question that's asked before deleting.
 import extra/term_ui as ui
 import ./app { App, Editing, Target }
-import ./form { Entry }
+import ./dashboard { tick }
+import ./entries
+import ./form { Entry, Field, Form }
+import ./live_run
 import ./plan { Item, Plan }
 import ./styles
+import ./times
+import ./wording
+
+const label_width = 20
 
 pub table noun(target: Target) -> Str {
   :site(_)   => "site"
@@ -13,9 +20,10 @@ pub table noun(target: Target) -> Str {
 
 pub fn show(edit app: App) {
   match copy app.mode {
-    :browsing | :rehearsing(_, _) => {}
+    :browsing | :rehearsing(_, _) | :live(_) => {}
     :editing(editing) => form_dialog(edit app, editing)
     :removing(item) => removal_dialog(edit app, item)
+    :going_live(form, mistake) => live_dialog(edit app, form, mistake)
   }
 }
 
@@ -32,9 +40,7 @@ fn form_dialog(edit app: App, take opened: Editing) {
       if ui.has_focus(field.name) { hint = editing.form.entries[index].hint() }
     }
 
-    ui.separator()
-    ui.label(editing.mistake.map(field => "Check {field.label}.") else "", style: styles.alarm)
-    ui.label(hint)
+    advice(editing.mistake, hint)
     if ui.is_pressed(:enter) { is_submitted = true }
     ui.label("enter save  esc cancel  up/down move  ctrl-u clear", style: styles.muted)
 
@@ -51,6 +57,44 @@ fn form_dialog(edit app: App, take opened: Editing) {
   })
 }
 
+fn live_dialog(edit app: App, take opened: Form, mistake: Field?) {
+  var form = opened
+  fitted = app.fitted
+  script = fitted.scripts[app.site_index]
+  tally = script.total_tally()
+  ui.dialog("live", "Go live at {script.site.name}", width: :fixed(68), () => {
+    ui.label(wording.summary(tally), style: styles.of_verdict(tally.verdict()))
+    is_submitted = entry_row(edit form.entries[0])
+    site_clock_row(form)
+    advice(mistake, form.entries[0].hint())
+    ui.label("enter save and start  esc cancel  ctrl-u clear", style: styles.muted)
+
+    if is_submitted {
+      app.go_live(form, Clock.now()) catch wrong { app.mode = :going_live(form, wrong.field) }
+    } else if ui.is_pressed(:escape) {
+      app.mode = :browsing
+    } else {
+      app.mode = :going_live(form, mistake)
+    }
+  })
+}
+
+fn site_clock_row(form: Form) {
+  offset = entries.read_utc_offset(form) catch _ { return ui.label("") }
+  reading = times.time_of_day(live_run.site_clock(Clock.now(), offset))
+  _ = ui.every("site clock", tick)
+  ui.row(gap: 1, () => {
+    ui.label("  Site's clock", style: styles.muted, width: :fixed(label_width))
+    ui.label(times.clock_text(reading), style: styles.heading)
+  })
+}
+
+fn advice(mistake: Field?, hint: Str) {
+  ui.separator()
+  ui.label(mistake.map(field => "Check {field.label}.") else "", style: styles.alarm)
+  ui.label(hint)
+}
+
 // Returns true when Enter is pressed in it.
 fn entry_row(edit entry: Entry) -> Bool {
   var is_submitted = false
@@ -62,7 +106,7 @@ fn entry_row(edit entry: Entry) -> Bool {
       (" ", styles.muted)
     }
 
-    ui.label("{mark} {field.label}", style: style, width: :fixed(20))
+    ui.label("{mark} {field.label}", style: style, width: :fixed(label_width))
     match edit entry.input {
       :typed(text) => is_submitted = ui.text_input(field.name, edit text)
       :chosen(choices, choice) => ui.tabs(field.name, choices.map(it => it[..]), edit choice)

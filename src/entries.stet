@@ -1,4 +1,4 @@
-// Fills in the form for a site, a camera or a burst, and reads it back.
+// Fills in the form for a site, a camera, a burst or a live run, and reads it back.
 import ./camera {
   Amount, Body, Burst, Camera, Exposures, Filter, Light, Offset, Priority, Quantity, Repeats, Value,
   Wait,
@@ -7,6 +7,7 @@ import ./exposure { Exposure, Span }
 import ./form { Field, Form, Mistake, chosen, typed }
 import ./site { Anchor, Name, Site }
 import ./times { Seconds, exact_clock_text, parse_clock, plain_text }
+import ./utc_offset { UtcOffset }
 
 // A new form starts with these.
 const usual_body = Body {
@@ -45,6 +46,14 @@ pub fn read_site(form: Form) -> Site {
   name = read_name(form)
   begins = form.read(:begins, text => parse_clock(text))
   form.read(:ends, text => Site.between(name, begins, try parse_clock(text)))
+}
+
+pub fn live_form(site: Site) -> Form {
+  Form { entries: [typed(:utc_offset, site.utc_offset.map(it => utc_offset.text(it)) else "")] }
+}
+
+pub fn read_utc_offset(form: Form) -> UtcOffset {
+  form.read(:utc_offset, text => utc_offset.parse(text))
 }
 
 pub fn camera_form(camera: Camera?) -> Form {

@@ -4,6 +4,7 @@ pub table Field  | label: Str           | hint: Str {
   name           | "Name"               | "Any name that you'll know in the dark."
   begins         | "Sun disappears"     | "Second contact (C2), as in 18:27:10.4."
   ends           | "Sun returns"        | "Third contact (C3), as in 18:29:14, within 12 hours of C2."
+  utc_offset     | "Ahead of UTC"       | "As in +2, -5:30 or +0:00:01.5. At most 14 hours either way."
   frame_mb       | "Frame (MB)"         | "The size of one picture, from 0.001 to 1000000."
   buffer_mb      | "Buffer (MB)"        | "Memory for unwritten pictures, from one frame to 1000000."
   card_gb        | "Card (GB)"          | "Free space on the card, from 0.001 to 1000000."

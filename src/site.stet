@@ -38,6 +38,4 @@ pub fn Site.time_of(self, anchor: Anchor) -> Seconds {
 }
 
 // Returns what the site's clock reads at a time in the script.
-pub fn Site.clock_at(self, time: Seconds) -> TimeOfDay {
-  Seconds.units((@begins + time).units.floor_mod(day.units))
-}
+pub fn Site.clock_at(self, time: Seconds) -> TimeOfDay { times.time_of_day(@begins + time) }

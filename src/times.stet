@@ -11,6 +11,8 @@ pub const long_ago = Seconds.units(Int.min_value())
 
 pub type TimeOfDay = Seconds where 0 <= it < day
 
+pub fn time_of_day(time: Seconds) -> TimeOfDay { Seconds.units(time.units.floor_mod(day.units)) }
+
 // Reads a time such as 18:27:10 or 18:27:10.4.
 pub fn parse_clock(text: Str) -> TimeOfDay? {
   [hour_text, minute_text, second_text] = text.split(':').list() else return none

@@ -7,23 +7,29 @@ import ./countdown { Countdown }
 import ./countdown_page
 import ./dialogs
 import ./example
+import ./live_page
 import ./plan { Plan }
 import ./script_page
 import ./sites_page
 import ./styles
 
 pub fn show(edit app: App) {
-  if app.mode is :rehearsing(countdown, read_at) {
-    countdown_page.show(edit app, countdown, read_at)
-  } else {
-    planning_page(edit app)
+  match app.mode {
+    :rehearsing(countdown, read_at) => countdown_page.show(edit app, countdown, read_at)
+    :live(run) => live_page.show(edit app, run)
+    :browsing | :editing(_) | :removing(_) | :going_live(_, _) => planning_page(edit app)
   }
 
   if ui.is_pressed(:char('q'), help: "quit") { ui.quit() }
   if app.save_problem is some(problem) { ui.label("NOT SAVED: {problem}", style: styles.alarm) }
 
   // A dialog lists its own keys.
-  if app.mode is :editing(_) | :removing(_) { ui.label("") } else { ui.key_help() }
+  if app.mode is :editing(_) | :removing(_) | :going_live(_, _) {
+    ui.label("")
+  } else {
+    ui.key_help()
+  }
+
   dialogs.show(edit app)
 }
 
@@ -36,9 +42,12 @@ fn planning_page(edit app: App) {
   }
 
   editing_keys(edit app)
-  if app.script() is some(script) and ui.is_pressed(:char('r'), help: "rehearse") {
+  script = app.script() else return
+  if ui.is_pressed(:char('r'), help: "rehearse") {
     app.mode = :rehearsing(Countdown.new(script), ui.elapsed())
   }
+
+  if ui.is_pressed(:char('l'), help: "live") { app.open_live_form() }
 }
 
 fn editing_keys(edit app: App) {

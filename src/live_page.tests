@@ -1,0 +1,137 @@
+import clock { FakeClock }
+import ./camera { Camera, Filter }
+import ./desk { Desk, desk_with, erase, escape, left, right }
+import ./example
+import ./helpers { quick_body, site_with, utc }
+import ./plan { Plan }
+
+with Clock = FakeClock { frozen: true }
+
+fn set_clock(reading: Str) { Clock.ms = utc(reading).ms() }
+
+fn live_with(take plan: Plan, reading: Str, offset: Str = "0") -> Desk {
+  set_clock(reading)
+  var desk = desk_with(plan)
+  desk.press("l{offset}\r")
+  desk
+}
+
+fn live_at(reading: Str, offset: Str = "0") -> Desk { live_with(example.plan(), reading, offset) }
+
+// The computer's clock is set, or the computer wakes, and it's read at the next tick.
+fn Desk.jump_to(edit self, reading: Str) {
+  set_clock(reading)
+  @wait(tick)
+}
+
+fn Desk.take_bell(edit self) -> Bool { replace(edit @app.wants_bell, false) }
+
+// Lets time pass, and returns what UTC read at each bell.
+fn Desk.bells_during(edit self, time: Duration) -> List<Text> {
+  var bells = List<Text>()
+  for _ in 0..time.ms() / 100 {
+    Clock.ms += 100
+    @wait(100ms)
+    if @take_bell() { bells.push("{Clock.now()}"[11..21]) }
+  }
+
+  bells
+}
+
+fn Desk.has_banner(self) -> Bool { @shows("PUT THE FILTER BACK") }
+
+test "the form shows the verdict, and the site's clock while the entry is valid" {
+  set_clock("23:57:00")
+  var desk = desk_with(example.plan())
+  desk.press("{each("1", "2", "3")}l")
+  expect desk.shows("Go live at Center line") and desk.shows("│ Keeps up: 135 shots")
+  expect not desk.shows("Site's clock")
+  desk.press("-5:30")
+  expect desk.shows("Site's clock 18:27:00.0") and desk.session.next_timeout() == tick
+  desk.jump_to("23:57:01.5")
+  expect desk.shows("Site's clock 18:27:01.5")
+  desk.press("0")
+  expect not desk.shows("Site's clock")
+}
+
+test "Escape changes nothing, and with no site there's no form" {
+  var desk = desk_with(each(example.plan(), Plan {}))
+  before = copy desk.app.plan()
+  desk.press("l")
+  expect desk.shows("Go live") == not before.sites.is_empty()
+  desk.press("+2{escape}")
+  expect desk.app.mode is :browsing and desk.app.plan() == before
+}
+
+test "a mistake saves and starts nothing" {
+  desk = live_at("18:27:00", each("", "+2:60", "+5.5", "-14:00:01"))
+  expect desk.shows("Check Ahead of UTC.") and not desk.shows("LIVE")
+  expect desk.app.plan() == example.plan()
+}
+
+test "a run keeps the site's time, whichever of a rehearsal's keys are pressed" {
+  var desk = live_at("16:26:30", "+2")
+  expect desk.shows("LIVE at Center line") and not desk.shows("Rehearsal") and desk.shows("UTC+2")
+  expect desk.shows("18:26:30.0") and desk.shows("0:40.0 until the sun disappears")
+  expect desk.shows("in 0:16.0 Tele Last crescent")
+  before = desk.frame.text()
+  for key in [" ", "s", "r", left, right, "l", "2", "a", "d"] {
+    desk.press(key)
+    desk.wait(tick)
+    expect desk.frame.text() == before
+  }
+
+  expect desk.bells_during(17s) == ["16:26:46.0"]
+}
+
+test "a run that starts late is silent until its next cue, and rings once on waking" {
+  var desk = live_at("18:28:00")
+  expect desk.shows("1:14.0 of totality left")
+  expect desk.bells_during(6s) == ["18:28:05.0"]
+  desk.jump_to("18:29:40")
+  expect desk.shows("0:26.0 since the sun returned") and desk.shows("FILTER BACK: Tele.")
+  expect desk.take_bell()
+  expect desk.bells_during(7s) == ["18:29:42.0", "18:29:44.0", "18:29:46.0"]
+  desk.press("\r")
+  expect not desk.has_banner() and desk.bells_during(5s).is_empty()
+
+  desk.press(escape)
+  desk.press("l\r")
+  expect desk.shows("FILTER BACK: Tele.") and not desk.take_bell()
+}
+
+test "setting the clock back leaves the banner up, and its cue brings it back" {
+  var desk = live_at("18:29:24")
+  desk.jump_to("18:29:20")
+  expect desk.shows("0:06.0 since the sun returned") and desk.has_banner()
+  desk.press("\r")
+  expect desk.bells_during(2900ms).is_empty() and not desk.has_banner()
+  expect desk.bells_during(100ms) == ["18:29:23.0"] and desk.has_banner()
+}
+
+test "Enter before a filter is due confirms nothing" {
+  var desk = live_at("18:29:22.9")
+  desk.press("\r")
+  desk.jump_to("18:29:23")
+  expect desk.has_banner()
+}
+
+test "a site that fails can be run, and each of its filters takes an Enter" {
+  usual = Filter { off_at: -15, on_at: 10, change_time: 4, bare_sun_limit: 20 }
+  first = Camera { name: "A", body: quick_body, filter: usual }
+  second = Camera { ..first, name: "B", filter: Filter { ..usual, changed_by: " Me " } }
+  var desk = desk_with(Plan { sites: [site_with(120)], cameras: [first, second] })
+  expect desk.frame.text().count("CLASH") == 4
+  set_clock("18:29:19.9")
+  desk.press("l")
+  expect desk.shows("│ FAILS: 0 shots, 4 problems")
+  desk.press("0\r")
+  expect desk.shows("LIVE at Ridge") and not desk.has_banner()
+  desk.jump_to("18:29:20")
+  for waiting in ["A, B", "B"] {
+    expect desk.shows("PUT THE FILTER BACK: {waiting}.")
+    desk.press("\r")
+  }
+
+  expect not desk.has_banner()
+}
