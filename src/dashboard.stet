@@ -18,11 +18,34 @@ pub const tick = 50ms
 // Cues that are this close are emphasized.
 const warning_time: Seconds = 3
 
+// The columns between the large digits and the text beside them.
+const face_gap = 2
+
+// The least columns for how long there is until a cue.
+const usual_wait_width = 10
+
 const banner = Style { color: :red, bold: true, reverse: true }
 
 pub table Kind | title: Str    | title_style: Style {
   rehearsal    | "◉ Rehearsal" | styles.heading
   live         | "▶ LIVE"      | Style { color: :green, bold: true, reverse: true }
+}
+
+fn Kind.length_text(self, length: Seconds) -> Text {
+  match self {
+    :rehearsal => stopwatch_text(length)
+    :live => times.long_stopwatch_text(length)
+  }
+}
+
+// A live run's digits get narrower to fit in `room` columns, and are left out if they still don't.
+fn Kind.dot_width(self, digits: Str, room: Int) -> Size {
+  match self {
+    :rehearsal => large_digits.square_dot
+    :live => [large_digits.square_dot, 1].first_where(
+      dot => large_digits.width(digits, dot) <= room
+    ) else 0
+  }
 }
 
 pub data Dashboard {
@@ -65,12 +88,13 @@ fn Dashboard.progress(self, script: Script, cameras: [Camera]) {
   )
 
   ui.separator()
-  upcoming = script.upcoming(@time)
   ui.with_size(
-    (_, rows) => for cue in upcoming.first_items(rows) {
-      wait = cue.start - @time
-      upcoming_line(cue, cameras[cue.camera], names[cue.camera], name_width, wait)
-    }
+    (_, rows) => @upcoming_lines(
+      script.upcoming(@time).first_items(rows),
+      cameras,
+      names,
+      name_width,
+    )
   )
 }
 
@@ -99,9 +123,13 @@ fn reading(time: Seconds, site: Site) -> (Seconds, Str) {
 fn Dashboard.clock_face(self, script: Script) {
   (length, caption) = reading(@time, script.site)
   style = if 0 <= @time < script.site.totality { styles.shooting } else { styles.sunlight }
+  digits = @kind.length_text(length)
+  heading = "{digits} {caption}"
   ui.canvas(height: :fixed(large_digits.height), (edit frame) => {
-    column = large_digits.draw(edit frame, stopwatch_text(length), style) + 2
-    frame.put(column, 0, "{stopwatch_text(length)} {caption}", styles.heading)
+    dot_width = @kind.dot_width(digits, frame.columns - face_gap - heading.size)
+    large_digits.draw(edit frame, digits, dot_width, style)
+    column = large_digits.width(digits, dot_width) + face_gap
+    frame.put(column, 0, heading, styles.heading)
     frame.put(column, 2, times.clock_text(script.site.clock_at(@time)), Style {})
     frame.put(column, 4, @state, @state_style)
   })
@@ -148,13 +176,19 @@ fn activity(cue: Cue, camera: Camera, timeline: Timeline, time: Seconds) -> Text
   "{burst.name}, {frame + 1} of {burst.frame_count()}, at {burst.exposure(frame)}"
 }
 
-fn upcoming_line(cue: Cue, camera: Camera, name: Str, name_width: Size, wait: Seconds) {
-  style = Style { ..styles.of_cue(cue), reverse: wait <= warning_time }
-  ui.row(gap: 1, style: style, () => {
-    ui.label("in {stopwatch_text(times.rounded_up(wait))}", width: :fixed(10))
-    ui.label(name, width: :fixed(name_width))
-    ui.label(wording.title(cue, camera), width: :fixed(18))
-    if cue.verdict() == :fails_here { ui.label(wording.status(cue), style: styles.alarm) }
-    ui.label(wording.instruction(cue, camera), width: :fill)
-  })
+fn Dashboard.upcoming_lines(self, cues: [Cue], cameras: [Camera], names: [Text], name_width: Size) {
+  waits = cues.map(cue => "in {@kind.length_text(times.rounded_up(cue.start - @time))}")
+  longest = waits.map(wait => wait.size).max() else 0
+  wait_width = if @kind == :live { max(longest, usual_wait_width) } else { usual_wait_width }
+  for at, cue in cues {
+    camera = cameras[cue.camera]
+    style = Style { ..styles.of_cue(cue), reverse: cue.start - @time <= warning_time }
+    ui.row(gap: 1, style: style, () => {
+      ui.label(waits[at], width: :fixed(wait_width))
+      ui.label(names[cue.camera], width: :fixed(name_width))
+      ui.label(wording.title(cue, camera), width: :fixed(18))
+      if cue.verdict() == :fails_here { ui.label(wording.status(cue), style: styles.alarm) }
+      ui.label(wording.instruction(cue, camera), width: :fill)
+    })
+  }
 }

@@ -84,6 +84,42 @@ test "a run keeps the site's time, whichever of a rehearsal's keys are pressed" 
   expect desk.bells_during(17s) == ["16:26:46.0"]
 }
 
+test "times of an hour or more show hours, and every reading fits" {
+  (start, reading, next_cue) = each(
+    ("08:27:10", "10:00:00.0 until the sun disappears", "in 9:59:36.0 Tele Last crescent"),
+    ("19:29:27", "22:57:43.0 until the sun disappears", "in 22:57:19.0 Tele Last crescent"),
+    ("17:27:10.001", "1:00:00.0 until the sun disappears", "in 59:36.0 Tele Last crescent"),
+    ("17:27:10.1", "59:59.9 until the sun disappears", "in 59:35.9 Tele Last crescent"),
+    ("18:17:10.1", "9:59.9 until the sun disappears", "in 9:35.9 Tele Last crescent"),
+  )
+
+  desk = live_at(start)
+  expect desk.shows("█ {reading}") and desk.shows(next_cue) and not desk.has_banner()
+}
+
+test "a run that starts within the hour has its filter waiting, and never ends" {
+  var desk = live_at("19:29:26")
+  expect desk.shows("1:00:12.0 since the sun returned") and desk.shows("FILTER BACK: Tele.")
+  desk.jump_to("19:30:26")
+  expect desk.shows("1:01:12.0 since the sun returned") and desk.shows("FILTER BACK: Tele.")
+}
+
+test "a run can be read even if the computer's clock goes back to 1970" {
+  var desk = live_at("18:00:00")
+  Clock.ms = 0
+  desk.wait(tick)
+  expect desk.shows("504786:27:10.0 until the sun disappears")
+  expect desk.shows("in 504786:26:46.0 Tele Last crescent")
+}
+
+test "a rehearsal still counts hours in minutes" {
+  var desk = desk_with(Plan { sites: [site_with(7200)] })
+  desk.session.resize((100, 24))
+  desk.press("r")
+  desk.wait(10s)
+  expect desk.shows("120:00.0 of totality left")
+}
+
 test "a run that starts late is silent until its next cue, and rings once on waking" {
   var desk = live_at("18:28:00")
   expect desk.shows("1:14.0 of totality left")

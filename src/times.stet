@@ -42,6 +42,15 @@ pub fn stopwatch_text(length: Seconds) -> Text {
   "{length.units / 60_000}:{seconds_field(length)}"
 }
 
+// Writes it with hours if it has any, as in 1:02:05.3.
+pub fn long_stopwatch_text(length: Seconds) -> Text {
+  require length >= 0
+
+  if length < hour { return stopwatch_text(length) }
+  minutes = length.units / 60_000
+  "{minutes / 60}:{(minutes % 60).zero_pad(2)}:{seconds_field(length)}"
+}
+
 fn seconds_field(time: Seconds) -> Text {
   tenths = time.units / 100 % 600
   "{(tenths / 10).zero_pad(2)}.{tenths % 10}"

@@ -14,5 +14,6 @@ test "a clock time reads back exactly" (time: TimeOfDay) {
 }
 
 expect stopwatch_text(125.35) == "2:05.3"
+expect long_stopwatch_text(3599.999) == "59:59.9" and long_stopwatch_text(3600) == "1:00:00.0"
 expect seconds_text(0.001) == "0.1s" and seconds_text(10) == "10s"
 expect signed_text(0) == "+0" and signed_text(-2.5) == "-2.5"
