@@ -5,6 +5,7 @@ import ./form { Field, Form }
 import ./live_run { LiveRun }
 import ./plan { FittedPlan, Item, Plan }
 import ./script { Cue, Script }
+import ./times { Seconds }
 import ./utc_offset { UtcOffset }
 
 pub table Page | key: Char | title: Str {
@@ -179,6 +180,11 @@ pub fn App.go_live(edit self, form: Form, now: Moment) {
 
 pub fn App.live_offset(self) -> UtcOffset {
   @plan().sites[@site_index].utc_offset else panic("a live run's site has an offset")
+}
+
+// A step that would take the offset past its limit does nothing.
+pub fn App.step_offset(edit self, step: Seconds) {
+  if UtcOffset.of(@live_offset() + step) is some(offset) { @set_offset(offset) }
 }
 
 fn App.set_offset(edit self, offset: UtcOffset) {

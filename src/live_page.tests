@@ -171,3 +171,34 @@ test "a site that fails can be run, and each of its filters takes an Enter" {
 
   expect not desk.has_banner()
 }
+
+test "plus and minus move the time and the site's offset, and nothing else in the plan" {
+  var desk = live_at("18:27:00", "-0:00:01.5"), expected = example.plan()
+  expect desk.shows("18:26:58.5") and desk.shows("UTC-0:00:01.5")
+  desk.press("+++")
+  expect desk.shows("18:26:58.8") and desk.shows("UTC-0:00:01.2")
+  expected.sites[0].utc_offset = -1.2
+  expect desk.app.plan() == expected
+  desk.press("-")
+  expect desk.shows("18:26:58.7") and desk.shows("UTC-0:00:01.3")
+}
+
+test "the offset stays within its limits" {
+  (offset, key) = each(("+14", "+"), ("-14", "-"), ("+13:59:59.95", "+"))
+  var desk = live_at("04:27:00", offset)
+  before = desk.frame.text()
+  desk.press(key)
+  expect desk.frame.text() == before and desk.shows("UTC{offset}")
+}
+
+test "a step of the offset can pass a cue, and pass it again" {
+  var desk = live_at("18:29:22.9")
+  for _ in 0..2 {
+    desk.press("+")
+    expect desk.take_bell() and desk.has_banner()
+    desk.press("-")
+    expect not desk.take_bell() and desk.has_banner()
+    desk.press("\r")
+    expect not desk.has_banner()
+  }
+}
