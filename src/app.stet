@@ -19,13 +19,19 @@ pub type Target = site(Size?) | camera(Size?) | burst((Size, Size)?)
 
 pub data Editing { target: Target, form: Form, mistake: Field? = none }
 
+// The ways out of a live run.
+pub table Exit | question: Str {
+  leave        | "Leave the live run?"
+  quit         | "Stop the live run and quit?"
+}
+
 pub type Mode =
   | browsing
   | editing(Editing)
   | removing(Item)
   | rehearsing(Countdown, read_at: Duration)
   | going_live(Form, mistake: Field?)
-  | live(LiveRun)
+  | live(LiveRun, asking: Exit?)
 
 pub data App {
   // The state is copied for every event, so its large part is shared.
@@ -175,7 +181,7 @@ pub fn App.go_live(edit self, form: Form, now: Moment) {
 
   offset = entries.read_utc_offset(form)
   @set_offset(offset)
-  @mode = :live(LiveRun.new(@fitted.scripts[@site_index], now, offset))
+  @mode = :live(LiveRun.new(@fitted.scripts[@site_index], now, offset), none)
 }
 
 pub fn App.live_offset(self) -> UtcOffset {

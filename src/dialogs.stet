@@ -20,7 +20,7 @@ pub table noun(target: Target) -> Str {
 
 pub fn show(edit app: App) {
   match copy app.mode {
-    :browsing | :rehearsing(_, _) | :live(_) => {}
+    :browsing | :rehearsing(_, _) | :live(_, _) => {}
     :editing(editing) => form_dialog(edit app, editing)
     :removing(item) => removal_dialog(edit app, item)
     :going_live(form, mistake) => live_dialog(edit app, form, mistake)

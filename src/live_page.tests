@@ -2,8 +2,9 @@ import clock { FakeClock }
 import ./camera { Camera, Filter }
 import ./desk { Desk, desk_with, erase, escape, left, right }
 import ./example
-import ./helpers { quick_body, site_with, utc }
+import ./helpers { filter, quick_body, site_with, utc }
 import ./plan { Plan }
+import ./site { Name }
 
 with Clock = FakeClock { frozen: true }
 
@@ -132,7 +133,7 @@ test "a run that starts late is silent until its next cue, and rings once on wak
   expect not desk.has_banner() and desk.bells_during(5s).is_empty()
 
   desk.press(escape)
-  desk.press("l\r")
+  desk.press("yl\r")
   expect desk.shows("FILTER BACK: Tele.") and not desk.take_bell()
 }
 
@@ -201,4 +202,53 @@ test "a step of the offset can pass a cue, and pass it again" {
     desk.press("\r")
     expect not desk.has_banner()
   }
+}
+
+test "the run goes on under the question, and Enter only dismisses that" {
+  var desk = live_at("18:29:21")
+  desk.press("q")
+  expect desk.bells_during(4s) == ["18:29:23.0", "18:29:25.0"]
+  expect desk.shows("FILTER BACK: Tele.") and desk.shows("0:11.0 since the sun returned")
+  expect desk.shows("Stop the live run and quit? Press y, or any other key to carry on.")
+  desk.press("\r")
+  expect desk.has_banner() and not desk.shows("Press y")
+  desk.press(escape)
+  expect desk.shows("Leave the live run?")
+  desk.press("y")
+  expect desk.shows("1/3 ▶ Center line") and not desk.session.has_quit()
+}
+
+test "any key but y only dismisses the question" {
+  var desk = live_at("18:29:24")
+  before = desk.frame.text()
+  desk.press(each("q", escape))
+  desk.press(each("n", "Y", "q", escape, "\r", "+", "-", " ", "\t", left, "\x1a", "\x0c", "\x1by"))
+  expect desk.frame.text() == before
+
+  desk.press("y")
+  expect desk.frame.text() == before and not desk.session.has_quit()
+}
+
+test "q and then y quits" {
+  var desk = live_at("18:00:00")
+  desk.press("q")
+  expect not desk.session.has_quit()
+  desk.press("y")
+  expect desk.session.has_quit()
+}
+
+test "the banner, the countdown, a failed save and the question are all in view" {
+  count = each(1..=12)
+  cameras = List.filled_by(count, at => Camera {
+    name: Name("{"x".repeat(16)}#{at}#"),
+    body: quick_body,
+    filter,
+  })
+
+  var desk = live_with(Plan { sites: [site_with(120)], cameras }, "19:29:14")
+  desk.app.save_problem = "the disk is full"
+  desk.press("q")
+  for camera in cameras { expect desk.shows(camera.name) }
+  expect desk.shows("1:00:04.0 since the sun returned") and desk.shows("UTC+0")
+  expect desk.shows("NOT SAVED") and desk.shows("any other key to carry on.")
 }

@@ -16,18 +16,19 @@ import ./styles
 pub fn show(edit app: App) {
   match app.mode {
     :rehearsing(countdown, read_at) => countdown_page.show(edit app, countdown, read_at)
-    :live(run) => live_page.show(edit app, run)
+    :live(run, asking) => live_page.show(edit app, run, asking)
     :browsing | :editing(_) | :removing(_) | :going_live(_, _) => planning_page(edit app)
   }
 
-  if ui.is_pressed(:char('q'), help: "quit") { ui.quit() }
+  // A live run has its own q, which asks first.
+  if app.mode is not :live(_, _) and ui.is_pressed(:char('q'), help: "quit") { ui.quit() }
   if app.save_problem is some(problem) { ui.label("NOT SAVED: {problem}", style: styles.alarm) }
 
-  // A dialog lists its own keys.
-  if app.mode is :editing(_) | :removing(_) | :going_live(_, _) {
-    ui.label("")
-  } else {
-    ui.key_help()
+  match app.mode {
+    // A dialog lists its own keys.
+    :editing(_) | :removing(_) | :going_live(_, _) => ui.label("")
+    :live(_, some(exit)) => live_page.question(exit)
+    :browsing | :rehearsing(_, _) | :live(_, none) => ui.key_help()
   }
 
   dialogs.show(edit app)
