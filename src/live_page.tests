@@ -2,9 +2,10 @@ import clock { FakeClock }
 import ./camera { Camera, Filter }
 import ./desk { Desk, desk_with, erase, escape, left, right }
 import ./example
-import ./helpers { filter, quick_body, site_with, utc }
+import ./helpers { Near, filter, quick_body, site_with, utc }
 import ./plan { Plan }
-import ./site { Name }
+import ./site { Name, Site }
+import ./wording
 
 with Clock = FakeClock { frozen: true }
 
@@ -251,4 +252,101 @@ test "the banner, the countdown, a failed save and the question are all in view"
   for camera in cameras { expect desk.shows(camera.name) }
   expect desk.shows("1:00:04.0 since the sun returned") and desk.shows("UTC+0")
   expect desk.shows("NOT SAVED") and desk.shows("any other key to carry on.")
+}
+
+test "a run calls each of the table's cues at its time, and no dropped burst" {
+  var desk = desk_with(example.plan())
+  set_clock("18:27:00")
+  desk.press("{left}l0\r")
+  script = desk.app.fitted.scripts[2]
+  cameras = example.plan().cameras
+  dropped = script.cues.filter(cue => not cue.is_scheduled())
+  expect dropped.size == 4
+  for cue in dropped {
+    desk.jump_to(times.exact_clock_text(script.site.clock_at(cue.start - 0.001)))
+    expect not desk.shows(wording.title(cue, cameras[cue.camera]))
+  }
+
+  for cue in script.cues {
+    desk.jump_to(times.exact_clock_text(script.site.clock_at(cue.start - 0.001)))
+    _ = desk.take_bell()
+    desk.jump_to(times.exact_clock_text(script.site.clock_at(cue.start)))
+    expect desk.take_bell() == script.cues.any(it => it.start == cue.start and it.is_scheduled())
+  }
+}
+
+type Step = set_to(Near) | enter | plus | minus | ask | other_key
+
+test "whatever the clock and the keys do, a run agrees with a plain model" (
+  start: Near,
+  steps: List<Step>,
+) {
+  cameras = [("A", Seconds(0)), ("B", Seconds(0)), ("C", Seconds(-0.5))].map(((name, on_at)) => {
+    Camera { name: Name(name), body: quick_body, filter: Filter { ..filter, on_at } }
+  })
+
+  // The model counts tenths of a second from C3, which is at 18:29:10.
+  due = [("C", -5), ("A", 0), ("B", 0)]
+  var clock: Int = start, offset = 0, is_asking = false
+  var waiting = due.filter(cue => cue.1 <= start).map(cue => cue.0)
+  var plan = Plan { sites: [site_with(120)], cameras }
+  var desk = desk_with(plan)
+  Clock.ms = utc("18:29:10").ms() + clock * 100
+  desk.press("l0\r")
+
+  // That's too few ticks for the bell to repeat.
+  for step in steps.first_items(30) {
+    before = clock + offset
+    match step {
+      :set_to(tenths) => {
+        clock = tenths
+        Clock.ms = utc("18:29:10").ms() + clock * 100
+        desk.wait(tick)
+      }
+      :enter => desk.press("\r")
+      :plus => desk.press("+")
+      :minus => desk.press("-")
+      :ask => desk.press(escape)
+      :other_key => desk.press(" ")
+    }
+
+    if not is_asking {
+      if step is :enter and not waiting.is_empty() { _ = waiting.remove(0) }
+      if step is :plus { offset += 1 }
+      if step is :minus { offset -= 1 }
+    }
+
+    if step is not :set_to(_) { is_asking = step is :ask and not is_asking }
+    passed = due.filter(cue => before < cue.1 <= clock + offset)
+    for (name, _) in passed { waiting.push_unique(name) }
+
+    expect desk.take_bell() == not passed.is_empty()
+    expect desk.shows("Leave the live run?") == is_asking
+    expect desk.has_banner() == not waiting.is_empty()
+    if desk.has_banner() {
+      expect desk.shows("PUT THE FILTER BACK: {waiting.join(", ")}.")
+    }
+
+    tenths = 100 + clock + offset
+    expect desk.shows("18:29:{(tenths / 10).zero_pad(2)}.{tenths % 10}")
+    plan.sites[0].utc_offset = Seconds.units(offset * 100)
+    expect desk.app.plan() == plan
+  }
+}
+
+test "any plan can be run, at any time and any size" (
+  site: Site,
+  camera: Camera,
+  moments: [Moment; 3],
+  columns: u8,
+) {
+  few_bursts = Camera { ..camera, bursts: copy camera.bursts.first_items(3) }
+  var desk = desk_with(Plan { sites: [site], cameras: [few_bursts] })
+  desk.session.resize((Int(columns), 24))
+  for at, keys in ["l{erase}-14\r", "+", "\r"] {
+    Clock.ms = moments[at].ms()
+    desk.press(keys)
+    desk.wait(tick)
+    expect desk.app.mode is :live(_, none)
+  }
 }

@@ -5,6 +5,7 @@ import server/scenarios {
   HostProcess, becomes_true, main_host, read_file, run_command, start_command, write_file,
 }
 import ./example
+import ./helpers { utc }
 
 fn screen(app: HostProcess) -> Text {
   var pane = tui.Pane.new(80, 24, 0)
@@ -116,6 +117,106 @@ test "a rehearsal keeps real time, and rings at a cue" with scenarios {
     expect not app.terminal_output().contains("\x07")
     _ = tasks.sleep(2s)
     expect app.terminal_output().count("\x07") == 1
+  })
+}
+
+fn bell_count(app: HostProcess) -> Int { app.terminal_output().count("\x07") }
+
+fn time_until(reading: Str) -> Duration {
+  utc(reading) - main_host().run_function(() => Clock.now())
+}
+
+fn wait_until(reading: Str) { _ = tasks.sleep(time_until(reading)) }
+
+// Opens the example as it was saved before there were offsets, once UTC reads this.
+fn start_example_at(reading: Str) -> HostProcess {
+  saved = plan_file.encode(example.plan())
+  expect not saved.contains("utc_offset")
+  write_file("plan.json", saved)
+  app = start()
+  main_host().move_clock(time_until(reading))
+  app
+}
+
+test "a live run rings by the real clock, and its offset outlasts a new name" with scenarios {
+  scenarios.run(main, autostart: false, () => {
+    first = start_example_at("16:26:30")
+    press(first, "l+2\r", "LIVE at Center line")
+    first.type_text(" sr\x1b[D\x1b[C\x1a")  // The last is Ctrl-Z.
+    wait_until("16:26:45.99")
+    expect bell_count(first) == 0
+    wait_until("16:26:46.06")
+    expect bell_count(first) == 1
+    press(first, "\x1b", "Leave the live run?")
+    press(first, "y2\r\x15Ridge\r", "At Ridge")
+    first.type_text("q")
+    expect first.wait_for_exit(1s) == 0
+
+    second = start()
+    press(second, "l", "Ahead of UTC       +2 ")
+    press(second, "\x1b", "q quit")
+    for (keys, shots) in [("", "135 shots"), ("\x1b[D", "91 shots"), ("\x1b[D", "135 shots")] {
+      press(second, keys, shots)
+    }
+
+    press(second, "l", "Go live at Harbor wall")
+    press(second, "\r", "Check Ahead of UTC.")
+  })
+}
+
+test "each step of the offset survives a kill" with scenarios {
+  scenarios.run(main, autostart: false, () => {
+    first = start_example_at("18:27:00")
+    press(first, "l-0:00:01.5\r+++", "UTC-0:00:01.2")
+    first.signal(:kill)
+    press(start(), "l", "-0:00:01.2")
+  })
+}
+
+test "after the computer has slept, the bell rings once and then every two seconds" with scenarios {
+  scenarios.run(main, autostart: false, () => {
+    app = start_example_at("18:28:06")
+    press(app, "l0\r", "of totality left")
+
+    // Some computers' timers count the time asleep, and some don't.
+    if each(true, false) {
+      main_host().pause(time_until("18:29:40"))
+    } else {
+      main_host().move_clock(time_until("18:29:40"))
+    }
+
+    wait_until("18:29:40.06")
+    expect screen(app).contains("PUT THE FILTER BACK: Tele.")
+    expect screen(app).contains("0:26.0 since the sun returned") and bell_count(app) == 1
+    _ = tasks.sleep(5s)
+    expect bell_count(app) == 3
+    app.type_text("\r")
+    _ = tasks.sleep(5s)
+    expect bell_count(app) == 3
+  })
+}
+
+test "a live run goes on if its file has been changed, and leaves that alone" with scenarios {
+  scenarios.run(main, autostart: false, () => {
+    app = start_example_at("18:27:00")
+    press(app, "\x1b[Dl0\r", "LIVE at Path's edge")
+    write_file("plan.json", "changed")
+    press(app, "+", "NOT SAVED: something else has changed the file")
+    wait_until("18:27:27.16")
+    expect screen(app).contains("18:27:27.2") and screen(app).contains("NOT SAVED")
+    expect bell_count(app) == 1
+    press(app, "q", "Stop the live run and quit?")
+    app.type_text("y")
+    expect app.wait_for_exit(1s) == 1 and read_file("plan.json") == "changed"
+  })
+}
+
+test "Ctrl-C quits a live run at once, even at a question" with scenarios {
+  scenarios.run(main, autostart: false, () => {
+    app = start_example_at("18:27:00")
+    press(app, "l0\r{each("", "q")}", "LIVE")
+    app.type_text("\x03")
+    expect app.wait_for_exit(1s) == 130
   })
 }
 
