@@ -33,8 +33,10 @@ fn autosave(edit state: State) {
   if not state.needs_saving() { return }
   if state.app.save_problem is not none and not ui.every("retry", retry_interval) { return }
 
+  // A live run can't stand still while another copy has its turn at the file.
+  wait = if state.app.mode is :live(_, _) { 0s } else { plan_file.longest_wait }
   state.app.save_problem = none
-  state.file.save(state.app.plan()) catch e { state.app.save_problem = "{e}" }
+  state.file.save(state.app.plan(), wait) catch e { state.app.save_problem = "{e}" }
 }
 
 // Takes over the terminal, runs the view until it ends, and then puts the terminal back.
@@ -42,8 +44,8 @@ fn run_on_screen(edit state: State) -> ui.Ending {
   (ending, received) = terminal.full_screen(time_to_stop, screen => with ScreenIo = screen.io() {
     ui.run(edit state, (edit draft, edit provider) => with ui.View = edit provider {
       view.show(edit draft.app)
-      autosave(edit draft)
       if replace(edit draft.app.wants_bell, false) { ScreenIo.write("\x07") }
+      autosave(edit draft)
     })
   })
 

@@ -211,6 +211,26 @@ test "a live run goes on if its file has been changed, and leaves that alone" wi
   })
 }
 
+test "a live run doesn't wait for another copy that's stuck in a save" with scenarios {
+  scenarios.run(main, autostart: false, () => {
+    app = start_example_at("18:26:40")
+    press(app, "l0\r", "LIVE")
+    other = start()
+    wait_until("18:26:45")
+    main_host().set_disk_fault(:slow(1m))
+    other.type_text("dy")
+    wait_until("18:26:45.5")
+    main_host().set_disk_fault(:ok)
+    app.type_text("+")
+    wait_until("18:26:45.96")
+    expect bell_count(app) == 1 and screen(app).contains("NOT SAVED")
+
+    other.signal(:kill)
+    expect becomes_true(5s, () => not screen(app).contains("NOT SAVED"))
+    expect (read_file("plan.json") else "").contains(`"utc_offset": 0.100`)
+  })
+}
+
 test "Ctrl-C quits a live run at once, even at a question" with scenarios {
   scenarios.run(main, autostart: false, () => {
     app = start_example_at("18:27:00")

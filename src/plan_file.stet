@@ -4,7 +4,7 @@ import json
 import ./plan { Plan }
 
 // How long a save waits for another run's. The screen is frozen meanwhile.
-const longest_wait = 1s
+pub const longest_wait = 1s
 
 pub data ChangedElsewhere {}
 
@@ -32,7 +32,7 @@ pub fn PlanFile.open(take path: Path) -> PlanFile {
 pub fn PlanFile.saved_plan(self) -> read Plan { @saved.value }
 
 // Replaces the whole file or none of it, and refuses to overwrite someone else's changes.
-pub fn PlanFile.save(edit self, plan: Plan) {
+pub fn PlanFile.save(edit self, plan: Plan, wait: Duration = longest_wait) {
   claim never uses files except [io.update]
 
   // A plan that didn't reach the file never counts as saved, so it's tried again.
@@ -44,7 +44,7 @@ pub fn PlanFile.save(edit self, plan: Plan) {
 
   contents = Frozen.of(encode(plan).into_bytes())
   @own_contents.push_unique(contents)
-  io.update(@path, wait: longest_wait, f: found => {
+  io.update(@path, wait: wait, f: found => {
     if found is some(bytes) and not @own_contents.any(own => own.value == bytes) {
       fail ChangedElsewhere {}
     }
