@@ -1,5 +1,5 @@
 #!/usr/bin/env python3
-"""Opens, edits and rehearses a plan far larger than any expedition's, in the built program."""
+"""Opens, edits, rehearses and runs a plan far larger than any expedition's, in the built program."""
 import fcntl
 import json
 import os
@@ -74,8 +74,17 @@ def press(keys, expected):
 try:
     press(b"", b"rehearse")
     press(b"2d", b"Delete")
+    began = time.monotonic()
     press(b"yr", b"Rehearsal")
-    os.write(keyboard, b"q")
+    refit_time = time.monotonic() - began
+    press(b"\x1b", b"rehearse")
+    press(b"l+2\r", b"LIVE")
+
+    # If each step refitted the plan, these would take ten times as long as that.
+    began = time.monotonic()
+    press(b"+" * 10, b"UTC+2:00:01")
+    assert time.monotonic() - began < refit_time * 3
+    os.write(keyboard, b"qy")
     try:
         while os.read(keyboard, 65536):
             pass
@@ -89,5 +98,6 @@ finally:
 for filtered in cameras[:-1]:
     filtered["filter"]["changed_by"] = ""
 
+sites[1]["utc_offset"] = 7201
 with open("plan.json") as file:
     assert json.load(file) == {"sites": sites[1:], "cameras": cameras}
