@@ -179,6 +179,8 @@ pub fn App.go_live(edit self, form: Form, now: Moment) {
     @fitted.plan == old @fitted.plan
   }
 
+  claim @fitted.scripts == old @fitted.scripts
+
   offset = entries.read_utc_offset(form)
   @set_offset(offset)
   @mode = :live(LiveRun.new(@fitted.scripts[@site_index], now, offset), none)
@@ -190,6 +192,10 @@ pub fn App.live_offset(self) -> UtcOffset {
 
 // A step that would take the offset past its limit does nothing.
 pub fn App.step_offset(edit self, step: Seconds) {
+  claim @fitted.plan == old @fitted.plan
+    or @fitted.plan.is_with_offset(old @fitted.plan, @site_index, @live_offset())
+  claim @fitted.scripts == old @fitted.scripts
+
   if UtcOffset.of(@live_offset() + step) is some(offset) { @set_offset(offset) }
 }
 

@@ -15,6 +15,11 @@ const offset_step: Seconds = 0.1
 const question_style = Style { color: :yellow, bold: true, reverse: true }
 
 pub fn show(edit app: App, take run: LiveRun, asked: Exit?) {
+  // Whatever key is pressed, no script changes, and nothing in the plan but this site's offset.
+  claim app.fitted.scripts == old app.fitted.scripts
+  claim app.fitted.plan == old app.fitted.plan
+    or app.fitted.plan.is_with_offset(old app.fitted.plan, old app.site_index, app.live_offset())
+
   fitted = copy app.fitted
   script = fitted.scripts[app.site_index]
   state = "UTC{utc_offset.text(app.live_offset())}"

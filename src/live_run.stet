@@ -68,6 +68,13 @@ pub fn LiveRun.follow(edit self, script: Script, now: Moment, offset: UtcOffset)
     }
   }
 
+  // No camera is left facing the sun unannounced, unless its filter was due and confirmed already.
+  claim every cue in script.cues {
+    if is_reminder(cue) and cue.start <= @time and not @reminders.has(cue.camera) {
+      cue.start <= old @time and not (old @reminders).has(cue.camera)
+    }
+  }
+
   before = @time
   time = site_clock(now, offset) - @begins
   passed = script.called_cues().filter(cue => before < cue.start <= time)

@@ -283,6 +283,13 @@ pub fn Script.called_cues(self) -> List<Cue> {
 
 // A script is over once totality and all the cues that are called have ended.
 pub fn Script.end(self) -> Seconds {
+  claim result >= @site.totality
+    and every cue in @cues { cue.action is :burst(_, :dropped(_)) or cue.end <= result }
+
+  claim result == @site.totality or any cue in @cues {
+    cue.action is not :burst(_, :dropped(_)) and cue.end == result
+  }
+
   max(@called_cues().map(cue => cue.end).max() else 0, @site.totality)
 }
 
