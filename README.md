@@ -1,6 +1,6 @@
 # Two Minutes of Totality
 
-A full-screen terminal program that plans and rehearses the photographs of a total eclipse. You tie bursts of exposures to the beginning (C2), middle (MID) or end (C3) of totality. It fits them to each candidate site, shows overlaps, full buffers, and filter changes that are late or clash, and drops the least valued bursts where a camera can't keep up.
+A full-screen terminal program that plans and rehearses the photographs of a total eclipse, and calls them on the day. You tie bursts of exposures to the beginning (C2), middle (MID) or end (C3) of totality. It fits them to each candidate site, shows overlaps, full buffers, and filter changes that are late or clash, and drops the least valued bursts where a camera can't keep up.
 
 ## Running it
 
@@ -15,7 +15,7 @@ The file is created at your first change, and saved at every change. With an emp
 | Up, Down | Choose a row. The lines below the script name its camera, and say what became of it and why |
 | Left, Right | Refit the script to another site |
 | `a`, Enter, `d` | Add, edit or delete. In a form, Enter saves and Esc cancels |
-| `r`, `q` | Rehearse, or quit |
+| `r`, `l`, `q` | Rehearse, run the script live, or quit |
 
 | Key | In a rehearsal, where the bell rings at each cue |
 |-|-|
@@ -23,6 +23,30 @@ The file is created at your first change, and saved at every change. With an emp
 | Left, Right | Go to just before the last cue or the next |
 | Enter | Confirm that a filter is back on |
 | `r`, Esc | Restart, or leave |
+
+## On the day
+
+A live run calls the script by the computer's clock, in UTC, plus the site's offset. The computer's time zone doesn't matter.
+
+1. Set the computer's clock while you have a network. Turn off sleep and the screen lock, since a sleeping computer rings no bell.
+2. Rehearse once with the sound up, to check that you can hear the terminal's bell. Make the window at least 80 by 24, and close any other copy of the program.
+3. Choose your site with Left and Right, and press `l`. The form shows its verdict, but even a site that fails can be run.
+4. Enter how far the site's clock, the one that its C2 and C3 are written in, is ahead of UTC. That's hours, and then optional minutes and seconds, as in `+2`, `-5:30` or `+0:00:01.5`, up to 14 hours either way. If the site's times are in UTC, enter `0`.
+5. Check the running clock against your GPS, and put any difference into the offset. Enter saves it with the site and starts the run.
+6. Check that the title says LIVE, and that the time until the sun disappears is what you expect.
+
+| Key | In a live run |
+|-|-|
+| `+`, `-` | Put the site's clock ahead or back by 0.1 s, and save the new offset |
+| Enter | Confirm that a filter is back on, the longest waiting first |
+| Esc, `q` | Leave, or quit, if you then press `y`. Any other key only dismisses the question |
+| Ctrl-C | Quit at once |
+
+The bell rings at each cue, and every two seconds while a filter is waiting to go back on. No key pauses a run, and it never ends by itself. If the computer sleeps or its clock is set, the run follows, and rings once for all the cues that it jumped over. If the time goes back, cues and reminders come again. A new run asks again about every filter that's due.
+
+Sites have no date, so a run takes the earliest day whose script isn't yet a full hour over, and keeps to it. If the computer's date is corrected during a run, leave and start again.
+
+If a save fails, the screen says NOT SAVED and the run goes on. The screen and the bell do wait while the file is being written, so keep the plan on the computer's own disk, and not on a network or a slow card.
 
 ## Reading the script
 
@@ -74,8 +98,15 @@ These hold for every plan and site, by the figures that you give for each camera
 - A camera or a site fails just when one of its rows is late, blocked, or a filter change that's outside its limits or in a clash. It keeps up just when nothing is dropped either.
 - In a rehearsal, a filter is among the reminders from its cue until it's confirmed. Passing time and skipping confirm nothing, and confirming takes one filter that's due. Drawing the reminder, and which key does what, are only tested.
 
+**A live run**
+- Each time that it reads the clock, its time is that reading plus the offset, on the day that it chose. That's the earliest day whose script wasn't yet an hour over.
+- It asks for the bell just when its time has passed a cue that isn't dropped.
+- A filter is among the reminders once its cue has passed, even before the run started, and again whenever that cue is passed. No move of the clock removes or reorders a reminder, and confirming removes just the first.
+- Starting a run, and any key during one, change no script, and nothing in the plan but that site's offset. Scripts are fitted without the offsets.
+- Reading and writing an offset, how often the clock is read, sounding and repeating the bell, the order of filters that fall due in one jump, the question before leaving, which key does what and all that's drawn are only tested.
+
 **The plan**
-- Adding, replacing or deleting a site, a camera or a burst changes nothing else in the plan. Fitting a plan doesn't change it, and nor does a form with a mistake. The keys and forms that ask for those edits, and keep their results, are only tested.
+- Adding, replacing or deleting a site, a camera or a burst changes nothing else in the plan, and a site that's replaced keeps its offset. Fitting a plan doesn't change it, and nor does a form with a mistake. The keys and forms that ask for those edits, and keep their results, are only tested.
 - The file is only written by replacing it whole, and a save that fails isn't counted as done.
 
 ## What's only tested
@@ -87,7 +118,8 @@ These hold for every plan and site, by the figures that you give for each camera
 - That who changes a filter moves no shot, and the count of a site's problems.
 - That cameras with different names never look the same in the table, beside the strips or in a rehearsal's lists.
 - The reasons that the table gives, whether a blocked burst "can't be taken", the forms and the screens.
+- A live run as a whole: against a plain model, with generated keys and jumps of the clock, and on a simulated computer that sleeps, has its clock set or can't save.
 - Saving: each change is saved, after a crash the file holds the old plan or the new one, a file that can't be read is left alone, and two copies of the program don't overwrite each other.
-- Size: the tests open, edit and rehearse 10 sites with 4 cameras of 200 bursts each, and a fifth with eight required bursts of 30,000 frames.
+- Size: the tests open, edit, rehearse and run 10 sites with 4 cameras of 200 bursts each, and a fifth with eight required bursts of 30,000 frames.
 
 The limits on the numbers in a form or a file are checked as they're read. Indexes and arithmetic that the compiler can't prove safe are checked as the program runs.

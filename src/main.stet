@@ -1,6 +1,7 @@
 // totality FILE
 //
-// Plans and rehearses the photographs of a total eclipse. Each change is saved in FILE at once.
+// Plans, rehearses and calls the photographs of a total eclipse. Each change is saved in FILE at
+// once.
 import cli
 import io
 import screen_io { ScreenIo }
@@ -10,7 +11,7 @@ import ./app { App }
 import ./plan_file { PlanFile }
 import ./view
 
-// Plans and rehearses the photographs of a total eclipse, and keeps the plan in FILE.
+// Plans, rehearses and calls the photographs of a total eclipse, and keeps the plan in FILE.
 data Options { file: cli.File }
 
 Options is cli.Cli { file as "FILE" }
