@@ -1,7 +1,7 @@
 # Notes
 
 ## Open questions
-None.
+- A sheet "replaces any file of that name without asking", but under the name of the plan's own file it would destroy the plan, against rule 7. So that one file is refused, and the form says why. Is that right? Another plan, which isn't the one that's open, is replaced like any other file.
 
 ## Rules that must always hold
 1. No shot is scheduled while its camera is busy with another shot or with its filter.
@@ -18,6 +18,8 @@ None.
 12. A live run calls the table's cues at the table's times, by the real clock. No key pauses it or makes it drift.
 13. Once a filter is due, its reminder stays on a live run's screen until I confirm it.
 14. A live run changes nothing in my plan but that site's offset, and an offset changes no row or verdict.
+15. A sheet has just the rows, times and statuses that the table has for that site when I write it.
+16. A write that fails leaves any earlier sheet whole, and never half of a new one.
 
 ## Other rules
 - If required bursts can't all fit, as many as possible are taken, LATE if need be, while their light lasts. Any that's left over stays in the script as BLOCKED, with no shots.
@@ -48,3 +50,5 @@ None.
 - Clock times are shown cut to a tenth of a second.
 - Times are at most 12 hours, sizes and speeds at most 1,000,000, and repeats at most 9,999. Numbers have up to three decimal places.
 - If a save fails, the screen says so, and it's tried again every two seconds. If it still fails at the end, the plan is printed and the program exits with 1. A file that something else has changed is never overwritten. In a live run, a save doesn't wait for another copy's to finish, but fails and is tried again.
+- A sheet's form always offers `script.txt`, whatever I last called one. Spaces at the ends of the name don't count.
+- A sheet is UTF-8, with each camera's whole name and no number. A control character in a name is written as U+FFFD, so that it can't break a row.
