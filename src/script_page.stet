@@ -4,21 +4,29 @@ import ./app { App }
 import ./camera { Camera }
 import ./chart
 import ./script { Cue, Script }
+import ./script_table { Column }
 import ./short_names { Place }
-import ./site { Anchor, Site }
+import ./site { Site }
 import ./styles
-import ./times
 import ./wording
 
-const columns = [
-  ui.TableColumn { title: "Clock", width: :fixed(10) },
-  ui.TableColumn { title: "Tied to", width: :fit },
-  ui.TableColumn { title: "Camera", width: :at_most(Place.table_row.width) },
-  ui.TableColumn { title: "What" },
-  ui.TableColumn { title: "Shots", width: :fit, align: :right },
-  ui.TableColumn { title: "Value", width: :fit, align: :right },
-  ui.TableColumn { title: "Status", width: :fixed(20) },
-]
+const columns = Column.all.map(column => ui.TableColumn {
+  title: column.title,
+  width: width(column),
+  align: alignment(column),
+})
+
+table width(column: Column) -> ui.Length {
+  :clock                   => :fixed(10)
+  :tie or :shots or :value => :fit
+  :camera                  => :at_most(Place.table_row.width)
+  :what                    => :fill
+  :status                  => :fixed(20)
+}
+
+fn alignment(column: Column) -> ui.Align {
+  if column.is_number { :right } else { :left }
+}
 
 pub fn show(edit app: App) {
   fitted = app.fitted
@@ -30,7 +38,7 @@ pub fn show(edit app: App) {
   names = short_names.of(cameras, :table_row)
   app.cue_index = ui.table_list("cues", columns, script.cues.size, app.cue_index, (row, column) => {
     cue = script.cues[row]
-    cell(cue, cameras[cue.camera], names[cue.camera], script.site, column)
+    cell(cue, cameras[cue.camera], names[cue.camera], script.site, Column.all[column])
   })
 
   ui.separator()
@@ -54,28 +62,13 @@ fn site_heading(script: Script, index: Size, count: Size) {
     ui.label(wording.summary(tally), style: styles.of_verdict(tally.verdict()))
   })
 
-  contacts = Anchor.all.map(anchor => {
-    "{anchor.label} {times.clock_text(site.clock_at(site.time_of(anchor)))}"
-  })
-
-  ui.label("{contacts.join("   ")}   Totality {times.stopwatch_text(site.totality)}")
+  ui.label(wording.contacts(site))
 }
 
-fn cell(cue: Cue, camera: Camera, short_name: Str, site: Site, column: Size) {
-  style = styles.of_cue(cue)
-  burst = if cue.action is :burst(index, _) { camera.bursts.get(index) } else { none }
-  match column {
-    0 => {
-      clock = if cue.is_scheduled() { times.clock_text(site.clock_at(cue.start)) } else { "--" }
-      ui.label(clock, style: style)
-    }
-    1 => ui.label(wording.tie(cue, camera), style: style)
-    2 => ui.label(short_name, style: style)
-    3 => ui.label(wording.title(cue, camera), style: style)
-    4 => ui.label(burst.map(it => "{it.frame_count()}") else "", style: style, align: :right)
-    5 => ui.label(burst.map(it => wording.priority(it)) else "", style: style, align: :right)
-    else => ui.label(wording.status(cue), style: styles.of_verdict(cue.verdict()))
-  }
+fn cell(cue: Cue, camera: Camera, short_name: Str, site: Site, column: Column) {
+  text: Text = if column == :camera { short_name } else { column.cell(cue, camera, site) }
+  style = if column == :status { styles.of_verdict(cue.verdict()) } else { styles.of_cue(cue) }
+  ui.label(text, style: style, align: alignment(column))
 }
 
 fn details(cue: Cue, cameras: [Camera]) {

@@ -3,7 +3,8 @@ import ./camera { Burst, Camera }
 import ./light { FilterFault }
 import ./outcome { Obstacle, Outcome }
 import ./script { Cue, Script, Tally, Verdict }
-import ./times { Seconds, seconds_text, signed_text }
+import ./site { Anchor, Site }
+import ./times { Seconds, clock_text, seconds_text, signed_text, stopwatch_text }
 
 table obstacle_label(obstacle: Obstacle) -> Str {
   :overlap(_)       => "overlap"
@@ -135,6 +136,15 @@ fn outcome_sentence(outcome: Outcome, camera: Camera) -> Text {
     :blocked(obstacle, :not_found) =>
       "Required; no place was found: {obstacle_reason(obstacle, camera)}."
   }
+}
+
+// The site's three moments by its clock, and the length of its totality.
+pub fn contacts(site: Site) -> Text {
+  moments = Anchor.all.map(anchor => {
+    "{anchor.label} {clock_text(site.clock_at(site.time_of(anchor)))}"
+  })
+
+  "{moments.join("   ")}   Totality {stopwatch_text(site.totality)}"
 }
 
 pub fn summary(tally: Tally) -> Text {
