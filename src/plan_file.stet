@@ -31,6 +31,11 @@ pub fn PlanFile.open(take path: Path) -> PlanFile {
 
 pub fn PlanFile.saved_plan(self) -> read Plan { @saved.value }
 
+// Returns whether that path leads to the plan's file. `is_within` is for one that isn't there yet.
+pub fn PlanFile.is_at(self, path: Path) -> Bool {
+  io.is_same_file(path, @path) or io.is_within(path, @path)
+}
+
 // Replaces the whole file or none of it, and refuses to overwrite someone else's changes.
 pub fn PlanFile.save(edit self, plan: Plan, wait: Duration = longest_wait) {
   claim never uses files except [io.update]
