@@ -2,6 +2,7 @@
 
 ## Open questions
 - A sheet "replaces any file of that name without asking", but under the name of the plan's own file it would destroy the plan, against rule 7. So that one file is refused, and the form says why. Is that right? Another plan, which isn't the one that's open, is replaced like any other file.
+- To write sheets, the program may now edit the folder that it starts in, and Stet then refuses any link that leads out of that folder. So a plan that's named through such a link, as to another disk, no longer opens that way, and has to be given by its real path. Only `may edit anything` in package.stet avoids that, and it would lift the limit on files altogether. Would you rather have that?
 
 ## Rules that must always hold
 1. No shot is scheduled while its camera is busy with another shot or with its filter.
@@ -52,3 +53,4 @@
 - If a save fails, the screen says so, and it's tried again every two seconds. If it still fails at the end, the plan is printed and the program exits with 1. A file that something else has changed is never overwritten. In a live run, a save doesn't wait for another copy's to finish, but fails and is tried again.
 - A sheet's form always offers `script.txt`, whatever I last called one. Spaces at the ends of the name don't count.
 - A sheet is UTF-8, with each camera's whole name and no number. A control character in a name is written as U+FFFD, so that it can't break a row.
+- A sheet isn't written through a link, and the form says that access is denied. A write that failed is only tried again at Enter. If a disk fails at a write's very last step, the form says so, though the whole new sheet may already have replaced the earlier one.

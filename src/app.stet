@@ -5,6 +5,7 @@ import ./form { Field, Form }
 import ./live_run { LiveRun }
 import ./plan { FittedPlan, Item, Plan }
 import ./script { Cue, Script }
+import ./sheet_file { FileName }
 import ./times { Seconds }
 import ./utc_offset { UtcOffset }
 
@@ -25,6 +26,10 @@ pub table Exit | question: Str {
   quit         | "Stop the live run and quit?"
 }
 
+// How far the form for a sheet has got. Whoever has the files writes a sheet that's `wanted`, and
+// then closes the form or says why it `failed`.
+pub type SheetStep = typing(mistake: Field?) | wanted(FileName) | failed(reason: Text)
+
 pub type Mode =
   | browsing
   | editing(Editing)
@@ -32,6 +37,7 @@ pub type Mode =
   | rehearsing(Countdown, read_at: Duration)
   | going_live(Form, mistake: Field?)
   | live(LiveRun, asking: Exit?)
+  | writing_sheet(Form, SheetStep)
 
 pub data App {
   // The state is copied for every event, so its large part is shared.
@@ -43,6 +49,8 @@ pub data App {
   camera_index: Size = 0,
   cue_index: Size = 0,
   save_problem: Text? = none,
+  // The screen names this until the next key.
+  written_sheet: FileName? = none,
   // A cue or a filter calls for the bell. Whoever has the terminal rings it, and clears this.
   wants_bell: Bool = false,
 }

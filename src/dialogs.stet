@@ -1,6 +1,6 @@
 // The forms, and the question that's asked before deleting.
 import extra/term_ui as ui
-import ./app { App, Editing, Target }
+import ./app { App, Editing, SheetStep, Target }
 import ./dashboard { tick }
 import ./entries
 import ./form { Entry, Field, Form }
@@ -24,6 +24,7 @@ pub fn show(edit app: App) {
     :editing(editing) => form_dialog(edit app, editing)
     :removing(item) => removal_dialog(edit app, item)
     :going_live(form, mistake) => live_dialog(edit app, form, mistake)
+    :writing_sheet(form, step) => sheet_dialog(edit app, form, step)
   }
 }
 
@@ -86,6 +87,26 @@ fn site_clock_row(form: Form) {
   ui.row(gap: 1, () => {
     ui.label("  Site's clock", style: styles.muted, width: :fixed(label_width))
     ui.label(times.clock_text(reading), style: styles.heading)
+  })
+}
+
+fn sheet_dialog(edit app: App, take opened: Form, step: SheetStep) {
+  var form = opened
+  title = "Write the script for {app.plan().sites[app.site_index].name}"
+  ui.dialog("sheet", title, width: :fixed(68), () => {
+    is_submitted = entry_row(edit form.entries[0])
+    advice(if step is :typing(mistake) { mistake } else { none }, form.entries[0].hint())
+    if step is :failed(reason) { ui.text("NOT WRITTEN: {reason}", style: styles.alarm) }
+    ui.label("enter write  esc cancel  ctrl-u clear", style: styles.muted)
+
+    if is_submitted {
+      next = SheetStep.wanted(entries.read_file_name(form)) catch wrong { :typing(wrong.field) }
+      app.mode = :writing_sheet(form, next)
+    } else if ui.is_pressed(:escape) {
+      app.mode = :browsing
+    } else {
+      app.mode = :writing_sheet(form, step)
+    }
   })
 }
 

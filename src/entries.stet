@@ -1,10 +1,11 @@
-// Fills in the form for a site, a camera, a burst or a live run, and reads it back.
+// Fills in the form for a site, a camera, a burst, a live run or a sheet, and reads it back.
 import ./camera {
   Amount, Body, Burst, Camera, Exposures, Filter, Light, Offset, Priority, Quantity, Repeats, Value,
   Wait,
 }
 import ./exposure { Exposure, Span }
 import ./form { Field, Form, Mistake, chosen, typed }
+import ./sheet_file { FileName }
 import ./site { Anchor, Name, Site }
 import ./times { Seconds, exact_clock_text, parse_clock, plain_text }
 import ./utc_offset { UtcOffset }
@@ -55,6 +56,10 @@ pub fn live_form(site: Site) -> Form {
 pub fn read_utc_offset(form: Form) -> UtcOffset {
   form.read(:utc_offset, text => utc_offset.parse(text))
 }
+
+pub fn sheet_form() -> Form { Form { entries: [typed(:file_name, "script.txt")] } }
+
+pub fn read_file_name(form: Form) -> FileName { form.read(:file_name, text => FileName.of(text)) }
 
 pub fn camera_form(camera: Camera?) -> Form {
   body = camera?.body else usual_body

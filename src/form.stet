@@ -24,6 +24,7 @@ pub table Field  | label: Str           | hint: Str {
   light          | "Needs"              | "Beads and diamond rings need only the filter off."
   priority       | "Value"              | "From 1 (dropped first) to 9, or r for required."
   may_wait       | "May wait (s)"       | "How much later than planned it may finish, 0 to 43200."
+  file_name      | "File name"          | "With no slash. It goes in the folder that you started in."
 }
 
 pub type Input = typed(Text) | chosen(choices: List<Text>, Size)

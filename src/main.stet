@@ -9,6 +9,8 @@ import terminal
 import extra/term_ui as ui
 import ./app { App }
 import ./plan_file { PlanFile }
+import ./sheet
+import ./sheet_file
 import ./view
 
 // Plans, rehearses and calls the photographs of a total eclipse, and keeps the plan in FILE.
@@ -20,8 +22,9 @@ Options is cli.Cli { file as "FILE" }
 const time_to_stop = 5s
 const retry_interval = 2s
 
-// The plan's file is only ever replaced whole, by a save that has first checked what it holds.
-claim never uses files except [io.read, PlanFile.save]
+// The plan's file is only ever replaced whole, by a save that has first checked what it holds. The
+// only other files that are written are sheets.
+claim never uses files except [io.read, PlanFile.save, sheet_file.save]
 
 data State { app: App, file: PlanFile }
 
@@ -40,6 +43,18 @@ fn autosave(edit state: State) {
   state.file.save(state.app.plan(), wait) catch e { state.app.save_problem = "{e}" }
 }
 
+fn write_wanted_sheet(edit app: App, file: PlanFile) {
+  :writing_sheet(form, :wanted(name)) = copy app.mode else return
+  text = sheet.text(app.fitted.scripts[app.site_index], app.plan().cameras)
+  sheet_file.save(name, text, file) catch e {
+    app.mode = :writing_sheet(form, :failed("{e}"))
+    return
+  }
+
+  app.mode = :browsing
+  app.written_sheet = name
+}
+
 // Takes over the terminal, runs the view until it ends, and then puts the terminal back.
 fn run_on_screen(edit state: State) -> ui.Ending {
   (ending, received) = terminal.full_screen(time_to_stop, screen => with ScreenIo = screen.io() {
@@ -47,6 +62,7 @@ fn run_on_screen(edit state: State) -> ui.Ending {
       view.show(edit draft.app)
       if replace(edit draft.app.wants_bell, false) { ScreenIo.write("\x07") }
       autosave(edit draft)
+      write_wanted_sheet(edit draft.app, draft.file)
     })
   })
 

@@ -4,8 +4,10 @@ import extra/tui
 import server/scenarios {
   HostProcess, becomes_true, main_host, read_file, run_command, start_command, write_file,
 }
+import ./desk { erase, escape, left, right }
 import ./example
 import ./helpers { utc }
+import ./plan { FittedPlan }
 
 fn screen(app: HostProcess) -> Text {
   var pane = tui.Pane.new(80, 24, 0)
@@ -237,6 +239,106 @@ test "Ctrl-C quits a live run at once, even at a question" with scenarios {
     press(app, "l0\r{each("", "q")}", "LIVE")
     app.type_text("\x03")
     expect app.wait_for_exit(1s) == 130
+  })
+}
+
+fn sheet_of_example(site: Size) -> Text {
+  fitted = FittedPlan.new(example.plan())
+  sheet.text(fitted.scripts[site], fitted.plan.cameras)
+}
+
+fn file_names() -> List<Text> { main_host().run_function(() => io.list_names(".")) }
+
+test "w writes the chosen site's sheet, and replaces it without asking" with scenarios {
+  scenarios.run(main, autostart: false, () => {
+    app = start()
+    press(app, "xw\r", "Wrote script.txt")
+    expect read_file("script.txt") == sheet_of_example(0)
+
+    press(app, left, "Trimmed")
+    expect not screen(app).contains("script.txt")
+    press(app, "w\r", "Wrote script.txt")
+    expect read_file("script.txt") == sheet_of_example(2)
+
+    press(app, "{left}3w{erase}Harbor wall.txt\r", "Wrote Harbor wall.txt")
+    expect read_file("Harbor wall.txt") == sheet_of_example(1)
+    expect read_file("script.txt") == sheet_of_example(2)
+    expect read_file("plan.json") == plan_file.encode(example.plan())
+  })
+}
+
+test "a sheet is of the plan as it was at Enter, however fast the keys come" with scenarios {
+  scenarios.run(main, autostart: false, () => {
+    app = start()
+    app.type_text("xdyw\rdy{right}q")
+    expect app.wait_for_exit(5s) == 0
+    text = read_file("script.txt") else panic("it was written")
+    expect text.starts_with("Center line\nKeeps up: 132 shots\n")
+    expect not text.contains("Last crescent") and text.contains("Shadow arrives")
+  })
+}
+
+test "a blank name, a slash and Esc write nothing" with scenarios {
+  scenarios.run(main, autostart: false, () => {
+    write_file("sheets/other.txt", "")
+    app = start()
+    press(app, "xw", "File name")
+    before = file_names()
+    press(app, each("{erase}\r", "{erase}  \r", "{erase}sheets/a.txt\r"), "Check File name.")
+    press(app, "{erase}a.txt{escape}", "q quit")
+    expect file_names() == before and read_file("sheets/a.txt") is none
+    expect not screen(app).contains("Wrote")
+  })
+}
+
+test "the form says why a folder or the plan can't be replaced, and takes another name"
+    with scenarios {
+  (name, reason) = each(("sheets", "it's a folder"), ("plan.json", "that's the plan's own file"))
+  scenarios.run(main, autostart: false, () => {
+    write_file("sheets/other.txt", "")
+    app = start()
+    press(app, "xw{erase}{name}\r", reason)
+    expect read_file("plan.json") == plan_file.encode(example.plan())
+    press(app, "{erase}a.txt\r", "Wrote a.txt")
+    expect read_file("a.txt") == sheet_of_example(0) and not screen(app).contains("NOT WRITTEN")
+  })
+}
+
+test "a full disk keeps the earlier sheet, and only Enter tries again" with scenarios {
+  scenarios.run(main, autostart: false, () => {
+    app = start()
+    press(app, "xw\r", "Wrote script.txt")
+    main_host().edit_disk(disk => disk.free_bytes = 100)
+    press(app, "{left}w\r", "NOT WRITTEN")
+    main_host().edit_disk(disk => disk.free_bytes = 1_000_000)
+    _ = tasks.sleep(5s)
+    expect read_file("script.txt") == sheet_of_example(0) and not screen(app).contains("Wrote")
+    press(app, "\r", "Wrote script.txt")
+    expect read_file("script.txt") == sheet_of_example(2)
+  })
+}
+
+test "a sheet of a failing site has its clashes, its blocked burst and whole names" with scenarios {
+  (long, short) = ("Canon EOS R5 with the 600mm", "Canon EOS R5 with the 24mm")
+  scenarios.run(main, autostart: false, () => {
+    app = start()
+    press(app, "aQuay\t23:59:30\t00:01:30\r3a{long}\ra{short}\r1", "4 problems")
+    name = "Outer corona for the long composite"
+    press(app, "a{name}\t\t\t\t{erase}200\t\t\t{erase}r\r", "5 problems")
+    press(app, "w\r", "Wrote script.txt")
+    expect read_file("script.txt") == """
+      Quay
+      FAILS: 0 shots, 5 problems
+      C2 23:59:30.0   MID 00:00:30.0   C3 00:01:30.0   Totality 2:00.0
+
+      Clock       Tied to  Camera                       What                                 Shots  Value  Status               Do
+      23:59:15.0  C2-15    Canon EOS R5 with the 600mm  FILTER OFF                                         CLASH                Take the solar filter off (takes 4s)
+      23:59:15.0  C2-15    Canon EOS R5 with the 24mm   FILTER OFF                                         CLASH                Take the solar filter off (takes 4s)
+      --          MID+0    Canon EOS R5 with the 600mm  Outer corona for the long composite      1    req  BLOCKED: sun is out  200 (takes 200s)
+      00:01:40.0  C3+10    Canon EOS R5 with the 600mm  FILTER ON                                          CLASH                Put the solar filter back (takes 4s)
+      00:01:40.0  C3+10    Canon EOS R5 with the 24mm   FILTER ON                                          CLASH                Put the solar filter back (takes 4s)
+
+      """
   })
 }
 

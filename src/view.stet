@@ -6,6 +6,7 @@ import ./cameras_page
 import ./countdown { Countdown }
 import ./countdown_page
 import ./dialogs
+import ./entries
 import ./example
 import ./live_page
 import ./plan { Plan }
@@ -17,7 +18,8 @@ pub fn show(edit app: App) {
   match app.mode {
     :rehearsing(countdown, read_at) => countdown_page.show(edit app, countdown, read_at)
     :live(run, asking) => live_page.show(edit app, run, asking)
-    :browsing | :editing(_) | :removing(_) | :going_live(_, _) => planning_page(edit app)
+    :browsing | :editing(_) | :removing(_) | :going_live(_, _) | :writing_sheet(_, _) =>
+      planning_page(edit app)
   }
 
   // A live run has its own q, which asks first.
@@ -26,7 +28,7 @@ pub fn show(edit app: App) {
 
   match app.mode {
     // A dialog lists its own keys.
-    :editing(_) | :removing(_) | :going_live(_, _) => ui.label("")
+    :editing(_) | :removing(_) | :going_live(_, _) | :writing_sheet(_, _) => ui.label("")
     :live(_, some(exit)) => live_page.question(exit)
     :browsing | :rehearsing(_, _) | :live(_, none) => ui.key_help()
   }
@@ -42,6 +44,7 @@ fn planning_page(edit app: App) {
     :cameras => cameras_page.show(edit app)
   }
 
+  sheet_notice(edit app)
   editing_keys(edit app)
   script = app.script() else return
   if ui.is_pressed(:char('r'), help: "rehearse") {
@@ -49,6 +52,19 @@ fn planning_page(edit app: App) {
   }
 
   if ui.is_pressed(:char('l'), help: "live") { app.open_live_form() }
+  if ui.is_pressed(:char('w'), help: "write") {
+    app.mode = :writing_sheet(entries.sheet_form(), :typing(none))
+  }
+}
+
+// The key that clears this still does what it always does.
+fn sheet_notice(edit app: App) {
+  name = copy app.written_sheet else return
+  ui.text("Wrote {name}", style: styles.marker)
+  ui.intercept_keys(_ => {
+    app.written_sheet = none
+    false
+  })
 }
 
 fn editing_keys(edit app: App) {

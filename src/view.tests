@@ -1,3 +1,4 @@
+import clock { FakeClock }
 import json
 import ./camera { Camera, Filter }
 import ./desk { Desk, desk_with, down, erase, escape, left, right, squeezed, up }
@@ -524,6 +525,53 @@ test "the banner names every filter that's due, and the one that Enter confirms"
     expect desk.shows("NOT SAVED")
     desk.press("\r")
   }
+}
+
+test "on any page, w offers script.txt for the chosen site, and Enter asks for that" {
+  var desk = desk_with(example.plan())
+  desk.press("{right}{each("1", "2", "3")}w")
+  expect desk.shows("Write the script for Harbor wall") and desk.shows("File name script.txt")
+  desk.press("\r")
+  expect desk.app.mode is :writing_sheet(_, :wanted("script.txt"))
+}
+
+test "w does nothing with an empty plan, in a rehearsal or in a live run"
+    with Clock = FakeClock { frozen: true } {
+  var desk = desk_with(Plan {})
+  (keys, title) = each(("", "A script needs a site"), ("xr", "Rehearsal"), ("xl0\r", "LIVE"))
+  desk.press(keys)
+  before = copy desk.app.mode
+  desk.press("w")
+  expect desk.app.mode == before and desk.shows(title) and not desk.shows("write")
+}
+
+test "the screen names a sheet until the next key, which does what it always does" {
+  var desk = desk_with(example.plan())
+  desk.app.written_sheet = "script.txt"
+  desk.wait(1h)
+  expect desk.shows("Wrote script.txt")
+  (key, result) = each((right, "2/3"), ("3", "at each site"), ("z", "1/3"), (escape, "1/3"))
+  desk.press(key)
+  expect not desk.shows("script.txt") and desk.shows(result)
+}
+
+test "all of the list of keys can be read at 80 by 24, however full the screen is" {
+  bursts = List.filled(5, burst("Corona", :middle, 0, 1))
+  cameras = List.filled(12, Camera { name: "Tele", body: quick_body, filter, bursts })
+  var desk = desk_with(Plan { sites: List.filled(30, site_with(120)), cameras })
+  (keys, first_keys) = each(
+    ("1", "right next site a add burst enter edit"),
+    (down.repeat(12), "right next site a add burst enter edit d delete"),
+    ("2", "a add site enter edit d delete"),
+    ("3", "a add camera enter edit d delete"),
+  )
+
+  desk.press(keys)
+  desk.app.save_problem = "the disk is full"
+  desk.app.written_sheet = "script.txt"
+  desk.press("")
+  expect desk.shows("Wrote script.txt") and desk.shows("NOT SAVED")
+  expect squeezed(desk.frame.text()).ends_with("{first_keys} r rehearse l live w write q quit")
 }
 
 test "a rehearsal of any script can be drawn at every step" (setup: Setup, columns: u8) {
