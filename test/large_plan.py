@@ -1,5 +1,5 @@
 #!/usr/bin/env python3
-"""Opens, edits, rehearses and runs a plan far larger than any expedition's, in the built program."""
+"""Opens, edits, rehearses, prints and runs a plan far larger than any expedition's."""
 import fcntl
 import json
 import os
@@ -78,6 +78,7 @@ try:
     press(b"yr", b"Rehearsal")
     refit_time = time.monotonic() - began
     press(b"\x1b", b"rehearse")
+    press(b"w\r", b"Wrote script.txt")
     press(b"l+2\r", b"LIVE")
 
     # If each step refitted the plan, these would take ten times as long as that.
@@ -101,3 +102,9 @@ for filtered in cameras[:-1]:
 sites[1]["utc_offset"] = 7201
 with open("plan.json") as file:
     assert json.load(file) == {"sites": sites[1:], "cameras": cameras}
+
+# Below its five lines of headings, the sheet has a whole row for each burst and filter change.
+with open("script.txt", encoding="utf-8") as file:
+    sheet = file.read().splitlines()
+assert sheet[0] == "Site 1" and len(sheet) == 5 + 4 * (200 + 2) + 8
+assert all(row.endswith("s)") for row in sheet[5:])
