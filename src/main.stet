@@ -44,6 +44,11 @@ fn autosave(edit state: State) {
 }
 
 fn write_wanted_sheet(edit app: App, file: PlanFile) {
+  // The screen never names a sheet that wasn't written, and writing one changes nothing in the
+  // plan.
+  claim app.written_sheet == old app.written_sheet or sheet_file.save returned _
+  claim app.fitted == old app.fitted
+
   :writing_sheet(form, :wanted(name)) = copy app.mode else return
   text = sheet.text(app.fitted.scripts[app.site_index], app.plan().cameras)
   sheet_file.save(name, text, file) catch e {

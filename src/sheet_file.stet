@@ -13,6 +13,10 @@ pub IsThePlan is Shown {
 
 // Replaces the whole of any file with that name, or none of it. It never replaces the plan's.
 pub fn save(name: FileName, sheet: Str, plan_file: PlanFile) {
+  claim never uses files except [PlanFile.is_at, io.save]
+  claim before io.save(target, _, _) { last PlanFile.is_at(plan_file, target) returned false }
+  claim if succeeds { io.save returned _ }
+
   path: Path = "./{name}"
   if plan_file.is_at(path) { fail IsThePlan {} }
   io.save(path, sheet)
