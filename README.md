@@ -9,12 +9,15 @@ A full-screen terminal program that plans and rehearses the photographs of a tot
 
 The file is created at your first change, and saved at every change. With an empty plan, press `x` for an example with made-up sites, Left to see it refitted to a short totality, and `r` to rehearse. Or press `a` to enter your own site, then a camera, and then bursts. It's laid out for 80 by 24 or larger.
 
+If the way to your plan has a symbolic link that leads out of the folder that you start in, access is denied. Give the plan's real path instead.
+
 | Key | While planning |
 |-|-|
 | `1` `2` `3` | Show the script, the sites or the cameras. The last two give each camera's verdict at each site |
 | Up, Down | Choose a row. The lines below the script name its camera, and say what became of it and why |
 | Left, Right | Refit the script to another site |
 | `a`, Enter, `d` | Add, edit or delete. In a form, Enter saves and Esc cancels |
+| `w` | Write the chosen site's script to a file that you can print |
 | `r`, `l`, `q` | Rehearse, run the script live, or quit |
 
 | Key | In a rehearsal, where the bell rings at each cue |
@@ -23,6 +26,20 @@ The file is created at your first change, and saved at every change. With an emp
 | Left, Right | Go to just before the last cue or the next |
 | Enter | Confirm that a filter is back on |
 | `r`, Esc | Restart, or leave |
+
+## A sheet for the tripod
+
+Press `w` and Enter to write the chosen site's script to `script.txt`, or give another name. It goes in the folder that you started the program in, and replaces any file of that name without asking, except the plan's own. If it can't be written, the form says why. Write it again after each change.
+
+    Center line
+    Keeps up: 135 shots
+    C2 18:27:10.0   MID 18:28:12.0   C3 18:29:14.0   Totality 2:04.0
+
+    Clock       Tied to  Camera  What              Shots  Value  Status             Do
+    18:26:46.0  C2-24    Tele    Last crescent         3      3  ok                 1/500 ×3 (takes 0.6s)
+    18:26:54.0  C2-16    Tele    FILTER OFF                      ok                 Take the solar filter off (takes 4s)
+
+It has every row of the table, dropped and blocked ones too. Nothing is cut short, so its lines are wide: print it in landscape, in a fixed-width font.
 
 ## On the day
 
@@ -105,6 +122,11 @@ These hold for every plan and site, by the figures that you give for each camera
 - Starting a run, and any key during one, change no script, and nothing in the plan but that site's offset. Scripts are fitted without the offsets.
 - Reading and writing an offset, how often the clock is read, sounding and repeating the bell, the order of filters that fall due in one jump, the question before leaving, which key does what and all that's drawn are only tested.
 
+**A sheet**
+- The rows that are made for a sheet are the script's, in the same order, and their cells come from the same code as the table's. A dropped or blocked burst has no clock time, and a row that's dropped or fails the site never says `ok`.
+- A sheet is only written by replacing a file whole, after a check that it isn't the plan's. The screen is only given its name if that succeeded, and writing it changes nothing in the plan.
+- That it's the chosen site's, its heading, lining the rows up as text, recognizing the plan's file and the form are only tested.
+
 **The plan**
 - Adding, replacing or deleting a site, a camera or a burst changes nothing else in the plan, and a site that's replaced keeps its offset. Fitting a plan doesn't change it, and nor does a form with a mistake. The keys and forms that ask for those edits, and keep their results, are only tested.
 - The file is only written by replacing it whole, and a save that fails isn't counted as done.
@@ -120,6 +142,7 @@ These hold for every plan and site, by the figures that you give for each camera
 - The reasons that the table gives, whether a blocked burst "can't be taken", the forms and the screens.
 - A live run as a whole: against a plain model, with generated keys and jumps of the clock, and on a simulated computer that sleeps, has its clock set or can't save.
 - Saving: each change is saved, after a crash the file holds the old plan or the new one, a file that can't be read is left alone, and two copies of the program don't overwrite each other.
-- Size: the tests open, edit, rehearse and run 10 sites with 4 cameras of 200 bursts each, and a fifth with eight required bursts of 30,000 frames.
+- A sheet: that its rows read as the screen's do, for generated plans, and that after a crash or a failing disk the file holds the earlier sheet or the whole new one.
+- Size: the tests open, edit, rehearse, write a sheet for and run 10 sites with 4 cameras of 200 bursts each, and a fifth with eight required bursts of 30,000 frames.
 
 The limits on the numbers in a form or a file are checked as they're read. Indexes and arithmetic that the compiler can't prove safe are checked as the program runs.
