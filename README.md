@@ -92,6 +92,8 @@ The same search looks for room for each optional burst before it's dropped.
 
 These hold for every plan and site, by the figures that you give for each camera. They're about what the program works out, and don't say that it always finishes or never panics.
 
+What you type, see and hear is only tested. That's reading the forms, which key does what, sounding the bell, and putting times, counts, verdicts and names into words, on the screen or on a sheet.
+
 **The shots**
 - No shot begins until the one before it and the frame gap are over, or overlaps a change of that camera's filter.
 - No shot begins without room for it in the buffer and on the card.
@@ -99,37 +101,37 @@ These hold for every plan and site, by the figures that you give for each camera
 - A burst that's scheduled has all of its frames, in order, and is taken once.
 
 **What's kept**
-- With up to eight required bursts, no order of them takes more, or as many with less lateness. So none is left out when some order takes them all.
-- With any number, a required burst that has its light is only left out if some of the required ones that are taken have a working order with no place for it, however late they may run.
-- A required burst that was given a place with no optional bursts there still has one once they're added, and they never make it late, or later if it's late already.
-- An optional burst that has its light is only dropped if some of the better ones that are kept have a working order with no place for it, even if each waits as long as it may. A better one is required, more valued, or valued the same and entered first.
-- That no other order had a place is only tested, for an optional burst or with more than eight required ones.
-- The searches work out the same times as the shots have, and laying out an order that the fit has chosen never fails.
+- If a camera has up to eight required bursts, no order of them takes more, or as many with less lateness. So none is left out when some order takes them all.
+- Optional bursts never cost a required one its place, make it late, or make it later if it's late already.
+- On any camera, a required burst that has its light is only left out if other required ones that are taken are in its way, however late they run.
+- An optional burst that has its light is only dropped if better ones that are kept are in its way, even if each waits as long as it may. A better one is required, more valued, or valued the same and entered first.
+- In those two rules, "in its way" is proved for just one order of the others. Another order might have room, since the wider search can give up. How well it does is only tested.
 
 **The rows**
 - Each site's script is the one for the present plan, and its rows are in order of time.
 - Every burst has a row. It begins with the burst's first shot and ends with its last, and a row that's dropped or blocked has no shots.
-- A burst's row says `ok` just when it's taken exactly as planned. It says `LATE` if it ends after its wait, which only a required one does. A required one that isn't taken says `BLOCKED`, and never `dropped`. Drawing the rows, and writing out their clock times and delays, is only tested.
+- A burst's row says `ok` just when it's taken exactly as planned. It says `LATE` if it ends after its wait, which only a required one does. A required one that isn't taken says `BLOCKED`, and never `dropped`.
 - Every filter has a row to take it off and one to put it back, at times that no burst affects. Each says `ok` just when it's within the camera's limits and in no clash.
-- A row is in a clash just when it shares some time with a change of another camera's filter by the same person. It gives the camera whose clashing change starts first, and then the one entered first. Which spellings are the same person, and writing that camera's name under the table, are only tested.
+- A row is in a clash just when it shares some time with a change of another camera's filter by the same person. It gives the camera whose clashing change starts first, and then the one entered first. Which spellings are the same person is only tested.
 - A camera or a site fails just when one of its rows is late, blocked, or a filter change that's outside its limits or in a clash. It keeps up just when nothing is dropped either.
-- In a rehearsal, a filter is among the reminders from its cue until it's confirmed. Passing time and skipping confirm nothing, and confirming takes one filter that's due. Drawing the reminder, and which key does what, are only tested.
+- In a rehearsal, a filter is among the reminders from its cue until it's confirmed. Passing time and skipping confirm nothing, and confirming takes one filter that's due.
 
 **A live run**
-- Each time that it reads the clock, its time is that reading plus the offset, on the day that it chose. That's the earliest day whose script wasn't yet an hour over.
-- It asks for the bell just when its time has passed a cue that isn't dropped.
+- Its time is the clock's latest reading plus the offset, so it can't drift. It keeps to the earliest day whose script wasn't yet an hour over when it started.
+- Each time that it reads the clock, it knows whether it has passed a cue that isn't dropped.
 - A filter is among the reminders once its cue has passed, even before the run started, and again whenever that cue is passed. No move of the clock removes or reorders a reminder, and confirming removes just the first.
-- Starting a run, and any key during one, change no script, and nothing in the plan but that site's offset. Scripts are fitted without the offsets.
-- Reading and writing an offset, how often the clock is read, sounding and repeating the bell, the order of filters that fall due in one jump, the question before leaving, which key does what and all that's drawn are only tested.
+- Starting a run, and any key during one, change no script, and nothing in the plan but that site's offset. An offset never changes a script.
+- It's only tested that the run is given your site's script and the offset that you typed, that it keeps reading the clock, and that filters which fall due in one jump are listed in order.
 
 **A sheet**
-- The rows that are made for a sheet are the script's, in the same order, and their cells come from the same code as the table's. A dropped or blocked burst has no clock time, and a row that's dropped or fails the site never says `ok`.
-- A sheet is only written by replacing a file whole, after a check that it isn't the plan's. The screen is only given its name if that succeeded, and writing it changes nothing in the plan.
-- That it's the chosen site's, its heading, lining the rows up as text, recognizing the plan's file and the form are only tested.
+- A sheet gets one row for each of the script's, in the same order. A dropped or blocked burst has no clock time, and a row that's dropped or fails the site never says `ok`.
+- A sheet is only written by replacing a file whole, and the screen only names it if that worked. Writing one changes nothing in the plan.
+- Before each write, the program checks that the file isn't the plan's. That the check recognizes the plan's file is only tested.
+- It's only tested that the file gets the chosen site's heading and all of those rows, lined up, and that their times and words match the screen's.
 
 **The plan**
-- Adding, replacing or deleting a site, a camera or a burst changes nothing else in the plan, and a site that's replaced keeps its offset. Fitting a plan doesn't change it, and nor does a form with a mistake. The keys and forms that ask for those edits, and keep their results, are only tested.
-- The file is only written by replacing it whole, and a save that fails isn't counted as done.
+- Adding, replacing or deleting a site, a camera or a burst changes nothing else in the plan, and a site that's replaced keeps its offset. Fitting a plan doesn't change it, and nor does a form with a mistake. That a form makes the edit that you asked for, and keeps it, is only tested.
+- The file is only written by replacing it whole, and a save that fails isn't counted as done. That every change is saved, and reads back the same, is only tested.
 
 ## What's only tested
 
