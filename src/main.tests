@@ -304,6 +304,28 @@ test "the form says why a folder or the plan can't be replaced, and takes anothe
   })
 }
 
+test "the form stays open and says so if the file is another plan, whatever it's called"
+    with scenarios {
+  name = each("other.json", "script.txt")
+  other = plan_file.encode(example.plan())
+  scenarios.run(main, autostart: false, () => {
+    write_file(name, other)
+    app = start()
+    press(app, "xw{erase}{name}\r", "NOT WRITTEN")
+    expect screen(app).contains("that file is a plan") and screen(app).contains("File name")
+    expect read_file(name) == other
+  })
+}
+
+test "a file that isn't a plan is replaced without a question" with scenarios {
+  earlier = each(sheet_of_example(2), "", "hello")
+  scenarios.run(main, autostart: false, () => {
+    write_file("script.txt", earlier)
+    press(start(), "xw\r", "Wrote script.txt")
+    expect read_file("script.txt") == sheet_of_example(0)
+  })
+}
+
 test "a full disk keeps the earlier sheet, and only Enter tries again" with scenarios {
   scenarios.run(main, autostart: false, () => {
     app = start()
