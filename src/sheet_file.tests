@@ -1,7 +1,10 @@
 import file_details
+import json
 import sim
 import system { FakeDisk }
+import tasks
 import ./example
+import ./plan { Plan }
 
 with Fs, Disk, FileInfo, FileControl = FakeDisk.new()
 
@@ -67,4 +70,52 @@ test "a sheet may have the name of a plan that's in another folder, even one tha
   if each(true, false) { io.remove_tree("plans") }
   save("plan.json", "sheet", plan)
   expect io.read_text("plan.json") == "sheet"
+}
+
+// What may have been done to a plan's file. After some of these, it still opens.
+type Change = as_saved | on_one_line | padded | marked | cut_at(u16) | byte_set(u16, u8) | doubled
+
+fn changed_file(plan: Plan, change: Change) -> List<u8> {
+  var contents = plan_file.encode(plan).into_bytes()
+  match change {
+    :as_saved => {}
+    :on_one_line => return json.encode(plan).into_bytes()
+    :padded => return concat([" \r\n\t".repeat(5000), contents])
+    :marked => return concat(["\u{feff}", contents])
+    :cut_at(at) => contents.truncate(at % contents.size)
+    :byte_set(at, byte) => contents[at % contents.size] = byte
+    :doubled => return contents + contents
+  }
+
+  contents
+}
+
+fn would_open(path: Path) -> Bool {
+  _ = PlanFile.open(path) catch _ { return false }
+  true
+}
+
+test "a sheet replaces a file just if that wouldn't open as a plan" (other: Plan, change: Change) {
+  contents = changed_file(other, change)
+  io.save("script.txt", contents)
+  is_kept = would_open("script.txt")
+  _ = save("script.txt", "sheet", PlanFile.open("plan.json")) catch _ {}
+  expect io.read("script.txt") == if is_kept { contents[..] } else { "sheet".bytes }
+}
+
+test "whatever fails, a sheet doesn't replace a plan, even one that's being saved meanwhile" {
+  var other = PlanFile.open("other.json")
+  is_there = each(true, false)
+  if is_there { other.save(Plan {}) }
+  (is_saved, _) = simulate(
+    () => tasks.all(
+      () => {
+        other.save(example.plan()) catch _ { return false }
+        true
+      },
+      () => save("other.json", "sheet", PlanFile.open("plan.json") catch _ { return }) catch _ {},
+    )
+  )
+
+  if is_there or is_saved { expect would_open("other.json") }
 }
