@@ -1,7 +1,6 @@
 # Notes
 
 ## Open questions
-- A sheet "replaces any file of that name without asking", but under the name of the plan's own file it would destroy the plan, against rule 7. So that one file is refused, and the form says why. Is that right? Another plan, which isn't the one that's open, is replaced like any other file.
 - To write sheets, the program may now edit the folder that it starts in, and Stet then refuses any link that leads out of that folder. So a plan that's named through such a link, as to another disk, no longer opens that way, and has to be given by its real path. Only `may edit anything` in package.stet avoids that, and it would lift the limit on files altogether. Would you rather have that?
 
 ## Rules that must always hold
@@ -21,6 +20,7 @@
 14. A live run changes nothing in my plan but that site's offset, and an offset changes no row or verdict.
 15. A sheet has just the rows, times and statuses that the table has for that site when I write it.
 16. A write that fails leaves any earlier sheet whole, and never half of a new one.
+17. A sheet never replaces a file that would open as a plan.
 
 ## Other rules
 - If required bursts can't all fit, as many as possible are taken, LATE if need be, while their light lasts. Any that's left over stays in the script as BLOCKED, with no shots.
@@ -54,3 +54,4 @@
 - A sheet's form always offers `script.txt`, whatever I last called one. Spaces at the ends of the name don't count.
 - A sheet is UTF-8, with each camera's whole name and no number. A control character in a name is written as U+FFFD, so that it can't break a row.
 - A sheet isn't written through a link, and the form says that access is denied. A write that failed is only tried again at Enter. If a disk fails at a write's very last step, the form says so, though the whole new sheet may already have replaced the earlier one.
+- Before a sheet replaces a file, all of that file is read, which takes seconds and twice its size in memory for one of gigabytes. If it can't be read, or it changes meanwhile, it's left alone and the form says why. A file that holds just `{}` opens as an empty plan, so it counts as one.

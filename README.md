@@ -29,7 +29,7 @@ If the way to your plan has a symbolic link that leads out of the folder that yo
 
 ## A sheet for the tripod
 
-Press `w` and Enter to write the chosen site's script to `script.txt`, or give another name. It goes in the folder that you started the program in, and replaces any file of that name without asking, except the plan's own. If it can't be written, the form says why. Write it again after each change.
+Press `w` and Enter to write the chosen site's script to `script.txt`, or give another name. It goes in the folder that you started the program in, and replaces any file of that name without asking, except the plan's own and any other that would open as a plan. **A plan that's too damaged to open is replaced** like any other file. If a sheet can't be written, the form says why. Write it again after each change.
 
     Center line
     Keeps up: 135 shots
@@ -126,7 +126,8 @@ What you type, see and hear is only tested. That's reading the forms, which key 
 **A sheet**
 - A sheet gets one row for each of the script's, in the same order. A dropped or blocked burst has no clock time, and a row that's dropped or fails the site never says `ok`.
 - A sheet is only written by replacing a file whole, and the screen only names it if that worked. Writing one changes nothing in the plan.
-- Before each write, the program checks that the file isn't the plan's. That the check recognizes the plan's file is only tested.
+- A sheet never replaces a file that would open as a plan, unless some other program writes that plan in the instant after the last check.
+- Before each write, the program also checks that the name isn't the open plan's, which may not have been saved yet. That this check recognizes the name is only tested.
 - It's only tested that the file gets the chosen site's heading and all of those rows, lined up, and that their times and words match the screen's.
 
 **The plan**
@@ -144,7 +145,7 @@ What you type, see and hear is only tested. That's reading the forms, which key 
 - The reasons that the table gives, whether a blocked burst "can't be taken", the forms and the screens.
 - A live run as a whole: against a plain model, with generated keys and jumps of the clock, and on a simulated computer that sleeps, has its clock set or can't save.
 - Saving: each change is saved, after a crash the file holds the old plan or the new one, a file that can't be read is left alone, and two copies of the program don't overwrite each other.
-- A sheet: that its rows read as the screen's do, for generated plans, and that after a crash or a failing disk the file holds the earlier sheet or the whole new one.
+- A sheet: that its rows read as the screen's do, for generated plans, and that after a crash or a failing disk the file holds the earlier sheet or the whole new one. Also that it does replace a file that isn't a plan, and spares a plan that another copy is saving.
 - Size: the tests open, edit, rehearse, write a sheet for and run 10 sites with 4 cameras of 200 bursts each, and a fifth with eight required bursts of 30,000 frames.
 
 The limits on the numbers in a form or a file are checked as they're read. Indexes and arithmetic that the compiler can't prove safe are checked as the program runs.

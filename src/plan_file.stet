@@ -21,12 +21,24 @@ pub type PlanFile {
 
 // A file that's missing counts as an empty plan, and isn't created until there's something to save.
 pub fn PlanFile.open(take path: Path) -> PlanFile {
+  // A sheet spares the files that `is_plan` accepts, so no other may open.
+  claim if succeeds {
+    io.read failed io.Error { reason: :missing, .. }
+      or any io.read(_, _) returned found { is_plan(found) }
+  }
+
   contents = io.read(path) catch io.Error { reason: :missing, .. } {
     return PlanFile { path, saved: Frozen.of(Plan {}), own_contents: [] }
   }
 
   saved = Frozen.of(json.decode_saved<Plan>(contents))
   PlanFile { path, saved, own_contents: [Frozen.of(contents)] }
+}
+
+// Returns whether a file that holds this would open.
+pub fn is_plan(contents: [u8]) -> Bool {
+  _ = json.decode_saved<Plan>(contents) catch _ { return false }
+  true
 }
 
 pub fn PlanFile.saved_plan(self) -> read Plan { @saved.value }

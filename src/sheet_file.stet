@@ -1,4 +1,5 @@
 // Writes a sheet in the folder that the program was started in.
+import file_changes { Snapshot }
 import io
 import unicode
 import ./plan_file { PlanFile }
@@ -11,13 +12,29 @@ pub IsThePlan is Shown {
   fn text(self) -> LogLine { "that's the plan's own file" }
 }
 
-// Replaces the whole of any file with that name, or none of it. It never replaces the plan's.
-pub fn save(name: FileName, sheet: Str, plan_file: PlanFile) {
-  claim never uses files except [PlanFile.is_at, io.save]
-  claim before io.save(target, _, _) { last PlanFile.is_at(plan_file, target) returned false }
-  claim if succeeds { io.save returned _ }
+pub data IsAPlan {}
+
+pub IsAPlan is Shown {
+  fn text(self) -> LogLine { "that file is a plan" }
+}
+
+// Replaces the whole of any file with that name, or none of it. It never replaces a plan.
+pub fn save(name: FileName, sheet: Str, open_plan: PlanFile) {
+  claim never uses files except [files.read, Snapshot.replace_if_unchanged]
+  claim before Snapshot.replace_if_unchanged(_, target, _, _) {
+    last PlanFile.is_at(open_plan, target) returned false
+  }
+
+  // A file is only replaced if it still holds what was read, and that wouldn't open as a plan.
+  claim before Snapshot.replace_if_unchanged(seen, _, _, _) {
+    if seen.bytes is some(contents) { not plan_file.is_plan(contents) }
+  }
+
+  claim if succeeds { Snapshot.replace_if_unchanged returned _ }
 
   path: Path = "./{name}"
-  if plan_file.is_at(path) { fail IsThePlan {} }
-  io.save(path, sheet)
+  if open_plan.is_at(path) { fail IsThePlan {} }
+  found = file_changes.snapshot(path)
+  if found.bytes is some(contents) and plan_file.is_plan(contents) { fail IsAPlan {} }
+  found.replace_if_unchanged(path, sheet)
 }
