@@ -2,6 +2,7 @@
 import random
 import ./camera { Amount, Body, Burst, Camera, Filter, Light, Offset, Priority, Repeats, Wait }
 import ./exposure { Exposure }
+import ./plan { Plan }
 import ./site { Anchor, Name, Site, Totality }
 import ./times { Seconds }
 
@@ -41,6 +42,29 @@ pub fn burst(
     priority,
     may_wait,
   }
+}
+
+// Returns a required burst of one frame, which is tied to C2 and needs totality.
+pub fn single(name: Name, offset: Offset, exposure: Exposure, may_wait: Wait = 0) -> Burst {
+  Burst { ..burst(name, :beginning, offset, 1, :required, may_wait), exposures: [exposure] }
+}
+
+// Totality is from 10:00:00 to 10:02:00, and the one camera has the figures of a new form.
+pub fn usual_plan(take bursts: List<Burst>) -> Plan {
+  camera = Camera {
+    name: "Tele",
+    body: Body {
+      frame_mb: 30,
+      buffer_mb: 600,
+      card_gb: 64,
+      write_mb_per_second: 60,
+      frame_gap: 0.25,
+    },
+    filter: Filter { ..filter, change_time: 4 },
+    bursts,
+  }
+
+  Plan { sites: [Site { ..site_with(120), begins: 36_000 }], cameras: [camera] }
 }
 
 // These small numbers make generated bursts run into each other, the buffer and the filter.

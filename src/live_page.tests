@@ -1,8 +1,8 @@
 import clock { FakeClock }
-import ./camera { Camera, Filter }
+import ./camera { Burst, Camera, Filter }
 import ./desk { Desk, desk_with, erase, escape, left, right }
 import ./example
-import ./helpers { Near, filter, quick_body, site_with, utc }
+import ./helpers { Near, filter, quick_body, single, site_with, usual_plan, utc }
 import ./plan { Plan }
 import ./site { Name, Site }
 import ./wording
@@ -104,6 +104,40 @@ test "a run that starts within the hour has its filter waiting, and never ends" 
   expect desk.shows("1:00:12.0 since the sun returned") and desk.shows("FILTER BACK: Tele.")
   desk.jump_to("19:30:26")
   expect desk.shows("1:01:12.0 since the sun returned") and desk.shows("FILTER BACK: Tele.")
+}
+
+// It has 4000 where 1/4000 was meant, so it lasts 22 hours.
+const mistyped = Burst {
+  ..single("Diamond ring", -3, :seconds(4000)),
+  repeats: 20,
+  light: :filter_off,
+}
+
+fn live_with_corona(other: Burst, reading: Str) -> Desk {
+  live_with(usual_plan([other, single("Corona", 10, :one_over(125))]), reading)
+}
+
+test "a blocked burst that would last 22 hours doesn't put a run on yesterday" {
+  desk = live_with_corona(mistyped, "08:00:00")
+  expect desk.shows("2:00:00.0 until the sun disappears") and not desk.has_banner()
+  for cue in ["FILTER OFF", "Diamond ring BLOCKED", "Corona", "FILTER ON"] {
+    expect desk.shows("Tele {cue}")
+  }
+
+  expect live_with_corona(mistyped, "11:02:00").shows("1:00:00.0 since the sun returned")
+  expect live_with_corona(mistyped, "11:03:00").shows("22:57:00.0 until the sun disappears")
+}
+
+test "nor does one that's taken, since every script counts as over by 12 hours after C2" {
+  partial = Burst { ..mistyped, name: "Partial", anchor: :end, offset: 60, light: :filter_on }
+  (start, reading) = each(
+    ("08:00:00", "2:00:00.0 until the sun disappears"),
+    ("22:59:00", "12:57:00.0 since the sun returned"),
+    ("23:01:00", "10:59:00.0 until the sun disappears"),
+  )
+
+  desk = live_with_corona(partial, start)
+  expect desk.shows(reading) and desk.shows("Keeps up: 21 shots")
 }
 
 test "a run can be read even if the computer's clock goes back to 1970" {
