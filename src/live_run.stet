@@ -25,6 +25,14 @@ pub fn LiveRun.new(script: Script, now: Moment, offset: UtcOffset) -> LiveRun {
   // That day's script isn't yet an hour over, and the one of the day before is.
   claim result.time < script.end() + hour <= result.time + day
 
+  // Whatever the bursts are, one that starts in the ten hours before a C2 counts down to that C2.
+  claim every wait: Seconds {
+    if 0 <= wait <= hour * 10
+        and (now.ms() + offset.units + wait.units - script.site.begins.units) % day.units == 0 {
+      result.time == -wait
+    }
+  }
+
   // It starts with just the filters whose cues have passed.
   claim every cue in script.cues {
     if is_reminder(cue) and cue.start <= result.time { result.reminders.has(cue.camera) }
