@@ -21,6 +21,7 @@
 15. A sheet has just the rows, times and statuses that the table has for that site when I write it.
 16. A write that fails leaves any earlier sheet whole, and never half of a new one.
 17. A sheet never replaces a file that would open as a plan.
+18. A live run that's started in the ten hours before C2 counts down to that C2, whatever the bursts are.
 
 ## Other rules
 - If required bursts can't all fit, as many as possible are taken, LATE if need be, while their light lasts. Any that's left over stays in the script as BLOCKED, with no shots.
@@ -39,7 +40,7 @@
 - A burst that needs the filter on stays on its own side of the middle.
 - A rehearsal runs from 10 seconds before the first cue to 10 after the last, and always covers totality. It calls out blocked bursts, and leaves out dropped ones.
 - A site's offset from UTC is hours, then optional minutes and seconds, to a millisecond and at most 14 hours either way. As in a clock time, `5:3` is 5:03. New sites and old plans have none, and editing a site keeps it.
-- A live run's time is the computer's UTC time plus the offset. It takes the earliest day whose script isn't yet a full hour over, and keeps to it. A script is over at C3 or when all its cues have ended, whichever is later. A dropped burst isn't a cue, and a blocked one is.
+- A live run's time is the computer's UTC time plus the offset. It takes the earliest day whose script isn't yet a full hour over, and keeps to it. A script is over at C3 or when all its cues have ended, whichever is later, but by 12 hours after C2 at the latest. A dropped burst isn't a cue. A blocked one is, and counts only until it's called.
 - A live run rings once whenever its time passes any cues, even for a second time. A cue at the very instant that it starts counts as passed already.
 - A live run's banner has each filter whose cue has passed, even before the run started, and rings every two seconds, counted from when it goes up. Enter confirms the one that has waited longest. Passing a cue again brings back a reminder that was confirmed, and one that wasn't keeps its place. Confirmations aren't saved.
 - In a live run, `+` and `-` change the offset by 0.1 s, or do nothing if that would take it past 14 hours. Ctrl-Z does nothing, since it would stop the bell.

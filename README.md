@@ -61,7 +61,7 @@ A live run calls the script by the computer's clock, in UTC, plus the site's off
 
 The bell rings at each cue, and every two seconds while a filter is waiting to go back on. No key pauses a run, and it never ends by itself. If the computer sleeps or its clock is set, the run follows, and rings once for all the cues that it jumped over. If the time goes back, cues and reminders come again. A new run asks again about every filter that's due.
 
-Sites have no date, so a run takes the earliest day whose script isn't yet a full hour over, and keeps to it. If the computer's date is corrected during a run, leave and start again.
+Sites have no date, so a run takes the earliest day whose script isn't yet a full hour over, and keeps to it. A blocked burst counts only up to its cue, and every script counts as over by 12 hours after C2. If the computer's date is corrected during a run, leave and start again.
 
 If a save fails, the screen says NOT SAVED and the run goes on. The screen and the bell do wait while the file is being written, so keep the plan on the computer's own disk, and not on a network or a slow card.
 
@@ -118,6 +118,7 @@ What you type, see and hear is only tested. That's reading the forms, which key 
 
 **A live run**
 - Its time is the clock's latest reading plus the offset, so it can't drift. It keeps to the earliest day whose script wasn't yet an hour over when it started.
+- If it's started in the ten hours before a C2, its time is counted from that C2, whatever the bursts are.
 - Each time that it reads the clock, it knows whether it has passed a cue that isn't dropped.
 - A filter is among the reminders once its cue has passed, even before the run started, and again whenever that cue is passed. No move of the clock removes or reorders a reminder, and confirming removes just the first.
 - Starting a run, and any key during one, change no script, and nothing in the plan but that site's offset. An offset never changes a script.

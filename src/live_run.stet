@@ -1,6 +1,6 @@
 // A run of one site's script by the real clock. It uses no ports, so the caller reads the clock.
 import ./script { Cue, Script }
-import ./times { Seconds, day, hour }
+import ./times { Seconds, day, half_day, hour }
 import ./utc_offset { UtcOffset }
 
 pub type LiveRun {
@@ -17,13 +17,34 @@ pub fn site_clock(now: Moment, offset: UtcOffset) -> Seconds { Seconds.units(now
 
 spec fn is_reminder(cue: Cue) -> Bool { cue.action is :replace_filter(_) }
 
+spec fn counts_past(cue: Cue, time: Seconds) -> Bool {
+  match cue.action {
+    :burst(_, :dropped(_)) => false
+    :burst(_, :blocked(_, _)) => cue.start > time
+    else => cue.end > time
+  }
+}
+
+// When the script counts as over, in choosing a run's day.
+fn over_at(script: Script) -> Seconds {
+  claim script.site.totality <= result <= half_day
+
+  // Short of that limit, it waits for each cue that counts, and for nothing else.
+  claim every cue in script.cues { result == half_day or not counts_past(cue, result) }
+  claim result == script.site.totality
+    or any cue in script.cues { counts_past(cue, result - 0.001) }
+
+  ends = script.called_cues().map(cue => if cue.is_scheduled() { cue.end } else { cue.start })
+  min(max(ends.max() else 0, script.site.totality), half_day)
+}
+
 pub fn LiveRun.new(script: Script, now: Moment, offset: UtcOffset) -> LiveRun {
   // It's on the real clock, and totality begins at the site's time of day.
   claim (result.begins + result.time).units == now.ms() + offset.units
   claim (result.begins - script.site.begins).units % day.units == 0
 
   // That day's script isn't yet an hour over, and the one of the day before is.
-  claim result.time < script.end() + hour <= result.time + day
+  claim result.time < over_at(script) + hour <= result.time + day
 
   // Whatever the bursts are, one that starts in the ten hours before a C2 counts down to that C2.
   claim every wait: Seconds {
@@ -45,7 +66,7 @@ pub fn LiveRun.new(script: Script, now: Moment, offset: UtcOffset) -> LiveRun {
   }
 
   clock = site_clock(now, offset)
-  earliest = script.end() + hour - day
+  earliest = over_at(script) + hour - day
   time =
     earliest + Seconds.units((clock - script.site.begins - earliest).units.floor_mod(day.units))
   due = script.cues.filter(cue => cue.action is :replace_filter(_) and cue.start <= time)

@@ -19,14 +19,15 @@ test "totality may have begun yesterday" {
   expect LiveRun.new(script, utc("00:00:30"), 0).time == 60
 }
 
-test "a blocked burst puts off the end of a script, and a dropped one doesn't" {
-  (bursts, end) = each(
-    (burst("Dropped", :end, 100, 1), Seconds(120)),
-    (burst("Blocked", :end, 100, 1, :required), Seconds(221)),
+test "a blocked burst puts off a script's end, but for a live run only until its cue" {
+  (bursts, end, live_end) = each(
+    (burst("Dropped", :end, 100, 1), Seconds(120), Seconds(120)),
+    (burst("Blocked", :end, 100, 1, :required), Seconds(221), Seconds(220)),
   )
 
   camera = Camera { name: "Tele", body: quick_body, bursts: [bursts] }
-  expect Script.new([camera], site_with(120)).end() == end
+  script = Script.new([camera], site_with(120))
+  expect script.end() == end and over_at(script) == live_end
 }
 
 test "it keeps to its day" {

@@ -281,7 +281,7 @@ pub fn Script.called_cues(self) -> List<Cue> {
   @cues.filter(cue => cue.action is not :burst(_, :dropped(_)))
 }
 
-// A script is over once totality and all the cues that are called have ended.
+// When totality and all the cues that are called have ended, a blocked one as it was planned.
 pub fn Script.end(self) -> Seconds {
   claim result >= @site.totality
     and every cue in @cues { cue.action is :burst(_, :dropped(_)) or cue.end <= result }
