@@ -1,9 +1,11 @@
 import clock { FakeClock }
 import json
-import ./camera { Camera, Filter }
+import ./camera { Burst, Camera, Filter }
 import ./desk { Desk, desk_with, down, erase, escape, left, right, squeezed, up }
 import ./fitting
-import ./helpers { Few, Near, Setup, burst, filter, quick_body, site_with, whole }
+import ./helpers {
+  Few, Near, Setup, burst, filter, quick_body, single, site_with, usual_plan, whole,
+}
 import ./site { Name, Site }
 
 test "the script shows each cue's clock time, moment and status" {
@@ -69,6 +71,29 @@ test "a blocked burst can't be taken only if every order was considered" {
   expect nine.selected_row() == "-- C2+0 Tele Corona 5 req BLOCKED: overlap"
   expect nine.shows("FAILS: 40 shots, 8 problems")
   expect nine.shows("Required; no place was found: it overlaps Corona.")
+}
+
+test "a burst doesn't wait for others when the camera is idle before them" {
+  bursts = [
+    single("Corona", 70, :one_over(125), may_wait: 20),
+    Burst {
+      ..single("Earthshine", 69, :seconds(4), may_wait: 20),
+      repeats: 2,
+      priority: :optional(6),
+    },
+    Burst { ..single("Prominences", 75, :seconds(2)), repeats: 2, priority: :optional(1) },
+  ]
+
+  without_beads = desk_with(usual_plan(copy bursts))
+  expect without_beads.shows("10:01:10.0 C2+70 Tele Corona 1 req ok")
+
+  with_beads = desk_with(usual_plan(bursts + [single("Beads", 68, :seconds(3))]))
+  expect with_beads.shows("10:01:08.0 C2+68 Tele Beads 1 req ok")
+  expect with_beads.shows("10:01:11.2 C2+70 Tele Corona 1 req +1.3s overlap")
+  for desk in [without_beads, with_beads] {
+    expect desk.shows("10:01:15.0 C2+75 Tele Prominences 2 1 ok")
+    expect desk.shows("10:01:19.5 C2+69 Tele Earthshine 2 6 +10.5s overlap")
+  }
 }
 
 test "the sites page shows each site's contacts, and chooses one" {
