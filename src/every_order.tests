@@ -58,6 +58,43 @@ fn can_meet_after(earlier: [Frame], waiting: [Demand], camera: Camera, site: Sit
   waiting.is_empty()
 }
 
+// Returns when each frame of each of the camera's bursts closes, if they're taken in this order.
+pub fn closing_times(order: [Size], camera: Camera, site: Site) -> List<List<Seconds>>? {
+  var frames = List<Frame>(), times = List.filled(camera.bursts.size, List<Seconds>())
+  for index in order {
+    first = frames.size
+    frames = try with_burst(frames, camera.bursts[index], camera, site)
+    times[index] = frames[first..].map(frame => frame.closes)
+  }
+
+  times
+}
+
+// Returns whether a burst could go ahead of others and finish sooner, with no other shot any later.
+pub fn has_needless_wait(order: [Size], camera: Camera, site: Site) -> Bool {
+  present = closing_times(order, camera, site) else panic("the order works")
+  for from, index in order {
+    for to in 0..from {
+      var moved = copy order
+      moved.insert(to, moved.remove(from))
+      times = closing_times(moved, camera, site) else continue
+      if times[index].last() != present[index].last() and is_no_later(times, present) { return true }
+    }
+  }
+
+  false
+}
+
+pub fn is_no_later(times: [List<Seconds>], others: [List<Seconds>]) -> Bool {
+  for index, frames in times {
+    for frame, closes in frames {
+      if closes > others[index][frame] { return false }
+    }
+  }
+
+  true
+}
+
 // Returns none if the burst would outlast its light, or overfill the card.
 fn with_burst(earlier: [Frame], burst: Burst, camera: Camera, site: Site) -> List<Frame>? {
   body = camera.body

@@ -379,6 +379,9 @@ pub fn fit(camera: Camera, site: Site) -> Draft {
     if not burst.is_required() { had_its_chance(index, result.jobs, camera, site) }
   }
 
+  // No burst waits when it could go ahead of others and finish sooner, with none of them later.
+  claim timing.has_no_needless_wait(result.jobs, camera.body, camera.bursts)
+
   required = fit_required(camera, site)
   var draft = without_slack(required, camera, site)
   optional = optional_by_value(camera)

@@ -246,6 +246,25 @@ test "an optional burst is kept if some order takes it with all the better ones"
   }
 }
 
+// Half of its bursts may wait for much of totality, so they're often moved to make room.
+fn with_patient(seed: Int, required: Int, optional: Int) -> Camera {
+  var camera = with_optional(seed, required, optional)
+  for index, edit wish in camera.bursts {
+    if (seed + index) % 2 == 0 { wish.may_wait += 30 }
+  }
+
+  camera
+}
+
+test "no burst waits when it could go ahead and finish sooner, with no other shot any later" {
+  (required, optional) = each((0, 6), (3, 5), (6, 6), (10, 3))
+  for seed in 0..1000 {
+    (camera, site) = (with_patient(seed, required, optional), site_with(90))
+    order = fit(camera, site).jobs.map(job => job.burst)
+    expect not every_order.has_needless_wait(order, camera, site)
+  }
+}
+
 // Returns whether some order takes every required burst with no more than this much lateness each.
 fn has_order(camera: Camera, site: Site, most_late: Seconds) -> Bool {
   required = camera.bursts.filter(wish => wish.is_required())

@@ -75,3 +75,27 @@ pub spec fn works(jobs: [Job], body: Body, bursts: [Burst]) -> Bool {
 pub spec fn has_place_for(job: Job, jobs: [Job], body: Body, bursts: [Burst]) -> Bool {
   any place in 0..=jobs.size { works(jobs[..place] + [job] + jobs[place..], body, bursts) }
 }
+
+// The same jobs, but that the one at `from` goes ahead to `to`.
+pub spec fn moved_up(jobs: [Job], from: Int, to: Int) -> [Job] {
+  require 0 <= to < from < jobs.size
+
+  jobs[..to] + [jobs[from]] + jobs[to..from] + jobs[from + 1..]
+}
+
+// The job at `from` would finish sooner if it went ahead to `to`, and no other would finish later.
+pub spec fn could_go_ahead(jobs: [Job], from: Int, to: Int, body: Body, bursts: [Burst]) -> Bool {
+  if not 0 <= to < from < jobs.size { return false }
+  moved = moved_up(jobs, from, to)
+  finish(moved[..to + 1], body, bursts) < finish(jobs[..from + 1], body, bursts)
+    and every at in to + 1..jobs.size {
+      was_at = if at <= from { at - 1 } else { at }
+      finish(moved[..at + 1], body, bursts) <= finish(jobs[..was_at + 1], body, bursts)
+    }
+}
+
+pub spec fn has_no_needless_wait(jobs: [Job], body: Body, bursts: [Burst]) -> Bool {
+  every from in 0..jobs.size {
+    every to in 0..from { not could_go_ahead(jobs, from, to, body, bursts) }
+  }
+}
