@@ -1,7 +1,7 @@
 // Looks for an order in which a camera can take all of its jobs, however many there are. Unlike
 // best_order.stet, it settles for the first that works, and may give up.
 import ./camera { Body, Burst }
-import ./pace { Load, Pace }
+import ./pace { Load, Pace, PacedJob, are_paced, jobs_of }
 import ./timeline { Job }
 import ./times { Seconds, long_ago }
 import ./timing
@@ -9,10 +9,6 @@ import ./timing
 // The search gives up after this many dead ends. It's a count and not a time, so that the same plan
 // always gets the same script.
 const most_dead_ends = 2000
-
-data PacedJob { job: Job, pace: Pace }
-
-fn PacedJob.after(self, load: Load) -> Load { @pace.after(load.waiting_until(@job.earliest)) }
 
 // For each list of bursts that were left to take, the loads after which no order of them worked.
 type DeadEnds { loads: Map<List<Size>, List<Load>> = Map(), count: Int = 0 }
@@ -62,8 +58,6 @@ fn is_overbooked(jobs: [Job], body: Body, bursts: [Burst]) -> Bool {
   false
 }
 
-spec fn jobs_of(waiting: [PacedJob]) -> [Job] { waiting.map(each => each.job) }
-
 // Puts the waiting jobs after those that are done, which have left the camera with this load.
 fn complete(
   done: [Job],
@@ -75,10 +69,7 @@ fn complete(
 ) -> List<Job>? {
   proved require timing.works(done, body, bursts)
     and load.progress() == timing.after(done, body, bursts)
-  proved require every each in waiting {
-    bursts.get(each.job.burst) is some(burst) and each.pace.is_for(burst, body)
-  }
-
+  proved require are_paced(waiting, body, bursts)
   proved require timing.total_frames(done, bursts) + timing.total_frames(jobs_of(waiting), bursts)
     <= body.card_frames()
   claim if result is some(order) {

@@ -2,6 +2,7 @@
 // It's proved to give the times in timing.stet, as `timeline.lay_out` is, so a search can compare
 // orders cheaply.
 import ./camera { Body, Burst }
+import ./timeline { Job }
 import ./times { Seconds }
 import ./timing { Progress }
 
@@ -64,6 +65,18 @@ pub fn Pace.after(self, before: Load) -> Load {
   Load {
     free_at: max(before.free_at + @from_empty.free_at, room_at + @from_full.free_at),
     written_at: max(before.free_at + @from_empty.written_at, room_at + @from_full.written_at),
+  }
+}
+
+pub data PacedJob { job: Job, pace: Pace }
+
+pub fn PacedJob.after(self, load: Load) -> Load { @pace.after(load.waiting_until(@job.earliest)) }
+
+pub spec fn jobs_of(paced: [PacedJob]) -> [Job] { paced.map(each => each.job) }
+
+pub spec fn are_paced(paced: [PacedJob], body: Body, bursts: [Burst]) -> Bool {
+  every each in paced {
+    bursts.get(each.job.burst) is some(burst) and each.pace.is_for(burst, body)
   }
 }
 
