@@ -1,6 +1,7 @@
 # Notes
 
 ## Open questions
+- With more than eight required bursts, a LATE one could sometimes go ahead into a gap if an optional burst weren't there. Since no burst that's taken may be lost to end a wait, the optional one stays, and the required one stays LATE. That was so in about 1 in 6,000 crowded scripts. Would you rather lose the optional one there?
 - To write sheets, the program may now edit the folder that it starts in, and Stet then refuses any link that leads out of that folder. So a plan that's named through such a link, as to another disk, no longer opens that way, and has to be given by its real path. Only `may edit anything` in package.stet avoids that, and it would lift the limit on files altogether. Would you rather have that?
 
 ## Rules that must always hold
@@ -14,7 +15,7 @@
 8. On a camera with up to eight required bursts, none is left out when there's a way to take them all.
 9. A site fails whenever one person would have to change two filters at once.
 10. A clash, and who changes a filter, never move or remove a shot, a filter change or a reminder.
-11. Old plans still open, and one with no clash has the same rows, statuses and verdicts as it had.
+11. Old plans still open, and one with no clash has the same rows, statuses and verdicts as it had, but for ending a needless wait (rule 19).
 12. A live run calls the table's cues at the table's times, by the real clock. No key pauses it or makes it drift.
 13. Once a filter is due, its reminder stays on a live run's screen until I confirm it.
 14. A live run changes nothing in my plan but that site's offset, and an offset changes no row or verdict.
@@ -22,6 +23,7 @@
 16. A write that fails leaves any earlier sheet whole, and never half of a new one.
 17. A sheet never replaces a file that would open as a plan.
 18. A live run that's started in the ten hours before C2 counts down to that C2, whatever the bursts are.
+19. No burst waits when it could go ahead of others and finish sooner, with no other shot any later.
 
 ## Other rules
 - If required bursts can't all fit, as many as possible are taken, LATE if need be, while their light lasts. Any that's left over stays in the script as BLOCKED, with no shots.
@@ -33,7 +35,8 @@
 - A burst is kept or dropped whole, and is never split by another. Of two with the same value, the one entered first is kept.
 - Of the orders of required bursts that are equally good, the same plan always gets the same one. The optional bursts have no say in which required ones are taken.
 - A burst that's left out for an overlap names the better burst that takes up most of its time.
-- A less valued burst may hold up a more valued one, but only within that one's wait. It never makes a late one later.
+- A less valued burst may hold up a more valued one, but only within that one's wait. It never makes a late one later, but see the open question.
+- Needless waits are ended once it's settled which bursts are taken, so that never adds or loses one. If two bursts could go ahead into the same gap, the more valued one does.
 - A camera's filter comes off once, timed from C2, and goes back once, timed from C3. If totality is too short for that, it goes back as soon as it's off. Those rows can't be deleted, except by saying that the camera has no filter.
 - Of several cameras that a row clashes with, it names the one whose clashing change starts first, and then the one entered first. A row is one problem, however many things are wrong with it.
 - "Changed by" is one of the filter's figures, so it goes with them if I say that the camera has no filter. "Me" is the same person as a blank, whatever its capitals or spaces at the ends. An accented letter is the same whether it's typed as one character or two.

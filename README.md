@@ -86,7 +86,7 @@ Each camera takes as many of its required bursts as any order of them can. Of th
 
 That's exact for a camera with **up to eight required bursts**. With more, a wider search looks for an order that has them all on time, and failing that, for room for each that's left out. It gives up after 2,000 dead ends, which takes about a dozen bursts that all compete. If they can't all be on time, it may take them later than they need be, and if they can't all be taken, it may not take the most. The line under a blocked burst then says "no place was found". It only says "can't be taken" if that burst wouldn't fit even alone.
 
-The same search looks for room for each optional burst before it's dropped.
+The same search looks for room for each optional burst before it's dropped. Last, any burst that could finish sooner by going ahead of others, with no other shot any later, does so.
 
 ## What's proved
 
@@ -99,10 +99,11 @@ What you type, see and hear is only tested. That's reading the forms, which key 
 - No shot begins without room for it in the buffer and on the card.
 - No shot comes before its own moment and offset, or outside the light that it needs. An optional burst ends within the wait that it's allowed, where its planned length is the sum of its exposures and the gaps between them.
 - A burst that's scheduled has all of its frames, in order, and is taken once.
+- No burst waits when it could go ahead of others and finish sooner, with no other shot any later. Ending such waits loses no burst, and leaves a script that has none as it is.
 
 **What's kept**
 - If a camera has up to eight required bursts, no order of them takes more, or as many with less lateness. So none is left out when some order takes them all.
-- Optional bursts never cost a required one its place, make it late, or make it later if it's late already.
+- Optional bursts never cost a required one its place. On a camera with up to eight required bursts, they never make one late, or later if it's late already. With more, they never make it later than its wait allows or the search had it, but may fill a gap that it could have gone ahead into.
 - On any camera, a required burst that has its light is only left out if other required ones that are taken are in its way, however late they run.
 - An optional burst that has its light is only dropped if better ones that are kept are in its way, even if each waits as long as it may. A better one is required, more valued, or valued the same and entered first.
 - In those two rules, "in its way" is proved for just one order of the others. Another order might have room, since the wider search can give up. How well it does is only tested.
@@ -140,6 +141,7 @@ What you type, see and hear is only tested. That's reading the forms, which key 
 - That the wider search finds an order when there is one, against a model that plays them all. The tests allow no miss in:
   - 21,000 crowded scripts of up to twelve bursts, for an optional burst that some order takes with all the better ones.
   - 1,200 crowded scripts with nine or ten required bursts, and 1,500 with up to eight among twenty distant ones, for an order that takes them all, or has them all on time.
+- That ending needless waits makes no shot later, against a model that plays each frame.
 - That taking away less valued bursts never changes which others are kept.
 - That who changes a filter moves no shot, and the count of a site's problems.
 - That cameras with different names never look the same in the table, beside the strips or in a rehearsal's lists.

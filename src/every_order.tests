@@ -78,7 +78,9 @@ pub fn has_needless_wait(order: [Size], camera: Camera, site: Site) -> Bool {
       var moved = copy order
       moved.insert(to, moved.remove(from))
       times = closing_times(moved, camera, site) else continue
-      if times[index].last() != present[index].last() and is_no_later(times, present) { return true }
+      if times[index].last() != present[index].last() and is_no_later(times, present) {
+        return true
+      }
     }
   }
 

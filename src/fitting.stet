@@ -7,6 +7,7 @@ import ./fit_rules {
   is_fair, is_fitted, is_no_worse, late_after, may_displace, shuts_out, stands_up_to, suits,
   total_lateness,
 }
+import ./going_ahead
 import ./light { due, lit_period }
 import ./ordering { Draft }
 import ./site { Site }
@@ -403,6 +404,15 @@ pub fn fit(camera: Camera, site: Site) -> Draft {
     }
 
     proof turn_is_a_chance(index, draft, camera, site)
+  }
+
+  // This comes last, so that it has no say in which bursts are taken.
+  spec queued = draft.jobs
+  draft = going_ahead.without_needless_waits(draft, camera.body, camera.bursts)
+  prove every job in queued { draft.jobs.has(job) }
+  prove every job in draft.jobs { queued.has(job) }
+  prove every tried in optional { had_its_chance(tried, draft.jobs, camera, site) } by {
+    chance_stays_had(tried, queued, draft.jobs, camera, site)
   }
 
   prove every alone in required.layout.slots {

@@ -83,15 +83,27 @@ pub spec fn moved_up(jobs: [Job], from: Int, to: Int) -> [Job] {
   jobs[..to] + [jobs[from]] + jobs[to..from] + jobs[from + 1..]
 }
 
+// The other job that this move leaves at `at` finishes no later than it did.
+pub spec fn is_not_put_off(
+  at: Int,
+  jobs: [Job],
+  from: Int,
+  to: Int,
+  body: Body,
+  bursts: [Burst],
+) -> Bool {
+  require 0 <= to < from < jobs.size and to < at < jobs.size
+
+  was_at = if at <= from { at - 1 } else { at }
+  finish(moved_up(jobs, from, to)[..at + 1], body, bursts)
+    <= finish(jobs[..was_at + 1], body, bursts)
+}
+
 // The job at `from` would finish sooner if it went ahead to `to`, and no other would finish later.
 pub spec fn could_go_ahead(jobs: [Job], from: Int, to: Int, body: Body, bursts: [Burst]) -> Bool {
-  if not 0 <= to < from < jobs.size { return false }
-  moved = moved_up(jobs, from, to)
-  finish(moved[..to + 1], body, bursts) < finish(jobs[..from + 1], body, bursts)
-    and every at in to + 1..jobs.size {
-      was_at = if at <= from { at - 1 } else { at }
-      finish(moved[..at + 1], body, bursts) <= finish(jobs[..was_at + 1], body, bursts)
-    }
+  0 <= to < from < jobs.size
+    and finish(jobs[..to] + [jobs[from]], body, bursts) < finish(jobs[..from + 1], body, bursts)
+    and every at in to + 1..jobs.size { is_not_put_off(at, jobs, from, to, body, bursts) }
 }
 
 pub spec fn has_no_needless_wait(jobs: [Job], body: Body, bursts: [Burst]) -> Bool {

@@ -134,3 +134,25 @@ proof fn unhindered_frames_keep_to_plan(
     unhindered_frames_keep_to_plan(start, count - 1, burst, body, quick)
   }
 }
+
+pub proof fn going_ahead_works(jobs: [Job], from: Int, to: Int, body: Body, bursts: [Burst]) {
+  require works(jobs, body, bursts) and could_go_ahead(jobs, from, to, body, bursts)
+
+  spec moved = moved_up(jobs, from, to)
+  claim works(moved, body, bursts) and is_permutation(moved, jobs)
+
+  prove jobs == jobs[..to] + jobs[to..from] + [jobs[from]] + jobs[from + 1..]
+  prove is_permutation(moved, jobs)
+  permutation_sum(moved, jobs, job => frames_of(job, bursts))
+  prove every at, job in moved {
+    job.burst < bursts.size and finish(moved[..at + 1], body, bursts) <= job.deadline
+  } by {
+    if at < to {
+      prove moved[..at + 1] == jobs[..at + 1]
+    } else if at == to {
+      prove moved[..at + 1] == jobs[..to] + [jobs[from]]
+    } else {
+      prove is_not_put_off(at, jobs, from, to, body, bursts)
+    }
+  }
+}
