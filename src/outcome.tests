@@ -1,5 +1,8 @@
 import ./camera { Filter }
-import ./helpers { Few, Setup, burst, crowded_camera, filter, quick_body, site_with, slow_body }
+import ./helpers {
+  Few, Setup, burst, crowded_camera, filter, quick_body, single, site_with, slow_body, usual_plan,
+  whole,
+}
 
 // Returns what becomes of the last of these bursts, in two minutes of totality.
 fn last_outcome(bursts: [Burst], body: Body = quick_body, fitted: Filter? = filter) -> Outcome {
@@ -44,6 +47,30 @@ test "a full buffer is told from an overlap" {
   first = burst("First", :beginning, 0, 3)
   expect last_outcome([first, burst("Next", :beginning, 3, 1)], slow_body) == :dropped(:buffer_full)
   expect last_outcome([first, burst("Same", :beginning, 2, 1)], slow_body) == :dropped(:overlap(0))
+}
+
+// Some order takes all of these, but the search misses it.
+fn eleven_frames() -> List<Burst> {
+  offsets = [37, 19, 20, 51, 47, 71, 15, 7, 1, 16, 5]
+  lengths = [4, 15, 4, 15, 20, 2, 15, 20, 15, 1, 4]
+  waits = [60, 10, 2, 2, 30, 60, 30, 60, 120, 2, 30]
+  List.filled_by(
+    11,
+    at => single("Wish", whole(offsets[at]), :seconds(whole(lengths[at])), whole(waits[at])),
+  )
+}
+
+test "eleven frames don't fill a buffer of twenty, so the one that's left out names a burst" {
+  var camera = copy usual_plan(eleven_frames()).cameras[0]
+  if each(false, true) {
+    camera.body = Body { ..camera.body, buffer_mb: 1_000_000, write_mb_per_second: 1_000_000 }
+  }
+
+  site = site_with(120)
+  draft = fitting.fit(camera, site)
+  expect draft.jobs.size == 10
+  expect outcome_of(3, draft, camera, site) is :blocked(:overlap(other), :not_found)
+    and draft.jobs.any(job => job.burst == other)
 }
 
 test "a required burst that the card can't hold is blocked, and not dropped" {
