@@ -130,3 +130,12 @@ pub spec fn is_no_worse(slot: Slot, other: Slot, camera: Camera, site: Site) -> 
     and slot.closes <= other.job.deadline
     and slot.closes <= max(other.closes, moment + burst.length(camera.body) + burst.may_wait)
 }
+
+// The order has this burst and some that are taken. A frame of it waits for room, and it fails.
+pub spec fn fills_the_buffer(order: [Job], index: Size, taken: [Job], camera: Camera) -> Bool {
+  order.all_distinct(job => job.burst)
+    and (any job in order { job.burst == index })
+    and (every job in order { job.burst == index or taken.has(job) })
+    and timing.waits_for_room(order, camera.body, camera.bursts)
+    and not timing.works(order, camera.body, camera.bursts)
+}

@@ -1,6 +1,6 @@
 // What became of each burst at a site, and why.
 import ./camera { Body, Burst, Camera }
-import ./fit_rules { is_fitted, may_displace }
+import ./fit_rules { fills_the_buffer, is_fitted, may_displace }
 import ./fitting
 import ./light { due }
 import ./ordering { Draft }
@@ -61,6 +61,11 @@ pub fn outcome_of(index: Size, draft: Draft, camera: Camera, site: Site) -> Outc
       :waits(_, held) | :late(_, held) => held.length == delay and delay != 0
       else => delay == 0
     }
+  }
+
+  // A burst that's left out only blames the buffer if some frame would have to wait for room.
+  claim if result is :dropped(:buffer_full) | :blocked(:buffer_full, _) {
+    any order: List<Job> { fills_the_buffer(order, index, draft.jobs, camera) }
   }
 
   burst = camera.bursts[index]

@@ -1,3 +1,4 @@
+import random
 import ./camera { Filter }
 import ./helpers {
   Few, Setup, burst, crowded_camera, filter, quick_body, single, site_with, slow_body, usual_plan,
@@ -71,6 +72,22 @@ test "eleven frames don't fill a buffer of twenty, so the one that's left out na
   expect draft.jobs.size == 10
   expect outcome_of(3, draft, camera, site) is :blocked(:overlap(other), :not_found)
     and draft.jobs.any(job => job.burst == other)
+}
+
+test "a few long frames never blame the buffer, even if it fills long before totality" {
+  rapid = Burst { ..single("Partial", -600, :one_over(500)), repeats: 36, light: :filter_on }
+
+  // The second would fill the buffer before the first, so it waits until that's over.
+  partials = each(List<Burst>(), [rapid, Burst { ..rapid, offset: -611, may_wait: 100 }])
+  for seed in 0..300 {
+    var rng = random.new(u64(seed)), bursts = eleven_frames()
+    for edit wish in bursts { wish.offset += Seconds.units(rng.below(600) - 300) }
+    (camera, site) = (usual_plan(bursts + partials).cameras[0], site_with(120))
+    draft = fitting.fit(camera, site)
+    for index in 0..bursts.size {
+      expect outcome_of(index, draft, camera, site) is not :blocked(:buffer_full, _)
+    }
+  }
 }
 
 test "a required burst that the card can't hold is blocked, and not dropped" {

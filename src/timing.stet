@@ -71,6 +71,15 @@ pub spec fn works(jobs: [Job], body: Body, bursts: [Burst]) -> Bool {
   }
 }
 
+// Some frame waits for room in the buffer, so its job takes longer than its exposures and gaps.
+pub spec fn waits_for_room(jobs: [Job], body: Body, bursts: [Burst]) -> Bool {
+  last = jobs.last() else return false
+  burst = bursts.get(last.burst) else return false
+  earlier = jobs[..jobs.size - 1]
+  ready = max(after(earlier, body, bursts).free_at, last.earliest)
+  finish(jobs, body, bursts) > ready + burst.planned_length(body) or waits_for_room(earlier, body, bursts)
+}
+
 // The order still works with this job at some place in it.
 pub spec fn has_place_for(job: Job, jobs: [Job], body: Body, bursts: [Burst]) -> Bool {
   any place in 0..=jobs.size { works(jobs[..place] + [job] + jobs[place..], body, bursts) }
