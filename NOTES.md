@@ -15,7 +15,7 @@
 8. On a camera with up to eight required bursts, none is left out when there's a way to take them all.
 9. A site fails whenever one person would have to change two filters at once.
 10. A clash, and who changes a filter, never move or remove a shot, a filter change or a reminder.
-11. Old plans still open, and one with no clash has the same rows, statuses and verdicts as it had, but for ending a needless wait (rule 19).
+11. Old plans still open, and one with no clash has the same rows, statuses and verdicts as it had, but for ending a needless wait (rule 19) or no longer blaming the buffer falsely.
 12. A live run calls the table's cues at the table's times, by the real clock. No key pauses it or makes it drift.
 13. Once a filter is due, its reminder stays on a live run's screen until I confirm it.
 14. A live run changes nothing in my plan but that site's offset, and an offset changes no row or verdict.
@@ -34,6 +34,7 @@
 - A full buffer slows a burst down, frame by frame, and that counts against how long it may wait.
 - A burst is kept or dropped whole, and is never split by another. Of two with the same value, the one entered first is kept.
 - Of the orders of required bursts that are equally good, the same plan always gets the same one. The optional bursts have no say in which required ones are taken.
+- A burst that's left out only blames the buffer if a place is found for it on a camera whose buffer never fills, and none with the real buffer. If the search just missed a place, that's an overlap.
 - A burst that's left out for an overlap names the better burst that takes up most of its time.
 - A less valued burst may hold up a more valued one, but only within that one's wait. It never makes a late one later, but see the open question.
 - Needless waits are ended once it's settled which bursts are taken, so that never adds or loses one. If two bursts could go ahead into the same gap, the more valued one does.

@@ -112,6 +112,7 @@ What you type, see and hear is only tested. That's reading the forms, which key 
 - Each site's script is the one for the present plan, and its rows are in order of time.
 - Every burst has a row. It begins with the burst's first shot and ends with its last, and a row that's dropped or blocked has no shots.
 - A burst's row says `ok` just when it's taken exactly as planned. It says `LATE` if it ends after its wait, which only a required one does. A required one that isn't taken says `BLOCKED`, and never `dropped`.
+- A row that's dropped or blocked only says `buffer full` if, in some order that fails, of that burst and ones that are taken, a frame would have to wait for room. That this wait is what keeps the burst out is only tested.
 - Every filter has a row to take it off and one to put it back, at times that no burst affects. Each says `ok` just when it's within the camera's limits and in no clash.
 - A row is in a clash just when it shares some time with a change of another camera's filter by the same person. It gives the camera whose clashing change starts first, and then the one entered first. Which spellings are the same person is only tested.
 - A camera or a site fails just when one of its rows is late, blocked, or a filter change that's outside its limits or in a clash. It keeps up just when nothing is dropped either.
@@ -145,7 +146,7 @@ What you type, see and hear is only tested. That's reading the forms, which key 
 - That taking away less valued bursts never changes which others are kept.
 - That who changes a filter moves no shot, and the count of a site's problems.
 - That cameras with different names never look the same in the table, beside the strips or in a rehearsal's lists.
-- The reasons that the table gives, whether a blocked burst "can't be taken", the forms and the screens.
+- The table's other reasons, whether a blocked burst "can't be taken", the forms and the screens.
 - A live run as a whole: against a plain model, with generated keys and jumps of the clock, and on a simulated computer that sleeps, has its clock set or can't save.
 - Saving: each change is saved, after a crash the file holds the old plan or the new one, a file that can't be read is left alone, and two copies of the program don't overwrite each other.
 - A sheet: that its rows read as the screen's do, for generated plans, and that after a crash or a failing disk the file holds the earlier sheet or the whole new one. Also that it does replace a file that isn't a plan, and spares a plan that another copy is saving.

@@ -1,4 +1,5 @@
 // What became of each burst at a site, and why.
+import ./any_order
 import ./camera { Body, Burst, Camera }
 import ./fit_rules { fills_the_buffer, is_fitted, may_displace }
 import ./fitting
@@ -105,7 +106,10 @@ fn why_delayed(place: Size, delay: Seconds, draft: Draft, camera: Camera, site: 
 }
 
 fn why_left_out(index: Size, draft: Draft, camera: Camera, site: Site) -> Obstacle {
-  proved require is_fitted(draft, camera, site)
+  proved require is_fitted(draft, camera, site) and not draft.has_burst(index)
+  claim if result is :buffer_full {
+    any order: List<Job> { fills_the_buffer(order, index, draft.jobs, camera) }
+  }
 
   burst = camera.bursts[index]
   job = fitting.last_chance(camera, site, index) else return :no_filter
@@ -126,11 +130,13 @@ fn why_left_out(index: Size, draft: Draft, camera: Camera, site: Site) -> Obstac
     camera.bursts,
   )
 
+  if is_stopped_by_buffer(job, rivals, camera) { return :buffer_full }
+
   end = job.earliest + burst.length(camera.body)
   rival_slots = draft.layout.slots.filter(slot => rivals.has(slot.job))
-  nearest =
-    rival_slots.max_by(slot => shared_time(slot, job.earliest, end)) else return :buffer_full
-  if fits_without_buffer(job, rivals, camera) { :buffer_full } else { :overlap(nearest.job.burst) }
+  nearest = rival_slots.max_by(slot => shared_time(slot, job.earliest, end))
+    else panic("a burst that fits alone is only left out for others")
+  :overlap(nearest.job.burst)
 }
 
 // Returns whether the first burst has the better right to the camera.
@@ -146,13 +152,24 @@ fn shared_time(slot: Slot, start: Seconds, end: Seconds) -> Seconds {
   min(slot.closes, end) - max(slot.opens, start)
 }
 
-// Returns whether the job would fit among the others on a camera whose buffer never fills.
-fn fits_without_buffer(job: Job, others: [Job], camera: Camera) -> Bool {
+// Returns whether the job would fit among the others if the buffer never filled, but not as it is.
+fn is_stopped_by_buffer(job: Job, others: [Job], camera: Camera) -> Bool {
   proved require timing.works(others, unhindered(camera.body), camera.bursts)
+  proved require (others + [job]).all_distinct(each => each.burst)
+  proved require timing.total_frames(others + [job], camera.bursts) <= camera.body.card_frames()
+  claim if result {
+    any order: List<Job> { fills_the_buffer(order, job.burst, others, camera) }
+  }
 
-  body = unhindered(camera.body)
-  draft = Draft.of_working(copy others, body, camera.bursts)
-  draft.making_room_for(job, body, camera.bursts) is not none
+  quick = unhindered(camera.body)
+  draft = Draft.of_working(copy others, quick, camera.bursts)
+  order = draft.making_room_for(job, quick, camera.bursts)?.jobs else return false
+
+  // That search may only have found what the fit's missed, so the real buffer has to stop it too.
+  if Draft.of(order, camera.body, camera.bursts) is not none { return false }
+  proof timing.only_waits_for_room_cost_time(order, camera.body, quick, camera.bursts)
+  prove fills_the_buffer(order, job.burst, others, camera)
+  any_order.find(order, camera.body, camera.bursts) is none
 }
 
 fn unhindered(body: Body) -> Body {

@@ -77,7 +77,8 @@ pub spec fn waits_for_room(jobs: [Job], body: Body, bursts: [Burst]) -> Bool {
   burst = bursts.get(last.burst) else return false
   earlier = jobs[..jobs.size - 1]
   ready = max(after(earlier, body, bursts).free_at, last.earliest)
-  finish(jobs, body, bursts) > ready + burst.planned_length(body) or waits_for_room(earlier, body, bursts)
+  finish(jobs, body, bursts) > ready + burst.planned_length(body)
+    or waits_for_room(earlier, body, bursts)
 }
 
 // The order still works with this job at some place in it.

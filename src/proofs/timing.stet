@@ -117,6 +117,22 @@ pub proof fn fewer_jobs_take_no_longer(
   }
 }
 
+pub proof fn only_waits_for_room_cost_time(jobs: [Job], body: Body, quick: Body, bursts: [Burst]) {
+  require works(jobs, quick, bursts) and quick.frame_gap == body.frame_gap
+  require total_frames(jobs, bursts) <= body.card_frames()
+  decreases jobs.size
+  claim waits_for_room(jobs, body, bursts)
+    or works(jobs, body, bursts) and finish(jobs, body, bursts) <= finish(jobs, quick, bursts)
+
+  if jobs.last() is some(last) {
+    spec start = jobs[..jobs.size - 1]
+    prove jobs == start + [last]
+    one_more_job(start, last, body, bursts)
+    one_more_job(start, last, quick, bursts)
+    only_waits_for_room_cost_time(start, body, quick, bursts)
+  }
+}
+
 proof fn unhindered_frames_keep_to_plan(
   start: Progress,
   count: Int,
