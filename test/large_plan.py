@@ -1,15 +1,10 @@
 #!/usr/bin/env python3
 """Opens, edits, rehearses, prints and runs a plan far larger than any expedition's."""
-import fcntl
 import json
-import os
-import pty
 import random
-import select
-import struct
-import subprocess
-import termios
 import time
+
+from terminal import Program
 
 random.seed(1)
 
@@ -56,44 +51,21 @@ cameras.append(eight)
 with open("plan.json", "w") as file:
     json.dump({"sites": sites, "cameras": cameras}, file)
 
-keyboard, terminal = pty.openpty()
-fcntl.ioctl(terminal, termios.TIOCSWINSZ, struct.pack("4H", 24, 80, 0, 0))
-program = subprocess.Popen([os.environ["PROGRAM"], "plan.json"], stdin=terminal, stdout=terminal)
-os.close(terminal)
-
-
-def press(keys, expected):
-    os.write(keyboard, keys)
-    output, give_up = b"", time.monotonic() + 40
-    while expected not in output:
-        assert time.monotonic() < give_up, f"it didn't show {expected}"
-        if select.select([keyboard], [], [], 1)[0]:
-            output += os.read(keyboard, 65536)
-
-
-try:
-    press(b"", b"rehearse")
-    press(b"2d", b"Delete")
+with Program("plan.json") as program:
+    program.press(b"", b"rehearse")
+    program.press(b"2d", b"Delete")
     began = time.monotonic()
-    press(b"yr", b"Rehearsal")
+    program.press(b"yr", b"Rehearsal")
     refit_time = time.monotonic() - began
-    press(b"\x1b", b"rehearse")
-    press(b"w\r", b"Wrote script.txt")
-    press(b"l+2\r", b"LIVE")
+    program.press(b"\x1b", b"rehearse")
+    program.press(b"w\r", b"Wrote script.txt")
+    program.press(b"l+2\r", b"LIVE")
 
     # If each step refitted the plan, these would take ten times as long as that.
     began = time.monotonic()
-    press(b"+" * 10, b"UTC+2:00:01")
+    program.press(b"+" * 10, b"UTC+2:00:01")
     assert time.monotonic() - began < refit_time * 3
-    os.write(keyboard, b"qy")
-    try:
-        while os.read(keyboard, 65536):
-            pass
-    except OSError:
-        pass  # On Linux, this is how a read says that the program has closed the terminal.
-    assert program.wait() == 0
-finally:
-    program.kill()
+    program.quit(b"qy")
 
 # The file didn't say who changes the filters, so they're saved as the photographer's own.
 for filtered in cameras[:-1]:
