@@ -12,11 +12,20 @@ for folder in ("start", "outside"):
 plan, notes = Path("outside/plan.json").resolve(), Path("outside/notes.txt").resolve()
 notes.write_text("hello")
 os.chdir("start")
-links = {"usb": "../outside", "link.json": plan, "notes.txt": notes, "new.txt": "../outside/new.txt"}
+links = {
+    "usb": "../outside",
+    "link.json": plan,
+    "chain.json": "link.json",
+    "notes.txt": notes,
+    "new.txt": "../outside/new.txt",
+}
 for name, target in links.items():
     os.symlink(target, name)
 
-for path in ("usb/plan.json", "link.json"):
+# However the way to the plan is spelled, it's saved in the real file, and no link takes a sheet.
+starts = ("", "../start/", os.getcwd() + "/")
+ends = ("usb/plan.json", "link.json", "chain.json", "usb/../outside/plan.json")
+for path in (start + end for start in starts for end in ends):
     sites = [{"name": name, "begins": 36000, "totality": 120} for name in ("Quay", "Ridge")]
     plan.write_text(json.dumps({"sites": sites, "cameras": []}))
     with Program(path) as program:
@@ -33,3 +42,13 @@ for path in ("usb/plan.json", "link.json"):
     assert notes.read_text() == "hello" and all(os.path.islink(name) for name in links)
     assert sorted(os.listdir("../outside")) == ["notes.txt", "plan.json"]
     os.remove("script.txt")
+
+# A plan that isn't there yet is made where its link leads.
+for path in ("usb/plan.json", "link.json"):
+    plan.unlink()
+    with Program(path) as program:
+        program.press(b"", b"example")
+        program.press(b"x", b"Center line")
+        program.quit(b"q")
+
+    assert "Center line" in plan.read_text() and os.path.islink("link.json")
