@@ -33,17 +33,17 @@ fn State.needs_saving(self) -> Bool {
   @app.plan() != @file.saved_plan() or @app.save_problem is not none
 }
 
-fn autosave(edit state: State) {
+fn autosave(edit state: State, path: Path) {
   if not state.needs_saving() { return }
   if state.app.save_problem is not none and not ui.every("retry", retry_interval) { return }
 
   // A live run can't stand still while another copy has its turn at the file.
   wait = if state.app.mode is :live(_, _) { 0s } else { plan_file.longest_wait }
   state.app.save_problem = none
-  state.file.save(state.app.plan(), wait) catch e { state.app.save_problem = "{e}" }
+  state.file.save(path, state.app.plan(), wait) catch e { state.app.save_problem = "{e}" }
 }
 
-fn write_wanted_sheet(edit app: App, file: PlanFile) {
+fn write_wanted_sheet(edit app: App, plan_path: Path) {
   // The screen never names a sheet that wasn't written, and writing one changes nothing in the
   // plan.
   claim app.written_sheet == old app.written_sheet or sheet_file.save returned _
@@ -51,7 +51,7 @@ fn write_wanted_sheet(edit app: App, file: PlanFile) {
 
   :writing_sheet(form, :wanted(name)) = copy app.mode else return
   text = sheet.text(app.fitted.scripts[app.site_index], app.plan().cameras)
-  sheet_file.save(name, text, file) catch e {
+  sheet_file.save(name, text, plan_path) catch e {
     app.mode = :writing_sheet(form, :failed("{e}"))
     return
   }
@@ -61,13 +61,13 @@ fn write_wanted_sheet(edit app: App, file: PlanFile) {
 }
 
 // Takes over the terminal, runs the view until it ends, and then puts the terminal back.
-fn run_on_screen(edit state: State) -> ui.Ending {
+fn run_on_screen(edit state: State, path: Path) -> ui.Ending {
   (ending, received) = terminal.full_screen(time_to_stop, screen => with ScreenIo = screen.io() {
     ui.run(edit state, (edit draft, edit provider) => with ui.View = edit provider {
       view.show(edit draft.app)
       if replace(edit draft.app.wants_bell, false) { ScreenIo.write("\x07") }
-      autosave(edit draft)
-      write_wanted_sheet(edit draft.app, draft.file)
+      autosave(edit draft, path)
+      write_wanted_sheet(edit draft.app, path)
     })
   })
 
@@ -78,17 +78,16 @@ fn run_on_screen(edit state: State) -> ui.Ending {
 
 fn main() -> u8 {
   options = cli.read<Options>("totality") catch e { return cli.report(e) }
-  file = PlanFile.open(options.file.path()) catch e {
-    return io.report(1, "totality: can't read the plan: {e}")
-  }
+  path = options.file.path()
+  file = PlanFile.open(path) catch e { return io.report(1, "totality: can't read the plan: {e}") }
 
   var state = State { app: App.new(file.saved_plan()), file }
-  ending = run_on_screen(edit state) catch e {
+  ending = run_on_screen(edit state, path) catch e {
     return io.report(1, "totality: can't use the terminal: {e}")
   }
 
   if state.needs_saving() {
-    state.file.save(state.app.plan()) catch e {
+    state.file.save(path, state.app.plan()) catch e {
       Console.print(plan_file.encode(state.app.plan()))
       return io.report(1, "totality: can't save the plan, so it's printed above: {e}")
     }

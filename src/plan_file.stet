@@ -12,15 +12,16 @@ pub ChangedElsewhere is Shown {
   fn text(self) -> LogLine { "something else has changed the file" }
 }
 
+// What's known of the plan's file. Its path isn't kept here, where any event could change it, so
+// main can prove which file each save writes.
 pub type PlanFile {
-  path: Path,
   saved: Frozen<Plan>,
   // What the file may hold if nobody else has written it. A save that failed may have got there.
   own_contents: List<Frozen<List<u8>>>,
 }
 
 // A file that's missing counts as an empty plan, and isn't created until there's something to save.
-pub fn PlanFile.open(take path: Path) -> PlanFile {
+pub fn PlanFile.open(path: Path) -> PlanFile {
   // A sheet spares the files that `is_plan` accepts, so no other may open.
   claim if succeeds {
     io.read failed io.Error { reason: :missing, .. }
@@ -28,11 +29,11 @@ pub fn PlanFile.open(take path: Path) -> PlanFile {
   }
 
   contents = io.read(path) catch io.Error { reason: :missing, .. } {
-    return PlanFile { path, saved: Frozen.of(Plan {}), own_contents: [] }
+    return PlanFile { saved: Frozen.of(Plan {}), own_contents: [] }
   }
 
   saved = Frozen.of(json.decode_saved<Plan>(contents))
-  PlanFile { path, saved, own_contents: [Frozen.of(contents)] }
+  PlanFile { saved, own_contents: [Frozen.of(contents)] }
 }
 
 // Returns whether a file that holds this would open.
@@ -43,13 +44,8 @@ pub fn is_plan(contents: [u8]) -> Bool {
 
 pub fn PlanFile.saved_plan(self) -> read Plan { @saved.value }
 
-// Returns whether that path leads to the plan's file. `is_within` is for one that isn't there yet.
-pub fn PlanFile.is_at(self, path: Path) -> Bool {
-  io.is_same_file(path, @path) or io.is_within(path, @path)
-}
-
 // Replaces the whole file or none of it, and refuses to overwrite someone else's changes.
-pub fn PlanFile.save(edit self, plan: Plan, wait: Duration = longest_wait) {
+pub fn PlanFile.save(edit self, path: Path, plan: Plan, wait: Duration = longest_wait) {
   claim never uses files except [io.update]
 
   // A plan that didn't reach the file never counts as saved, so it's tried again.
@@ -61,7 +57,7 @@ pub fn PlanFile.save(edit self, plan: Plan, wait: Duration = longest_wait) {
 
   contents = Frozen.of(encode(plan).into_bytes())
   @own_contents.push_unique(contents)
-  io.update(@path, wait: wait, f: found => {
+  io.update(path, wait: wait, f: found => {
     if found is some(bytes) and not @own_contents.any(own => own.value == bytes) {
       fail ChangedElsewhere {}
     }

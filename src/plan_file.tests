@@ -10,11 +10,11 @@ test "whatever fails during a save, the file holds the old plan or the new one" 
   before = example.plan()
   after = Plan { ..before, sites: [] }
   var file = PlanFile.open("plan.json")
-  file.save(before)
+  file.save("plan.json", before)
 
   is_saved = simulate(() => sim.with_crashes(() => {
     var reopened = PlanFile.open("plan.json") catch _ { return false }
-    reopened.save(after) catch _ { return false }
+    reopened.save("plan.json", after) catch _ { return false }
     true
   }))
 

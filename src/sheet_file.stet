@@ -2,7 +2,7 @@
 import file_changes { Snapshot }
 import io
 import unicode
-import ./plan_file { PlanFile }
+import ./plan_file
 
 pub type FileName = Text where not unicode.trim(it).is_empty() and not it.contains("/")
 
@@ -19,10 +19,10 @@ pub IsAPlan is Shown {
 }
 
 // Replaces the whole of any file with that name, or none of it. It never replaces a plan.
-pub fn save(name: FileName, sheet: Str, open_plan: PlanFile) {
+pub fn save(name: FileName, sheet: Str, plan_path: Path) {
   claim never uses files except [files.read, Snapshot.replace_if_unchanged]
   claim before Snapshot.replace_if_unchanged(_, target, _, _) {
-    last PlanFile.is_at(open_plan, target) returned false
+    last is_same_place(target, plan_path) returned false
   }
 
   // A file is only replaced if it still holds what was read, and that wouldn't open as a plan.
@@ -33,8 +33,13 @@ pub fn save(name: FileName, sheet: Str, open_plan: PlanFile) {
   claim if succeeds { Snapshot.replace_if_unchanged returned _ }
 
   path: Path = "./{name}"
-  if open_plan.is_at(path) { fail IsThePlan {} }
+  if is_same_place(path, plan_path) { fail IsThePlan {} }
   found = file_changes.snapshot(path)
   if found.bytes is some(contents) and plan_file.is_plan(contents) { fail IsAPlan {} }
   found.replace_if_unchanged(path, sheet)
+}
+
+// `is_within` is for a plan that isn't there yet.
+fn is_same_place(path: Path, plan_path: Path) -> Bool {
+  io.is_same_file(path, plan_path) or io.is_within(path, plan_path)
 }

@@ -5,18 +5,18 @@ import system { FakeDisk }
 import tasks
 import ./example
 import ./plan { Plan }
+import ./plan_file { PlanFile }
 
 with Fs, Disk, FileInfo, FileControl = FakeDisk.new()
 
 expect ["", " ", "\u{3000}", "sheets/a.txt", "/a", "a/"].all(name => FileName.of(name) is none)
 
 test "whatever fails during a write, the file holds the earlier sheet or the whole new one" {
-  plan = PlanFile.open("plan.json")
   (earlier, later) = ("earlier\n".repeat(1000), "later\n".repeat(2000))
-  save("script.txt", earlier, plan)
+  save("script.txt", earlier, "plan.json")
 
   is_written = simulate(() => sim.with_crashes(() => {
-    save("script.txt", later, plan) catch _ { return false }
+    save("script.txt", later, "plan.json") catch _ { return false }
     true
   }))
 
@@ -26,10 +26,13 @@ test "whatever fails during a write, the file holds the earlier sheet or the who
 }
 
 test "a disk that fills up part of the way through keeps the earlier sheet, and nothing else" {
-  plan = PlanFile.open("plan.json")
-  save("script.txt", "earlier", plan)
+  save("script.txt", "earlier", "plan.json")
   Fs.free_bytes = each(0, 1, 5000)
-  expect save("script.txt", "later\n".repeat(2000), plan) fails io.Error { reason: :full, .. }
+  expect save("script.txt", "later\n".repeat(2000), "plan.json") fails io.Error {
+    reason: :full,
+    ..,
+  }
+
   expect io.read_text("script.txt") == "earlier" and io.list_names(".") == ["script.txt"]
 }
 
@@ -38,37 +41,37 @@ test "a sheet never replaces the plan, however either is named" {
   file_details.make_symlink("plan.json", "link.json")
   path: Path = each("plan.json", "/here/plan.json", "inner/../plan.json", "link.json")
   var plan = PlanFile.open(path)
-  plan.save(example.plan())
-  expect save(each("plan.json", "link.json"), "sheet", plan) fails IsThePlan {}
+  plan.save(path, example.plan())
+  expect save(each("plan.json", "link.json"), "sheet", path) fails IsThePlan {}
   expect PlanFile.open("plan.json").saved_plan() == example.plan()
 }
 
 test "nor does it under other capitals, on a disk that ignores them" {
   Fs.ignores_case = true
   var plan = PlanFile.open("plan.json")
-  plan.save(example.plan())
-  expect save("PLAN.JSON", "sheet", plan) fails IsThePlan {}
+  plan.save("plan.json", example.plan())
+  expect save("PLAN.JSON", "sheet", "plan.json") fails IsThePlan {}
 }
 
 test "a sheet doesn't take the name of a plan that's yet to be saved" {
   io.make_folders("inner")
   path: Path = each("plan.json", "/here/plan.json", "inner/../plan.json")
-  expect save("plan.json", "sheet", PlanFile.open(path)) fails IsThePlan {}
+  expect save("plan.json", "sheet", path) fails IsThePlan {}
 }
 
 test "if that plan is behind a link, the sheet can, but then the plan doesn't count as saved" {
   file_details.make_symlink("plan.json", "link.json")
   var plan = PlanFile.open("link.json")
-  save("plan.json", "sheet", plan)
-  expect plan.save(example.plan()) fails plan_file.ChangedElsewhere {}
+  save("plan.json", "sheet", "link.json")
+  expect plan.save("link.json", example.plan()) fails plan_file.ChangedElsewhere {}
 }
 
 test "a sheet may have the name of a plan that's in another folder, even one that has gone" {
   io.make_folders("plans")
   var plan = PlanFile.open("plans/plan.json")
-  plan.save(example.plan())
+  plan.save("plans/plan.json", example.plan())
   if each(true, false) { io.remove_tree("plans") }
-  save("plan.json", "sheet", plan)
+  save("plan.json", "sheet", "plans/plan.json")
   expect io.read_text("plan.json") == "sheet"
 }
 
@@ -99,21 +102,21 @@ test "a sheet replaces a file just if that wouldn't open as a plan" (other: Plan
   contents = changed_file(other, change)
   io.save("script.txt", contents)
   is_kept = would_open("script.txt")
-  _ = save("script.txt", "sheet", PlanFile.open("plan.json")) catch _ {}
+  _ = save("script.txt", "sheet", "plan.json") catch _ {}
   expect io.read("script.txt") == if is_kept { contents[..] } else { "sheet".bytes }
 }
 
 test "whatever fails, a sheet doesn't replace a plan, even one that's being saved meanwhile" {
   var other = PlanFile.open("other.json")
   is_there = each(true, false)
-  if is_there { other.save(Plan {}) }
+  if is_there { other.save("other.json", Plan {}) }
   (is_saved, _) = simulate(
     () => tasks.all(
       () => {
-        other.save(example.plan()) catch _ { return false }
+        other.save("other.json", example.plan()) catch _ { return false }
         true
       },
-      () => save("other.json", "sheet", PlanFile.open("plan.json") catch _ { return }) catch _ {},
+      () => save("other.json", "sheet", "plan.json") catch _ {},
     )
   )
 
