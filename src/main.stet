@@ -3,6 +3,7 @@
 // Plans, rehearses and calls the photographs of a total eclipse. Each change is saved in FILE at
 // once.
 import cli
+import file_changes { Snapshot }
 import io
 import screen_io { ScreenIo }
 import terminal
@@ -10,7 +11,7 @@ import extra/term_ui as ui
 import ./app { App }
 import ./plan_file { PlanFile }
 import ./sheet
-import ./sheet_file
+import ./sheet_file { FileName }
 import ./view
 
 // Plans, rehearses and calls the photographs of a total eclipse, and keeps the plan in FILE.
@@ -22,9 +23,25 @@ Options is cli.Cli { file as "FILE" }
 const time_to_stop = 5s
 const retry_interval = 2s
 
-// The plan's file is only ever replaced whole, by a save that has first checked what it holds. The
-// only other files that are written are sheets.
-claim never uses files except [io.read, PlanFile.save, sheet_file.save]
+// There are just two ways to write a file, and each replaces it whole.
+claim never uses files except [files.read, io.update, Snapshot.replace_if_unchanged]
+
+// The first only writes the plan that the command line names, by a save that checks what it holds.
+claim never uses io.update except [PlanFile.save]
+
+claim before io.update(target, _, _, _) {
+  any cli.read<Options>(_, _, _, _, _) returned options { target == options.file.path() }
+}
+
+// The second only writes a sheet, under one name in the starting folder.
+claim never uses Snapshot.replace_if_unchanged except [sheet_file.save]
+
+claim before Snapshot.replace_if_unchanged(_, target, _, _) {
+  any name: FileName { target == in_starting_folder(name) }
+}
+
+// Only that claim uses this, so a slip in the sheet's own path can't change what it says.
+fn in_starting_folder(name: FileName) -> Path { "./{name}" }
 
 data State { app: App, file: PlanFile }
 
@@ -34,6 +51,8 @@ fn State.needs_saving(self) -> Bool {
 }
 
 fn autosave(edit state: State, path: Path) {
+  claim before io.update(target, _, _, _) { target == path }
+
   if not state.needs_saving() { return }
   if state.app.save_problem is not none and not ui.every("retry", retry_interval) { return }
 
@@ -60,15 +79,23 @@ fn write_wanted_sheet(edit app: App, plan_path: Path) {
   app.written_sheet = name
 }
 
+fn run_view(edit state: State, path: Path) -> ui.Ending {
+  claim before io.update(target, _, _, _) { target == path }
+
+  ui.run(edit state, (edit draft, edit provider) => with ui.View = edit provider {
+    view.show(edit draft.app)
+    if replace(edit draft.app.wants_bell, false) { ScreenIo.write("\x07") }
+    autosave(edit draft, path)
+    write_wanted_sheet(edit draft.app, path)
+  })
+}
+
 // Takes over the terminal, runs the view until it ends, and then puts the terminal back.
 fn run_on_screen(edit state: State, path: Path) -> ui.Ending {
+  claim before io.update(target, _, _, _) { target == path }
+
   (ending, received) = terminal.full_screen(time_to_stop, screen => with ScreenIo = screen.io() {
-    ui.run(edit state, (edit draft, edit provider) => with ui.View = edit provider {
-      view.show(edit draft.app)
-      if replace(edit draft.app.wants_bell, false) { ScreenIo.write("\x07") }
-      autosave(edit draft, path)
-      write_wanted_sheet(edit draft.app, path)
-    })
+    run_view(edit state, path)
   })
 
   // If a signal stopped the program, it exits by that signal once main has returned.

@@ -47,6 +47,7 @@ pub fn PlanFile.saved_plan(self) -> read Plan { @saved.value }
 // Replaces the whole file or none of it, and refuses to overwrite someone else's changes.
 pub fn PlanFile.save(edit self, path: Path, plan: Plan, wait: Duration = longest_wait) {
   claim never uses files except [io.update]
+  claim before io.update(target, _, _, _) { target == path }
 
   // A plan that didn't reach the file never counts as saved, so it's tried again.
   claim if succeeds {
