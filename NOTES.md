@@ -2,7 +2,6 @@
 
 ## Open questions
 - With more than eight required bursts, a LATE one could sometimes go ahead into a gap if an optional burst weren't there. Since no burst that's taken may be lost to end a wait, the optional one stays, and the required one stays LATE. That was so in about 1 in 6,000 crowded scripts. Would you rather lose the optional one there?
-- To write sheets, the program may now edit the folder that it starts in, and Stet then refuses any link that leads out of that folder. So a plan that's named through such a link, as to another disk, no longer opens that way, and has to be given by its real path. Only `may edit anything` in package.stet avoids that, and it would lift the limit on files altogether. Would you rather have that?
 
 ## Rules that must always hold
 1. No shot is scheduled while its camera is busy with another shot or with its filter.
@@ -24,6 +23,7 @@
 17. A sheet never replaces a file that would open as a plan.
 18. A live run that's started in the ten hours before C2 counts down to that C2, whatever the bursts are.
 19. No burst waits when it could go ahead of others and finish sooner, with no other shot any later.
+20. The program writes only the plan, and sheets in the starting folder.
 
 ## Other rules
 - If required bursts can't all fit, as many as possible are taken, LATE if need be, while their light lasts. Any that's left over stays in the script as BLOCKED, with no shots.

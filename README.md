@@ -9,7 +9,7 @@ A full-screen terminal program that plans and rehearses the photographs of a tot
 
 The file is created at your first change, and saved at every change. With an empty plan, press `x` for an example with made-up sites, Left to see it refitted to a short totality, and `r` to rehearse. Or press `a` to enter your own site, then a camera, and then bursts. It's laid out for 80 by 24 or larger.
 
-If the way to your plan has a symbolic link that leads out of the folder that you start in, access is denied. Give the plan's real path instead.
+The plan may be behind a symbolic link, as on another disk. Changes are saved in the real file, and the link stays.
 
 | Key | While planning |
 |-|-|
@@ -136,6 +136,7 @@ What you type, see and hear is only tested. That's reading the forms, which key 
 **The plan**
 - Adding, replacing or deleting a site, a camera or a burst changes nothing else in the plan, and a site that's replaced keeps its offset. Fitting a plan doesn't change it, and nor does a form with a mistake. That a form makes the edit that you asked for, and keeps it, is only tested.
 - The file is only written by replacing it whole, and a save that fails isn't counted as done. That every change is saved, and reads back the same, is only tested.
+- The only files that the program writes are the plan that you named and sheets in the starting folder, besides the hidden files that a save briefly keeps beside them. Nothing else holds it to that, since package.stet allows any file. That a sheet isn't written through a link is only tested.
 
 ## What's only tested
 
@@ -148,7 +149,7 @@ What you type, see and hear is only tested. That's reading the forms, which key 
 - That cameras with different names never look the same in the table, beside the strips or in a rehearsal's lists.
 - The table's other reasons, whether a blocked burst "can't be taken", the forms and the screens.
 - A live run as a whole: against a plain model, with generated keys and jumps of the clock, and on a simulated computer that sleeps, has its clock set or can't save.
-- Saving: each change is saved, after a crash the file holds the old plan or the new one, a file that can't be read is left alone, and two copies of the program don't overwrite each other.
+- Saving: each change is saved, after a crash the file holds the old plan or the new one, a file that can't be read is left alone, two copies of the program don't overwrite each other, and a plan behind a link opens and saves.
 - A sheet: that its rows read as the screen's do, for generated plans, and that after a crash or a failing disk the file holds the earlier sheet or the whole new one. Also that it does replace a file that isn't a plan, and spares a plan that another copy is saving.
 - Size: the tests open, edit, rehearse, write a sheet for and run 10 sites with 4 cameras of 200 bursts each, and a fifth with eight required bursts of 30,000 frames.
 

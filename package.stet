@@ -2,4 +2,7 @@ stet 55 sha384:26ddffcae810c9e652173bd82c143449b901fbec22662ef3d37be99e9c436ea6b
 
 // All that this program may access. If its code needs more, stet check says what to add.
 limits src/main.stet
-  may edit $1, .
+  // A list that has the starting folder, for sheets, refuses a plan behind a link that leads out of
+  // it. So any file is allowed, and the claims in src/main.stet say which are written.
+  may edit anything
+  only src/plan_file, src/sheet_file may use files
