@@ -6,7 +6,8 @@ import ./fitting
 import ./helpers {
   Few, Near, Setup, burst, filter, quick_body, single, site_with, usual_plan, whole,
 }
-import ./site { Name, Site }
+import ./site { Anchor, Name, Site }
+import ./times { Seconds }
 
 test "the script shows each cue's clock time, moment and status" {
   desk = desk_with(example.plan())
@@ -208,6 +209,25 @@ test "a rehearsal counts down to each contact, and shows each camera's frame" {
   expect desk.shows("Tele ● First diamond, 2 of 12, at 1/1000 buffer 2/16 shot 5/106")
   desk.wait(8700ms)
   expect desk.shows("2:03.0 of totality left") and desk.shows("18:27:11.0")
+}
+
+fn rehearsal_of_partial(anchor: Anchor, offset: Seconds) -> Desk {
+  partial = Burst { ..single("Partial", offset, :one_over(500)), anchor, light: :filter_on }
+  var desk = desk_with(usual_plan([partial]))
+  desk.press("r")
+  desk
+}
+
+test "a rehearsal far from totality has its words and times whole" {
+  expect rehearsal_of_partial(:beginning, -4000).shows("66:50.0 until the sun disappears")
+
+  early = rehearsal_of_partial(:beginning, -43_200)
+  expect early.shows("720:10.0 until the sun disappears")
+  expect early.shows("in 719:55.0 Tele FILTER OFF")
+
+  var late = rehearsal_of_partial(:end, 4000)
+  late.wait(4145s)
+  expect late.shows("66:40.0 since the sun returned") and late.shows("Tele ● Partial")
 }
 
 test "a paused rehearsal stands still, and goes on from there" {
