@@ -1,13 +1,13 @@
 import clock { FakeClock }
 import json
-import ./camera { Burst, Camera, Filter }
+import ./camera { Burst, Camera, Filter, Offset }
 import ./desk { Desk, desk_with, down, erase, escape, left, right, squeezed, up }
 import ./fitting
 import ./helpers {
   Few, Near, Setup, burst, filter, quick_body, single, site_with, usual_plan, whole,
 }
 import ./site { Anchor, Name, Site }
-import ./times { Seconds }
+import ./times { Seconds, rounded_up, stopwatch_text }
 
 test "the script shows each cue's clock time, moment and status" {
   desk = desk_with(example.plan())
@@ -228,6 +228,35 @@ test "a rehearsal far from totality has its words and times whole" {
   var late = rehearsal_of_partial(:end, 4000)
   late.wait(4145s)
   expect late.shows("66:40.0 since the sun returned") and late.shows("Tele ● Partial")
+}
+
+test "at 80 columns or more, a rehearsal's reading and its waits are always whole" (
+  site: Site,
+  wishes: [(Anchor, Offset); 2],
+  extra_columns: u8,
+) {
+  bursts = wishes.map(((anchor, offset)) => burst("Wish", anchor, offset, 1, :required))
+  camera = Camera { name: "Tele", body: quick_body, filter, bursts }
+  var desk = desk_with(Plan { sites: [site], cameras: [camera] })
+  desk.session.resize((80 + Int(extra_columns) / 8, 24))
+  for keys in ["r", right, right, right, right, right] {
+    desk.press(keys)
+    :rehearsing(countdown, _) = desk.app.mode else panic("it's rehearsing")
+    now = countdown.time
+    expect desk.shows(
+      if now < 0 {
+        "{stopwatch_text(rounded_up(-now))} until the sun disappears"
+      } else if now < site.totality {
+        "{stopwatch_text(rounded_up(site.totality - now))} of totality left"
+      } else {
+        "{stopwatch_text(now - site.totality)} since the sun returned"
+      }
+    )
+
+    for cue in desk.app.fitted.scripts[0].upcoming(now) {
+      expect desk.shows("in {stopwatch_text(rounded_up(cue.start - now))} Tele")
+    }
+  }
 }
 
 test "a paused rehearsal stands still, and goes on from there" {
