@@ -48,7 +48,7 @@
 - A live run rings once whenever its time passes any cues, even for a second time. A cue at the very instant that it starts counts as passed already.
 - A live run's banner has each filter whose cue has passed, even before the run started, and rings every two seconds, counted from when it goes up. Enter confirms the one that has waited longest. Passing a cue again brings back a reminder that was confirmed, and one that wasn't keeps its place. Confirmations aren't saved.
 - In a live run, `+` and `-` change the offset by 0.1 s, or do nothing if that would take it past 14 hours. Ctrl-Z does nothing, since it would stop the bell.
-- A live run's large digits are narrower when the words beside them need the room, and are left out if even that isn't enough. A rehearsal never shows hours.
+- In a rehearsal or a live run, the large digits are narrower when the words beside them need the room, and are left out if even that isn't enough. A rehearsal never shows hours.
 - A live run never ends by itself. Esc and `q` ask first, and any key but `y` or Ctrl-C only dismisses the question.
 - With many cameras, the strips show four, and a rehearsal or a live run shows the state of the first six, and as many of the next cues as there's room for. At 80 by 24 with six cameras, that's two. The banner names every filter that's due.
 - The sites page lists the verdicts of the first eight cameras, and the cameras page those at the first ten sites. A site's own verdict and its script cover every camera.

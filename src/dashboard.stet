@@ -38,14 +38,9 @@ fn Kind.length_text(self, length: Seconds) -> Text {
   }
 }
 
-// A live run's digits get narrower to fit in `room` columns, and are left out if they still don't.
-fn Kind.dot_width(self, digits: Str, room: Int) -> Size {
-  match self {
-    :rehearsal => large_digits.square_dot
-    :live => [large_digits.square_dot, 1].first_where(
-      dot => large_digits.width(digits, dot) <= room
-    ) else 0
-  }
+// The digits get narrower to fit in `room` columns, and are left out if they still don't.
+fn dot_width_for(digits: Str, room: Int) -> Size {
+  [large_digits.square_dot, 1].first_where(dot => large_digits.width(digits, dot) <= room) else 0
 }
 
 pub data Dashboard {
@@ -126,7 +121,7 @@ fn Dashboard.clock_face(self, script: Script) {
   digits = @kind.length_text(length)
   heading = "{digits} {caption}"
   ui.canvas(height: :fixed(large_digits.height), (edit frame) => {
-    dot_width = @kind.dot_width(digits, frame.columns - face_gap - heading.size)
+    dot_width = dot_width_for(digits, frame.columns - face_gap - heading.size)
     large_digits.draw(edit frame, digits, dot_width, style)
     column = large_digits.width(digits, dot_width) + face_gap
     frame.put(column, 0, heading, styles.heading)
@@ -179,7 +174,7 @@ fn activity(cue: Cue, camera: Camera, timeline: Timeline, time: Seconds) -> Text
 fn Dashboard.upcoming_lines(self, cues: [Cue], cameras: [Camera], names: [Text], name_width: Size) {
   waits = cues.map(cue => "in {@kind.length_text(times.rounded_up(cue.start - @time))}")
   longest = waits.map(wait => wait.size).max() else 0
-  wait_width = if @kind == :live { max(longest, usual_wait_width) } else { usual_wait_width }
+  wait_width = max(longest, usual_wait_width)
   for at, cue in cues {
     camera = cameras[cue.camera]
     style = Style { ..styles.of_cue(cue), reverse: cue.start - @time <= warning_time }

@@ -150,7 +150,6 @@ test "a run can be read even if the computer's clock goes back to 1970" {
 
 test "a rehearsal still counts hours in minutes" {
   var desk = desk_with(Plan { sites: [site_with(7200)] })
-  desk.session.resize((100, 24))
   desk.press("r")
   desk.wait(10s)
   expect desk.shows("120:00.0 of totality left")
