@@ -71,6 +71,16 @@ test "a mistake saves and starts nothing" {
   expect desk.app.plan() == example.plan()
 }
 
+test "the form stops asking for a check once the entry is right" {
+  var desk = live_at("18:27:00", "x")
+  desk.press(erase)
+  expect desk.shows("Check Ahead of UTC.")
+  desk.press("0")
+  expect desk.shows("Site's clock 18:27:00.0") and not desk.shows("Check")
+  desk.press("\r")
+  expect desk.shows("LIVE at Center line")
+}
+
 test "a run keeps the site's time, whichever of a rehearsal's keys are pressed" {
   var desk = live_at("16:26:30", "+2")
   expect desk.shows("LIVE at Center line") and not desk.shows("Rehearsal") and desk.shows("UTC+2")
