@@ -1,5 +1,6 @@
 import clock { FakeClock }
 import json
+import ./app { Editing }
 import ./camera { Burst, Camera, Filter, Offset }
 import ./desk { Desk, desk_with, down, erase, escape, left, right, squeezed, up }
 import ./fitting
@@ -131,6 +132,30 @@ test "a mistake keeps the form open at its field, and Escape discards it" {
   expect desk.shows("Check Sun returns") and desk.session.focused_name() == "ends"
   desk.press(escape)
   expect desk.app.mode is :browsing and desk.app.plan() == example.plan()
+}
+
+test "in every form, a field's message lasts just as long as its mistake"
+    with Clock = FakeClock { frozen: true } {
+  var desk = desk_with(example.plan())
+  (keys, fields) = each(("l0", 1), ("w", 1), ("2\r", 3), ("3\r", 12), ("\r", 9))
+  desk.press("{keys}{down.repeat(each(0..fields))}")
+  form = match desk.app.mode {
+    :editing(Editing { form: opened, .. }) | :going_live(opened, _) | :writing_sheet(opened, _) =>
+      copy opened
+    else => panic("a form is open")
+  }
+
+  entry = form.entries.first_where(it => desk.session.focused_name() == it.field.name)
+    else panic("a field has the focus")
+  :typed(right_text) = entry.input else return
+  if entry.field is :changed_by { return }  // It takes any text.
+  for mistake in ["{erase}\r", " "] {
+    desk.press(mistake)
+    expect desk.shows("Check {entry.field.label}.")
+  }
+
+  desk.press("{erase}{right_text}")
+  expect not desk.shows("Check") and desk.shows("esc cancel")
 }
 
 test "editing a site refits its script, and changes nothing else" {
