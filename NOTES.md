@@ -53,6 +53,7 @@
 - With many cameras, the strips show four, and a rehearsal or a live run shows the state of the first six, and as many of the next cues as there's room for. At 80 by 24 with six cameras, that's two. The banner names every filter that's due.
 - The sites page lists the verdicts of the first eight cameras, and the cameras page those at the first ten sites. A site's own verdict and its script cover every camera.
 - A camera's name has 8 columns beside a strip, 10 in the script's table, and 20 in a rehearsal's lists and the sites page's. At 80 by 24 or larger, different names never look the same there. A name that fits stays as it is, unless it would be drawn just like another's, as when they differ only in an invisible character. Then it gets its number too.
+- In any form, "Check" and a field's name appear at Enter, and go as soon as that field and those above it are valid.
 - Clock times are shown cut to a tenth of a second.
 - Times are at most 12 hours, sizes and speeds at most 1,000,000, and repeats at most 9,999. Numbers have up to three decimal places.
 - If a save fails, the screen says so, and it's tried again every two seconds. If it still fails at the end, the plan is printed and the program exits with 1. A file that something else has changed is never overwritten. In a live run, a save doesn't wait for another copy's to finish, but fails and is tried again.

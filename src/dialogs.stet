@@ -3,7 +3,7 @@ import extra/term_ui as ui
 import ./app { App, Editing, SheetStep, Target }
 import ./dashboard { tick }
 import ./entries
-import ./form { Entry, Field, Form }
+import ./form { Entry, Field, Form, Mistake }
 import ./live_run
 import ./plan { Item, Plan }
 import ./styles
@@ -41,6 +41,12 @@ fn form_dialog(edit app: App, take opened: Editing) {
       if ui.has_focus(field.name) { hint = editing.form.entries[index].hint() }
     }
 
+    editing.mistake = unless_put_right(editing.mistake, () => match editing.target {
+      :site(_) => _ = entries.read_site(editing.form)
+      :camera(_) => _ = entries.read_camera(editing.form)
+      :burst(_) => _ = entries.read_burst(editing.form)
+    })
+
     advice(editing.mistake, hint)
     if ui.is_pressed(:enter) { is_submitted = true }
     ui.label("enter save  esc cancel  up/down move  ctrl-u clear", style: styles.muted)
@@ -58,7 +64,7 @@ fn form_dialog(edit app: App, take opened: Editing) {
   })
 }
 
-fn live_dialog(edit app: App, take opened: Form, mistake: Field?) {
+fn live_dialog(edit app: App, take opened: Form, last_mistake: Field?) {
   var form = opened
   fitted = app.fitted
   script = fitted.scripts[app.site_index]
@@ -67,6 +73,7 @@ fn live_dialog(edit app: App, take opened: Form, mistake: Field?) {
     ui.label(wording.summary(tally), style: styles.of_verdict(tally.verdict()))
     is_submitted = entry_row(edit form.entries[0])
     site_clock_row(form)
+    mistake = unless_put_right(last_mistake, () => { _ = entries.read_utc_offset(form) })
     advice(mistake, form.entries[0].hint())
     ui.label("enter save and start  esc cancel  ctrl-u clear", style: styles.muted)
 
@@ -90,11 +97,15 @@ fn site_clock_row(form: Form) {
   })
 }
 
-fn sheet_dialog(edit app: App, take opened: Form, step: SheetStep) {
-  var form = opened
+fn sheet_dialog(edit app: App, take opened: Form, take last_step: SheetStep) {
+  var form = opened, step = last_step
   title = "Write the script for {app.plan().sites[app.site_index].name}"
   ui.dialog("sheet", title, width: :fixed(68), () => {
     is_submitted = entry_row(edit form.entries[0])
+    if step is :typing(mistake) {
+      step = :typing(unless_put_right(mistake, () => { _ = entries.read_file_name(form) }))
+    }
+
     advice(if step is :typing(mistake) { mistake } else { none }, form.entries[0].hint())
     if step is :failed(reason) { ui.text("NOT WRITTEN: {reason}", style: styles.alarm) }
     ui.label("enter write  esc cancel  ctrl-u clear", style: styles.muted)
@@ -108,6 +119,16 @@ fn sheet_dialog(edit app: App, take opened: Form, step: SheetStep) {
       app.mode = :writing_sheet(form, step)
     }
   })
+}
+
+// Every form is read in the order of its fields, so one is right once the reading gets past it.
+fn unless_put_right(mistake: Field?, read_form: fn() fails Mistake) -> Field? {
+  field = try mistake
+  read_form() catch first {
+    if Int(first.field) <= Int(field) { return field }
+  }
+
+  none
 }
 
 fn advice(mistake: Field?, hint: Str) {

@@ -158,6 +158,14 @@ test "in every form, a field's message lasts just as long as its mistake"
   expect not desk.shows("Check") and desk.shows("esc cancel")
 }
 
+test "a message goes though a later field is blank, and stays though an earlier one is" {
+  var desk = desk_with(Plan {})
+  desk.press("a\rRidge")
+  expect not desk.shows("Check")
+  desk.press("\r{up}{erase}")
+  expect desk.shows("Check Sun disappears.")
+}
+
 test "editing a site refits its script, and changes nothing else" {
   var desk = desk_with(example.plan())
   desk.press("2{down}\r{down}{down}{erase}18:28:27.5\r1")
