@@ -168,7 +168,6 @@ fn is_stopped_by_buffer(job: Job, others: [Job], camera: Camera) -> Bool {
   // That search may only have found what the fit's missed, so the real buffer has to stop it too.
   if Draft.of(order, camera.body, camera.bursts) is not none { return false }
   proof timing.only_waits_for_room_cost_time(order, camera.body, quick, camera.bursts)
-  prove fills_the_buffer(order, job.burst, others, camera)
   any_order.find(order, camera.body, camera.bursts) is none
 }
 

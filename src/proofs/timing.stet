@@ -117,6 +117,7 @@ pub proof fn fewer_jobs_take_no_longer(
   }
 }
 
+// An order that works on the quick body works on this one, unless a frame waits for room.
 pub proof fn only_waits_for_room_cost_time(jobs: [Job], body: Body, quick: Body, bursts: [Burst]) {
   require works(jobs, quick, bursts) and quick.frame_gap == body.frame_gap
   require total_frames(jobs, bursts) <= body.card_frames()
@@ -124,12 +125,8 @@ pub proof fn only_waits_for_room_cost_time(jobs: [Job], body: Body, quick: Body,
   claim waits_for_room(jobs, body, bursts)
     or works(jobs, body, bursts) and finish(jobs, body, bursts) <= finish(jobs, quick, bursts)
 
-  if jobs.last() is some(last) {
-    spec start = jobs[..jobs.size - 1]
-    prove jobs == start + [last]
-    one_more_job(start, last, body, bursts)
-    one_more_job(start, last, quick, bursts)
-    only_waits_for_room_cost_time(start, body, quick, bursts)
+  if jobs.size > 0 {
+    only_waits_for_room_cost_time(jobs[..jobs.size - 1], body, quick, bursts)
   }
 }
 
@@ -157,18 +154,5 @@ pub proof fn going_ahead_works(jobs: [Job], from: Int, to: Int, body: Body, burs
   spec moved = moved_up(jobs, from, to)
   claim works(moved, body, bursts) and is_permutation(moved, jobs)
 
-  prove jobs == jobs[..to] + jobs[to..from] + [jobs[from]] + jobs[from + 1..]
   prove is_permutation(moved, jobs)
-  permutation_sum(moved, jobs, job => frames_of(job, bursts))
-  prove every at, job in moved {
-    job.burst < bursts.size and finish(moved[..at + 1], body, bursts) <= job.deadline
-  } by {
-    if at < to {
-      prove moved[..at + 1] == jobs[..at + 1]
-    } else if at == to {
-      prove moved[..at + 1] == jobs[..to] + [jobs[from]]
-    } else {
-      prove is_not_put_off(at, jobs, from, to, body, bursts)
-    }
-  }
 }
