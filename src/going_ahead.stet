@@ -47,13 +47,7 @@ fn next_move(order: [PacedJob], body: Body, bursts: [Burst]) -> (Size, Size)? {
       every to in 0..tried { not could_go_ahead(jobs_of(order), tried, to, body, bursts) }
     }
 
-    for to in 0..from {
-      invariant every tried in 0..to {
-        not could_go_ahead(jobs_of(order), from, tried, body, bursts)
-      }
-
-      if can_go_ahead(order, loads, from, to, body, bursts) { return (from, to) }
-    }
+    if first_place_ahead(order, loads, from, body, bursts) is some(to) { return (from, to) }
   }
 
   none
@@ -77,6 +71,44 @@ fn loads_along(order: [PacedJob], body: Body, bursts: [Burst]) -> List<Load> {
   }
 
   loads
+}
+
+fn first_place_ahead(
+  order: [PacedJob],
+  loads: [Load],
+  from: Size,
+  body: Body,
+  bursts: [Burst],
+) -> Size? {
+  spec jobs = jobs_of(order)
+  proved require are_paced(order, body, bursts) and are_loads_along(loads, jobs, body, bursts)
+  proved require from < order.size
+  claim match result {
+    some(to) => could_go_ahead(jobs, from, to, body, bursts)
+    none => every to in 0..from { not could_go_ahead(jobs, from, to, body, bursts) }
+  }
+
+  // It would put off any job that's over before it may begin, so those places aren't tried.
+  earliest = order[from].job.earliest
+  var found: Size? = none
+  for to in reverse 0..from {
+    invariant match found {
+      some(place) => could_go_ahead(jobs, from, place, body, bursts)
+      none => every tried in to..from { not could_go_ahead(jobs, from, tried, body, bursts) }
+    }
+
+    if loads[to + 1].free_at <= earliest {
+      prove every place in 0..=to { not could_go_ahead(jobs, from, place, body, bursts) } by {
+        timing.cannot_pass_what_is_over(jobs, from, place, to, body, bursts)
+      }
+
+      return found
+    }
+
+    if can_go_ahead(order, loads, from, to, body, bursts) { found = to }
+  }
+
+  found
 }
 
 fn can_go_ahead(

@@ -156,3 +156,30 @@ pub proof fn going_ahead_works(jobs: [Job], from: Int, to: Int, body: Body, burs
 
   prove is_permutation(moved, jobs)
 }
+
+// The job at `over` is done before the one at `from` may begin, so going ahead of it puts it off.
+pub proof fn cannot_pass_what_is_over(
+  jobs: [Job],
+  from: Int,
+  to: Int,
+  over: Int,
+  body: Body,
+  bursts: [Burst],
+) {
+  require 0 <= to <= over < from < jobs.size and every job in jobs { job.burst < bursts.size }
+  require after(jobs[..over + 1], body, bursts).free_at <= jobs[from].earliest
+  claim not could_go_ahead(jobs, from, to, body, bursts)
+
+  spec moved = moved_up(jobs, from, to)
+  prove moved[to] == jobs[from]
+  never_free_sooner(moved, to + 1, over + 2, body, bursts)
+  prove after(moved[..to + 1], body, bursts).free_at > jobs[from].earliest
+  prove not is_not_put_off(over + 1, jobs, from, to, body, bursts)
+}
+
+proof fn never_free_sooner(jobs: [Job], fewer: Int, more: Int, body: Body, bursts: [Burst]) {
+  require 0 <= fewer <= more <= jobs.size
+  claim after(jobs[..fewer], body, bursts).free_at <= after(jobs[..more], body, bursts).free_at
+
+  if fewer < more { never_free_sooner(jobs, fewer, more - 1, body, bursts) }
+}
