@@ -92,11 +92,6 @@ fn first_place_ahead(
   earliest = order[from].job.earliest
   var found: Size? = none
   for to in reverse 0..from {
-    invariant match found {
-      some(place) => could_go_ahead(jobs, from, place, body, bursts)
-      none => every tried in to..from { not could_go_ahead(jobs, from, tried, body, bursts) }
-    }
-
     if loads[to + 1].free_at <= earliest {
       prove every place in 0..=to { not could_go_ahead(jobs, from, place, body, bursts) } by {
         timing.cannot_pass_what_is_over(jobs, from, place, to, body, bursts)

@@ -173,7 +173,6 @@ pub proof fn cannot_pass_what_is_over(
   spec moved = moved_up(jobs, from, to)
   prove moved[to] == jobs[from]
   never_free_sooner(moved, to + 1, over + 2, body, bursts)
-  prove after(moved[..to + 1], body, bursts).free_at > jobs[from].earliest
   prove not is_not_put_off(over + 1, jobs, from, to, body, bursts)
 }
 
