@@ -59,5 +59,5 @@
 - If a save fails, the screen says so, and it's tried again every two seconds. If it still fails at the end, the plan is printed and the program exits with 1. A file that something else has changed is never overwritten. In a live run, a save doesn't wait for another copy's to finish, but fails and is tried again.
 - A sheet's form always offers `script.txt`, whatever I last called one. Spaces at the ends of the name don't count.
 - A sheet is UTF-8, with each camera's whole name and no number. A control character in a name is written as U+FFFD, so that it can't break a row.
-- A sheet isn't written through a link, and the form says that access is denied. A write that failed is only tried again at Enter. If a disk fails at a write's very last step, the form says so, though the whole new sheet may already have replaced the earlier one.
+- A sheet isn't written through a link, and the form says that access is denied, or that the file is a plan. A write that failed is only tried again at Enter. If a disk fails at a write's very last step, the form says so, though the whole new sheet may already have replaced the earlier one.
 - Before a sheet replaces a file, all of that file is read, which takes seconds and twice its size in memory for one of gigabytes. If it can't be read, or it changes meanwhile, it's left alone and the form says why. A file that holds just `{}` opens as an empty plan, so it counts as one.
