@@ -1,16 +1,13 @@
 import ./camera { Offset }
 import ./example
-import ./helpers { Setup, quick_body, site_with }
+import ./helpers { Setup, quick_body, site_with, usual_filter }
 import ./script { Cue, Script }
 import ./site { Name, Totality }
 import ./wording
 
-// These are the form's usual figures.
-const usual = Filter { off_at: -15, on_at: 10, change_time: 4, bare_sun_limit: 20 }
+fn timed(off_at: Offset, on_at: Offset) -> Filter { Filter { ..usual_filter, off_at, on_at } }
 
-fn timed(off_at: Offset, on_at: Offset) -> Filter { Filter { ..usual, off_at, on_at } }
-
-fn by(person: Str) -> Filter { Filter { ..usual, changed_by: person } }
+fn by(person: Str) -> Filter { Filter { ..usual_filter, changed_by: person } }
 
 // The cameras are A, B and C. Returns each row's status and clash, and then the site's verdict.
 fn rows(filters: [Filter], totality: Totality = 120) -> List<Text> {
@@ -47,8 +44,8 @@ test "a millisecond of overlap fails just those two cameras" {
 }
 
 test "helpers can change filters at the same time, unless they're one person" {
-  expect rows([usual, by("Helper 1"), by("Helper 2")]).last() == "Keeps up (0)"
-  expect rows([usual, by("Helper 1"), by(" helper 1 ")]) == [
+  expect rows([usual_filter, by("Helper 1"), by("Helper 2")]).last() == "Keeps up (0)"
+  expect rows([usual_filter, by("Helper 1"), by(" helper 1 ")]) == [
     "A OFF ok",
     "B OFF CLASH, C",
     "C OFF CLASH, B",
@@ -60,7 +57,7 @@ test "helpers can change filters at the same time, unless they're one person" {
 }
 
 test "me is the same person as a blank, and no other name is" {
-  expect rows([usual, by(each("me", " Me ", "ME", "\u{a0}mE"))])
+  expect rows([usual_filter, by(each("me", " Me ", "ME", "\u{a0}mE"))])
     == ["A OFF CLASH, B", "B OFF CLASH, A", "A ON CLASH, B", "B ON CLASH, A", "FAILS: A, B (4)"]
   expect rows([by(each("", "me")), by(each("Mel", "m e", "myself"))]).last() == "Keeps up (0)"
 }
@@ -73,7 +70,7 @@ test "at a short totality, putting one filter back can clash with taking another
 }
 
 test "a change that's too late keeps that status in a clash, and is one problem" {
-  expect rows([usual, Filter { ..timed(-11, 13), change_time: 8 }])
+  expect rows([usual_filter, Filter { ..timed(-11, 13), change_time: 8 }])
     == ["A OFF ok", "B OFF ok", "A ON CLASH, B", "B ON 1s TOO LATE, A", "FAILS: A, B (2)"]
 }
 

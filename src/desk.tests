@@ -5,12 +5,17 @@ import ./app { App }
 import ./plan { Plan }
 import ./view
 
+// What a terminal sends for each of these keys.
 pub const up = "\x1b[A"
 pub const down = "\x1b[B"
-pub const escape = "\x1b"
-pub const erase = "\x15"  // Ctrl-U
 pub const right = "\x1b[C"
 pub const left = "\x1b[D"
+pub const end_key = "\x1b[F"
+pub const escape = "\x1b"
+pub const erase = "\x15"  // Ctrl-U
+pub const ctrl_c = "\x03"
+pub const ctrl_l = "\x0c"
+pub const ctrl_z = "\x1a"
 
 // The app, on a screen with no terminal.
 pub data Desk { app: App, session: ui.Session, frame: tui.Frame }

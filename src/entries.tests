@@ -1,4 +1,5 @@
 import ./example
+import ./helpers
 import ./plan { Plan }
 
 fn with_text(take form: Form, field: Field, text: Str) -> Form {
@@ -10,6 +11,10 @@ fn with_text(take form: Form, field: Field, text: Str) -> Form {
 }
 
 fn tele() -> Camera { example.plan().cameras[0] }
+
+test "a new camera's form offers the figures that the other tests take as usual" {
+  expect read_camera(with_text(camera_form(none), :name, "Tele")) == helpers.usual_plan().cameras[0]
+}
 
 test "opening a site's form and saving it changes nothing" (site: Site) {
   var plan = Plan { sites: [site] }

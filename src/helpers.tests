@@ -44,26 +44,31 @@ pub fn burst(
   }
 }
 
-// Returns a required burst of one frame, which is tied to C2 and needs totality.
-pub fn single(name: Name, offset: Offset, exposure: Exposure, may_wait: Wait = 0) -> Burst {
-  Burst { ..burst(name, :beginning, offset, 1, :required, may_wait), exposures: [exposure] }
+// Returns a required burst that's tied to C2 and needs totality.
+pub fn required(
+  name: Name,
+  offset: Offset,
+  frames: Repeats = 1,
+  may_wait: Wait = 0,
+  exposure: Exposure = :seconds(1),
+) -> Burst {
+  Burst { ..burst(name, :beginning, offset, frames, :required, may_wait), exposures: [exposure] }
 }
 
-// Totality is from 10:00:00 to 10:02:00, and the one camera has the figures of a new form.
-pub fn usual_plan(take bursts: List<Burst>) -> Plan {
-  camera = Camera {
-    name: "Tele",
-    body: Body {
-      frame_mb: 30,
-      buffer_mb: 600,
-      card_gb: 64,
-      write_mb_per_second: 60,
-      frame_gap: 0.25,
-    },
-    filter: Filter { ..filter, change_time: 4 },
-    bursts,
-  }
+// The figures that a new camera's form offers. A test in entries.tests holds the form to them.
+pub const usual_body = Body {
+  frame_mb: 30,
+  buffer_mb: 600,
+  card_gb: 64,
+  write_mb_per_second: 60,
+  frame_gap: 0.25,
+}
 
+pub const usual_filter = Filter { off_at: -15, on_at: 10, change_time: 4, bare_sun_limit: 20 }
+
+// Totality is from 10:00:00 to 10:02:00, and the one camera has the usual figures.
+pub fn usual_plan(take bursts: List<Burst> = []) -> Plan {
+  camera = Camera { name: "Tele", body: usual_body, filter: usual_filter, bursts }
   Plan { sites: [Site { ..site_with(120), begins: 36_000 }], cameras: [camera] }
 }
 

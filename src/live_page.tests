@@ -1,8 +1,8 @@
 import clock { FakeClock }
 import ./camera { Burst, Camera, Filter }
-import ./desk { Desk, desk_with, erase, escape, left, right }
+import ./desk { Desk, ctrl_l, ctrl_z, desk_with, erase, escape, left, right }
 import ./example
-import ./helpers { Near, filter, quick_body, single, site_with, usual_plan, utc }
+import ./helpers { Near, filter, quick_body, required, site_with, usual_filter, usual_plan, utc }
 import ./plan { Plan }
 import ./site { Name, Site }
 import ./wording
@@ -118,13 +118,13 @@ test "a run that starts within the hour has its filter waiting, and never ends" 
 
 // It has 4000 where 1/4000 was meant, so it lasts 22 hours.
 const mistyped = Burst {
-  ..single("Diamond ring", -3, :seconds(4000)),
+  ..required("Diamond ring", -3, exposure: :seconds(4000)),
   repeats: 20,
   light: :filter_off,
 }
 
 fn live_with_corona(other: Burst, reading: Str) -> Desk {
-  live_with(usual_plan([other, single("Corona", 10, :one_over(125))]), reading)
+  live_with(usual_plan([other, required("Corona", 10, exposure: :one_over(125))]), reading)
 }
 
 test "a blocked burst that would last 22 hours doesn't put a run on yesterday" {
@@ -198,9 +198,8 @@ test "Enter before a filter is due confirms nothing" {
 }
 
 test "a site that fails can be run, and each of its filters takes an Enter" {
-  usual = Filter { off_at: -15, on_at: 10, change_time: 4, bare_sun_limit: 20 }
-  first = Camera { name: "A", body: quick_body, filter: usual }
-  second = Camera { ..first, name: "B", filter: Filter { ..usual, changed_by: " Me " } }
+  first = Camera { name: "A", body: quick_body, filter: usual_filter }
+  second = Camera { ..first, name: "B", filter: Filter { ..usual_filter, changed_by: " Me " } }
   var desk = desk_with(Plan { sites: [site_with(120)], cameras: [first, second] })
   expect desk.frame.text().count("CLASH") == 4
   set_clock("18:29:19.9")
@@ -266,7 +265,9 @@ test "any key but y only dismisses the question" {
   var desk = live_at("18:29:24")
   before = desk.frame.text()
   desk.press(each("q", escape))
-  desk.press(each("n", "Y", "q", escape, "\r", "+", "-", " ", "\t", left, "\x1a", "\x0c", "\x1by"))
+  desk.press(
+    each("n", "Y", "q", escape, "\r", "+", "-", " ", "\t", left, ctrl_z, ctrl_l, "{escape}y")
+  )
   expect desk.frame.text() == before
 
   desk.press("y")

@@ -4,7 +4,7 @@ import extra/tui
 import server/scenarios {
   HostProcess, becomes_true, main_host, read_file, run_command, start_command, write_file,
 }
-import ./desk { erase, escape, left, right }
+import ./desk { ctrl_c, ctrl_z, end_key, erase, escape, left, right, up }
 import ./example
 import ./helpers { utc }
 import ./plan { FittedPlan }
@@ -46,20 +46,20 @@ test "who changes a filter is still known after quitting" with scenarios {
     first = start()
     press(first, "aRidge\t18:00:00\t18:02:00\r3aA\raB\raC\r", "FAILS: 0 shots, 2 problems")
     press(first, "\r{to_last_field}Helper 2\r", "Keeps up")
-    press(first, "\x1b[A\r{to_last_field}Helper 1\r1", "FILTER ON")
+    press(first, "{up}\r{to_last_field}Helper 1\r1", "FILTER ON")
     first.type_text("q")
     expect first.wait_for_exit(1s) == 0
 
     second = start()
     press(second, "", "Keeps up: 0 shots")
-    press(second, "3\x1b[F\r{to_last_field}\x15 helper 1 \r1", "FAILS: 0 shots, 4 problems")
+    press(second, "3{end_key}\r{to_last_field}{erase} helper 1 \r1", "FAILS: 0 shots, 4 problems")
   })
 }
 
 test "Ctrl-C isn't a success, and an empty plan makes no file" with scenarios {
   scenarios.run(main, autostart: false, () => {
     app = start()
-    app.type_text("\x03")
+    app.type_text(ctrl_c)
     expect app.wait_for_exit(1s) == 130 and read_file("plan.json") is none
   })
 }
@@ -110,19 +110,19 @@ test "a file that isn't a valid plan is left alone" with scenarios {
   })
 }
 
+fn bell_count(app: HostProcess) -> Int { app.terminal_output().count("\x07") }
+
 test "a rehearsal keeps real time, and rings at a cue" with scenarios {
   scenarios.run(main, autostart: false, () => {
     app = start()
     press(app, "xr ", "0:34.0 until")
     app.type_text(" ")
     _ = tasks.sleep(9s)
-    expect not app.terminal_output().contains("\x07")
+    expect bell_count(app) == 0
     _ = tasks.sleep(2s)
-    expect app.terminal_output().count("\x07") == 1
+    expect bell_count(app) == 1
   })
 }
-
-fn bell_count(app: HostProcess) -> Int { app.terminal_output().count("\x07") }
 
 fn time_until(reading: Str) -> Duration {
   utc(reading) - main_host().run_function(() => Clock.now())
@@ -144,20 +144,20 @@ test "a live run rings by the real clock, and its offset outlasts a new name" wi
   scenarios.run(main, autostart: false, () => {
     first = start_example_at("16:26:30")
     press(first, "l+2\r", "LIVE at Center line")
-    first.type_text(" sr\x1b[D\x1b[C\x1a")  // The last is Ctrl-Z.
+    first.type_text(" sr{left}{right}{ctrl_z}")
     wait_until("16:26:45.99")
     expect bell_count(first) == 0
     wait_until("16:26:46.06")
     expect bell_count(first) == 1
-    press(first, "\x1b", "Leave the live run?")
-    press(first, "y2\r\x15Ridge\r", "At Ridge")
+    press(first, escape, "Leave the live run?")
+    press(first, "y2\r{erase}Ridge\r", "At Ridge")
     first.type_text("q")
     expect first.wait_for_exit(1s) == 0
 
     second = start()
     press(second, "l", "Ahead of UTC       +2 ")
-    press(second, "\x1b", "q quit")
-    for (keys, shots) in [("", "135 shots"), ("\x1b[D", "91 shots"), ("\x1b[D", "135 shots")] {
+    press(second, escape, "q quit")
+    for (keys, shots) in [("", "135 shots"), (left, "91 shots"), (left, "135 shots")] {
       press(second, keys, shots)
     }
 
@@ -201,7 +201,7 @@ test "after the computer has slept, the bell rings once and then every two secon
 test "a live run goes on if its file has been changed, and leaves that alone" with scenarios {
   scenarios.run(main, autostart: false, () => {
     app = start_example_at("18:27:00")
-    press(app, "\x1b[Dl0\r", "LIVE at Path's edge")
+    press(app, "{left}l0\r", "LIVE at Path's edge")
     write_file("plan.json", "changed")
     press(app, "+", "NOT SAVED: something else has changed the file")
     wait_until("18:27:27.16")
@@ -237,7 +237,7 @@ test "Ctrl-C quits a live run at once, even at a question" with scenarios {
   scenarios.run(main, autostart: false, () => {
     app = start_example_at("18:27:00")
     press(app, "l0\r{each("", "q")}", "LIVE")
-    app.type_text("\x03")
+    app.type_text(ctrl_c)
     expect app.wait_for_exit(1s) == 130
   })
 }

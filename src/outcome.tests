@@ -1,7 +1,7 @@
 import random
 import ./camera { Filter }
 import ./helpers {
-  Few, Setup, burst, crowded_camera, filter, quick_body, single, site_with, slow_body, usual_plan,
+  Few, Setup, burst, crowded_camera, filter, quick_body, required, site_with, slow_body, usual_plan,
   whole,
 }
 
@@ -57,7 +57,7 @@ fn eleven_frames() -> List<Burst> {
   waits = [60, 10, 2, 2, 30, 60, 30, 60, 120, 2, 30]
   List.filled_by(
     11,
-    at => single("Wish", whole(offsets[at]), :seconds(whole(lengths[at])), whole(waits[at])),
+    at => required("Wish", whole(offsets[at]), 1, whole(waits[at]), :seconds(whole(lengths[at]))),
   )
 }
 
@@ -75,7 +75,11 @@ test "eleven frames don't fill a buffer of twenty, so the one that's left out na
 }
 
 test "a few long frames never blame the buffer, even if it fills long before totality" {
-  rapid = Burst { ..single("Partial", -600, :one_over(500)), repeats: 36, light: :filter_on }
+  rapid = Burst {
+    ..required("Partial", -600, exposure: :one_over(500)),
+    repeats: 36,
+    light: :filter_on,
+  }
 
   // The second would fill the buffer before the first, so it waits until that's over.
   partials = each(List<Burst>(), [rapid, Burst { ..rapid, offset: -611, may_wait: 100 }])

@@ -1,7 +1,9 @@
-import ./camera { Body, Offset, Repeats, Wait }
+import ./camera { Body }
 import ./every_order
-import ./helpers { Few, Setup, burst, crowded_camera, filter, quick_body, site_with, whole }
-import ./site { Name, Totality }
+import ./helpers {
+  Few, Setup, burst, crowded_camera, filter, quick_body, required, site_with, usual_body, whole,
+}
+import ./site { Totality }
 import ./times { plain_text }
 import ./wording
 
@@ -44,17 +46,7 @@ test "every burst has one row, and every filter that comes off goes back on" (se
   expect reminders.size == cues.count(cue => cue.action is :remove_filter(_))
 }
 
-const roomy_body = Body {
-  frame_mb: 30,
-  buffer_mb: 600,
-  card_gb: 64,
-  write_mb_per_second: 60,
-  frame_gap: 0,
-}
-
-fn required(name: Name, offset: Offset, frames: Repeats, may_wait: Wait) -> Burst {
-  burst(name, :beginning, offset, frames, :required, may_wait)
-}
+const roomy_body = Body { ..usual_body, frame_gap: 0 }
 
 // Returns each row's name, start and status, and then the site's summary.
 fn rows(bursts: [Burst], totality: Totality, body: Body = roomy_body) -> List<Text> {

@@ -2,10 +2,10 @@ import clock { FakeClock }
 import json
 import ./app { Editing }
 import ./camera { Burst, Camera, Filter, Offset }
-import ./desk { Desk, desk_with, down, erase, escape, left, right, squeezed, up }
+import ./desk { Desk, desk_with, down, end_key, erase, escape, left, right, squeezed, up }
 import ./fitting
 import ./helpers {
-  Few, Near, Setup, burst, filter, quick_body, single, site_with, usual_plan, whole,
+  Few, Near, Setup, burst, filter, quick_body, required, site_with, usual_plan, whole,
 }
 import ./site { Anchor, Name, Site }
 import ./times { Seconds, rounded_up, stopwatch_text }
@@ -77,19 +77,23 @@ test "a blocked burst can't be taken only if every order was considered" {
 
 test "a burst doesn't wait for others when the camera is idle before them" {
   bursts = [
-    single("Corona", 70, :one_over(125), may_wait: 20),
+    required("Corona", 70, may_wait: 20, exposure: :one_over(125)),
     Burst {
-      ..single("Earthshine", 69, :seconds(4), may_wait: 20),
+      ..required("Earthshine", 69, may_wait: 20, exposure: :seconds(4)),
       repeats: 2,
       priority: :optional(6),
     },
-    Burst { ..single("Prominences", 75, :seconds(2)), repeats: 2, priority: :optional(1) },
+    Burst {
+      ..required("Prominences", 75, exposure: :seconds(2)),
+      repeats: 2,
+      priority: :optional(1),
+    },
   ]
 
   without_beads = desk_with(usual_plan(copy bursts))
   expect without_beads.shows("10:01:10.0 C2+70 Tele Corona 1 req ok")
 
-  with_beads = desk_with(usual_plan(bursts + [single("Beads", 68, :seconds(3))]))
+  with_beads = desk_with(usual_plan(bursts + [required("Beads", 68, exposure: :seconds(3))]))
   expect with_beads.shows("10:01:08.0 C2+68 Tele Beads 1 req ok")
   expect with_beads.shows("10:01:11.2 C2+70 Tele Corona 1 req +1.3s overlap")
   for desk in [without_beads, with_beads] {
@@ -190,7 +194,7 @@ test "editing or deleting a burst changes just that one" {
 
 test "a filter change that's too late is shown, and its camera keeps its bursts" {
   var desk = desk_with(example.plan())
-  desk.press("{down}\r{down.repeat(8)}{erase}30\r\x1b[F")
+  desk.press("{down}\r{down.repeat(8)}{erase}30\r{end_key}")
   expect desk.selected_row() == "18:29:44.0 C3+30 Tele FILTER ON 14s TOO LATE"
   expect desk.shows("FAILS: 135 shots, 1 problem")
 }
@@ -245,7 +249,12 @@ test "a rehearsal counts down to each contact, and shows each camera's frame" {
 }
 
 fn rehearsal_of_partial(anchor: Anchor, offset: Seconds) -> Desk {
-  partial = Burst { ..single("Partial", offset, :one_over(500)), anchor, light: :filter_on }
+  partial = Burst {
+    ..required("Partial", offset, exposure: :one_over(500)),
+    anchor,
+    light: :filter_on,
+  }
+
   var desk = desk_with(usual_plan([partial]))
   desk.press("r")
   desk
@@ -361,7 +370,7 @@ test "a late change in a clash gives both reasons, with the other camera's whole
   // The table is full, so the extra line takes one of its rows.
   plan.cameras[1].bursts = List.filled_by(20, at => burst("Corona", :beginning, whole(at * 2), 1))
   var desk = desk_with(plan)
-  desk.press("\x1b[F")
+  desk.press(end_key)
   expect desk.selected_row() == "18:02:13.0 C3+13 B FILTER ON 1s TOO LATE"
   expect desk.shows("The camera faces the bare sun for 1s longer than its limit.")
   expect desk.shows("Clashes with Canon R5 with the 600mm on the tracker:")
