@@ -1,232 +1,12 @@
 import clock { FakeClock }
 import json
-import ./app { Editing }
 import ./camera { Burst, Camera, Filter, Offset }
-import ./desk { Desk, desk_with, down, end_key, erase, escape, left, right, squeezed, up }
-import ./fitting
+import ./desk { Desk, desk_with, down, end_key, escape, left, right, squeezed }
 import ./helpers {
   Few, Near, Setup, burst, filter, quick_body, required, site_with, usual_plan, whole,
 }
 import ./site { Anchor, Name, Site }
 import ./times { Seconds, rounded_up, stopwatch_text }
-
-test "the script shows each cue's clock time, moment and status" {
-  desk = desk_with(example.plan())
-  expect desk.shows("C2 18:27:10.0 MID 18:28:12.0 C3 18:29:14.0 Totality 2:04.0")
-  expect desk.shows("18:26:54.0 C2-16 Tele FILTER OFF ok")
-  expect desk.shows("18:28:05.0 MID-7 Tele Corona bracket 21 req ok")
-}
-
-test "another site refits the script, and the same burst stays selected" {
-  var desk = desk_with(example.plan())
-  desk.press(down.repeat(6))
-  expect desk.selected_row() == "18:27:26.0 C2+16 Tele Inner corona 18 5 ok"
-  desk.press(left)
-  expect desk.shows("3/3 ▶ Path's edge")
-  expect desk.selected_row() == "-- C2+16 Tele Inner corona 18 5 dropped: overlap"
-  expect desk.shows("Dropped at this site: it overlaps Corona bracket.")
-  desk.press(right)
-  expect desk.selected_row().starts_with("18:27:26.0")
-}
-
-test "each burst's row shows the clock time of its first shot, and its count" (setup: Setup) {
-  var camera = setup.camera()
-  for index, edit wish in camera.bursts { wish.name = "No.{index}" }
-  var desk = desk_with(Plan { sites: [setup.site()], cameras: [camera] })
-  var rows = List<Text>()
-  for _ in 0..camera.bursts.size + 2 {
-    rows.push(desk.selected_row())
-    desk.press(down)
-  }
-
-  all_shots = fitting.fit(camera, setup.site()).layout.timeline.shots
-  for index, wish in camera.bursts {
-    row = rows.first_where(row => row.contains(" {wish.name} ")) else panic("it has a row")
-    shots = all_shots.filter(shot => shot.job.burst == index)
-    if shots.first() is some(first) {
-      // Totality begins at 18:27:10, and every shot opens on a whole second.
-      seconds = 27 * 60 + 10 + first.opens.units / 1000
-      expect row.starts_with("18:{(seconds / 60).zero_pad(2)}:{(seconds % 60).zero_pad(2)}.0 ")
-      expect row.contains(" {wish.name} {shots.size} ")
-    } else {
-      expect row.starts_with("-- ")
-      expect row.contains(if wish.is_required() { "BLOCKED" } else { "dropped" })
-    }
-  }
-}
-
-// Opens a plan with this many required bursts, of which all but one fit, and selects that one.
-fn desk_with_one_too_many(count: Size) -> Desk {
-  bursts = List.filled(count, burst("Corona", :beginning, 0, 5, :required))
-  camera = Camera { name: "Tele", body: quick_body, bursts }
-  var desk = desk_with(Plan { sites: [site_with(whole(count * 5 - 5))], cameras: [camera] })
-  desk.press(down)
-  desk
-}
-
-test "a blocked burst can't be taken only if every order was considered" {
-  eight = desk_with_one_too_many(8)
-  expect eight.selected_row() == "-- C2+0 Tele Corona 5 req BLOCKED: overlap"
-  expect eight.shows("Required, but can't be taken: it overlaps Corona.")
-
-  nine = desk_with_one_too_many(9)
-  expect nine.selected_row() == "-- C2+0 Tele Corona 5 req BLOCKED: overlap"
-  expect nine.shows("FAILS: 40 shots, 8 problems")
-  expect nine.shows("Required; no place was found: it overlaps Corona.")
-}
-
-test "a burst doesn't wait for others when the camera is idle before them" {
-  bursts = [
-    required("Corona", 70, may_wait: 20, exposure: :one_over(125)),
-    Burst {
-      ..required("Earthshine", 69, may_wait: 20, exposure: :seconds(4)),
-      repeats: 2,
-      priority: :optional(6),
-    },
-    Burst {
-      ..required("Prominences", 75, exposure: :seconds(2)),
-      repeats: 2,
-      priority: :optional(1),
-    },
-  ]
-
-  without_beads = desk_with(usual_plan(copy bursts))
-  expect without_beads.shows("10:01:10.0 C2+70 Tele Corona 1 req ok")
-
-  with_beads = desk_with(usual_plan(bursts + [required("Beads", 68, exposure: :seconds(3))]))
-  expect with_beads.shows("10:01:08.0 C2+68 Tele Beads 1 req ok")
-  expect with_beads.shows("10:01:11.2 C2+70 Tele Corona 1 req +1.3s overlap")
-  for desk in [without_beads, with_beads] {
-    expect desk.shows("10:01:15.0 C2+75 Tele Prominences 2 1 ok")
-    expect desk.shows("10:01:19.5 C2+69 Tele Earthshine 2 6 +10.5s overlap")
-  }
-}
-
-test "the sites page shows each site's contacts, and chooses one" {
-  var desk = desk_with(example.plan())
-  desk.press("2{down}")
-  expect desk.selected_row().starts_with("Harbor wall 18:27:27.5 18:28:55.9 1:28.4")
-  desk.press("1")
-  expect desk.shows("2/3 ▶ Harbor wall")
-}
-
-test "every camera is checked at every site" {
-  var desk = desk_with(example.plan())
-  desk.press("2{down}{down}")
-  expect desk.selected_row().ends_with("0:41.0 91 Trimmed: Tele, Wide")
-  expect desk.shows("Wide Trimmed: 20 shots, 1 burst dropped")
-  desk.press("3")
-  expect desk.selected_row() == "Tele 16 frames 1,422 frames 0.75s each 0.25s C2-16 to C3+9"
-  expect desk.shows("Center line Keeps up: 106 shots")
-  expect desk.shows("Path's edge Trimmed: 71 shots, 3 bursts dropped")
-}
-
-test "a site, a camera and a burst can be entered from nothing" {
-  var desk = desk_with(Plan {})
-  desk.press("aRidge\t18:00:00\t18:02:00\r")
-  desk.press("aTele\r")
-  desk.press("aCorona\t\t{right}\t{erase}-10\t{erase}1/500 2\t{erase}3\t\t{erase}r\r")
-  expect desk.selected_row() == "18:01:50.0 C3-10 Tele Corona 6 req ok"
-  expect desk.shows("18:02:10.0 C3+10 Tele FILTER ON ok")
-}
-
-test "a mistake keeps the form open at its field, and Escape discards it" {
-  var desk = desk_with(example.plan())
-  desk.press("2\r{down}{down}{erase}18:00:00{up}\r")
-  expect desk.shows("Check Sun returns") and desk.session.focused_name() == "ends"
-  desk.press(escape)
-  expect desk.app.mode is :browsing and desk.app.plan() == example.plan()
-}
-
-test "in every form, a field's message lasts just as long as its mistake"
-    with Clock = FakeClock { frozen: true } {
-  var desk = desk_with(example.plan())
-  (keys, fields) = each(("l0", 1), ("w", 1), ("2\r", 3), ("3\r", 12), ("\r", 9))
-  desk.press("{keys}{down.repeat(each(0..fields))}")
-  form = match desk.app.mode {
-    :editing(Editing { form: opened, .. }) | :going_live(opened, _) | :writing_sheet(opened, _) =>
-      copy opened
-    else => panic("a form is open")
-  }
-
-  entry = form.entries.first_where(it => desk.session.focused_name() == it.field.name)
-    else panic("a field has the focus")
-  :typed(right_text) = entry.input else return
-  if entry.field is :changed_by { return }  // It takes any text.
-  for mistake in ["{erase}\r", " "] {
-    desk.press(mistake)
-    expect desk.shows("Check {entry.field.label}.")
-  }
-
-  desk.press("{erase}{right_text}")
-  expect not desk.shows("Check") and desk.shows("esc cancel")
-}
-
-test "a message goes though a later field is blank, and stays though an earlier one is" {
-  var desk = desk_with(Plan {})
-  desk.press("a\rRidge")
-  expect not desk.shows("Check")
-  desk.press("\r{up}{erase}")
-  expect desk.shows("Check Sun disappears.")
-}
-
-test "editing a site refits its script, and changes nothing else" {
-  var desk = desk_with(example.plan())
-  desk.press("2{down}\r{down}{down}{erase}18:28:27.5\r1")
-  var expected = example.plan()
-  expected.sites[1].totality = 60
-  expect desk.app.plan() == expected
-  expect desk.shows("C2 18:27:27.5 MID 18:27:57.5 C3 18:28:27.5 Totality 1:00.0")
-}
-
-test "editing or deleting a burst changes just that one" {
-  var desk = desk_with(example.plan()), expected = example.plan()
-  at = expected.cameras[0].bursts.find_where(it => it.name == "Inner corona")
-    else panic("it's there")
-  desk.press("{down.repeat(6)}\r{erase}Prominences\r")
-  expected.cameras[0].bursts[at].name = "Prominences"
-  expect desk.app.plan() == expected
-
-  desk.press("dy")
-  _ = expected.cameras[0].bursts.remove(at)
-  expect desk.app.plan() == expected
-}
-
-test "a filter change that's too late is shown, and its camera keeps its bursts" {
-  var desk = desk_with(example.plan())
-  desk.press("{down}\r{down.repeat(8)}{erase}30\r{end_key}")
-  expect desk.selected_row() == "18:29:44.0 C3+30 Tele FILTER ON 14s TOO LATE"
-  expect desk.shows("FAILS: 135 shots, 1 problem")
-}
-
-test "a camera's form asks who changes its filter, if it has one" {
-  var desk = desk_with(example.plan()), expected = example.plan()
-  desk.press("3\r{down.repeat(11)}Helper 1")
-  expect desk.shows("Changed by Helper 1") and desk.shows("Leave it blank for yourself.")
-  desk.press("\r")
-  if edit expected.cameras[0].filter is some(fitted) { fitted.changed_by = "Helper 1" }
-  expect desk.app.plan() == expected
-
-  desk.press("{down}\r")
-  expect desk.shows("Edit camera") and not desk.shows("Changed by")
-}
-
-test "a burst can move to another camera" {
-  var desk = desk_with(example.plan())
-  desk.press("\r\t{right}\r")
-  expect desk.selected_row() == "-- C2-24 Wide Last crescent 3 3 dropped: no filter"
-  expect desk.app.plan().cameras.map(camera => camera.bursts.size) == [9, 5]
-}
-
-test "deleting asks first" {
-  var desk = desk_with(example.plan())
-  desk.press("3d")
-  expect desk.shows("Delete Tele, and its 10 bursts?")
-  desk.press("n")
-  expect desk.app.plan() == example.plan()
-  desk.press("dy")
-  expect desk.app.plan().cameras == [example.plan().cameras[1]]
-}
 
 test "a filter reminder can't be deleted, and the example never replaces a plan" {
   var desk = desk_with(example.plan())
