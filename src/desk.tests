@@ -2,7 +2,10 @@
 import extra/term_ui as ui
 import extra/tui
 import ./app { App }
+import ./camera { Camera }
+import ./helpers { burst, filter, quick_body, site_with }
 import ./plan { Plan }
+import ./site { Name }
 import ./view
 
 // What a terminal sends for each of these keys.
@@ -29,6 +32,13 @@ pub fn desk_with(take plan: Plan) -> Desk {
 
   desk.press("")
   desk
+}
+
+// Each camera has a filter, and a burst at C2.
+pub fn desk_with_cameras(names: [Name]) -> Desk {
+  bursts = [burst("Corona", :beginning, 0, 3)]
+  cameras = names.map(name => Camera { name, body: quick_body, filter, bursts })
+  desk_with(Plan { sites: [site_with(120)], cameras })
 }
 
 pub fn Desk.press(edit self, keys: Str) {

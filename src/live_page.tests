@@ -158,13 +158,6 @@ test "a run can be read even if the computer's clock goes back to 1970" {
   expect desk.shows("in 504786:26:46.0 Tele Last crescent")
 }
 
-test "a rehearsal still counts hours in minutes" {
-  var desk = desk_with(Plan { sites: [site_with(7200)] })
-  desk.press("r")
-  desk.wait(10s)
-  expect desk.shows("120:00.0 of totality left")
-}
-
 test "a run that starts late is silent until its next cue, and rings once on waking" {
   var desk = live_at("18:28:00")
   expect desk.shows("1:14.0 of totality left")

@@ -1,5 +1,6 @@
+import clock { FakeClock }
 import extra/tui
-import ./desk { desk_with, down, squeezed }
+import ./desk { desk_with, down, escape, right, squeezed }
 import ./example
 import ./helpers { Setup, burst, filter, quick_body, site_with }
 import ./plan { Plan }
@@ -95,4 +96,32 @@ test "no name in a plan's file can add a line, or send a command to a printer" {
   lines = lines_at(Site { ..site_with(120), name }, [camera])
   expect lines.size == top_lines + 1 and lines[0] == "A\u{fffd}B"
   expect cells(lines[top_lines]) == "18:28:10.0|MID+0|A\u{fffd}B|A\u{fffd}B|1|5|ok|1 (takes 1s)"
+}
+
+test "on any page, w offers script.txt for the chosen site, and Enter asks for that" {
+  var desk = desk_with(example.plan())
+  desk.press("{right}{each("1", "2", "3")}w")
+  expect desk.shows("Write the script for Harbor wall") and desk.shows("File name script.txt")
+  desk.press("\r")
+  expect desk.app.mode is :writing_sheet(_, :wanted("script.txt"))
+}
+
+test "w does nothing with an empty plan, in a rehearsal or in a live run"
+    with Clock = FakeClock { frozen: true } {
+  var desk = desk_with(Plan {})
+  (keys, title) = each(("", "A script needs a site"), ("xr", "Rehearsal"), ("xl0\r", "LIVE"))
+  desk.press(keys)
+  before = copy desk.app.mode
+  desk.press("w")
+  expect desk.app.mode == before and desk.shows(title) and not desk.shows("write")
+}
+
+test "the screen names a sheet until the next key, which does what it always does" {
+  var desk = desk_with(example.plan())
+  desk.app.written_sheet = "script.txt"
+  desk.wait(1h)
+  expect desk.shows("Wrote script.txt")
+  (key, result) = each((right, "2/3"), ("3", "at each site"), ("z", "1/3"), (escape, "1/3"))
+  desk.press(key)
+  expect not desk.shows("script.txt") and desk.shows(result)
 }
