@@ -29,12 +29,12 @@ fn rows(filters: [Filter], totality: Totality = 120) -> List<Text> {
   lines
 }
 
-test "one change may begin just as another ends" {
+test "one filter change may begin just as another ends" {
   expect rows([timed(-19, 4), timed(-15, 8), timed(-11, 12)])
     == ["A OFF ok", "B OFF ok", "C OFF ok", "A ON ok", "B ON ok", "C ON ok", "Keeps up (0)"]
 }
 
-test "a millisecond of overlap fails just those two cameras" {
+test "filter changes that overlap by a millisecond fail just their two cameras" {
   expect rows([timed(-19, 4), timed(-15, 7.999), timed(-11, 12)]) == [
     "A OFF ok",
     "B OFF ok",
@@ -59,7 +59,7 @@ test "helpers can change filters at the same time, unless they're one person" {
   ]
 }
 
-test "me is the same person as a blank, and no other name is" {
+test "a filter changed by me has the same person as a blank, and no other name does" {
   expect rows([usual_filter, by(each("me", " Me ", "ME", "\u{a0}mE"))])
     == ["A OFF CLASH, B", "B OFF CLASH, A", "A ON CLASH, B", "B ON CLASH, A", "FAILS: A, B (4)"]
   expect rows([by(each("", "me")), by(each("Mel", "m e", "myself"))]).last() == "Keeps up (0)"

@@ -12,7 +12,7 @@ fn two_cameras() -> Script {
   Script.new([tele, Camera { name: "Wide", body: quick_body, filter }], site_with(120))
 }
 
-test "it starts before the first cue, and says when each begins" {
+test "a rehearsal starts before the first cue, and says when each begins" {
   script = two_cameras()
   var countdown = Countdown.new(script)
   expect countdown.time == -25
@@ -23,7 +23,7 @@ test "it starts before the first cue, and says when each begins" {
   expect script.current(1, countdown.time) is none
 }
 
-test "it can be paused and sped up, and stops at the end" {
+test "a rehearsal can be paused and sped up, and stops at the end" {
   script = two_cameras()
   var countdown = Countdown.new(script)
   countdown.toggle_pause()
@@ -36,7 +36,7 @@ test "it can be paused and sped up, and stops at the end" {
   expect countdown.time == 143 and countdown.is_over(script)
 }
 
-test "skipping visits every cue but the dropped ones" {
+test "skipping through a rehearsal visits every cue but the dropped ones" {
   script = two_cameras()
   var countdown = Countdown.new(script), forward = List<Seconds>(), back = List<Seconds>()
   for _ in 0..5 {

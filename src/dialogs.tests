@@ -45,7 +45,7 @@ test "in every form, a field's message lasts just as long as its mistake"
   expect not desk.shows("Check") and desk.shows("esc cancel")
 }
 
-test "a message goes though a later field is blank, and stays though an earlier one is" {
+test "a field's message goes though a later field is blank, and stays though an earlier one is" {
   var desk = desk_with(Plan {})
   desk.press("a\rRidge")
   expect not desk.shows("Check")

@@ -69,7 +69,7 @@ test "a burst's numbers are checked" {
   expect read_burst(with_text(form, field, text)) fails Mistake { field: wrong } and wrong == field
 }
 
-test "an offset may have a plus sign, as it does in the table" {
+test "a burst's offset may have a plus sign, as it does in the table" {
   form = burst_form(tele().bursts[0], [tele()], 0)
   expect read_burst(with_text(form, :offset, " +2.5 ")).offset == 2.5
 }

@@ -33,7 +33,7 @@ test "a shorter totality drops the least valued" {
   expect kept(bursts, totality: 20) == "Must 15"
 }
 
-test "of two that are valued the same, the one entered first is kept" {
+test "of two bursts that are valued the same, the one entered first is kept" {
   expect kept([burst("A", :beginning, 1, 5), burst("B", :beginning, 0, 5)]) == "A 1"
 }
 
@@ -177,7 +177,9 @@ fn expect_no_order_is_better(camera: Camera, site: Site) {
   expect (taken, lateness) == every_order.best(camera, site)
 }
 
-test "no order does better, whatever the light, the buffer and the card" (setup: Setup) {
+test "no order of required bursts beats the fit, whatever the light, the buffer and the card" (
+  setup: Setup,
+) {
   var camera = setup.camera()
   for index, edit wish in camera.bursts {
     wish.priority = if index < 6 { :required } else { :optional(5) }
@@ -186,16 +188,19 @@ test "no order does better, whatever the light, the buffer and the card" (setup:
   expect_no_order_is_better(camera, setup.site())
 }
 
-test "no order does better on a crowded script" (seed: u64, required_count: Few) {
+test "no order of required bursts beats the fit on a crowded script" (
+  seed: u64,
+  required_count: Few,
+) {
   expect_no_order_is_better(crowded_camera(seed, required_count), site_with(36))
 }
 
-test "no order does better with seven or eight required bursts" {
+test "no order of seven or eight required bursts beats the fit" {
   set_time_limit(120s)
   expect_no_order_is_better(crowded_camera(u64(each(0..8)), each(7, 8)), site_with(each(40, 60)))
 }
 
-test "an order is only changed for a better one" (seed: u64, required_count: Few) {
+test "the quick fit's order is only changed for a better one" (seed: u64, required_count: Few) {
   camera = crowded_camera(seed, required_count * 2)
   site = site_with(90)
   quick = fit_quickly(camera, site)

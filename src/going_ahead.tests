@@ -19,7 +19,7 @@ test "a burst only goes ahead if it holds nothing up, by the shutter or by the b
   expect improved([later, earlier], slow_body) == [0, 1]
 }
 
-test "of two that could have the same gap, the more valued gets it" {
+test "of two bursts that could have the same gap, the more valued gets it" {
   (first, low) = (burst("First", :beginning, 10, 1), burst("Low", :beginning, 7, 2))
   high = Burst { ..low, priority: each(:optional(6), :required) }
   expect improved([first, low, high]) == [2, 0, 1]

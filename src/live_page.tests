@@ -42,7 +42,7 @@ fn Desk.bells_during(edit self, time: Duration) -> List<Text> {
 
 fn Desk.has_banner(self) -> Bool { @shows("PUT THE FILTER BACK") }
 
-test "the form shows the verdict, and the site's clock while the entry is valid" {
+test "the live form shows the verdict, and the site's clock while the entry is valid" {
   set_clock("23:57:00")
   var desk = desk_with(example.plan())
   desk.press("{each("1", "2", "3")}l")
@@ -56,7 +56,7 @@ test "the form shows the verdict, and the site's clock while the entry is valid"
   expect not desk.shows("Site's clock")
 }
 
-test "Escape changes nothing, and with no site there's no form" {
+test "Escape in the live form changes nothing, and with no site there's no such form" {
   var desk = desk_with(each(example.plan(), Plan {}))
   before = copy desk.app.plan()
   desk.press("l")
@@ -65,13 +65,13 @@ test "Escape changes nothing, and with no site there's no form" {
   expect desk.app.mode is :browsing and desk.app.plan() == before
 }
 
-test "a mistake saves and starts nothing" {
+test "a mistake in the live form saves and starts nothing" {
   desk = live_at("18:27:00", each("", "+2:60", "+5.5", "-14:00:01"))
   expect desk.shows("Check Ahead of UTC.") and not desk.shows("LIVE")
   expect desk.app.plan() == example.plan()
 }
 
-test "the form stops asking for a check once the entry is right" {
+test "the live form stops asking for a check once the entry is right" {
   var desk = live_at("18:27:00", "x")
   desk.press(erase)
   expect desk.shows("Check Ahead of UTC.")
@@ -96,7 +96,7 @@ test "a run keeps the site's time, whichever of a rehearsal's keys are pressed" 
   expect desk.bells_during(17s) == ["16:26:46.0"]
 }
 
-test "times of an hour or more show hours, and every reading fits" {
+test "a live run shows hours for times of an hour or more, and every reading fits" {
   (start, reading, next_cue) = each(
     ("08:27:10", "10:00:00.0 until the sun disappears", "in 9:59:36.0 Tele Last crescent"),
     ("19:29:27", "22:57:43.0 until the sun disappears", "in 22:57:19.0 Tele Last crescent"),
@@ -109,7 +109,7 @@ test "times of an hour or more show hours, and every reading fits" {
   expect desk.shows("█ {reading}") and desk.shows(next_cue) and not desk.has_banner()
 }
 
-test "a run that starts within the hour has its filter waiting, and never ends" {
+test "a live run that starts within an hour of its script has its filter waiting, and never ends" {
   var desk = live_at("19:29:26")
   expect desk.shows("1:00:12.0 since the sun returned") and desk.shows("FILTER BACK: Tele.")
   desk.jump_to("19:30:26")
@@ -138,7 +138,7 @@ test "a blocked burst that would last 22 hours doesn't put a run on yesterday" {
   expect live_with_corona(mistyped, "11:03:00").shows("22:57:00.0 until the sun disappears")
 }
 
-test "nor does one that's taken, since every script counts as over by 12 hours after C2" {
+test "a 22-hour burst that's taken keeps a live run on its day only until 13 hours after C2" {
   partial = Burst { ..mistyped, name: "Partial", anchor: :end, offset: 60, light: :filter_on }
   (start, reading) = each(
     ("08:00:00", "2:00:00.0 until the sun disappears"),
@@ -220,7 +220,7 @@ test "plus and minus move the time and the site's offset, and nothing else in th
   expect desk.shows("18:26:58.7") and desk.shows("UTC-0:00:01.3")
 }
 
-test "the offset stays within its limits" {
+test "plus and minus keep a live run's offset within its limits" {
   (offset, key) = each(("+14", "+"), ("-14", "-"), ("+13:59:59.95", "+"))
   var desk = live_at("04:27:00", offset)
   before = desk.frame.text()
@@ -240,7 +240,7 @@ test "a step of the offset can pass a cue, and pass it again" {
   }
 }
 
-test "the run goes on under the question, and Enter only dismisses that" {
+test "a live run goes on under the question about leaving, and Enter only dismisses that" {
   var desk = live_at("18:29:21")
   desk.press("q")
   expect desk.bells_during(4s) == ["18:29:23.0", "18:29:25.0"]
@@ -254,7 +254,7 @@ test "the run goes on under the question, and Enter only dismisses that" {
   expect desk.shows("1/3 ▶ Center line") and not desk.session.has_quit()
 }
 
-test "any key but y only dismisses the question" {
+test "any key but y only dismisses the question about leaving a live run" {
   var desk = live_at("18:29:24")
   before = desk.frame.text()
   desk.press(each("q", escape))
@@ -267,7 +267,7 @@ test "any key but y only dismisses the question" {
   expect desk.frame.text() == before and not desk.session.has_quit()
 }
 
-test "q and then y quits" {
+test "q and then y quits a live run" {
   var desk = live_at("18:00:00")
   desk.press("q")
   expect not desk.session.has_quit()
@@ -275,7 +275,7 @@ test "q and then y quits" {
   expect desk.session.has_quit()
 }
 
-test "the banner, the countdown, a failed save and the question are all in view" {
+test "a live run has its banner, its time, a failed save and its question all in view" {
   count = each(1..=12)
   cameras = List.filled_by(count, at => Camera {
     name: Name("{"x".repeat(16)}#{at}#"),

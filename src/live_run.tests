@@ -5,7 +5,7 @@ import ./site { Site }
 
 fn center_line() -> Script { Script.new(example.plan().cameras, example.plan().sites[0]) }
 
-test "it takes the earliest day whose script isn't yet an hour over" {
+test "a live run takes the earliest day whose script isn't yet an hour over" {
   script = center_line()
   expect LiveRun.new(script, utc("08:27:10"), 0).time == -36_000
   expect LiveRun.new(script, utc("19:29:26.999"), 0).time == 3736.999
@@ -14,7 +14,7 @@ test "it takes the earliest day whose script isn't yet an hour over" {
   expect LiveRun.new(script, utc("04:27:00"), 50_400).time == -10
 }
 
-test "totality may have begun yesterday" {
+test "a live run's totality may have begun yesterday" {
   script = Script.new([], Site { name: "Ship", begins: day - 30, totality: 120 })
   expect LiveRun.new(script, utc("00:00:30"), 0).time == 60
 }
@@ -30,7 +30,7 @@ test "a blocked burst puts off a script's end, but for a live run only until its
   expect script.end() == end and over_at(script) == live_end
 }
 
-test "it keeps to its day" {
+test "a live run keeps to its day" {
   script = center_line()
   var run = LiveRun.new(script, utc("18:30:00"), 0)
   expect not run.follow(script, utc("18:30:00") + 48h, 0)

@@ -278,7 +278,7 @@ test "a sheet is of the plan as it was at Enter, however fast the keys come" wit
   })
 }
 
-test "a blank name, a slash and Esc write nothing" with scenarios {
+test "a blank name, a slash and Esc write no sheet" with scenarios {
   scenarios.run(main, autostart: false, () => {
     write_file("sheets/other.txt", "")
     app = start()
@@ -291,7 +291,7 @@ test "a blank name, a slash and Esc write nothing" with scenarios {
   })
 }
 
-test "the form says why a folder or the plan can't be replaced, and takes another name"
+test "the sheet's form says why a folder or the plan can't be replaced, and takes another name"
     with scenarios {
   (name, reason) = each(("sheets", "it's a folder"), ("plan.json", "that's the plan's own file"))
   scenarios.run(main, autostart: false, () => {
@@ -304,7 +304,7 @@ test "the form says why a folder or the plan can't be replaced, and takes anothe
   })
 }
 
-test "the form stays open and says so if the file is another plan, whatever it's called"
+test "the sheet's form stays open and says so if the file is another plan, by any name"
     with scenarios {
   name = each("other.json", "script.txt")
   other = plan_file.encode(example.plan())
@@ -317,7 +317,7 @@ test "the form stays open and says so if the file is another plan, whatever it's
   })
 }
 
-test "a file that isn't a plan is replaced without a question" with scenarios {
+test "a sheet replaces a file that isn't a plan without a question" with scenarios {
   earlier = each(sheet_of_example(2), "", "hello")
   scenarios.run(main, autostart: false, () => {
     write_file("script.txt", earlier)
@@ -364,7 +364,7 @@ test "a sheet of a failing site has its clashes, its blocked burst and whole nam
   })
 }
 
-test "it says so if there's no terminal" with scenarios {
+test "the program says so if there's no terminal" with scenarios {
   scenarios.run(main, autostart: false, () => {
     result = run_command("plan.json")
     expect result.exit_code == 1 and result.stderr.contains("can't use the terminal")

@@ -32,7 +32,7 @@ test "a patient burst gives up its place in the order" {
   expect order_of([(5, 0, 30), (5, 4, 11), (5, 0, 5)]) == [2, 1, 0]
 }
 
-test "no place that would work is passed over" (setup: Setup) {
+test "no place in the order that would work for a burst is passed over" (setup: Setup) {
   camera = setup.camera()
   var draft = Draft.empty(camera.body)
   for index, wish in camera.bursts {

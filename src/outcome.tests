@@ -101,7 +101,7 @@ test "a required burst that the card can't hold is blocked, and not dropped" {
     == :blocked(:card_full, :impossible)
 }
 
-test "the wrong light is named" {
+test "a burst that's left out for its light says what's wrong with it" {
   ring = Burst { ..burst("Ring", :beginning, -14, 2), light: :filter_off }
   partial = Burst { ..burst("Partial", :middle, 0, 1), light: :filter_on }
   expect last_outcome([burst("Early", :end, -130, 2)]) == :dropped(:outside_totality)

@@ -156,7 +156,7 @@ test "the least late order still waits for room in the buffer" {
   ]
 }
 
-test "a burst is said to be impossible just when that's known" (seed: u64, pairs: Few) {
+test "a blocked burst is said to be impossible just when that's known" (seed: u64, pairs: Few) {
   camera = crowded_camera(seed, pairs * 2)
   site = site_with(24)
   for cue in Script.new([camera], site).cues {

@@ -38,7 +38,7 @@ test "the sheet has the site's heading, and then every row with its instruction"
   expect sheet.lines().size == top_lines + 16
 }
 
-test "a dropped burst keeps its row" {
+test "a dropped burst keeps its row on a sheet" {
   plan = example.plan()
   lines = lines_at(plan.sites[2], plan.cameras)
   expect lines[1] == "Trimmed: 91 shots, 4 bursts dropped" and lines.size == top_lines + 16
@@ -46,7 +46,7 @@ test "a dropped burst keeps its row" {
     == "--|C3-28|Tele|Outer corona|9|4|dropped: overlap|1/4 1 2 ×3 (takes 11.8s)"
 }
 
-test "a site with no cameras has just the headings" {
+test "the sheet for a plan with no cameras has just the headings" {
   lines = lines_at(site_with(120), [])
   expect lines.size == top_lines
   expect lines[top_lines - 1] == "Clock  Tied to  Camera  What  Shots  Value  Status  Do"
@@ -75,7 +75,7 @@ test "the sheet's rows are the screen's, each with the instruction from below th
 // The column in which `text` begins.
 fn indent_of(line: Str, text: Str) -> Size { tui.display_width(line.cut_text(text).0) }
 
-test "long, wide and accented names are whole, and the columns after them line up" {
+test "long, wide and accented names are whole on a sheet, and the columns after them line up" {
   name: Name = each("望遠鏡の一眼レフ機", "E\u{301}mile's", "🌒 R5", "x".repeat(500))
   cameras = [
     Camera { name, body: quick_body, bursts: [burst(name, :middle, 0, 1)] },

@@ -46,7 +46,7 @@ test "a sheet never replaces the plan, however either is named" {
   expect PlanFile.open("plan.json").saved_plan() == example.plan()
 }
 
-test "nor does it under other capitals, on a disk that ignores them" {
+test "a sheet doesn't replace the plan under other capitals, on a disk that ignores them" {
   Fs.ignores_case = true
   var plan = PlanFile.open("plan.json")
   plan.save("plan.json", example.plan())
@@ -59,7 +59,7 @@ test "a sheet doesn't take the name of a plan that's yet to be saved" {
   expect save("plan.json", "sheet", path) fails IsThePlan {}
 }
 
-test "if that plan is behind a link, the sheet can, but then the plan doesn't count as saved" {
+test "if a sheet takes the name that an unsaved plan's link leads to, the plan's save fails" {
   file_details.make_symlink("plan.json", "link.json")
   var plan = PlanFile.open("link.json")
   save("plan.json", "sheet", "link.json")

@@ -10,7 +10,7 @@ fn cameras_named(names: [Name]) -> List<Camera> {
 
 fn labels(names: [Name], place: Place = :strip) -> List<Text> { of(cameras_named(names), place) }
 
-test "a name keeps its start if no other begins that way" {
+test "a shortened name keeps its start if no other begins that way" {
   expect labels(["Tele", "Canon R5 600mm", "Nikon Z8 400mm"]) == ["Tele", "Canon R…", "Nikon Z…"]
 }
 
@@ -25,7 +25,7 @@ test "cameras of one make keep the words in which they differ" {
     == ["Canon R5", "Ca…600mm", "600mm s…"]
 }
 
-test "a long word keeps the end at which it differs" {
+test "a name of one long word keeps the end at which it differs" {
   expect labels(["Telephoto1", "Telephoto2"]) == ["…ephoto1", "…ephoto2"]
   expect labels(["Canon R5 600mm-tracker", "Canon R5 200mm-tracker"]) == ["600mm-t…", "200mm-t…"]
 }
@@ -43,7 +43,7 @@ test "names that fit get numbers if they differ only in what can't be seen" {
   expect labels(["Tele", "Tele"]) == ["Tele", "Tele"]
 }
 
-test "a control character takes a column" {
+test "a control character in a name takes a column" {
   expect labels(["aaaaaaa\x05a", "aaaaaaaa"]).all(label => display_width(label) <= 8)
 }
 

@@ -18,7 +18,7 @@ test "an offset is hours, and then optional minutes and seconds" {
 
 expect parse("+02:00:00.000") == 7200 and parse("-0") == 0 and parse("5:3") == 18_180
 
-test "anything else is refused" {
+test "an offset in any other form, or past 14 hours, is refused" {
   expect parse(
     each(
       "",
