@@ -1,4 +1,7 @@
-import ./helpers { burst, filter, site_with, slow_body }
+import ./camera { Filter }
+import ./desk { desk_with, down }
+import ./helpers { burst, filter, site_with, slow_body, usual_body, usual_filter, usual_plan }
+import ./site { Name }
 
 test "a strip shows the buffer filling and draining, between the filter changes" {
   cameras = [
@@ -14,4 +17,23 @@ test "a strip shows the buffer filling and draining, between the filter changes"
     "Tele          F        ▃██▆▆▃▃           F",
     "buffers  ┄┄┄┄┄┄┄┄┄┄┄C2━▲━━━━MID━━━━C3┄┄┄┄┄┄┄┄┄┄┄┄",
   ]
+}
+
+test "of five cameras, the strips show the chosen row's group of four, or a rehearsal's first" {
+  var plan = usual_plan()
+  plan.cameras = ["A", "B", "C", "D", "E"].map(name => Camera {
+    name: Name(name),
+    body: usual_body,
+    filter: Filter { ..usual_filter, changed_by: name },
+  })
+
+  var desk = desk_with(plan)
+  expect desk.selected_row().contains("A FILTER OFF")
+  expect desk.names_by_strips() == ["A", "B", "C", "D"]
+  desk.press(down.repeat(4))
+  expect desk.selected_row().contains("E FILTER OFF") and desk.names_by_strips() == ["E"]
+
+  desk.press("r")
+  expect desk.names_by_strips() == ["A", "B", "C", "D"]
+  for name in ["A", "B", "C", "D", "E"] { expect desk.shows("{name} ○ ready") }
 }

@@ -81,6 +81,35 @@ test "a paused rehearsal stands still, and goes on from there" {
   expect desk.shows("0:30.0 until")
 }
 
+test "the large digits get narrower with the screen, and then give way to the words" {
+  var desk = desk_with(usual_plan())
+  (columns, top_of_digits) = each(
+    (80, "██████      ██████  ██████      ██████    "),
+    (60, "███   ███ ███   ███   "),
+    (40, "  "),
+  )
+
+  desk.press("r ")
+  desk.session.resize((columns, 24))
+  desk.press("")
+  expect desk.frame.text().lines().has("{top_of_digits}0:25.0 until the sun disappears")
+  expect desk.shows("█") == (columns > 40)
+}
+
+test "s goes round a rehearsal's speeds, and r restarts it at the slowest" {
+  var desk = desk_with(example.plan())
+  desk.press("r")
+  for speed in [2, 5, 10, 1, 2] {
+    desk.press("s")
+    expect desk.shows("Running at {speed}×")
+  }
+
+  desk.wait(2s)
+  expect desk.shows("0:30.0 until")
+  desk.press("r")
+  expect desk.shows("Running at 1×") and desk.shows("0:34.0 until")
+}
+
 test "the filter's reminder outlasts the rehearsal, until it's confirmed" {
   var desk = desk_with(example.plan())
   desk.press("r")

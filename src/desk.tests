@@ -60,3 +60,10 @@ pub fn Desk.shows(self, text: Str) -> Bool {
 }
 
 pub fn Desk.selected_row(self) -> Text { squeezed(ui.highlighted_text(@frame)) }
+
+// A camera with no bursts has nothing on its strip but two Fs.
+pub fn Desk.names_by_strips(self) -> List<Text> {
+  @frame.text().lines().filter_map(line => {
+    Text((try (try line.strip_suffix("F")).trim_end().strip_suffix(" F")).trim())
+  })
+}

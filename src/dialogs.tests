@@ -3,6 +3,7 @@
 import clock { FakeClock }
 import ./desk { desk_with, down, end_key, erase, escape, right, up }
 import ./example
+import ./helpers { usual_plan }
 
 test "a site, a camera and a burst can be entered from nothing" {
   var desk = desk_with(Plan {})
@@ -92,6 +93,28 @@ test "a camera's form asks who changes its filter, if it has one" {
 
   desk.press("{down}\r")
   expect desk.shows("Edit camera") and not desk.shows("Changed by")
+}
+
+test "saying that a camera has no filter takes away its fields, and a mistake in one of them" {
+  var desk = desk_with(example.plan())
+  labels = ["Off at C2", "On at C3", "Change takes", "Bare sun limit", "Changed by"]
+  desk.press("3\r{down.repeat(7)}{erase}x\r")
+  expect desk.shows("Check Off at C2 (s).") and labels.all(label => desk.shows(label))
+  desk.press("{up}{right}")
+  expect desk.shows("Edit camera") and not desk.shows("Check")
+  expect not labels.any(label => desk.shows(label))
+
+  desk.press("\r1")
+  expect desk.shows("Tele Last crescent 3 3 dropped: no filter") and not desk.shows("FILTER")
+  expect desk.shows("Center line Trimmed: 132 shots, 1 burst dropped")
+}
+
+test "a new burst has the form's usual figures, and a Value of Required is shown again as r" {
+  var desk = desk_with(usual_plan())
+  desk.press("aCorona{down.repeat(7)}{erase}Required\r")
+  expect desk.selected_row() == "10:01:00.0 MID+0 Tele Corona 1 req ok"
+  desk.press("\r")
+  expect desk.shows("Edit burst") and desk.shows("Value r │")
 }
 
 test "a burst can move to another camera" {

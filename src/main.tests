@@ -317,6 +317,19 @@ test "the sheet's form stays open and says so if the file is another plan, by an
   })
 }
 
+test "a sheet spares an empty plan, and its form then asks for a name and trims it" with scenarios {
+  scenarios.run(main, autostart: false, () => {
+    write_file("empty.json", "\{}")
+    app = start()
+    press(app, "xw{erase}empty.json\r", "NOT WRITTEN: that file is a plan")
+    expect read_file("empty.json") == "\{}"
+    press(app, "{erase}\r", "Check File name.")
+    expect not screen(app).contains("NOT WRITTEN")
+    press(app, "  a.txt  \r", "Wrote a.txt")
+    expect read_file("a.txt") == sheet_of_example(0)
+  })
+}
+
 test "a sheet replaces a file that isn't a plan without a question" with scenarios {
   earlier = each(sheet_of_example(2), "", "hello")
   scenarios.run(main, autostart: false, () => {

@@ -24,6 +24,14 @@ test "another site refits the script, and the same burst stays selected" {
   expect desk.selected_row().starts_with("18:27:26.0")
 }
 
+test "Left and Right only change the site on the script page" {
+  var desk = desk_with(example.plan())
+  desk.press("2{right}3{right}1")
+  expect desk.shows("1/3 ▶ Center line")
+  desk.press(left)
+  expect desk.shows("3/3 ▶ Path's edge Trimmed: 91 shots, 4 bursts dropped")
+}
+
 test "each burst's row shows the clock time of its first shot, and its count" (setup: Setup) {
   var camera = setup.camera()
   for index, edit wish in camera.bursts { wish.name = "No.{index}" }

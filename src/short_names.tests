@@ -118,13 +118,6 @@ fn Desk.texts_between(self, before: Str, after: Str) -> List<Text> {
 
 fn Desk.names_in_table(self) -> List<Text> { @texts_between("C2-15", "FILTER OFF") }
 
-// A camera with no bursts has nothing on its strip but two Fs.
-fn Desk.names_by_strips(self) -> List<Text> {
-  @frame.text().lines().filter_map(line => {
-    Text((try (try line.strip_suffix("F")).trim_end().strip_suffix(" F")).trim())
-  })
-}
-
 test "two cameras of one make can be told apart in the table and beside the strips" {
   (before, after) = each(("Canon R5", ""), ("Canon R5 with the", " on the tracker"))
   var desk = desk_with_filters(["{before} 600mm{after}", "{before} 200mm{after}"])
