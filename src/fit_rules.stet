@@ -25,7 +25,7 @@ pub spec fn is_fair(job: Job, camera: Camera, site: Site) -> Bool {
 }
 
 pub spec fn is_fitted(draft: Draft, camera: Camera, site: Site) -> Bool {
-  draft.layout.timeline.body == camera.body
+  draft.body() == camera.body
     and draft.is_sound(camera.bursts)
     and draft.has_no_repeats()
     and every job in draft.jobs { is_fair(job, camera, site) }

@@ -55,7 +55,7 @@ fn add_on_time(edit draft: Draft, camera: Camera, site: Site, index: Size) -> Bo
   claim every job in draft.jobs { job.burst == index or (old draft).jobs.has(job) }
 
   job = on_time_job(camera, site, index) else return false
-  draft = draft.adding(job, camera.body, camera.bursts) else return false
+  draft = draft.adding(job, camera.bursts) else return false
   true
 }
 
@@ -76,7 +76,7 @@ fn add_if_possible(edit draft: Draft, camera: Camera, site: Site, index: Size) {
     }
 
   job = last_chance(camera, site, index) else return
-  draft = draft.making_room_for(job, camera.body, camera.bursts) else return
+  draft = draft.making_room_for(job, camera.bursts) else return
 }
 
 // Adds a required burst at any time while its light lasts. Its deadline is then brought forward to
@@ -88,8 +88,8 @@ fn add_late(edit draft: Draft, camera: Camera, site: Site, index: Size) {
   claim every job in draft.jobs { job.burst == index or (old draft).jobs.has(job) }
 
   patient = last_chance(camera, site, index) else return
-  var late = draft.adding(patient, camera.body, camera.bursts) else return
-  late.bring_deadline_forward(patient, camera.body, camera.bursts)
+  var late = draft.adding(patient, camera.bursts) else return
+  late.bring_deadline_forward(patient, camera.bursts)
   draft = late
 }
 
@@ -348,7 +348,7 @@ fn without_slack(draft: Draft, camera: Camera, site: Site) -> Draft {
 }
 
 pub fn fit(camera: Camera, site: Site) -> Draft {
-  claim result.layout.timeline.body == camera.body and result.is_sound(camera.bursts)
+  claim result.body() == camera.body and result.is_sound(camera.bursts)
   claim is_fitted(result, camera, site)
 
   // No burst is taken twice.
@@ -408,7 +408,7 @@ pub fn fit(camera: Camera, site: Site) -> Draft {
 
   // This comes last, so that it has no say in which bursts are taken.
   spec queued = draft.jobs
-  draft = going_ahead.without_needless_waits(draft, camera.body, camera.bursts)
+  draft = going_ahead.without_needless_waits(draft, camera.bursts)
   prove every job in queued { draft.jobs.has(job) }
   prove every job in draft.jobs { queued.has(job) }
   prove every tried in optional { had_its_chance(tried, draft.jobs, camera, site) } by {

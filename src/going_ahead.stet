@@ -9,13 +9,14 @@ import ./timing { could_go_ahead, has_no_needless_wait, is_not_put_off, moved_up
 
 // Lets bursts go ahead of others, for as long as one can finish sooner with no other any later.
 // Each move brings a finish forward and puts none back, so the moves come to an end.
-pub fn without_needless_waits(draft: Draft, body: Body, bursts: [Burst]) -> Draft {
-  proved require draft.layout.timeline.body == body and draft.is_sound(bursts)
-  claim result.layout.timeline.body == body and result.is_sound(bursts)
+pub fn without_needless_waits(draft: Draft, bursts: [Burst]) -> Draft {
+  proved require draft.is_sound(bursts)
+  claim result.body() == draft.body() and result.is_sound(bursts)
   claim is_permutation(result.jobs, draft.jobs)
-  claim has_no_needless_wait(result.jobs, body, bursts)
-  claim if has_no_needless_wait(draft.jobs, body, bursts) { result.jobs == draft.jobs }
+  claim has_no_needless_wait(result.jobs, draft.body(), bursts)
+  claim if has_no_needless_wait(draft.jobs, draft.body(), bursts) { result.jobs == draft.jobs }
 
+  body = draft.body()
   var order = draft.jobs.map(job => PacedJob { job, pace: Pace(bursts[job.burst], body) })
   while next_move(order, body, bursts) is some((from, to)) {
     invariant are_paced(order, body, bursts) and timing.works(jobs_of(order), body, bursts)

@@ -9,7 +9,7 @@ fn improved(bursts: [Burst], body: Body = quick_body) -> List<Size> {
   jobs =
     List.filled_by(bursts.size, at => Job { burst: at, earliest: bursts[at].offset, deadline: 120 })
   draft = Draft.of(jobs, body, bursts) else panic("the order works")
-  without_needless_waits(draft, body, bursts).jobs.map(job => job.burst)
+  without_needless_waits(draft, bursts).jobs.map(job => job.burst)
 }
 
 test "a burst only goes ahead if it holds nothing up, by the shutter or by the buffer" {
@@ -38,7 +38,7 @@ test "whatever the order, just the needless waits are ended, and no shot is any 
     rng.shuffle(edit jobs)
     draft = Draft.of(jobs, camera.body, camera.bursts) else continue
     before = draft.jobs.map(job => job.burst)
-    after = without_needless_waits(draft, camera.body, camera.bursts).jobs.map(job => job.burst)
+    after = without_needless_waits(draft, camera.bursts).jobs.map(job => job.burst)
     expect (after != before) == every_order.has_needless_wait(before, camera, site)
     expect not every_order.has_needless_wait(after, camera, site)
     (some(earlier), some(later)) = (

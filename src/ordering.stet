@@ -17,6 +17,8 @@ pub data Draft { jobs: List<Job>, layout: Layout }
 
 pub fn Draft.empty(body: Body) -> Draft { Draft { jobs: [], layout: Layout.empty(body) } }
 
+pub fn Draft.body(self) -> read Body { @layout.timeline.body }
+
 // Returns none if the jobs can't be taken in this order.
 pub fn Draft.of(take jobs: List<Job>, body: Body, bursts: [Burst]) -> Draft? {
   layout = try lay_out(body, bursts, jobs)
@@ -26,9 +28,7 @@ pub fn Draft.of(take jobs: List<Job>, body: Body, bursts: [Burst]) -> Draft? {
 // Returns none if no order is found in which the jobs can be taken.
 pub fn Draft.of_any_order(jobs: [Job], body: Body, bursts: [Burst]) -> Draft? {
   claim if result is some(draft) {
-    draft.layout.timeline.body == body
-      and draft.is_sound(bursts)
-      and is_permutation(draft.jobs, jobs)
+    draft.body() == body and draft.is_sound(bursts) and is_permutation(draft.jobs, jobs)
   }
 
   Draft.of_working(try any_order.find(jobs, body, bursts), body, bursts)
@@ -37,7 +37,7 @@ pub fn Draft.of_any_order(jobs: [Job], body: Body, bursts: [Burst]) -> Draft? {
 // Lays out an order that its caller has proved to work.
 pub fn Draft.of_working(take jobs: List<Job>, body: Body, bursts: [Burst]) -> Draft {
   proved require timing.works(jobs, body, bursts)
-  claim result.jobs == jobs and result.layout.timeline.body == body and result.is_sound(bursts)
+  claim result.jobs == jobs and result.body() == body and result.is_sound(bursts)
 
   draft = Draft.of(jobs, body, bursts)
 
@@ -48,12 +48,11 @@ pub fn Draft.of_working(take jobs: List<Job>, body: Body, bursts: [Burst]) -> Dr
 
 // The layout has all of the jobs' shots, each as soon as it can be taken.
 pub spec fn Draft.is_sound(self, bursts: [Burst]) -> Bool {
-  body = @layout.timeline.body
   @layout.carries_out(@jobs, bursts)
-    and timing.works(@jobs, body, bursts)
+    and timing.works(@jobs, @body(), bursts)
     and @layout.timeline.shots.size == timing.total_frames(@jobs, bursts)
     and every at, slot in @layout.slots {
-      slot.closes == timing.finish(@jobs[..at + 1], body, bursts)
+      slot.closes == timing.finish(@jobs[..at + 1], @body(), bursts)
     }
 }
 
@@ -63,9 +62,10 @@ pub spec fn Draft.has_burst(self, index: Size) -> Bool {
 
 pub spec fn Draft.has_no_repeats(self) -> Bool { @jobs.all_distinct(job => job.burst) }
 
-// This draft has the earlier one's jobs and the added one, and no others.
+// This draft is for the same body. It has the earlier one's jobs and the added one, and no others.
 pub spec fn Draft.extends(self, earlier: Draft, added: Job) -> Bool {
-  is_permutation(@jobs, earlier.jobs + [added])
+  @body() == earlier.body()
+    and is_permutation(@jobs, earlier.jobs + [added])
     and @jobs.has(added)
     and (every job in earlier.jobs { @jobs.has(job) })
     and every job in @jobs { job == added or earlier.jobs.has(job) }
@@ -75,57 +75,53 @@ pub spec fn Draft.extends(self, earlier: Draft, added: Job) -> Bool {
 //
 // Trying every order would take too long. This tries each place in the present order, and then
 // moving one of the bursts that are in the way.
-pub fn Draft.adding(self, job: Job, body: Body, bursts: [Burst]) -> Draft? {
-  claim if result is some(next) {
-    next.layout.timeline.body == body and next.is_sound(bursts) and next.extends(self, job)
-  }
+pub fn Draft.adding(self, job: Job, bursts: [Burst]) -> Draft? {
+  claim if result is some(next) { next.is_sound(bursts) and next.extends(self, job) }
 
   claim if result is some(next) and @has_no_repeats() and not @has_burst(job.burst) {
     next.has_no_repeats()
   }
 
   // It only gives up if no place in the present order works.
-  claim if @layout.timeline.body == body and @is_sound(bursts) and result is none {
-    not timing.has_place_for(job, @jobs, body, bursts)
+  claim if @is_sound(bursts) and result is none {
+    not timing.has_place_for(job, @jobs, @body(), bursts)
   }
 
-  if not @has_card_room(bursts[job.burst], body) { return none }
-  if @inserting(job, body, bursts) is some(next) { return next }
+  if not @has_card_room(bursts[job.burst]) { return none }
+  if @inserting(job, bursts) is some(next) { return next }
 
   for at in @neighbors(job) {
     other = @jobs[at]
-    rest = @removing(at, body, bursts) else continue
-    with_job = rest.inserting(job, body, bursts) else continue
-    if with_job.inserting(other, body, bursts) is some(next) { return next }
+    rest = @removing(at, bursts) else continue
+    with_job = rest.inserting(job, bursts) else continue
+    if with_job.inserting(other, bursts) is some(next) { return next }
   }
 
   none
 }
 
 // Like `adding`, but if that finds no place, it rearranges as many of the jobs as it has to.
-pub fn Draft.making_room_for(self, job: Job, body: Body, bursts: [Burst]) -> Draft? {
-  claim if result is some(next) {
-    next.layout.timeline.body == body and next.is_sound(bursts) and next.extends(self, job)
-  }
+pub fn Draft.making_room_for(self, job: Job, bursts: [Burst]) -> Draft? {
+  claim if result is some(next) { next.is_sound(bursts) and next.extends(self, job) }
 
   claim if result is some(next) and @has_no_repeats() and not @has_burst(job.burst) {
     next.has_no_repeats()
   }
 
-  claim if @layout.timeline.body == body and @is_sound(bursts) and result is none {
-    not timing.has_place_for(job, @jobs, body, bursts)
+  claim if @is_sound(bursts) and result is none {
+    not timing.has_place_for(job, @jobs, @body(), bursts)
   }
 
-  if @adding(job, body, bursts) is some(next) { return next }
+  if @adding(job, bursts) is some(next) { return next }
   var jobs = copy @jobs
   jobs.insert(@turn_of(job), job)
-  Draft.of_any_order(jobs, body, bursts)
+  Draft.of_any_order(jobs, @body(), bursts)
 }
 
 // Moves this job's deadline to the time at which it now finishes. No shot moves.
-pub fn Draft.bring_deadline_forward(edit self, job: Job, body: Body, bursts: [Burst]) {
-  proved require @layout.timeline.body == body and @is_sound(bursts) and @jobs.has(job)
-  claim @layout.timeline.body == body and @is_sound(bursts)
+pub fn Draft.bring_deadline_forward(edit self, job: Job, bursts: [Burst]) {
+  proved require @is_sound(bursts) and @jobs.has(job)
+  claim @body() == (old self).body() and @is_sound(bursts)
   claim @jobs.size == (old @jobs).size
   claim every at, other in @jobs { other.burst == (old @jobs)[at].burst }
   claim every other in old @jobs { other == job or @jobs.has(other) }
@@ -139,38 +135,36 @@ pub fn Draft.bring_deadline_forward(edit self, job: Job, body: Body, bursts: [Bu
   at = @jobs.find(job) else panic("the job is in the draft")
   var jobs = copy @jobs
   jobs[at].deadline = @layout.slots[at].closes
-  proof timing.deadlines_move_no_shot(@jobs, jobs, body, bursts)
-  self = Draft.of_working(jobs, body, bursts)
+  proof timing.deadlines_move_no_shot(@jobs, jobs, @body(), bursts)
+  self = Draft.of_working(jobs, @body(), bursts)
 }
 
-fn Draft.has_card_room(self, burst: Burst, body: Body) -> Bool {
-  @layout.timeline.shots.size + burst.frame_count() <= body.card_frames()
+fn Draft.has_card_room(self, burst: Burst) -> Bool {
+  @layout.timeline.shots.size + burst.frame_count() <= @body().card_frames()
 }
 
-fn Draft.removing(self, at: Size, body: Body, bursts: [Burst]) -> Draft? {
+fn Draft.removing(self, at: Size, bursts: [Burst]) -> Draft? {
   claim if result is some(rest) { @extends(rest, @jobs[at]) }
 
   var jobs = copy @jobs
   _ = jobs.remove(at)
-  Draft.of(jobs, body, bursts)
+  Draft.of(jobs, @body(), bursts)
 }
 
-fn Draft.inserting(self, job: Job, body: Body, bursts: [Burst]) -> Draft? {
-  claim if result is some(next) {
-    next.layout.timeline.body == body and next.is_sound(bursts) and next.extends(self, job)
+fn Draft.inserting(self, job: Job, bursts: [Burst]) -> Draft? {
+  claim if result is some(next) { next.is_sound(bursts) and next.extends(self, job) }
+
+  claim if @is_sound(bursts) and result is none {
+    not timing.has_place_for(job, @jobs, @body(), bursts)
   }
 
-  claim if @layout.timeline.body == body and @is_sound(bursts) and result is none {
-    not timing.has_place_for(job, @jobs, body, bursts)
-  }
-
-  places = @places_for(job, body, bursts)
+  places = @places_for(job, bursts)
   for tried, place in places {
-    invariant every other in places[..tried] { not works_at(other, job, @jobs, body, bursts) }
+    invariant every other in places[..tried] { not works_at(other, job, @jobs, @body(), bursts) }
 
     var jobs = copy @jobs
     jobs.insert(place, job)
-    if Draft.of(jobs, body, bursts) is some(next) { return next }
+    if Draft.of(jobs, @body(), bursts) is some(next) { return next }
   }
 
   none
@@ -191,15 +185,15 @@ fn Draft.neighbors(self, job: Job) -> List<Size> {
 
 // Returns the places that would have time for the job if the buffer never filled. It first tries
 // waiting its turn, and only then going ahead of bursts that would have begun before it.
-fn Draft.places_for(self, job: Job, body: Body, bursts: [Burst]) -> List<Size> {
-  spec is_ready = @layout.timeline.body == body and @is_sound(bursts)
+fn Draft.places_for(self, job: Job, bursts: [Burst]) -> List<Size> {
+  spec is_ready = @is_sound(bursts)
   claim if is_ready {
     every place in 0..=@jobs.size {
-      if works_at(place, job, @jobs, body, bursts) { result.has(place) }
+      if works_at(place, job, @jobs, @body(), bursts) { result.has(place) }
     }
   }
 
-  slots = @layout.slots
+  (slots, body) = (@layout.slots, @body())
   length = bursts[job.burst].length(body)
   var places = List<Size>()
 

@@ -5,7 +5,7 @@ fn order_of(wishes: [(Int, Seconds, Seconds)]) -> List<Size>? {
   bursts = wishes.map(wish => burst("Corona", :beginning, 0, wish.0))
   var draft = Draft.empty(quick_body)
   for at, (_, earliest, deadline) in wishes {
-    draft = try draft.adding(Job { burst: at, earliest, deadline }, quick_body, bursts)
+    draft = try draft.adding(Job { burst: at, earliest, deadline }, bursts)
   }
 
   draft.jobs.map(job => job.burst)
@@ -42,13 +42,13 @@ test "no place in the order that would work for a burst is passed over" (setup: 
       deadline: wish.offset + whole(wish.repeats) + wish.may_wait,
     }
 
-    places = draft.places_for(job, camera.body, camera.bursts)
+    places = draft.places_for(job, camera.bursts)
     for place in 0..=draft.jobs.size {
       var jobs = copy draft.jobs
       jobs.insert(place, job)
       expect places.has(place) or lay_out(camera.body, camera.bursts, jobs) is none
     }
 
-    if draft.adding(job, camera.body, camera.bursts) is some(next) { draft = next }
+    if draft.adding(job, camera.bursts) is some(next) { draft = next }
   }
 }
