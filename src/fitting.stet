@@ -55,7 +55,7 @@ fn add_on_time(edit draft: Draft, camera: Camera, site: Site, index: Size) -> Bo
   claim every job in draft.jobs { job.burst == index or (old draft).jobs.has(job) }
 
   job = on_time_job(camera, site, index) else return false
-  draft = draft.adding(job, camera.bursts) else return false
+  draft = draft.adding_with_one_move(job, camera.bursts) else return false
   true
 }
 
@@ -76,7 +76,7 @@ fn add_if_possible(edit draft: Draft, camera: Camera, site: Site, index: Size) {
     }
 
   job = last_chance(camera, site, index) else return
-  draft = draft.making_room_for(job, camera.bursts) else return
+  draft = draft.adding_in_any_order(job, camera.bursts) else return
 }
 
 // Adds a required burst at any time while its light lasts. Its deadline is then brought forward to
@@ -88,7 +88,7 @@ fn add_late(edit draft: Draft, camera: Camera, site: Site, index: Size) {
   claim every job in draft.jobs { job.burst == index or (old draft).jobs.has(job) }
 
   patient = last_chance(camera, site, index) else return
-  var late = draft.adding(patient, camera.bursts) else return
+  var late = draft.adding_with_one_move(patient, camera.bursts) else return
   late.bring_deadline_forward(patient, camera.bursts)
   draft = late
 }

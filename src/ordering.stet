@@ -1,5 +1,6 @@
-// Finds an order in which a camera can take one more burst. The search only proposes orders, and
-// `lay_out` decides whether each works.
+// A draft of one camera's order, and three ways to add a job to it: in the same order, with one
+// move, or in any order. Each tries the one before it first, and costs more. They only propose
+// orders, and `lay_out` decides whether each works.
 import ./any_order
 import ./camera { Body, Burst }
 import ./timeline { Job, Layout, lay_out }
@@ -71,11 +72,29 @@ pub spec fn Draft.extends(self, earlier: Draft, added: Job) -> Bool {
     and every job in @jobs { job == added or earlier.jobs.has(job) }
 }
 
-// Returns a draft with this job too, or none if no place is found for it.
-//
-// Trying every order would take too long. This tries each place in the present order, and then
-// moving one of the bursts that are in the way.
-pub fn Draft.adding(self, job: Job, bursts: [Burst]) -> Draft? {
+// Returns a draft with this job too, or none if no place between the others works.
+fn Draft.adding_in_same_order(self, job: Job, bursts: [Burst]) -> Draft? {
+  claim if result is some(next) { next.is_sound(bursts) and next.extends(self, job) }
+
+  claim if @is_sound(bursts) and result is none {
+    not timing.has_place_for(job, @jobs, @body(), bursts)
+  }
+
+  places = @places_for(job, bursts)
+  for tried, place in places {
+    invariant every other in places[..tried] { not works_at(other, job, @jobs, @body(), bursts) }
+
+    var jobs = copy @jobs
+    jobs.insert(place, job)
+    if Draft.of(jobs, @body(), bursts) is some(next) { return next }
+  }
+
+  none
+}
+
+// If the present order has no place for the job, this tries moving each of a few that are in its
+// way, one at a time.
+pub fn Draft.adding_with_one_move(self, job: Job, bursts: [Burst]) -> Draft? {
   claim if result is some(next) { next.is_sound(bursts) and next.extends(self, job) }
 
   claim if result is some(next) and @has_no_repeats() and not @has_burst(job.burst) {
@@ -88,20 +107,20 @@ pub fn Draft.adding(self, job: Job, bursts: [Burst]) -> Draft? {
   }
 
   if not @has_card_room(bursts[job.burst]) { return none }
-  if @inserting(job, bursts) is some(next) { return next }
+  if @adding_in_same_order(job, bursts) is some(next) { return next }
 
   for at in @neighbors(job) {
     other = @jobs[at]
     rest = @removing(at, bursts) else continue
-    with_job = rest.inserting(job, bursts) else continue
-    if with_job.inserting(other, bursts) is some(next) { return next }
+    with_job = rest.adding_in_same_order(job, bursts) else continue
+    if with_job.adding_in_same_order(other, bursts) is some(next) { return next }
   }
 
   none
 }
 
-// Like `adding`, but if that finds no place, it rearranges as many of the jobs as it has to.
-pub fn Draft.making_room_for(self, job: Job, bursts: [Burst]) -> Draft? {
+// If one move isn't enough, this rearranges as many of the jobs as it has to, but may give up.
+pub fn Draft.adding_in_any_order(self, job: Job, bursts: [Burst]) -> Draft? {
   claim if result is some(next) { next.is_sound(bursts) and next.extends(self, job) }
 
   claim if result is some(next) and @has_no_repeats() and not @has_burst(job.burst) {
@@ -112,7 +131,7 @@ pub fn Draft.making_room_for(self, job: Job, bursts: [Burst]) -> Draft? {
     not timing.has_place_for(job, @jobs, @body(), bursts)
   }
 
-  if @adding(job, bursts) is some(next) { return next }
+  if @adding_with_one_move(job, bursts) is some(next) { return next }
   var jobs = copy @jobs
   jobs.insert(@turn_of(job), job)
   Draft.of_any_order(jobs, @body(), bursts)
@@ -149,25 +168,6 @@ fn Draft.removing(self, at: Size, bursts: [Burst]) -> Draft? {
   var jobs = copy @jobs
   _ = jobs.remove(at)
   Draft.of(jobs, @body(), bursts)
-}
-
-fn Draft.inserting(self, job: Job, bursts: [Burst]) -> Draft? {
-  claim if result is some(next) { next.is_sound(bursts) and next.extends(self, job) }
-
-  claim if @is_sound(bursts) and result is none {
-    not timing.has_place_for(job, @jobs, @body(), bursts)
-  }
-
-  places = @places_for(job, bursts)
-  for tried, place in places {
-    invariant every other in places[..tried] { not works_at(other, job, @jobs, @body(), bursts) }
-
-    var jobs = copy @jobs
-    jobs.insert(place, job)
-    if Draft.of(jobs, @body(), bursts) is some(next) { return next }
-  }
-
-  none
 }
 
 // Returns the positions of the nearest jobs that could be in this one's way.

@@ -5,7 +5,7 @@ fn order_of(wishes: [(Int, Seconds, Seconds)]) -> List<Size>? {
   bursts = wishes.map(wish => burst("Corona", :beginning, 0, wish.0))
   var draft = Draft.empty(quick_body)
   for at, (_, earliest, deadline) in wishes {
-    draft = try draft.adding(Job { burst: at, earliest, deadline }, bursts)
+    draft = try draft.adding_with_one_move(Job { burst: at, earliest, deadline }, bursts)
   }
 
   draft.jobs.map(job => job.burst)
@@ -49,6 +49,6 @@ test "no place in the order that would work for a burst is passed over" (setup: 
       expect places.has(place) or lay_out(camera.body, camera.bursts, jobs) is none
     }
 
-    if draft.adding(job, camera.bursts) is some(next) { draft = next }
+    if draft.adding_with_one_move(job, camera.bursts) is some(next) { draft = next }
   }
 }

@@ -163,7 +163,7 @@ fn is_stopped_by_buffer(job: Job, others: [Job], camera: Camera) -> Bool {
 
   quick = unhindered(camera.body)
   draft = Draft.of_working(copy others, quick, camera.bursts)
-  order = draft.making_room_for(job, camera.bursts)?.jobs else return false
+  order = draft.adding_in_any_order(job, camera.bursts)?.jobs else return false
 
   // That search may only have found what the fit's missed, so the real buffer has to stop it too.
   if Draft.of(order, camera.body, camera.bursts) is not none { return false }
