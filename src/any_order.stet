@@ -1,7 +1,7 @@
 // Looks for an order in which a camera can take all of its jobs, however many there are. Unlike
 // best_order.stet, it settles for the first that works, and may give up.
 import ./camera { Body, Burst }
-import ./pace { Load, Pace, PacedJob, are_paced, jobs_of }
+import ./pace { Load, PacedJob, are_paced, jobs_of }
 import ./timeline { Job }
 import ./times { Seconds, long_ago }
 import ./timing
@@ -32,7 +32,7 @@ pub fn find(jobs: [Job], body: Body, bursts: [Burst]) -> List<Job>? {
   if jobs.sum(job => bursts[job.burst].frame_count()) > body.card_frames() { return none }
   if is_overbooked(jobs, body, bursts) { return none }
 
-  waiting = jobs.map(job => PacedJob { job, pace: Pace(bursts[job.burst], body) })
+  waiting = jobs.map(job => PacedJob(job, body, bursts))
   prove jobs_of(waiting) == jobs
   var dead_ends = DeadEnds {}
   complete([], Load.idle_at(long_ago), waiting, edit dead_ends, body, bursts)
@@ -97,7 +97,7 @@ fn complete(
 fn worth_taking_next(load: Load, waiting: [PacedJob], body: Body) -> List<Size> {
   claim every place in result {
     place < waiting.size
-      and waiting[place].after(load).free_at - body.frame_gap <= waiting[place].job.deadline
+      and waiting[place].after(load).closed_at(body) <= waiting[place].job.deadline
   }
 
   var idle_at = Seconds.units(Int.max_value())
@@ -105,7 +105,7 @@ fn worth_taking_next(load: Load, waiting: [PacedJob], body: Body) -> List<Size> 
     next = each.after(load)
 
     // A job that's too late if it goes next would be too late at any place after that.
-    if next.free_at - body.frame_gap > each.job.deadline { return [] }
+    if next.closed_at(body) > each.job.deadline { return [] }
     idle_at = min(idle_at, max(next.free_at, next.written_at))
   }
 

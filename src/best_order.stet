@@ -1,6 +1,6 @@
 // Finds the order that takes the most of a few bursts, with the least lateness in all.
 import ./camera { Body, Burst }
-import ./pace { Load, Pace }
+import ./pace { Load, PacedJob }
 import ./timeline { Job }
 import ./times { Seconds, long_ago }
 import ./timing
@@ -11,7 +11,11 @@ part proofs/best_order
 pub const most_bursts = 8
 
 // A job that may be taken, and the time after which it's late.
-pub data Candidate { job: Job, allowed_end: Seconds }
+pub data Candidate { paced: PacedJob, allowed_end: Seconds }
+
+pub spec fn are_paced(candidates: [Candidate], body: Body, bursts: [Burst]) -> Bool {
+  every each in candidates { each.paced.is_paced(body, bursts) }
+}
 
 pub data Score { taken: Int, lateness: Seconds }
 
@@ -27,7 +31,7 @@ pub fn Order.score(self) -> Score { Score { taken: @positions.size, lateness: @l
 pub spec fn jobs_at(positions: [Size], candidates: [Candidate]) -> [Job] {
   require every at in positions { at < candidates.size }
 
-  positions.map(at => candidates[at].job)
+  positions.map(at => candidates[at].paced.job)
 }
 
 // The camera can take these candidates in this order, and none of them is there twice.
@@ -81,6 +85,7 @@ pub spec fn Order.stands_up_to(
 // is a number, with a bit for each candidate.
 pub fn search(candidates: [Candidate], body: Body, bursts: [Burst]) -> Order {
   require candidates.size <= most_bursts
+  proved require are_paced(candidates, body, bursts)
   claim result.is_sound(candidates, body, bursts)
 
   // No order takes more of the candidates, or as many with less lateness.
@@ -90,7 +95,6 @@ pub fn search(candidates: [Candidate], body: Body, bursts: [Burst]) -> Order {
     }
   }
 
-  paces = candidates.map(candidate => Pace(bursts[candidate.job.burst], body))
   var best = Order { positions: [], frames: 0, lateness: 0, load: Load.idle_at(long_ago) }
   var orders_of: List<List<Order>> = [[best]]
   for set in 1..1 << candidates.size {
@@ -105,7 +109,7 @@ pub fn search(candidates: [Candidate], body: Body, bursts: [Burst]) -> Order {
         and leaves_none_out(done, orders, orders_of[..done], candidates, body, bursts)
     }
 
-    orders = useful_orders(set, orders_of, paces, candidates, body, bursts)
+    orders = useful_orders(set, orders_of, candidates, body, bursts)
     for seen, order in orders {
       invariant every earlier in orders_of {
         every other in earlier { not other.score().beats(best.score()) }
@@ -134,12 +138,11 @@ pub fn search(candidates: [Candidate], body: Body, bursts: [Burst]) -> Order {
 fn useful_orders(
   set: Size,
   orders_of: [List<Order>],
-  paces: [Pace],
   candidates: [Candidate],
   body: Body,
   bursts: [Burst],
 ) -> List<Order> {
-  proved require are_paces_of(paces, candidates, body, bursts)
+  proved require are_paced(candidates, body, bursts)
   proved require set == orders_of.size
     and candidates.size <= most_bursts
     and set < 1 << candidates.size
@@ -171,7 +174,7 @@ fn useful_orders(
 
       invariant covers_endings(useful, shorter[..seen], last, candidates, body, bursts)
 
-      longer = order.followed_by(last, paces[last], candidates, body, bursts) else continue
+      longer = order.followed_by(last, candidates, body, bursts) else continue
       keep_if_useful(edit useful, longer)
     }
   }
@@ -189,31 +192,30 @@ fn has_member(set: Size, position: Size) -> Bool {
 fn Order.followed_by(
   self,
   at: Size,
-  pace: Pace,
   candidates: [Candidate],
   body: Body,
   bursts: [Burst],
 ) -> Order? {
   proved require @is_sound(candidates, body, bursts) and at < candidates.size
-  proved require bursts.get(candidates[at].job.burst) is some(burst) and pace.is_for(burst, body)
+  proved require candidates[at].paced.is_paced(body, bursts)
   claim (result is not none) == is_possible(@positions + [at], candidates, body, bursts)
   claim if result is some(longer) {
     longer.positions == @positions + [at] and longer.is_sound(candidates, body, bursts)
   }
 
   prove jobs_at(@positions + [at], candidates)
-    == jobs_at(@positions, candidates) + [candidates[at].job]
-  proof timing.one_more_job(jobs_at(@positions, candidates), candidates[at].job, body, bursts)
+    == jobs_at(@positions, candidates) + [candidates[at].paced.job]
+  proof timing.one_more_job(jobs_at(@positions, candidates), candidates[at].paced.job, body, bursts)
 
   if @positions.has(at) { return none }
-  candidate = candidates[at]
-  frames = @frames + bursts[candidate.job.burst].frame_count()
+  Candidate { paced, allowed_end } = candidates[at]
+  frames = @frames + bursts[paced.job.burst].frame_count()
   if frames > body.card_frames() { return none }
 
-  load = pace.after(@load.waiting_until(candidate.job.earliest))
-  closes = load.free_at - body.frame_gap
-  if closes > candidate.job.deadline { return none }
-  lateness = @lateness + max(closes - candidate.allowed_end, 0)
+  load = paced.after(@load)
+  closes = load.closed_at(body)
+  if closes > paced.job.deadline { return none }
+  lateness = @lateness + max(closes - allowed_end, 0)
   Order { positions: @positions + [at], frames, lateness, load }
 }
 

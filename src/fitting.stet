@@ -10,6 +10,7 @@ import ./fit_rules {
 import ./going_ahead
 import ./light { due, lit_period }
 import ./ordering { Draft }
+import ./pace { PacedJob }
 import ./site { Site }
 import ./timeline { Job, Shot, Slot }
 import ./times { Seconds }
@@ -142,9 +143,9 @@ fn fit_many(camera: Camera, site: Site) -> Draft {
   }
 
   var draft = fit_quickly(camera, site)
-  candidates = required_candidates(camera, site)
-  if Score { taken: candidates.size, lateness: 0 }.beats(score(draft, camera, site)) {
-    if all_on_time(candidates, camera, site) is some(punctual) { draft = punctual }
+  possible = possible_jobs(camera, site)
+  if Score { taken: possible.size, lateness: 0 }.beats(score(draft, camera, site)) {
+    if all_on_time(possible, camera, site) is some(punctual) { draft = punctual }
   }
 
   required = required_by_urgency(camera, site)
@@ -165,19 +166,17 @@ fn fit_many(camera: Camera, site: Site) -> Draft {
   draft
 }
 
-fn all_on_time(candidates: [Candidate], camera: Camera, site: Site) -> Draft? {
-  proved require candidates.all_distinct(each => each.job.burst)
-  proved require every each in candidates {
-    is_fair(each.job, camera, site) and is_candidate(each, camera, site)
+fn all_on_time(possible: [Job], camera: Camera, site: Site) -> Draft? {
+  proved require possible.all_distinct(job => job.burst)
+  proved require every job in possible {
+    is_fair(job, camera, site) and has_all_its_light(job, camera, site)
   }
 
   claim if result is some(draft) {
     is_fitted(draft, camera, site) and is_a_way(draft.jobs, camera, site)
   }
 
-  jobs =
-    candidates.map(each => Job { ..each.job, deadline: min(each.job.deadline, each.allowed_end) })
-
+  jobs = possible.map(job => on_time_job(camera, site, job.burst) else panic("it has its light"))
   with_all_their_light(try Draft.of_any_order(jobs, camera.body, camera.bursts), camera, site)
 }
 
@@ -201,9 +200,14 @@ fn best_jobs(camera: Camera, site: Site) -> (List<Job>, Score) {
     if is_a_way(rival, camera, site) { stands_up_to(result.0, rival, camera, site) }
   }
 
-  candidates = required_candidates(camera, site)
+  possible = possible_jobs(camera, site)
+  candidates = possible.map(job => Candidate {
+    paced: PacedJob(job, camera.body, camera.bursts),
+    allowed_end: allowed_end(camera.bursts[job.burst], camera, site),
+  })
+
   best = best_order.search(candidates, camera.body, camera.bursts)
-  jobs = best.positions.map(at => candidates[at].job)
+  jobs = best.positions.map(at => candidates[at].paced.job)
   proof pigeonhole_in_range(best.positions, at => at, 0, candidates.size)
   prove jobs == best_order.jobs_at(best.positions, candidates)
   proof lateness_agrees(best.positions, candidates, camera, site)
@@ -216,52 +220,47 @@ fn best_jobs(camera: Camera, site: Site) -> (List<Job>, Score) {
   (jobs, best.score())
 }
 
-fn required_candidates(camera: Camera, site: Site) -> List<Candidate> {
-  claim result.all_distinct(each => each.job.burst)
-  claim every each in result {
-    is_fair(each.job, camera, site) and is_candidate(each, camera, site)
+// Returns a job for each required burst that might be taken, with all of its light.
+fn possible_jobs(camera: Camera, site: Site) -> List<Job> {
+  claim result.all_distinct(job => job.burst)
+  claim every job in result {
+    is_fair(job, camera, site) and has_all_its_light(job, camera, site)
   }
 
   claim every job: Job {
-    if may_fit_alone(job, camera, site) {
-      any each in result { each.job == job }
-    }
+    if may_fit_alone(job, camera, site) { result.has(job) }
   }
 
   required = required_by_urgency(camera, site)
-  var candidates = List<Candidate>()
+  var jobs = List<Job>()
   for done, index in required {
-    invariant every each in candidates { required[..done].has(each.job.burst) }
+    invariant every job in jobs { required[..done].has(job.burst) }
     invariant every job: Job {
-      if may_fit_alone(job, camera, site) and required[..done].has(job.burst) {
-        any each in candidates { each.job == job }
-      }
+      if may_fit_alone(job, camera, site) and required[..done].has(job.burst) { jobs.has(job) }
     }
 
-    if candidate(camera, site, index) is some(next) { candidates.push(next) }
+    if possible_job(camera, site, index) is some(job) { jobs.push(job) }
   }
 
-  candidates
+  jobs
 }
 
 // Returns none if the burst is too long for its light or for the card, even with no others.
-fn candidate(camera: Camera, site: Site, index: Size) -> Candidate? {
+fn possible_job(camera: Camera, site: Site, index: Size) -> Job? {
   proved require index < camera.bursts.size and camera.bursts[index].is_required()
-  claim if result is some(each) {
-    each.job.burst == index and is_fair(each.job, camera, site) and is_candidate(each, camera, site)
+  claim if result is some(job) {
+    job.burst == index and is_fair(job, camera, site) and has_all_its_light(job, camera, site)
   }
 
   claim every job: Job {
-    if job.burst == index and may_fit_alone(job, camera, site) {
-      result is some(each) and each.job == job
-    }
+    if job.burst == index and may_fit_alone(job, camera, site) { result == job }
   }
 
   burst = camera.bursts[index]
   job = try last_chance(camera, site, index)
   if job.earliest + burst.length(camera.body) > job.deadline { return none }
   if burst.frame_count() > camera.body.card_frames() { return none }
-  Candidate { job, allowed_end: allowed_end(burst, camera, site) }
+  job
 }
 
 fn score(draft: Draft, camera: Camera, site: Site) -> Score {

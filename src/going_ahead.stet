@@ -2,7 +2,7 @@
 // queued behind it waiting while the camera is idle.
 import ./camera { Body, Burst }
 import ./ordering { Draft }
-import ./pace { Load, Pace, PacedJob, are_paced, jobs_of }
+import ./pace { Load, PacedJob, are_paced, jobs_of }
 import ./timeline { Job }
 import ./times { long_ago }
 import ./timing { could_go_ahead, has_no_needless_wait, is_not_put_off, moved_up }
@@ -17,7 +17,7 @@ pub fn without_needless_waits(draft: Draft, bursts: [Burst]) -> Draft {
   claim if has_no_needless_wait(draft.jobs, draft.body(), bursts) { result.jobs == draft.jobs }
 
   body = draft.body()
-  var order = draft.jobs.map(job => PacedJob { job, pace: Pace(bursts[job.burst], body) })
+  var order = draft.jobs.map(job => PacedJob(job, body, bursts))
   while next_move(order, body, bursts) is some((from, to)) {
     invariant are_paced(order, body, bursts) and timing.works(jobs_of(order), body, bursts)
     invariant is_permutation(jobs_of(order), draft.jobs)

@@ -16,9 +16,12 @@ pub spec fn Load.progress(self) -> Progress {
   Progress { free_at: @free_at, written_at: @written_at }
 }
 
-pub fn Load.waiting_until(self, time: Seconds) -> Load {
+fn Load.waiting_until(self, time: Seconds) -> Load {
   Load { free_at: max(@free_at, time), written_at: max(@written_at, time) }
 }
+
+// When the shutter closed on the last frame.
+pub fn Load.closed_at(self, body: Body) -> Seconds { @free_at - body.frame_gap }
 
 pub fn Load.is_no_later_than(self, other: Load) -> Bool {
   @free_at <= other.free_at and @written_at <= other.written_at
@@ -68,16 +71,25 @@ pub fn Pace.after(self, before: Load) -> Load {
   }
 }
 
+// A job with its burst's pace. Every search puts these in order.
 pub data PacedJob { job: Job, pace: Pace }
+
+pub fn PacedJob.new(job: Job, body: Body, bursts: [Burst]) -> PacedJob {
+  claim result.job == job and result.is_paced(body, bursts)
+
+  PacedJob { job, pace: Pace(bursts[job.burst], body) }
+}
+
+pub spec fn PacedJob.is_paced(self, body: Body, bursts: [Burst]) -> Bool {
+  bursts.get(@job.burst) is some(burst) and @pace.is_for(burst, body)
+}
 
 pub fn PacedJob.after(self, load: Load) -> Load { @pace.after(load.waiting_until(@job.earliest)) }
 
 pub spec fn jobs_of(paced: [PacedJob]) -> [Job] { paced.map(each => each.job) }
 
 pub spec fn are_paced(paced: [PacedJob], body: Body, bursts: [Burst]) -> Bool {
-  every each in paced {
-    bursts.get(each.job.burst) is some(burst) and each.pace.is_for(burst, body)
-  }
+  every each in paced { each.is_paced(body, bursts) }
 }
 
 proof fn two_starts_give_all(before: Progress, frames: Int, burst: Burst, body: Body) {

@@ -3,12 +3,6 @@
 // both.
 part of best_order
 
-spec fn are_paces_of(paces: [Pace], candidates: [Candidate], body: Body, bursts: [Burst]) -> Bool {
-  paces.size == candidates.size and every at, pace in paces {
-    bursts.get(candidates[at].job.burst) is some(burst) and pace.is_for(burst, body)
-  }
-}
-
 spec fn is_set_of(set: Size, positions: [Size]) -> Bool {
   every at in 0..most_bursts { has_member(set, at) == positions.has(at) }
 }
@@ -152,7 +146,7 @@ proof fn stays_as_good(
   claim timing.after(jobs_at(longer, candidates), body, bursts)
     .is_no_later_than(timing.after(jobs_at(rival + [last], candidates), body, bursts))
 
-  spec job = candidates[last].job
+  spec job = candidates[last].paced.job
   spec own_jobs = jobs_at(order.positions, candidates)
   spec rival_jobs = jobs_at(rival, candidates)
   prove jobs_at(longer, candidates) == own_jobs + [job]

@@ -2,8 +2,8 @@
 part of fitting
 
 spec fn is_candidate(each: Candidate, camera: Camera, site: Site) -> Bool {
-  has_all_its_light(each.job, camera, site)
-    and each.allowed_end == late_after(each.job.burst, camera, site)
+  has_all_its_light(each.paced.job, camera, site)
+    and each.allowed_end == late_after(each.paced.job.burst, camera, site)
 }
 
 // The job is neither too long for its light, nor too large for the card.
@@ -17,7 +17,7 @@ spec fn positions_of(jobs: [Job], candidates: [Candidate]) -> [Size] {
   require candidates.size <= best_order.most_bursts
   claim result.size == jobs.size
 
-  jobs.map(job => candidates.find_where(each => each.job == job) else 0)
+  jobs.map(job => candidates.find_where(each => each.paced.job == job) else 0)
 }
 
 proof fn lateness_agrees(order: [Size], candidates: [Candidate], camera: Camera, site: Site) {
@@ -38,7 +38,7 @@ proof fn every_way_is_searched(way: [Job], candidates: [Candidate], camera: Came
   require every each in candidates { is_candidate(each, camera, site) }
   require every job: Job {
     if may_fit_alone(job, camera, site) {
-      any each in candidates { each.job == job }
+      any each in candidates { each.paced.job == job }
     }
   }
 
