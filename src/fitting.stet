@@ -1,6 +1,7 @@
 // Fits one camera's bursts to a site. The required ones go in first, and then the others from the
 // most valued down. Once a burst is in, it stays in.
 import ./best_order { Candidate, Score }
+import ./burst_times { allowed_end, on_time_job, tight_job, widest_job }
 import ./camera { Burst, Camera }
 import ./fit_rules {
   had_its_chance, has_all_its_light, has_all_its_time, has_every_required, has_its_wait, is_a_way,
@@ -8,7 +9,6 @@ import ./fit_rules {
   total_lateness,
 }
 import ./going_ahead
-import ./light { due, lit_period }
 import ./ordering { Draft }
 import ./pace { PacedJob }
 import ./site { Site }
@@ -17,35 +17,6 @@ import ./times { Seconds }
 import ./timing
 
 part proofs/fitting
-
-// When the burst would finish if nothing held it up.
-pub fn planned_end(burst: Burst, camera: Camera, site: Site) -> Seconds {
-  due(burst, site) + burst.length(camera.body)
-}
-
-// A burst that finishes after this is late.
-pub fn allowed_end(burst: Burst, camera: Camera, site: Site) -> Seconds {
-  planned_end(burst, camera, site) + burst.may_wait
-}
-
-// Returns the times between which the burst is in its light and on time. They may leave no room.
-fn on_time_job(camera: Camera, site: Site, index: Size) -> Job? {
-  burst = camera.bursts[index]
-  lit = try lit_period(burst, camera.filter, site)
-  Job {
-    burst: index,
-    earliest: max(lit.start, due(burst, site)),
-    deadline: min(lit.end, allowed_end(burst, camera, site)),
-  }
-}
-
-// Returns the widest times that the burst may be given. A required one has all of its light.
-pub fn last_chance(camera: Camera, site: Site, index: Size) -> Job? {
-  burst = camera.bursts[index]
-  on_time = try on_time_job(camera, site, index)
-  lit = try lit_period(burst, camera.filter, site)
-  if burst.is_required() { Job { ..on_time, deadline: lit.end } } else { on_time }
-}
 
 // Returns whether the burst was added.
 fn add_on_time(edit draft: Draft, camera: Camera, site: Site, index: Size) -> Bool {
@@ -76,7 +47,7 @@ fn add_if_possible(edit draft: Draft, camera: Camera, site: Site, index: Size) {
       }
     }
 
-  job = last_chance(camera, site, index) else return
+  job = widest_job(camera, site, index) else return
   draft = draft.adding_in_any_order(job, camera.bursts) else return
 }
 
@@ -88,7 +59,7 @@ fn add_late(edit draft: Draft, camera: Camera, site: Site, index: Size) {
   claim is_fitted(draft, camera, site)
   claim every job in draft.jobs { job.burst == index or (old draft).jobs.has(job) }
 
-  patient = last_chance(camera, site, index) else return
+  patient = widest_job(camera, site, index) else return
   var late = draft.adding_with_one_move(patient, camera.bursts) else return
   late.bring_deadline_forward(patient, camera.bursts)
   draft = late
@@ -186,7 +157,7 @@ fn with_all_their_light(draft: Draft, camera: Camera, site: Site) -> Draft {
   proved require every job in draft.jobs { camera.bursts[job.burst].is_required() }
   claim is_fitted(result, camera, site) and is_a_way(result.jobs, camera, site)
 
-  jobs = draft.jobs.map(job => last_chance(camera, site, job.burst) else panic("it has its light"))
+  jobs = draft.jobs.map(job => widest_job(camera, site, job.burst) else panic("it has its light"))
   proof timing.deadlines_move_no_shot(draft.jobs, jobs, camera.body, camera.bursts)
   Draft.of_working(jobs, camera.body, camera.bursts)
 }
@@ -257,7 +228,7 @@ fn possible_job(camera: Camera, site: Site, index: Size) -> Job? {
   }
 
   burst = camera.bursts[index]
-  job = try last_chance(camera, site, index)
+  job = try widest_job(camera, site, index)
   if job.earliest + burst.length(camera.body) > job.deadline { return none }
   if burst.frame_count() > camera.body.card_frames() { return none }
   job
@@ -323,12 +294,6 @@ fn fit_in_turn(required: [Size], camera: Camera, site: Site) -> Draft {
   }
 
   draft
-}
-
-// The slot's job, with no time to spare but what's left of the burst's own wait.
-fn tight_job(slot: Slot, camera: Camera, site: Site) -> Job {
-  limit = max(slot.closes, allowed_end(camera.bursts[slot.job.burst], camera, site))
-  Job { ..slot.job, deadline: min(slot.job.deadline, limit) }
 }
 
 // Brings deadlines forward, so that nothing that's added afterward can add to any lateness.

@@ -1,7 +1,6 @@
 import random
-import ./camera { Camera }
+import ./burst_times
 import ./every_order
-import ./fitting
 import ./helpers { burst, crowded_camera, quick_body, site_with, slow_body }
 
 // Takes the bursts in the order given, and returns the order once no wait is needless.
@@ -34,7 +33,7 @@ test "whatever the order, just the needless waits are ended, and no shot is any 
 
     var jobs = List
       .filled_by(7, index => index)
-      .filter_map(index => fitting.last_chance(camera, site, index))
+      .filter_map(index => burst_times.widest_job(camera, site, index))
     rng.shuffle(edit jobs)
     draft = Draft.of(jobs, camera.body, camera.bursts) else continue
     before = draft.jobs.map(job => job.burst)

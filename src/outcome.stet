@@ -1,5 +1,6 @@
 // What became of each burst at a site, and why.
 import ./any_order
+import ./burst_times { planned_end, widest_job }
 import ./camera { Body, Burst, Camera }
 import ./fit_rules { fills_the_buffer, is_fitted, may_displace }
 import ./fitting
@@ -51,13 +52,12 @@ pub fn outcome_of(index: Size, draft: Draft, camera: Camera, site: Site) -> Outc
   claim if result.slot() is some(slot) {
     draft.layout.slots.has(slot)
       and slot.job.burst == index
-      and (result is :late(_, _))
-        == (slot.closes > fitting.planned_end(wish, camera, site) + wish.may_wait)
+      and (result is :late(_, _)) == (slot.closes > planned_end(wish, camera, site) + wish.may_wait)
   }
 
   // The status gives the time by which the burst's last shot misses its planned end.
   claim if result.slot() is some(slot) {
-    delay = slot.closes - fitting.planned_end(wish, camera, site)
+    delay = slot.closes - planned_end(wish, camera, site)
     match result {
       :waits(_, held) | :late(_, held) => held.length == delay and delay != 0
       else => delay == 0
@@ -77,7 +77,7 @@ pub fn outcome_of(index: Size, draft: Draft, camera: Camera, site: Site) -> Outc
   }
 
   slot = draft.layout.slots[place]
-  length = slot.closes - fitting.planned_end(burst, camera, site)
+  length = slot.closes - planned_end(burst, camera, site)
   if length == 0 { return :on_time(slot) }
   delay = Delay { length, cause: why_delayed(place, length, draft, camera, site) }
   if length > burst.may_wait { :late(slot, delay) } else { :waits(slot, delay) }
@@ -86,7 +86,7 @@ pub fn outcome_of(index: Size, draft: Draft, camera: Camera, site: Site) -> Outc
 // However many others there are, a burst that the camera can't take alone has no place.
 fn certainty(index: Size, camera: Camera, site: Site) -> Certainty {
   if fitting.is_exact(camera) { return :impossible }
-  job = fitting.last_chance(camera, site, index) else return :impossible
+  job = widest_job(camera, site, index) else return :impossible
   if Draft.of([job], camera.body, camera.bursts) is none { :impossible } else { :not_found }
 }
 
@@ -112,7 +112,7 @@ fn why_left_out(index: Size, draft: Draft, camera: Camera, site: Site) -> Obstac
   }
 
   burst = camera.bursts[index]
-  job = fitting.last_chance(camera, site, index) else return :no_filter
+  job = widest_job(camera, site, index) else return :no_filter
   if job.earliest + burst.length(camera.body) > job.deadline {
     return wrong_light(burst, camera, site)
   }
@@ -184,8 +184,7 @@ fn wrong_light(burst: Burst, camera: Camera, site: Site) -> Obstacle {
     :filter_on => :filter_off
     :filter_off => :filter_on
     :totality => {
-      is_inside =
-        due(burst, site) >= 0 and fitting.planned_end(burst, camera, site) <= site.totality
+      is_inside = due(burst, site) >= 0 and planned_end(burst, camera, site) <= site.totality
       if is_inside { :filter_on } else { :outside_totality }
     }
   }

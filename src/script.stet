@@ -1,6 +1,7 @@
 // The script for one site: everything that all the cameras do there, in order of time.
 part proofs/script
 
+import ./burst_times
 import ./camera { Burst, Camera, Filter }
 import ./clash { Change }
 import ./fit_rules { is_fitted }
@@ -270,7 +271,7 @@ fn burst_cue(at: Size, index: Size, camera: Camera, draft: Draft, site: Site) ->
   (start, end) = if outcome.slot() is some(slot) {
     (slot.opens, slot.closes)
   } else {
-    (light.due(burst, site), fitting.planned_end(burst, camera, site))
+    (light.due(burst, site), burst_times.planned_end(burst, camera, site))
   }
 
   Cue { camera: at, start, end, action: :burst(index, outcome) }
