@@ -9,6 +9,7 @@ import ./fit_rules {
   total_lateness,
 }
 import ./going_ahead
+import ./making_room { add_each_that_fits, chance_stays_had }
 import ./ordering { Draft }
 import ./pace { PacedJob }
 import ./site { Site }
@@ -29,26 +30,6 @@ fn add_on_time(edit draft: Draft, camera: Camera, site: Site, index: Size) -> Bo
   job = on_time_job(camera, site, index) else return false
   draft = draft.adding_with_one_move(job, camera.bursts) else return false
   true
-}
-
-// Adds the burst at any time that it may be given, if an order is found that has room for it.
-fn add_if_possible(edit draft: Draft, camera: Camera, site: Site, index: Size) {
-  proved require is_fitted(draft, camera, site) and not draft.has_burst(index)
-  claim is_fitted(draft, camera, site)
-  claim every job in (old draft).jobs { draft.jobs.has(job) }
-  claim every job in draft.jobs {
-    (old draft).jobs.has(job) or job.burst == index and has_all_its_time(job, camera, site)
-  }
-
-  claim draft.has_burst(index)
-    or draft == old draft and every job: Job {
-      if job.burst == index and has_all_its_time(job, camera, site) {
-        not timing.has_place_for(job, draft.jobs, camera.body, camera.bursts)
-      }
-    }
-
-  job = widest_job(camera, site, index) else return
-  draft = draft.adding_in_any_order(job, camera.bursts) else return
 }
 
 // Adds a required burst at any time while its light lasts. Its deadline is then brought forward to
@@ -119,21 +100,7 @@ fn fit_many(camera: Camera, site: Site) -> Draft {
     if all_on_time(possible, camera, site) is some(punctual) { draft = punctual }
   }
 
-  required = required_by_urgency(camera, site)
-  for done, index in required {
-    invariant is_fitted(draft, camera, site) and is_a_way(draft.jobs, camera, site)
-    invariant every tried in required[..done] { had_its_chance(tried, draft.jobs, camera, site) }
-
-    if draft.jobs.any(job => job.burst == index) { continue }
-    spec before = draft.jobs
-    add_if_possible(edit draft, camera, site, index)
-    prove every tried in required[..done] { had_its_chance(tried, draft.jobs, camera, site) } by {
-      chance_stays_had(tried, before, draft.jobs, camera, site)
-    }
-
-    proof turn_is_a_chance(index, draft, camera, site)
-  }
-
+  add_each_that_fits(edit draft, required_by_urgency(camera, site), camera, site)
   draft
 }
 
@@ -350,25 +317,7 @@ pub fn fit(camera: Camera, site: Site) -> Draft {
   required = fit_required(camera, site)
   var draft = without_slack(required, camera, site)
   optional = optional_by_value(camera)
-  for done, index in optional {
-    invariant every job in draft.jobs { not optional[done..].has(job.burst) }
-    invariant every job in draft.jobs { has_its_wait(job, camera, site) }
-    invariant is_fitted(draft, camera, site)
-    invariant every alone in required.layout.slots {
-      draft.jobs.has(tight_job(alone, camera, site))
-    }
-
-    invariant every tried in optional[..done] { had_its_chance(tried, draft.jobs, camera, site) }
-
-    spec before = draft.jobs
-    prove every job in before { may_displace(job.burst, index, camera) }
-    add_if_possible(edit draft, camera, site, index)
-    prove every tried in optional[..done] { had_its_chance(tried, draft.jobs, camera, site) } by {
-      chance_stays_had(tried, before, draft.jobs, camera, site)
-    }
-
-    proof turn_is_a_chance(index, draft, camera, site)
-  }
+  add_each_that_fits(edit draft, optional, camera, site)
 
   // This comes last, so that it has no say in which bursts are taken.
   spec queued = draft.jobs

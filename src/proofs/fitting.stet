@@ -83,22 +83,6 @@ proof fn as_many_are_all(jobs: [Job], way: [Job], camera: Camera, site: Site) {
   pigeonhole(jobs, job => job.burst, way.map(job => job.burst))
 }
 
-proof fn chance_stays_had(index: Size, taken: [Job], more: [Job], camera: Camera, site: Site) {
-  require had_its_chance(index, taken, camera, site) and every job in taken { more.has(job) }
-  claim had_its_chance(index, more, camera, site)
-}
-
-proof fn turn_is_a_chance(index: Size, draft: Draft, camera: Camera, site: Site) {
-  require is_fitted(draft, camera, site)
-  require draft.has_burst(index) or every job: Job {
-    if job.burst == index and has_all_its_time(job, camera, site) {
-      shuts_out(draft.jobs, job, camera)
-    }
-  }
-
-  claim had_its_chance(index, draft.jobs, camera, site)
-}
-
 // If the way had a place for one more burst, there would be a longer one.
 proof fn longest_way_has_no_place(index: Size, way: [Job], camera: Camera, site: Site) {
   require is_a_way(way, camera, site) and way.size <= best_order.most_bursts
