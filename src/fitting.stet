@@ -12,6 +12,7 @@ import ./going_ahead
 import ./making_room { add_each_that_fits, chance_stays_had }
 import ./ordering { Draft }
 import ./pace { PacedJob }
+import ./precedence { optional_best_first, required_by_urgency }
 import ./site { Site }
 import ./timeline { Job, Shot, Slot }
 import ./times { Seconds }
@@ -316,7 +317,7 @@ pub fn fit(camera: Camera, site: Site) -> Draft {
 
   required = fit_required(camera, site)
   var draft = without_slack(required, camera, site)
-  optional = optional_by_value(camera)
+  optional = optional_best_first(camera)
   add_each_that_fits(edit draft, optional, camera, site)
 
   // This comes last, so that it has no say in which bursts are taken.
@@ -347,37 +348,3 @@ pub fn fit(camera: Camera, site: Site) -> Draft {
 
   draft
 }
-
-fn required_by_urgency(camera: Camera, site: Site) -> List<Size> {
-  claim result.all_distinct(index => index)
-  claim every index in result {
-    index < camera.bursts.size and camera.bursts[index].is_required()
-  }
-
-  claim every index, burst in camera.bursts {
-    if burst.is_required() { result.has(index) }
-  }
-
-  positions(camera)
-    .filter(index => camera.bursts[index].is_required())
-    .sorted_by(index => allowed_end(camera.bursts[index], camera, site))
-}
-
-// Of two that are valued the same, the one that was entered first comes first.
-fn optional_by_value(camera: Camera) -> List<Size> {
-  claim result.all_distinct(index => index)
-  claim every index in result {
-    index < camera.bursts.size and not camera.bursts[index].is_required()
-  }
-
-  claim every index, burst in camera.bursts { burst.is_required() or result.has(index) }
-  claim every later, index in result {
-    every earlier in 0..later { may_displace(result[earlier], index, camera) }
-  }
-
-  positions(camera)
-    .filter(index => not camera.bursts[index].is_required())
-    .sorted_by(index => -camera.bursts[index].rank())
-}
-
-fn positions(camera: Camera) -> List<Size> { List.filled_by(camera.bursts.size, index => index) }

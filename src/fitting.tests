@@ -153,7 +153,7 @@ test "taking away less valued bursts never changes which others are kept" (setup
   camera = setup.camera()
   all_jobs = fit(camera, setup.site()).jobs
   for cutoff in 1..=9 {
-    better = positions(camera).filter(index => {
+    better = List.filled_by(camera.bursts.size, index => index).filter(index => {
       camera.bursts[index].priority is not :optional(value) or value > cutoff
     })
 

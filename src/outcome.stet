@@ -1,11 +1,12 @@
 // What became of each burst at a site, and why.
 import ./any_order
 import ./burst_times { planned_end, widest_job }
-import ./camera { Body, Burst, Camera }
+import ./camera { Amount, Body, Burst, Camera }
 import ./fit_rules { fills_the_buffer, is_fitted, may_displace }
 import ./fitting
 import ./light { due }
 import ./ordering { Draft }
+import ./precedence { comes_first }
 import ./site { Site }
 import ./timeline { Job, Slot }
 import ./times { Seconds }
@@ -139,14 +140,6 @@ fn why_left_out(index: Size, draft: Draft, camera: Camera, site: Site) -> Obstac
   :overlap(nearest.job.burst)
 }
 
-// Returns whether the first burst has the better right to the camera.
-fn comes_first(one: Size, other: Size, camera: Camera) -> Bool {
-  (first, second) = (camera.bursts[one], camera.bursts[other])
-  first.is_required()
-    or first.rank() > second.rank()
-    or first.rank() == second.rank() and one < other
-}
-
 // How much of the period the slot takes up. This is negative if they're apart.
 fn shared_time(slot: Slot, start: Seconds, end: Seconds) -> Seconds {
   min(slot.closes, end) - max(slot.opens, start)
@@ -171,11 +164,15 @@ fn is_stopped_by_buffer(job: Job, others: [Job], camera: Camera) -> Bool {
   any_order.find(order, camera.body, camera.bursts) is none
 }
 
+// The same shutter, with a buffer that never holds it up. A frame of the least size that a body can
+// have is written in a millisecond, which is no longer than any exposure, so the card keeps up.
+// Nor does the card hold fewer of them.
 fn unhindered(body: Body) -> Body {
   claim result.frame_gap == body.frame_gap and result.card_frames() >= body.card_frames()
   claim result.write_time() == 0.001 and result.buffer_frames() >= 2
 
-  Body { ..body, frame_mb: 0.001, buffer_mb: 1_000_000, write_mb_per_second: 1000 }
+  (least, most) = (Amount(0.001), Amount(1_000_000))
+  Body { ..body, frame_mb: least, buffer_mb: most, write_mb_per_second: most }
 }
 
 // Says what's wrong with the light, for a burst that can't have it for all of its planned time.
