@@ -3,6 +3,7 @@
 import ./best_order { Candidate, Score }
 import ./burst_times { allowed_end, on_time_job, tight_job, widest_job }
 import ./camera { Burst, Camera }
+import ./deadlines
 import ./fit_rules {
   had_its_chance, has_all_its_light, has_all_its_time, has_every_required, has_its_wait, is_a_way,
   is_fair, is_fitted, is_no_worse, late_after, may_displace, shuts_out, stands_up_to, suits,
@@ -13,39 +14,13 @@ import ./making_room { add_each_that_fits, chance_stays_had }
 import ./ordering { Draft }
 import ./pace { PacedJob }
 import ./precedence { optional_best_first, required_by_urgency }
+import ./quick_fit { fit_quickly }
 import ./site { Site }
 import ./timeline { Job, Shot, Slot }
 import ./times { Seconds }
 import ./timing
 
 part proofs/fitting
-
-// Returns whether the burst was added.
-fn add_on_time(edit draft: Draft, camera: Camera, site: Site, index: Size) -> Bool {
-  proved require is_fitted(draft, camera, site) and not draft.has_burst(index)
-  claim is_fitted(draft, camera, site)
-  claim if result { draft.has_burst(index) } else { draft == old draft }
-  claim every job in (old draft).jobs { draft.jobs.has(job) }
-  claim every job in draft.jobs { job.burst == index or (old draft).jobs.has(job) }
-
-  job = on_time_job(camera, site, index) else return false
-  draft = draft.adding_with_one_move(job, camera.bursts) else return false
-  true
-}
-
-// Adds a required burst at any time while its light lasts. Its deadline is then brought forward to
-// when it finishes, so that nothing that's added afterward makes it later still.
-fn add_late(edit draft: Draft, camera: Camera, site: Site, index: Size) {
-  proved require is_fitted(draft, camera, site) and not draft.has_burst(index)
-  require camera.bursts[index].is_required()
-  claim is_fitted(draft, camera, site)
-  claim every job in draft.jobs { job.burst == index or (old draft).jobs.has(job) }
-
-  patient = widest_job(camera, site, index) else return
-  var late = draft.adding_with_one_move(patient, camera.bursts) else return
-  late.bring_deadline_forward(patient, camera.bursts)
-  draft = late
-}
 
 // Returns whether the camera has few enough required bursts for every order to be considered.
 pub fn is_exact(camera: Camera) -> Bool {
@@ -116,18 +91,7 @@ fn all_on_time(possible: [Job], camera: Camera, site: Site) -> Draft? {
   }
 
   jobs = possible.map(job => on_time_job(camera, site, job.burst) else panic("it has its light"))
-  with_all_their_light(try Draft.of_any_order(jobs, camera.body, camera.bursts), camera, site)
-}
-
-// Lets each of these required bursts run on until its light is gone. No shot moves.
-fn with_all_their_light(draft: Draft, camera: Camera, site: Site) -> Draft {
-  proved require is_fitted(draft, camera, site)
-  proved require every job in draft.jobs { camera.bursts[job.burst].is_required() }
-  claim is_fitted(result, camera, site) and is_a_way(result.jobs, camera, site)
-
-  jobs = draft.jobs.map(job => widest_job(camera, site, job.burst) else panic("it has its light"))
-  proof timing.deadlines_move_no_shot(draft.jobs, jobs, camera.body, camera.bursts)
-  Draft.of_working(jobs, camera.body, camera.bursts)
+  deadlines.widened(try Draft.of_any_order(jobs, camera.body, camera.bursts), camera, site)
 }
 
 fn best_jobs(camera: Camera, site: Site) -> (List<Job>, Score) {
@@ -216,69 +180,6 @@ fn score(draft: Draft, camera: Camera, site: Site) -> Score {
   Score { taken: draft.jobs.size, lateness }
 }
 
-// Fits any number of required bursts, but may miss an order that takes more or is less late.
-fn fit_quickly(camera: Camera, site: Site) -> Draft {
-  claim is_fitted(result, camera, site) and is_a_way(result.jobs, camera, site)
-
-  by_urgency = required_by_urgency(camera, site)
-  draft = fit_in_turn(by_urgency, camera, site)
-  if draft.jobs.size == by_urgency.size { return with_all_their_light(draft, camera, site) }
-
-  // Those that were shut out may fit if they go first, at the cost of making others late.
-  shut_out_first = by_urgency.sorted_by(index => draft.jobs.any(job => job.burst == index))
-  second_try = fit_in_turn(shut_out_first, camera, site)
-  better = if second_try.jobs.size > draft.jobs.size { second_try } else { draft }
-  with_all_their_light(better, camera, site)
-}
-
-// Adds as many of these required bursts as it can on time, and then the others late.
-fn fit_in_turn(required: [Size], camera: Camera, site: Site) -> Draft {
-  proved require required.all_distinct(index => index)
-  proved require every index in required {
-    index < camera.bursts.size and camera.bursts[index].is_required()
-  }
-
-  claim is_fitted(result, camera, site)
-  claim every job in result.jobs { camera.bursts[job.burst].is_required() }
-
-  var draft = Draft.empty(camera.body), left_over = List<Size>()
-  for done, index in required {
-    invariant is_fitted(draft, camera, site) and left_over.all_distinct(each => each)
-    invariant every job in draft.jobs {
-      required[..done].has(job.burst) and not left_over.has(job.burst)
-    }
-
-    invariant every each in left_over { required[..done].has(each) }
-
-    if not add_on_time(edit draft, camera, site, index) { left_over.push(index) }
-  }
-
-  for done, index in left_over {
-    invariant every job in draft.jobs {
-      required.has(job.burst) and not left_over[done..].has(job.burst)
-    }
-
-    add_late(edit draft, camera, site, index)
-  }
-
-  draft
-}
-
-// Brings deadlines forward, so that nothing that's added afterward can add to any lateness.
-fn without_slack(draft: Draft, camera: Camera, site: Site) -> Draft {
-  proved require is_fitted(draft, camera, site) and is_a_way(draft.jobs, camera, site)
-  claim is_fitted(result, camera, site)
-  claim every job in result.jobs {
-    draft.has_burst(job.burst) and has_its_wait(job, camera, site)
-  }
-
-  claim every slot in draft.layout.slots { result.jobs.has(tight_job(slot, camera, site)) }
-
-  jobs = draft.layout.slots.map(slot => tight_job(slot, camera, site))
-  proof timing.deadlines_move_no_shot(draft.jobs, jobs, camera.body, camera.bursts)
-  Draft.of_working(jobs, camera.body, camera.bursts)
-}
-
 pub fn fit(camera: Camera, site: Site) -> Draft {
   claim result.body() == camera.body and result.is_sound(camera.bursts)
   claim is_fitted(result, camera, site)
@@ -316,7 +217,7 @@ pub fn fit(camera: Camera, site: Site) -> Draft {
   claim timing.has_no_needless_wait(result.jobs, camera.body, camera.bursts)
 
   required = fit_required(camera, site)
-  var draft = without_slack(required, camera, site)
+  var draft = deadlines.tightened(required, camera, site)
   optional = optional_best_first(camera)
   add_each_that_fits(edit draft, optional, camera, site)
 
@@ -332,7 +233,7 @@ pub fn fit(camera: Camera, site: Site) -> Draft {
   prove every alone in required.layout.slots {
     any slot in draft.layout.slots { is_no_worse(slot, alone, camera, site) }
   } by {
-    tight_job_is_no_worse(alone, draft, camera, site)
+    deadlines.tight_job_is_no_worse(alone, draft, camera, site)
   }
 
   prove every job in required.jobs { draft.has_burst(job.burst) }

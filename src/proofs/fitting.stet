@@ -65,12 +65,6 @@ proof fn slots_give_lateness(draft: Draft, count: Size, camera: Camera, site: Si
   if count > 0 { slots_give_lateness(draft, count - 1, camera, site) }
 }
 
-proof fn tight_job_is_no_worse(alone: Slot, draft: Draft, camera: Camera, site: Site) {
-  require draft.is_sound(camera.bursts) and alone.job.burst < camera.bursts.size
-  require draft.jobs.has(tight_job(alone, camera, site))
-  claim any slot in draft.layout.slots { is_no_worse(slot, alone, camera, site) }
-}
-
 proof fn as_many_are_all(jobs: [Job], way: [Job], camera: Camera, site: Site) {
   require jobs.all_distinct(job => job.burst)
   require every job in jobs {
