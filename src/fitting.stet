@@ -1,191 +1,32 @@
-// Fits one camera's bursts to a site. The required ones go in first, and then the others from the
-// most valued down. Once a burst is in, it stays in.
-import ./best_order { Candidate, Score }
-import ./burst_times { allowed_end, on_time_job, tight_job, widest_job }
-import ./camera { Burst, Camera }
+// Fits one camera's bursts to a site. Each stage keeps all the bursts that the one before it took.
+//
+// 1. `required_fit` settles the required bursts, as if there were no others. It starts from
+//    `quick_fit`'s answer. With up to eight, `best_order` then considers every order. With more,
+//    `any_order` looks for one that has them all on time, and `making_room` tries any left out.
+// 2. `deadlines` holds each of them to its wait, or to the lateness that it has by then.
+// 3. `making_room` tries the optional bursts, from the most valued down.
+// 4. `going_ahead` ends the waits that all this moving has left needless.
+//
+// `ordering` is how the quick fit and `making_room` add one burst to a draft. It looks for a place
+// in the present order, and then moves one other burst. The quick fit stops there, and
+// `making_room` has it go on to `any_order`.
+import ./camera { Camera }
 import ./deadlines
 import ./fit_rules {
-  had_its_chance, has_all_its_light, has_all_its_time, has_every_required, has_its_wait, is_a_way,
-  is_fair, is_fitted, is_no_worse, late_after, may_displace, shuts_out, stands_up_to, suits,
-  total_lateness,
+  had_its_chance, has_every_required, has_its_wait, is_a_way, is_fitted, is_no_worse, suits,
 }
 import ./going_ahead
 import ./making_room { add_each_that_fits, chance_stays_had }
 import ./ordering { Draft }
-import ./pace { PacedJob }
-import ./precedence { optional_best_first, required_by_urgency }
-import ./quick_fit { fit_quickly }
+import ./precedence { optional_best_first }
+import ./required_fit { fit_required }
 import ./site { Site }
-import ./timeline { Job, Shot, Slot }
-import ./times { Seconds }
+import ./timeline { Job }
 import ./timing
 
-part proofs/fitting
-
-// Returns whether the camera has few enough required bursts for every order to be considered.
-pub fn is_exact(camera: Camera) -> Bool {
-  camera.bursts.count(burst => burst.is_required()) <= best_order.most_bursts
-}
-
-// Fits the required bursts as if the camera had no others. The quick fit stands unless an order is
-// found that beats it.
-pub fn fit_required(camera: Camera, site: Site) -> Draft {
-  claim is_fitted(result, camera, site)
-  claim every job in result.jobs { camera.bursts[job.burst].is_required() }
-
-  // However many there are, one is only left out if others that are taken shut it out, even when
-  // they may all be as late as their light allows.
-  claim is_a_way(result.jobs, camera, site)
-  claim every index, burst in camera.bursts {
-    if burst.is_required() { had_its_chance(index, result.jobs, camera, site) }
-  }
-
-  // With up to eight, no order takes more of them, or as many with less lateness.
-  claim if camera.bursts.count(burst => burst.is_required()) <= 8 {
-    every rival: List<Job> {
-      if is_a_way(rival, camera, site) { stands_up_to(result.jobs, rival, camera, site) }
-    }
-  }
-
-  if not is_exact(camera) { return fit_many(camera, site) }
-
-  quick = fit_quickly(camera, site)
-  (jobs, best_score) = best_jobs(camera, site)
-  is_beaten = best_score.beats(score(quick, camera, site))
-  chosen = if is_beaten { Draft.of_working(jobs, camera.body, camera.bursts) } else { quick }
-  prove every index, burst in camera.bursts {
-    if burst.is_required() { had_its_chance(index, chosen.jobs, camera, site) }
-  } by {
-    longest_way_has_no_place(index, chosen.jobs, camera, site)
-  }
-
-  chosen
-}
-
-// Fits more required bursts than the exact search can. It looks for an order that has them all on
-// time, and failing that, for room for each that the quick fit left out.
-fn fit_many(camera: Camera, site: Site) -> Draft {
-  claim is_fitted(result, camera, site) and is_a_way(result.jobs, camera, site)
-  claim every index, burst in camera.bursts {
-    if burst.is_required() { had_its_chance(index, result.jobs, camera, site) }
-  }
-
-  var draft = fit_quickly(camera, site)
-  possible = possible_jobs(camera, site)
-  if Score { taken: possible.size, lateness: 0 }.beats(score(draft, camera, site)) {
-    if all_on_time(possible, camera, site) is some(punctual) { draft = punctual }
-  }
-
-  add_each_that_fits(edit draft, required_by_urgency(camera, site), camera, site)
-  draft
-}
-
-fn all_on_time(possible: [Job], camera: Camera, site: Site) -> Draft? {
-  proved require possible.all_distinct(job => job.burst)
-  proved require every job in possible {
-    is_fair(job, camera, site) and has_all_its_light(job, camera, site)
-  }
-
-  claim if result is some(draft) {
-    is_fitted(draft, camera, site) and is_a_way(draft.jobs, camera, site)
-  }
-
-  jobs = possible.map(job => on_time_job(camera, site, job.burst) else panic("it has its light"))
-  deadlines.widened(try Draft.of_any_order(jobs, camera.body, camera.bursts), camera, site)
-}
-
-fn best_jobs(camera: Camera, site: Site) -> (List<Job>, Score) {
-  claim result.0.size <= best_order.most_bursts
-  claim is_a_way(result.0, camera, site) and every job in result.0 { is_fair(job, camera, site) }
-  claim result.1.taken == result.0.size
-    and result.1.lateness == total_lateness(result.0, camera, site)
-  claim every rival: List<Job> {
-    if is_a_way(rival, camera, site) { stands_up_to(result.0, rival, camera, site) }
-  }
-
-  possible = possible_jobs(camera, site)
-  candidates = possible.map(job => Candidate {
-    paced: PacedJob(job, camera.body, camera.bursts),
-    allowed_end: allowed_end(camera.bursts[job.burst], camera, site),
-  })
-
-  best = best_order.search(candidates, camera.body, camera.bursts)
-  jobs = best.positions.map(at => candidates[at].paced.job)
-  proof pigeonhole_in_range(best.positions, at => at, 0, candidates.size)
-  prove jobs == best_order.jobs_at(best.positions, candidates)
-  proof lateness_agrees(best.positions, candidates, camera, site)
-  prove every rival: List<Job> {
-    if is_a_way(rival, camera, site) { stands_up_to(jobs, rival, camera, site) }
-  } by {
-    every_way_is_searched(rival, candidates, camera, site)
-  }
-
-  (jobs, best.score())
-}
-
-// Returns a job for each required burst that might be taken, with all of its light.
-fn possible_jobs(camera: Camera, site: Site) -> List<Job> {
-  claim result.all_distinct(job => job.burst)
-  claim every job in result {
-    is_fair(job, camera, site) and has_all_its_light(job, camera, site)
-  }
-
-  claim every job: Job {
-    if may_fit_alone(job, camera, site) { result.has(job) }
-  }
-
-  required = required_by_urgency(camera, site)
-  var jobs = List<Job>()
-  for done, index in required {
-    invariant every job in jobs { required[..done].has(job.burst) }
-    invariant every job: Job {
-      if may_fit_alone(job, camera, site) and required[..done].has(job.burst) { jobs.has(job) }
-    }
-
-    if possible_job(camera, site, index) is some(job) { jobs.push(job) }
-  }
-
-  jobs
-}
-
-// Returns none if the burst is too long for its light or for the card, even with no others.
-fn possible_job(camera: Camera, site: Site, index: Size) -> Job? {
-  proved require index < camera.bursts.size and camera.bursts[index].is_required()
-  claim if result is some(job) {
-    job.burst == index and is_fair(job, camera, site) and has_all_its_light(job, camera, site)
-  }
-
-  claim every job: Job {
-    if job.burst == index and may_fit_alone(job, camera, site) { result == job }
-  }
-
-  burst = camera.bursts[index]
-  job = try widest_job(camera, site, index)
-  if job.earliest + burst.length(camera.body) > job.deadline { return none }
-  if burst.frame_count() > camera.body.card_frames() { return none }
-  job
-}
-
-fn score(draft: Draft, camera: Camera, site: Site) -> Score {
-  proved require is_fitted(draft, camera, site)
-  claim result.taken == draft.jobs.size
-    and result.lateness == total_lateness(draft.jobs, camera, site)
-
-  // Each slot closes when the timing says, so their lateness adds up to the order's.
-  proof slots_give_lateness(draft, draft.jobs.size, camera, site)
-  lateness = draft.layout.slots.sum(slot => {
-    max(slot.closes - allowed_end(camera.bursts[slot.job.burst], camera, site), 0)
-  })
-
-  Score { taken: draft.jobs.size, lateness }
-}
-
 pub fn fit(camera: Camera, site: Site) -> Draft {
-  claim result.body() == camera.body and result.is_sound(camera.bursts)
+  // It's a sound layout for this camera's body, and no burst is taken twice.
   claim is_fitted(result, camera, site)
-
-  // No burst is taken twice.
-  claim result.has_no_repeats()
 
   // Every shot is tied to its own moment, in its own light, and clear of the filter changes.
   claim every shot in result.layout.timeline.shots {
@@ -248,4 +89,16 @@ pub fn fit(camera: Camera, site: Site) -> Draft {
   }
 
   draft
+}
+
+proof fn as_many_are_all(jobs: [Job], way: [Job], camera: Camera, site: Site) {
+  require jobs.all_distinct(job => job.burst)
+  require every job in jobs {
+    job.burst < camera.bursts.size and camera.bursts[job.burst].is_required()
+  }
+
+  require is_a_way(way, camera, site) and has_every_required(way, camera) and way.size <= jobs.size
+  claim has_every_required(jobs, camera)
+
+  pigeonhole(jobs, job => job.burst, way.map(job => job.burst))
 }

@@ -1,9 +1,11 @@
-import ./camera { Body }
+import ./camera { Body, Burst }
 import ./every_order { Demand }
 import ./helpers {
   burst, crowded_camera, Few, filter, Setup, quick_body, site_with, slow_body, whole,
 }
 import ./site { Totality }
+import ./timeline { Shot }
+import ./times { Seconds }
 
 // Returns each burst that's kept, with the time at which it begins.
 fn kept(bursts: [Burst], totality: Totality = 120, body: Body = quick_body) -> Text {
@@ -200,14 +202,6 @@ test "no order of seven or eight required bursts beats the fit" {
   expect_no_order_is_better(crowded_camera(u64(each(0..8)), each(7, 8)), site_with(each(40, 60)))
 }
 
-test "the quick fit's order is only changed for a better one" (seed: u64, required_count: Few) {
-  camera = crowded_camera(seed, required_count * 2)
-  site = site_with(90)
-  quick = fit_quickly(camera, site)
-  chosen = fit_required(camera, site)
-  expect chosen.jobs == quick.jobs or score(chosen, camera, site).beats(score(quick, camera, site))
-}
-
 // Returns the optional bursts that were dropped, though some order takes each with all the better
 // ones that were kept, and makes no required one later than it had to be.
 fn needless_drops(camera: Camera, site: Site) -> List<Size> {
@@ -267,43 +261,5 @@ test "no burst waits when it could go ahead and finish sooner, with no other sho
     (camera, site) = (with_patient(seed, required, optional), site_with(90))
     order = fit(camera, site).jobs.map(job => job.burst)
     expect not every_order.has_needless_wait(order, camera, site)
-  }
-}
-
-// Returns whether some order takes every required burst with no more than this much lateness each.
-fn has_order(camera: Camera, site: Site, most_late: Seconds) -> Bool {
-  required = camera.bursts.filter(wish => wish.is_required())
-  every_order.can_meet(required.map(wish => Demand { burst: wish, most_late }), camera, site)
-}
-
-// Expects every required burst if some order takes them all, and none late if none need be.
-fn expect_all_that_can_be(fitted: Camera, crowded: Camera, site: Site) {
-  found = score(fit_required(fitted, site), fitted, site)
-  is_whole = found.taken == fitted.bursts.count(wish => wish.is_required())
-  expect is_whole or not has_order(crowded, site, most_late: 9999)
-  expect is_whole and found.lateness == 0 or not has_order(crowded, site, most_late: 0)
-}
-
-test "with nine or ten required bursts, all are taken if some order takes them" {
-  (count, totality) = each((9, 70), (9, 90), (9, 120), (10, 90))
-  for seed in 0..300 {
-    camera = crowded_camera(u64(seed), count)
-    expect_all_that_can_be(camera, camera, site_with(whole(totality)))
-  }
-}
-
-test "required bursts that are far from totality don't shut out or hold up those in it" {
-  (count, totality, more_wait) = each((4, 36, 0), (6, 50, 0), (8, 70, 0), (5, 90, 12), (7, 90, 24))
-  partials = List.filled_by(20, at => Burst {
-    ..burst("Partial", :middle, whole(at * 400 - 3800), 1, :required),
-    light: :filter_on,
-  })
-
-  for seed in 0..300 {
-    var crowded = crowded_camera(u64(seed), count)
-    crowded.body.card_gb = 64
-    for edit wish in crowded.bursts { wish.may_wait += whole(more_wait) }
-    camera = Camera { ..crowded, bursts: partials + crowded.bursts }
-    expect_all_that_can_be(camera, crowded, site_with(whole(totality)))
   }
 }

@@ -3,10 +3,10 @@ import ./any_order
 import ./burst_times { planned_end, widest_job }
 import ./camera { Amount, Body, Burst, Camera }
 import ./fit_rules { fills_the_buffer, is_fitted, may_displace }
-import ./fitting
 import ./light { due }
 import ./ordering { Draft }
 import ./precedence { comes_first }
+import ./required_fit
 import ./site { Site }
 import ./timeline { Job, Slot }
 import ./times { Seconds }
@@ -86,7 +86,7 @@ pub fn outcome_of(index: Size, draft: Draft, camera: Camera, site: Site) -> Outc
 
 // However many others there are, a burst that the camera can't take alone has no place.
 fn certainty(index: Size, camera: Camera, site: Site) -> Certainty {
-  if fitting.is_exact(camera) { return :impossible }
+  if required_fit.is_exact(camera) { return :impossible }
   job = widest_job(camera, site, index) else return :impossible
   if Draft.of([job], camera.body, camera.bursts) is none { :impossible } else { :not_found }
 }

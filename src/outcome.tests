@@ -1,5 +1,6 @@
 import random
 import ./camera { Filter }
+import ./fitting
 import ./helpers {
   Few, Setup, burst, crowded_camera, filter, quick_body, required, site_with, slow_body, usual_plan,
   whole,

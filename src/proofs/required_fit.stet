@@ -1,5 +1,5 @@
-// Lemmas for the fit's claims.
-part of fitting
+// Why the exact search's answer is the best way to take the required bursts.
+part of required_fit
 
 spec fn is_candidate(each: Candidate, camera: Camera, site: Site) -> Bool {
   has_all_its_light(each.paced.job, camera, site)
@@ -63,18 +63,6 @@ proof fn slots_give_lateness(draft: Draft, count: Size, camera: Camera, site: Si
   )
 
   if count > 0 { slots_give_lateness(draft, count - 1, camera, site) }
-}
-
-proof fn as_many_are_all(jobs: [Job], way: [Job], camera: Camera, site: Site) {
-  require jobs.all_distinct(job => job.burst)
-  require every job in jobs {
-    job.burst < camera.bursts.size and camera.bursts[job.burst].is_required()
-  }
-
-  require is_a_way(way, camera, site) and has_every_required(way, camera) and way.size <= jobs.size
-  claim has_every_required(jobs, camera)
-
-  pigeonhole(jobs, job => job.burst, way.map(job => job.burst))
 }
 
 // If the way had a place for one more burst, there would be a longer one.
