@@ -4,7 +4,7 @@ import ./camera {
   Wait,
 }
 import ./exposure { Exposure, Span }
-import ./form { Field, Form, Mistake, chosen, typed }
+import ./form { Field, Form, Mistake, chosen, typed, yes_or_no }
 import ./sheet_file { FileName }
 import ./site { Anchor, Name, Site }
 import ./times { Seconds, exact_clock_text, parse_clock, plain_text }
@@ -64,7 +64,7 @@ pub fn read_file_name(form: Form) -> FileName { form.read(:file_name, text => Fi
 pub fn camera_form(camera: Camera?) -> Form {
   body = camera?.body else usual_body
   filter = camera?.filter else usual_filter
-  is_bare = camera is some(known) and known.filter is none
+  has_filter = camera is not some(known) or known.filter is not none
   Form {
     entries: [
       typed(:name, camera?.name else ""),
@@ -73,7 +73,7 @@ pub fn camera_form(camera: Camera?) -> Form {
       typed(:card_gb, plain_text(body.card_gb)),
       typed(:write_speed, plain_text(body.write_mb_per_second)),
       typed(:frame_gap, plain_text(body.frame_gap)),
-      chosen(:has_filter, ["yes", "no"], if is_bare { 1 } else { 0 }),
+      yes_or_no(:has_filter, has_filter),
       typed(:off_at, plain_text(filter.off_at)),
       typed(:on_at, plain_text(filter.on_at)),
       typed(:change_time, plain_text(filter.change_time)),
@@ -98,7 +98,7 @@ pub fn read_camera(form: Form) -> Camera {
     frame_gap: read_wait(form, :frame_gap),
   }
 
-  Camera { name, body, filter: if form.uses(:off_at) { read_filter(form) } else { none } }
+  Camera { name, body, filter: if form.is_yes(:has_filter) { read_filter(form) } else { none } }
 }
 
 fn read_filter(form: Form) -> Filter {

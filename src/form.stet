@@ -40,6 +40,10 @@ pub fn chosen(field: Field, take choices: List<Text>, choice: Size) -> Entry {
   Entry { field, input: :chosen(choices, choice) }
 }
 
+pub fn yes_or_no(field: Field, is_yes: Bool) -> Entry {
+  chosen(field, ["yes", "no"], if is_yes { 0 } else { 1 })
+}
+
 // The row of cameras may have to cut their names short, so the hint spells out the chosen one.
 pub fn Entry.hint(self) -> Text {
   match @input {
@@ -63,6 +67,12 @@ pub fn Form.choice(self, field: Field) -> Size {
   choice
 }
 
+// Reads an entry that `yes_or_no` made.
+pub fn Form.is_yes(self, field: Field) -> Bool {
+  :chosen(choices, choice) = @input(field) else panic("that field is chosen")
+  choices[choice] == "yes"
+}
+
 // Reads a field with `parse`, and fails if that returns none.
 pub fn Form.read<T: Owned>(self, field: Field, parse: fn(Str) -> T?) -> T {
   parse(@text(field)) else fail Mistake { field }
@@ -71,5 +81,5 @@ pub fn Form.read<T: Owned>(self, field: Field, parse: fn(Str) -> T?) -> T {
 // The filter's fields only count if there's a filter.
 pub fn Form.uses(self, field: Field) -> Bool {
   field is not :off_at | :on_at | :change_time | :bare_sun_limit | :changed_by
-    or @choice(:has_filter) == 0
+    or @is_yes(:has_filter)
 }
