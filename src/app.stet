@@ -1,11 +1,13 @@
 // The state of the interface, and what the user can do to it. It uses no ports.
+import ./camera { Burst, Camera }
 import ./countdown { Countdown }
 import ./entries
-import ./form { Field, Form }
+import ./form { Form }
 import ./live_run { LiveRun }
 import ./plan { FittedPlan, Item, Plan }
 import ./script { Cue, Script }
 import ./sheet_file { FileName }
+import ./site { Site }
 import ./times { Seconds }
 import ./utc_offset { UtcOffset }
 
@@ -15,10 +17,29 @@ pub table Page | key: Char | title: Str {
   cameras      | '3'       | "Cameras"
 }
 
-// What a form is for, and the position of what it replaces, unless it's for something new.
+// What a form puts in the plan, and the position of what that replaces, unless it's new.
 pub type Target = site(Size?) | camera(Size?) | burst((Size, Size)?)
 
-pub data Editing { target: Target, form: Form, mistake: Field? = none }
+// What a form is for. A live run and a sheet are of the chosen site.
+pub type Purpose = plan_item(Target) | live_run | sheet
+
+// What a form with no mistake asks for.
+pub type Request =
+  | put_site(place: Size?, Site)
+  | put_camera(place: Size?, Camera)
+  | put_burst(place: (Size, Size)?, camera: Size, Burst)
+  | go_live(UtcOffset)
+  | write_sheet(FileName)
+
+pub fn read_request(purpose: Purpose, form: Form) -> Request {
+  match purpose {
+    :plan_item(:site(place)) => :put_site(place, entries.read_site(form))
+    :plan_item(:camera(place)) => :put_camera(place, entries.read_camera(form))
+    :plan_item(:burst(place)) => :put_burst(place, form.choice(:camera), entries.read_burst(form))
+    :live_run => :go_live(entries.read_utc_offset(form))
+    :sheet => :write_sheet(entries.read_file_name(form))
+  }
+}
 
 // The ways out of a live run.
 pub table Exit | question: Str {
@@ -26,18 +47,12 @@ pub table Exit | question: Str {
   quit         | "Stop the live run and quit?"
 }
 
-// How far the form for a sheet has got. Whoever has the files writes a sheet that's `wanted`, and
-// then closes the form or says why it `failed`.
-pub type SheetStep = typing(mistake: Field?) | wanted(FileName) | failed(reason: Text)
-
 pub type Mode =
   | browsing
-  | editing(Editing)
+  | filling_in(Purpose, Form)
   | removing(Item)
   | rehearsing(Countdown, read_at: Duration)
-  | going_live(Form, mistake: Field?)
   | live(LiveRun, asking: Exit?)
-  | writing_sheet(Form, SheetStep)
 
 pub data App {
   // The state is copied for every event, so its large part is shared.
@@ -49,6 +64,8 @@ pub data App {
   camera_index: Size = 0,
   cue_index: Size = 0,
   save_problem: Text? = none,
+  // Whoever has the files writes this sheet, clears this, and closes the form or says why not.
+  wanted_sheet: FileName? = none,
   // The screen names this until the next key.
   written_sheet: FileName? = none,
   // A cue or a filter calls for the bell. Whoever has the terminal rings it, and clears this.
@@ -120,39 +137,53 @@ pub fn App.next_addition(self) -> Target {
 }
 
 pub fn App.start_editing(edit self, item: Item) {
-  @open_form(match item {
+  @open_form(:plan_item(match item {
     :site(index) => :site(index)
     :camera(index) => :camera(index)
     :burst(camera, index) => :burst((camera, index))
-  })
+  }))
 }
 
-pub fn App.open_form(edit self, target: Target) {
+pub fn App.open_form(edit self, purpose: Purpose) {
   plan = @plan()
-  form = match target {
-    :site(place) => entries.site_form(place.map(index => plan.sites[index]))
-    :camera(place) => entries.camera_form(place.map(index => plan.cameras[index]))
-    :burst(none) =>
+  form = match purpose {
+    :plan_item(:site(place)) => entries.site_form(place.map(index => plan.sites[index]))
+    :plan_item(:camera(place)) => entries.camera_form(place.map(index => plan.cameras[index]))
+    :plan_item(:burst(none)) =>
       entries.burst_form(none, plan.cameras, @selected_cue()?.camera else @camera_index)
-    :burst(some((camera, index))) => {
+    :plan_item(:burst(some((camera, index)))) =>
       entries.burst_form(plan.cameras[camera].bursts[index], plan.cameras, camera)
-    }
+    :live_run => entries.live_form(plan.sites[@site_index])
+    :sheet => entries.sheet_form()
   }
 
-  @mode = :editing(Editing { target, form })
+  @mode = :filling_in(purpose, form)
 }
 
-// Puts what the form says in the plan, and selects it. After a mistake, nothing has changed.
-pub fn App.accept(edit self, target: Target, form: Form) {
-  claim if fails { @fitted.plan == old @fitted.plan }
+// Does what the form asks, or fails with its first mistake.
+pub fn App.accept(edit self, purpose: Purpose, form: Form, now: Moment) {
+  // After a mistake, neither the plan nor a script has changed.
+  claim if fails { @fitted == old @fitted }
 
-  var plan = copy @plan()
-  item = match target {
-    :site(place) => plan.put_site(place, entries.read_site(form))
-    :camera(place) => plan.put_camera(place, entries.read_camera(form))
-    :burst(place) => plan.put_burst(place, form.choice(:camera), entries.read_burst(form))
+  // Starting a run changes no script, and nothing in the plan but the chosen site's offset.
+  claim if succeeds and purpose is :live_run {
+    @fitted.plan.is_with_offset(old @fitted.plan, @site_index, @live_offset())
+      and @fitted.scripts == old @fitted.scripts
   }
 
+  match read_request(purpose, form) {
+    :put_site(place, site) => @put((edit plan) => plan.put_site(place, site))
+    :put_camera(place, camera) => @put((edit plan) => plan.put_camera(place, camera))
+    :put_burst(place, camera, burst) => @put((edit plan) => plan.put_burst(place, camera, burst))
+    :go_live(offset) => @go_live(offset, now)
+    :write_sheet(name) => @wanted_sheet = name
+  }
+}
+
+// Puts something in the plan, closes its form and selects it.
+fn App.put(edit self, put_in: fn(edit Plan) -> Item) {
+  var plan = copy @plan()
+  item = put_in(edit plan)
   selected = @selected_cue()
   @set_plan(plan)
   @mode = :browsing
@@ -174,22 +205,8 @@ pub fn App.remove(edit self, item: Item) {
   @mode = :browsing
 }
 
-pub fn App.open_live_form(edit self) {
-  @mode = :going_live(entries.live_form(@plan().sites[@site_index]), none)
-}
-
-// Gives the chosen site the form's offset, and starts its run. After a mistake, nothing has
-// changed.
-pub fn App.go_live(edit self, form: Form, now: Moment) {
-  claim if succeeds {
-    @fitted.plan.is_with_offset(old @fitted.plan, @site_index, @live_offset())
-  } else {
-    @fitted.plan == old @fitted.plan
-  }
-
-  claim @fitted.scripts == old @fitted.scripts
-
-  offset = entries.read_utc_offset(form)
+// Gives the chosen site this offset, and starts its run.
+fn App.go_live(edit self, offset: UtcOffset, now: Moment) {
   @set_offset(offset)
   @mode = :live(LiveRun.new(@fitted.scripts[@site_index], now, offset), none)
 }

@@ -1,9 +1,9 @@
 // The forms, and the question that's asked before deleting.
 import extra/term_ui as ui
-import ./app { App, Editing, SheetStep, Target }
+import ./app { App, Purpose, Target, read_request }
 import ./dashboard { tick }
 import ./entries
-import ./form { Entry, Field, Form, Mistake }
+import ./form { Entry, Form }
 import ./live_run
 import ./plan { Item, Plan }
 import ./styles
@@ -18,73 +18,55 @@ pub table noun(target: Target) -> Str {
   :burst(_)  => "burst"
 }
 
+table key_help(purpose: Purpose) -> Str {
+  :plan_item(_) => "enter save  esc cancel  up/down move  ctrl-u clear"
+  :live_run     => "enter save and start  esc cancel  ctrl-u clear"
+  :sheet        => "enter write  esc cancel  ctrl-u clear"
+}
+
 pub fn show(edit app: App) {
   match copy app.mode {
     :browsing | :rehearsing(_, _) | :live(_, _) => {}
-    :editing(editing) => form_dialog(edit app, editing)
+    :filling_in(purpose, form) => form_dialog(edit app, purpose, form)
     :removing(item) => removal_dialog(edit app, item)
-    :going_live(form, mistake) => live_dialog(edit app, form, mistake)
-    :writing_sheet(form, step) => sheet_dialog(edit app, form, step)
   }
 }
 
-fn form_dialog(edit app: App, take opened: Editing) {
-  var editing = opened
-  is_new = editing.target is :site(none) | :camera(none) | :burst(none)
-  title = "{if is_new { "New" } else { "Edit" }} {noun(editing.target)}"
-  ui.dialog("form", title, width: :fixed(68), () => {
-    var is_submitted = false, hint = Text()
-    for index in 0..editing.form.entries.size {
-      field = editing.form.entries[index].field
-      if not editing.form.uses(field) { continue }
-      if entry_row(edit editing.form.entries[index]) { is_submitted = true }
-      if ui.has_focus(field.name) { hint = editing.form.entries[index].hint() }
+fn form_dialog(edit app: App, purpose: Purpose, take opened: Form) {
+  var form = opened
+  ui.dialog("form", title(purpose, app), width: :fixed(68), () => {
+    if purpose is :live_run {
+      tally = app.fitted.scripts[app.site_index].total_tally()
+      ui.label(wording.summary(tally), style: styles.of_verdict(tally.verdict()))
     }
 
-    editing.mistake = unless_put_right(editing.mistake, () => match editing.target {
-      :site(_) => _ = entries.read_site(editing.form)
-      :camera(_) => _ = entries.read_camera(editing.form)
-      :burst(_) => _ = entries.read_burst(editing.form)
-    })
+    is_submitted = entry_rows(edit form)
+    if purpose is :live_run { site_clock_row(form) }
+    if form.is_put_right(() => { _ = read_request(purpose, form) }) { form.complaint = none }
+    advice(form)
+    ui.label(key_help(purpose), style: styles.muted)
 
-    advice(editing.mistake, hint)
-    if ui.is_pressed(:enter) { is_submitted = true }
-    ui.label("enter save  esc cancel  up/down move  ctrl-u clear", style: styles.muted)
-
+    app.mode = :filling_in(purpose, form)
     if is_submitted {
-      app.accept(editing.target, editing.form) catch mistake {
-        app.mode = :editing(Editing { ..editing, mistake: mistake.field })
+      app.accept(purpose, form, Clock.now()) catch mistake {
+        app.mode = :filling_in(purpose, Form { ..form, complaint: :check(mistake.field) })
         ui.focus(mistake.field.name)
       }
     } else if ui.is_pressed(:escape) {
       app.mode = :browsing
-    } else {
-      app.mode = :editing(editing)
     }
   })
 }
 
-fn live_dialog(edit app: App, take opened: Form, last_mistake: Field?) {
-  var form = opened
-  fitted = app.fitted
-  script = fitted.scripts[app.site_index]
-  tally = script.total_tally()
-  ui.dialog("live", "Go live at {script.site.name}", width: :fixed(68), () => {
-    ui.label(wording.summary(tally), style: styles.of_verdict(tally.verdict()))
-    is_submitted = entry_row(edit form.entries[0])
-    site_clock_row(form)
-    mistake = unless_put_right(last_mistake, () => { _ = entries.read_utc_offset(form) })
-    advice(mistake, form.entries[0].hint())
-    ui.label("enter save and start  esc cancel  ctrl-u clear", style: styles.muted)
-
-    if is_submitted {
-      app.go_live(form, Clock.now()) catch wrong { app.mode = :going_live(form, wrong.field) }
-    } else if ui.is_pressed(:escape) {
-      app.mode = :browsing
-    } else {
-      app.mode = :going_live(form, mistake)
+fn title(purpose: Purpose, app: App) -> Text {
+  match purpose {
+    :plan_item(target) => {
+      is_new = target is :site(none) | :camera(none) | :burst(none)
+      "{if is_new { "New" } else { "Edit" }} {noun(target)}"
     }
-  })
+    :live_run => "Go live at {app.plan().sites[app.site_index].name}"
+    :sheet => "Write the script for {app.plan().sites[app.site_index].name}"
+  }
 }
 
 fn site_clock_row(form: Form) {
@@ -97,44 +79,27 @@ fn site_clock_row(form: Form) {
   })
 }
 
-fn sheet_dialog(edit app: App, take opened: Form, take last_step: SheetStep) {
-  var form = opened, step = last_step
-  title = "Write the script for {app.plan().sites[app.site_index].name}"
-  ui.dialog("sheet", title, width: :fixed(68), () => {
-    is_submitted = entry_row(edit form.entries[0])
-    if step is :typing(mistake) {
-      step = :typing(unless_put_right(mistake, () => { _ = entries.read_file_name(form) }))
-    }
-
-    advice(if step is :typing(mistake) { mistake } else { none }, form.entries[0].hint())
-    if step is :failed(reason) { ui.text("NOT WRITTEN: {reason}", style: styles.alarm) }
-    ui.label("enter write  esc cancel  ctrl-u clear", style: styles.muted)
-
-    if is_submitted {
-      next = SheetStep.wanted(entries.read_file_name(form)) catch wrong { :typing(wrong.field) }
-      app.mode = :writing_sheet(form, next)
-    } else if ui.is_pressed(:escape) {
-      app.mode = :browsing
-    } else {
-      app.mode = :writing_sheet(form, step)
-    }
-  })
+// The form's complaint, if it has one, and the hint for the field that has the focus.
+fn advice(form: Form) {
+  ui.separator()
+  check = if form.complaint is some(:check(field)) { "Check {field.label}." } else { "" }
+  ui.label(check, style: styles.alarm)
+  ui.label(form.entries.first_where(entry => ui.has_focus(entry.field.name))?.hint() else "")
+  if form.complaint is some(:not_written(reason)) {
+    ui.text("NOT WRITTEN: {reason}", style: styles.alarm)
+  }
 }
 
-// Every form is read in the order of its fields, so one is right once the reading gets past it.
-fn unless_put_right(mistake: Field?, read_form: fn() fails Mistake) -> Field? {
-  field = try mistake
-  read_form() catch first {
-    if Int(first.field) <= Int(field) { return field }
+// Returns true when Enter is pressed.
+fn entry_rows(edit form: Form) -> Bool {
+  var is_submitted = false
+  for index in 0..form.entries.size {
+    if not form.uses(form.entries[index].field) { continue }
+    if entry_row(edit form.entries[index]) { is_submitted = true }
   }
 
-  none
-}
-
-fn advice(mistake: Field?, hint: Str) {
-  ui.separator()
-  ui.label(mistake.map(field => "Check {field.label}.") else "", style: styles.alarm)
-  ui.label(hint)
+  // A typed field takes its own Enter, and a row of choices doesn't.
+  ui.is_pressed(:enter) or is_submitted
 }
 
 // Returns true when Enter is pressed in it.

@@ -27,12 +27,7 @@ test "in every form, a field's message lasts just as long as its mistake"
   var desk = desk_with(example.plan())
   (keys, fields) = each(("l0", 1), ("w", 1), ("2\r", 3), ("3\r", 12), ("\r", 9))
   desk.press("{keys}{down.repeat(each(0..fields))}")
-  form = match desk.app.mode {
-    :editing(Editing { form: opened, .. }) | :going_live(opened, _) | :writing_sheet(opened, _) =>
-      copy opened
-    else => panic("a form is open")
-  }
-
+  :filling_in(_, form) = copy desk.app.mode else panic("a form is open")
   entry = form.entries.first_where(it => desk.session.focused_name() == it.field.name)
     else panic("a field has the focus")
   :typed(right_text) = entry.input else return

@@ -1,4 +1,5 @@
 // Fills in the form for a site, a camera, a burst, a live run or a sheet, and reads it back.
+// Each is read from the top down, since `Form.is_put_right` needs the highest mistake.
 import ./camera {
   Amount, Body, Burst, Camera, Exposures, Filter, Light, Offset, Priority, Quantity, Repeats, Value,
   Wait,

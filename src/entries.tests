@@ -73,3 +73,20 @@ test "a burst's offset may have a plus sign, as it does in the table" {
   form = burst_form(tele().bursts[0], [tele()], 0)
   expect read_burst(with_text(form, :offset, " +2.5 ")).offset == 2.5
 }
+
+// Blanks each field and those below it, and expects that field to be the mistake.
+fn expect_read_from_the_top(take form: Form, read_form: fn(Form) fails Mistake) {
+  for at in reverse 0..form.entries.size {
+    field = form.entries[at].field
+    if form.entries[at].input is :chosen(_, _) or field is :changed_by { continue }
+    form = with_text(form, field, "")
+    expect read_form(form) fails Mistake { field: first } and first == field
+  }
+}
+
+test "of several mistakes in a form, the highest is the one that's found" {
+  burst = tele().bursts[0]
+  expect_read_from_the_top(site_form(example.plan().sites[0]), form => { _ = read_site(form) })
+  expect_read_from_the_top(camera_form(tele()), form => { _ = read_camera(form) })
+  expect_read_from_the_top(burst_form(burst, [tele()], 0), form => { _ = read_burst(form) })
+}

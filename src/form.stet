@@ -29,7 +29,11 @@ pub table Field  | label: Str           | hint: Str {
 
 pub type Input = typed(Text) | chosen(choices: List<Text>, Size)
 pub data Entry { field: Field, input: Input }
-pub data Form { entries: List<Entry> }
+
+// Why a form is still open after Enter.
+pub type Complaint = check(Field) | not_written(reason: Text)
+
+pub data Form { entries: List<Entry>, complaint: Complaint? = none }
 
 // The field's hint says what it takes.
 pub data Mistake { field: Field }
@@ -52,10 +56,11 @@ pub fn Entry.hint(self) -> Text {
   }
 }
 
-fn Form.input(self, field: Field) -> read Input {
-  entry = @entries.first_where(entry => entry.field == field) else panic("the form has that field")
-  entry.input
+fn Form.position(self, field: Field) -> Size {
+  @entries.find_where(entry => entry.field == field) else panic("the form has that field")
 }
+
+fn Form.input(self, field: Field) -> read Input { @entries[@position(field)].input }
 
 pub fn Form.text(self, field: Field) -> Str {
   :typed(text) = @input(field) else panic("that field is typed")
@@ -82,4 +87,12 @@ pub fn Form.read<T: Owned>(self, field: Field, parse: fn(Str) -> T?) -> T {
 pub fn Form.uses(self, field: Field) -> Bool {
   field is not :off_at | :on_at | :change_time | :bare_sun_limit | :changed_by
     or @is_yes(:has_filter)
+}
+
+// Returns whether the field that the form says to check has been put right, with those above it.
+// `read_form` has to read the fields from the top down, and fail at the first mistake.
+pub fn Form.is_put_right(self, read_form: fn() fails Mistake) -> Bool {
+  some(:check(field)) = @complaint else return false
+  read_form() catch first { return @position(first.field) > @position(field) }
+  true
 }

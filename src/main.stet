@@ -68,10 +68,10 @@ fn write_wanted_sheet(edit app: App, plan_path: Path) {
   claim app.written_sheet == old app.written_sheet or sheet_file.save returned _
   claim app.fitted == old app.fitted
 
-  :writing_sheet(form, :wanted(name)) = copy app.mode else return
+  name = app.wanted_sheet.take() else return
   text = sheet.text(app.fitted.scripts[app.site_index], app.plan().cameras)
   sheet_file.save(name, text, plan_path) catch e {
-    app.mode = :writing_sheet(form, :failed("{e}"))
+    if edit app.mode is :filling_in(_, form) { form.complaint = :not_written("{e}") }
     return
   }
 

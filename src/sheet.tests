@@ -103,7 +103,7 @@ test "on any page, w offers script.txt for the chosen site, and Enter asks for t
   desk.press("{right}{each("1", "2", "3")}w")
   expect desk.shows("Write the script for Harbor wall") and desk.shows("File name script.txt")
   desk.press("\r")
-  expect desk.app.mode is :writing_sheet(_, :wanted("script.txt"))
+  expect desk.app.mode is :filling_in(:sheet, _) and desk.app.wanted_sheet == "script.txt"
 }
 
 test "w does nothing with an empty plan, in a rehearsal or in a live run"

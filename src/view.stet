@@ -6,7 +6,6 @@ import ./cameras_page
 import ./countdown { Countdown }
 import ./countdown_page
 import ./dialogs
-import ./entries
 import ./example
 import ./live_page
 import ./plan { Plan }
@@ -18,8 +17,7 @@ pub fn show(edit app: App) {
   match app.mode {
     :rehearsing(countdown, read_at) => countdown_page.show(edit app, countdown, read_at)
     :live(run, asking) => live_page.show(edit app, run, asking)
-    :browsing | :editing(_) | :removing(_) | :going_live(_, _) | :writing_sheet(_, _) =>
-      planning_page(edit app)
+    :browsing | :filling_in(_, _) | :removing(_) => planning_page(edit app)
   }
 
   // A live run has its own q, which asks first.
@@ -28,7 +26,7 @@ pub fn show(edit app: App) {
 
   match app.mode {
     // A dialog lists its own keys.
-    :editing(_) | :removing(_) | :going_live(_, _) | :writing_sheet(_, _) => ui.label("")
+    :filling_in(_, _) | :removing(_) => ui.label("")
     :live(_, some(exit)) => live_page.question(exit)
     :browsing | :rehearsing(_, _) | :live(_, none) => ui.key_help()
   }
@@ -51,10 +49,8 @@ fn planning_page(edit app: App) {
     app.mode = :rehearsing(Countdown.new(script), ui.elapsed())
   }
 
-  if ui.is_pressed(:char('l'), help: "live") { app.open_live_form() }
-  if ui.is_pressed(:char('w'), help: "write") {
-    app.mode = :writing_sheet(entries.sheet_form(), :typing(none))
-  }
+  if ui.is_pressed(:char('l'), help: "live") { app.open_form(:live_run) }
+  if ui.is_pressed(:char('w'), help: "write") { app.open_form(:sheet) }
 }
 
 // The key that clears this still does what it always does.
@@ -69,7 +65,10 @@ fn sheet_notice(edit app: App) {
 
 fn editing_keys(edit app: App) {
   addition = app.next_addition()
-  if ui.is_pressed(:char('a'), help: "add {dialogs.noun(addition)}") { app.open_form(addition) }
+  if ui.is_pressed(:char('a'), help: "add {dialogs.noun(addition)}") {
+    app.open_form(:plan_item(addition))
+  }
+
   if app.plan() == Plan {} and ui.is_pressed(:char('x'), help: "example") {
     app.set_plan(example.plan())
   }
