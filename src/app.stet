@@ -1,10 +1,10 @@
 // The state of the interface, and what the user can do to it. It uses no ports.
 import ./camera { Burst, Camera }
-import ./countdown { Countdown }
 import ./entries
 import ./form { Form }
 import ./live_run { LiveRun }
 import ./plan { FittedPlan, Item, Plan }
+import ./rehearsal { Rehearsal }
 import ./script { Cue, Script }
 import ./sheet_file { FileName }
 import ./site { Site }
@@ -51,7 +51,7 @@ pub type Mode =
   | browsing
   | filling_in(Purpose, Form)
   | removing(Item)
-  | rehearsing(Countdown, read_at: Duration)
+  | rehearsing(Rehearsal, read_at: Duration)
   | live(LiveRun, asking: Exit?)
 
 pub data App {

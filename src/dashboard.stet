@@ -1,4 +1,4 @@
-// What a countdown shows at one time in a script.
+// What a rehearsal or a live run shows at one time in a script.
 import extra/term_ui as ui
 import extra/tui { Style, display_width }
 import ./camera { Camera }
@@ -12,7 +12,7 @@ import ./timeline { Timeline }
 import ./times { Seconds, stopwatch_text }
 import ./wording
 
-// How often a countdown reads its clock.
+// How often a rehearsal or a live run reads its clock.
 pub const tick = 50ms
 
 // Cues that are this close are emphasized.

@@ -3,19 +3,19 @@ import extra/term_ui as ui
 import extra/tui { Style }
 import ./app { App, Page }
 import ./cameras_page
-import ./countdown { Countdown }
-import ./countdown_page
 import ./dialogs
 import ./example
 import ./live_page
 import ./plan { Plan }
+import ./rehearsal { Rehearsal }
+import ./rehearsal_page
 import ./script_page
 import ./sites_page
 import ./styles
 
 pub fn show(edit app: App) {
   match app.mode {
-    :rehearsing(countdown, read_at) => countdown_page.show(edit app, countdown, read_at)
+    :rehearsing(rehearsal, read_at) => rehearsal_page.show(edit app, rehearsal, read_at)
     :live(run, asking) => live_page.show(edit app, run, asking)
     :browsing | :filling_in(_, _) | :removing(_) => planning_page(edit app)
   }
@@ -46,7 +46,7 @@ fn planning_page(edit app: App) {
   editing_keys(edit app)
   script = app.script() else return
   if ui.is_pressed(:char('r'), help: "rehearse") {
-    app.mode = :rehearsing(Countdown.new(script), ui.elapsed())
+    app.mode = :rehearsing(Rehearsal.new(script), ui.elapsed())
   }
 
   if ui.is_pressed(:char('l'), help: "live") { app.open_form(:live_run) }

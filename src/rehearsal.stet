@@ -10,7 +10,7 @@ const run_up: Seconds = 3
 
 const speeds: [Int; 4] = [1, 2, 5, 10]
 
-pub type Countdown {
+pub type Rehearsal {
   // The time in the script.
   pub readonly time: Seconds,
   pub readonly is_paused: Bool = false,
@@ -19,10 +19,10 @@ pub type Countdown {
   pub readonly confirmed: List<Size> = [],
 }
 
-pub fn Countdown.new(script: Script) -> Countdown {
+pub fn Rehearsal.new(script: Script) -> Rehearsal {
   claim result.confirmed.is_empty()
 
-  Countdown { time: start_time(script) }
+  Rehearsal { time: start_time(script) }
 }
 
 fn start_time(script: Script) -> Seconds {
@@ -38,24 +38,24 @@ fn end_time(script: Script) -> Seconds {
   script.end() + margin
 }
 
-pub fn Countdown.speed(self) -> Int { speeds[@speed_index] }
+pub fn Rehearsal.speed(self) -> Int { speeds[@speed_index] }
 
-pub fn Countdown.next_speed(edit self) {
+pub fn Rehearsal.next_speed(edit self) {
   claim @confirmed == old @confirmed
 
   @speed_index = (@speed_index + 1) % speeds.size
 }
 
-pub fn Countdown.toggle_pause(edit self) {
+pub fn Rehearsal.toggle_pause(edit self) {
   claim @confirmed == old @confirmed
 
   @is_paused = not @is_paused
 }
 
-pub fn Countdown.is_over(self, script: Script) -> Bool { @time >= end_time(script) }
+pub fn Rehearsal.is_over(self, script: Script) -> Bool { @time >= end_time(script) }
 
 // Returns whether a cue began in that time.
-pub fn Countdown.advance(edit self, passed_ms: Int, script: Script) -> Bool {
+pub fn Rehearsal.advance(edit self, passed_ms: Int, script: Script) -> Bool {
   claim @confirmed == old @confirmed
 
   // The bell rings for every filter's reminder that the time passes.
@@ -69,7 +69,7 @@ pub fn Countdown.advance(edit self, passed_ms: Int, script: Script) -> Bool {
   script.called_cues().any(cue => before < cue.start <= @time)
 }
 
-pub fn Countdown.skip_forward(edit self, script: Script) {
+pub fn Rehearsal.skip_forward(edit self, script: Script) {
   claim @confirmed == old @confirmed
 
   next = script.called_cues().first_where(cue => cue.start - run_up > @time)?.start
@@ -77,7 +77,7 @@ pub fn Countdown.skip_forward(edit self, script: Script) {
 }
 
 // Goes back to the last cue that has begun. A filter that's off again has to be confirmed again.
-pub fn Countdown.skip_back(edit self, script: Script) {
+pub fn Rehearsal.skip_back(edit self, script: Script) {
   claim every camera in @confirmed {
     (old @confirmed).has(camera) and is_due(camera, script, @time)
   }
@@ -102,7 +102,7 @@ spec fn is_due(camera: Size, script: Script, time: Seconds) -> Bool {
 
 // Returns the cameras whose filters should be going back on. A reminder stays until it's confirmed,
 // even if the rehearsal skipped over it or has ended.
-pub fn Countdown.reminders(self, script: Script) -> List<Size> {
+pub fn Rehearsal.reminders(self, script: Script) -> List<Size> {
   claim every cue in script.cues {
     if cue.action is :replace_filter(_) and cue.start <= @time {
       result.has(cue.camera) or @confirmed.has(cue.camera)
@@ -115,7 +115,7 @@ pub fn Countdown.reminders(self, script: Script) -> List<Size> {
 }
 
 // Confirms the reminder that has waited longest.
-pub fn Countdown.confirm_filter(edit self, script: Script) {
+pub fn Rehearsal.confirm_filter(edit self, script: Script) {
   // One key confirms no more than one filter, and never before it's due.
   claim @confirmed == old @confirmed
     or @confirmed.last() is some(camera)

@@ -53,8 +53,8 @@ test "at 80 columns or more, a rehearsal's reading and its waits are always whol
   desk.session.resize((80 + Int(extra_columns) / 8, 24))
   for keys in ["r", right, right, right, right, right] {
     desk.press(keys)
-    :rehearsing(countdown, _) = desk.app.mode else panic("it's rehearsing")
-    now = countdown.time
+    :rehearsing(rehearsal, _) = desk.app.mode else panic("it's rehearsing")
+    now = rehearsal.time
     expect desk.shows(
       if now < 0 {
         "{stopwatch_text(rounded_up(-now))} until the sun disappears"
