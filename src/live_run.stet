@@ -69,7 +69,7 @@ pub fn LiveRun.new(script: Script, now: Moment, offset: UtcOffset) -> LiveRun {
   earliest = over_at(script) + hour - day
   time =
     earliest + Seconds.units((clock - script.site.begins - earliest).units.floor_mod(day.units))
-  due = script.cues.filter(cue => cue.action is :replace_filter(_) and cue.start <= time)
+  due = script.cues.filter(cue => cue.is_due_reminder(time))
   LiveRun { begins: clock - time, time, reminders: due.map(cue => cue.camera) }
 }
 

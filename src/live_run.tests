@@ -19,15 +19,14 @@ test "a live run's totality may have begun yesterday" {
   expect LiveRun.new(script, utc("00:00:30"), 0).time == 60
 }
 
-test "a blocked burst puts off a script's end, but for a live run only until its cue" {
-  (bursts, end, live_end) = each(
-    (burst("Dropped", :end, 100, 1), Seconds(120), Seconds(120)),
-    (burst("Blocked", :end, 100, 1, :required), Seconds(221), Seconds(220)),
+test "a live run's script waits for a blocked burst until its cue, and not for a dropped one" {
+  (too_late, end) = each(
+    (burst("Dropped", :end, 100, 1), Seconds(120)),
+    (burst("Blocked", :end, 100, 1, :required), Seconds(220)),
   )
 
-  camera = Camera { name: "Tele", body: quick_body, bursts: [bursts] }
-  script = Script.new([camera], site_with(120))
-  expect script.end() == end and over_at(script) == live_end
+  camera = Camera { name: "Tele", body: quick_body, bursts: [too_late] }
+  expect over_at(Script.new([camera], site_with(120))) == end
 }
 
 test "a live run keeps to its day" {

@@ -1,5 +1,5 @@
 // A rehearsal of one site's script. It uses no ports, so the caller says how much time has passed.
-import ./script { Cue, Script }
+import ./script { Script }
 import ./times { Seconds }
 
 // The rehearsal starts this long before the first cue, and ends this long after the last.
@@ -29,13 +29,22 @@ fn start_time(script: Script) -> Seconds {
   min(script.called_cues().map(cue => cue.start).min() else 0, 0) - margin
 }
 
+// It waits for totality and for all the cues that are called, a blocked one as it was planned.
 fn end_time(script: Script) -> Seconds {
+  spec last_end = result - margin
+  claim last_end >= script.site.totality
+    and every cue in script.cues { cue.action is :burst(_, :dropped(_)) or cue.end <= last_end }
+
+  claim last_end == script.site.totality or any cue in script.cues {
+    cue.action is not :burst(_, :dropped(_)) and cue.end == last_end
+  }
+
   // A rehearsal doesn't end before a filter is back on.
   claim every cue in script.cues {
     if cue.action is :replace_filter(_) { cue.end < result }
   }
 
-  script.end() + margin
+  max(script.called_cues().map(cue => cue.end).max() else 0, script.site.totality) + margin
 }
 
 pub fn Rehearsal.speed(self) -> Int { speeds[@speed_index] }
@@ -86,12 +95,8 @@ pub fn Rehearsal.skip_back(edit self, script: Script) {
   time = if previous is some(start) { start - run_up } else { start_time(script) }
   @time = time
   @confirmed.retain(
-    camera => script.cues.any(cue => cue.camera == camera and is_due_reminder(cue, time))
+    camera => script.cues.any(cue => cue.camera == camera and cue.is_due_reminder(time))
   )
-}
-
-fn is_due_reminder(cue: Cue, time: Seconds) -> Bool {
-  cue.action is :replace_filter(_) and cue.start <= time
 }
 
 spec fn is_due(camera: Size, script: Script, time: Seconds) -> Bool {
@@ -110,7 +115,7 @@ pub fn Rehearsal.reminders(self, script: Script) -> List<Size> {
   }
 
   script.cues
-    .filter(cue => is_due_reminder(cue, @time) and not @confirmed.has(cue.camera))
+    .filter(cue => cue.is_due_reminder(@time) and not @confirmed.has(cue.camera))
     .map(cue => cue.camera)
 }
 

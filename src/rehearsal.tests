@@ -36,6 +36,16 @@ test "a rehearsal can be paused and sped up, and stops at the end" {
   expect rehearsal.time == 143 and rehearsal.is_over(script)
 }
 
+test "a rehearsal waits for all of a blocked burst's planned time, and not for a dropped one" {
+  (too_late, end) = each(
+    (burst("Dropped", :end, 100, 1), Seconds(130)),
+    (burst("Blocked", :end, 100, 1, :required), Seconds(231)),
+  )
+
+  camera = Camera { name: "Tele", body: quick_body, bursts: [too_late] }
+  expect end_time(Script.new([camera], site_with(120))) == end
+}
+
 test "skipping through a rehearsal visits every cue but the dropped ones" {
   script = two_cameras()
   var rehearsal = Rehearsal.new(script), forward = List<Seconds>(), back = List<Seconds>()

@@ -34,6 +34,11 @@ pub fn Cue.is_scheduled(self) -> Bool {
   @action is not :burst(_, :dropped(_) | :blocked(_, _))
 }
 
+// Returns whether it's for putting a filter back, and has begun by this time.
+pub fn Cue.is_due_reminder(self, time: Seconds) -> Bool {
+  @action is :replace_filter(_) and @start <= time
+}
+
 // Returns whether both are the same burst or filter change, perhaps at different sites.
 pub fn Cue.is_same_step(self, other: Cue) -> Bool {
   @camera == other.camera and match (@action, other.action) {
@@ -280,18 +285,6 @@ fn burst_cue(at: Size, index: Size, camera: Camera, draft: Draft, site: Site) ->
 // A required burst that's blocked is still called out, so that it can't be forgotten.
 pub fn Script.called_cues(self) -> List<Cue> {
   @cues.filter(cue => cue.action is not :burst(_, :dropped(_)))
-}
-
-// When totality and all the cues that are called have ended, a blocked one as it was planned.
-pub fn Script.end(self) -> Seconds {
-  claim result >= @site.totality
-    and every cue in @cues { cue.action is :burst(_, :dropped(_)) or cue.end <= result }
-
-  claim result == @site.totality or any cue in @cues {
-    cue.action is not :burst(_, :dropped(_)) and cue.end == result
-  }
-
-  max(@called_cues().map(cue => cue.end).max() else 0, @site.totality)
 }
 
 pub fn Script.upcoming(self, time: Seconds) -> List<Cue> {
