@@ -38,9 +38,9 @@ fn Kind.length_text(self, length: Seconds) -> Text {
   }
 }
 
-// The digits get narrower to fit in `room` columns, and are left out if they still don't.
-fn dot_width_for(digits: Str, room: Int) -> Size {
-  [large_digits.square_dot, 1].first_where(dot => large_digits.width(digits, dot) <= room) else 0
+// The digits get narrower to fit in `room` columns. Returns none if they still don't.
+fn dot_width_for(digits: Str, room: Int) -> Size? {
+  [large_digits.square_dot, 1].first_where(dot => large_digits.width(digits, dot) <= room)
 }
 
 pub data Dashboard {
@@ -121,9 +121,12 @@ fn Dashboard.clock_face(self, script: Script) {
   digits = @kind.length_text(length)
   heading = "{digits} {caption}"
   ui.canvas(height: :fixed(large_digits.height), (edit frame) => {
-    dot_width = dot_width_for(digits, frame.columns - face_gap - heading.size)
-    large_digits.draw(edit frame, digits, dot_width, style)
-    column = large_digits.width(digits, dot_width) + face_gap
+    var column = face_gap
+    if dot_width_for(digits, frame.columns - face_gap - heading.size) is some(dot_width) {
+      large_digits.draw(edit frame, digits, dot_width, style)
+      column += large_digits.width(digits, dot_width)
+    }
+
     frame.put(column, 0, heading, styles.heading)
     frame.put(column, 2, times.clock_text(script.site.clock_at(@time)), Style {})
     frame.put(column, 4, @state, @state_style)
