@@ -3,8 +3,8 @@ import extra/term_ui as ui
 import ./app { App }
 import ./camera { Camera }
 import ./short_names
-import ./sites_page { tally_line }
 import ./styles
+import ./summaries
 import ./times { plain_text, signed_text }
 
 const columns = [
@@ -41,7 +41,7 @@ pub fn show(edit app: App) {
   ui.column(
     height: :at_most(10),
     () => for script in fitted.scripts {
-      tally_line(script.site.name, script.camera_tally(app.camera_index))
+      summaries.show_named(script.site.name, script.camera_tally(app.camera_index))
     },
   )
 }

@@ -8,6 +8,7 @@ import ./script { Cue, Script }
 import ./short_names
 import ./site { Site }
 import ./styles
+import ./summaries
 import ./timeline { Timeline }
 import ./times { Seconds, stopwatch_text }
 import ./wording
@@ -55,10 +56,9 @@ pub data Dashboard {
 }
 
 pub fn Dashboard.show(self, script: Script, cameras: [Camera]) {
-  tally = script.total_tally()
   ui.row(gap: 2, () => {
     ui.label("{@kind.title} at {script.site.name}", style: @kind.title_style, width: :fill)
-    ui.label(wording.summary(tally), style: styles.of_verdict(tally.verdict()))
+    summaries.show(script.total_tally())
   })
 
   @filter_banner(cameras)

@@ -7,8 +7,8 @@ import ./form { Entry, Form }
 import ./live_run
 import ./plan { Item, Plan }
 import ./styles
+import ./summaries
 import ./times
-import ./wording
 
 const label_width = 20
 
@@ -36,8 +36,7 @@ fn form_dialog(edit app: App, purpose: Purpose, take opened: Form) {
   var form = opened
   ui.dialog("form", title(purpose, app), width: :fixed(68), () => {
     if purpose is :live_run {
-      tally = app.fitted.scripts[app.site_index].total_tally()
-      ui.label(wording.summary(tally), style: styles.of_verdict(tally.verdict()))
+      summaries.show(app.fitted.scripts[app.site_index].total_tally())
     }
 
     is_submitted = entry_rows(edit form)

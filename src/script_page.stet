@@ -8,6 +8,7 @@ import ./script_table { Column }
 import ./short_names { Place }
 import ./site { Site }
 import ./styles
+import ./summaries
 import ./wording
 
 const columns = Column.all.map(column => ui.TableColumn {
@@ -56,10 +57,9 @@ fn welcome() {
 
 fn site_heading(script: Script, index: Size, count: Size) {
   site = script.site
-  tally = script.total_tally()
   ui.row(gap: 2, () => {
     ui.label("◀ {index + 1}/{count} ▶ {site.name}", style: styles.heading, width: :fill)
-    ui.label(wording.summary(tally), style: styles.of_verdict(tally.verdict()))
+    summaries.show(script.total_tally())
   })
 
   ui.label(wording.contacts(site))

@@ -2,9 +2,10 @@
 import extra/term_ui as ui
 import ./app { App }
 import ./camera { Camera }
-import ./script { Script, Tally }
-import ./short_names { Place }
+import ./script { Script }
+import ./short_names
 import ./styles
+import ./summaries
 import ./times
 import ./wording
 
@@ -31,16 +32,9 @@ pub fn show(edit app: App) {
   ui.column(
     height: :at_most(8),
     () => for index, name in short_names.of(cameras, :list) {
-      tally_line(name, script.camera_tally(index))
+      summaries.show_named(name, script.camera_tally(index))
     },
   )
-}
-
-pub fn tally_line(name: Str, tally: Tally) {
-  ui.row(gap: 1, () => {
-    ui.label(name, width: :fixed(Place.list.width))
-    ui.label(wording.summary(tally), style: styles.of_verdict(tally.verdict()))
-  })
 }
 
 fn cell(script: Script, cameras: [Camera], column: Size) {
