@@ -7,14 +7,16 @@ import ./styles
 import ./summaries
 import ./times { plain_text, signed_text }
 
-const columns = [
-  ui.TableColumn { title: "Camera" },
-  ui.TableColumn { title: "Buffer", width: :fit },
-  ui.TableColumn { title: "Card", width: :fit },
-  ui.TableColumn { title: "Writes", width: :fit },
-  ui.TableColumn { title: "Gap", width: :fit },
-  ui.TableColumn { title: "Filter off", width: :fit },
-]
+table Column | title: Str   | width: ui.Length {
+  name       | "Camera"     | :fill
+  buffer     | "Buffer"     | :fit
+  card       | "Card"       | :fit
+  writes     | "Writes"     | :fit
+  gap        | "Gap"        | :fit
+  filter     | "Filter off" | :fit
+}
+
+const columns = Column.all.map(it => ui.TableColumn { title: it.title, width: it.width })
 
 pub fn show(edit app: App) {
   fitted = app.fitted
@@ -26,13 +28,7 @@ pub fn show(edit app: App) {
     columns,
     cameras.size,
     app.camera_index,
-    (row, column) => if column == 0 {
-      ui.with_size((width, _) => {
-        ui.label(short_names.on_cameras_page(row, cameras, width, has_numbers))
-      })
-    } else {
-      ui.label(figure(cameras[row], column))
-    },
+    (row, column) => cell(row, cameras, has_numbers, Column.all[column]),
   )
 
   ui.separator()
@@ -46,17 +42,25 @@ pub fn show(edit app: App) {
   )
 }
 
-fn figure(camera: Camera, column: Size) -> Text {
-  body = camera.body
+fn cell(at: Size, cameras: [Camera], has_numbers: Bool, column: Column) {
+  body = cameras[at].body
   match column {
-    1 => "{body.buffer_frames().with_noun("frame", "frames")} "
-    2 => "{body.card_frames().with_noun("frame", "frames")} "
-    3 => "{plain_text(body.write_time())}s each "
-    4 => "{plain_text(body.frame_gap)}s "
-    else => if camera.filter is some(filter) {
-      "C2{signed_text(filter.off_at)} to C3{signed_text(filter.on_at)}"
-    } else {
-      "no filter"
-    }
+    :name => ui.with_size((width, _) => {
+      ui.label(short_names.on_cameras_page(at, cameras, width, has_numbers))
+    })
+    :buffer => figure(body.buffer_frames().with_noun("frame", "frames"))
+    :card => figure(body.card_frames().with_noun("frame", "frames"))
+    :writes => figure("{plain_text(body.write_time())}s each")
+    :gap => figure("{plain_text(body.frame_gap)}s")
+    :filter => ui.label(filter_times(cameras[at]))
   }
+}
+
+// The table parts its columns by one space, which is no more than parts a figure's own words. This
+// adds another, so that "16 frames" doesn't run into "1,422 frames".
+fn figure(text: Str) { ui.label("{text} ") }
+
+fn filter_times(camera: Camera) -> Text {
+  filter = camera.filter else return "no filter"
+  "C2{signed_text(filter.off_at)} to C3{signed_text(filter.on_at)}"
 }

@@ -1,5 +1,6 @@
 // The table of candidate sites, and how each camera does at the chosen one.
 import extra/term_ui as ui
+import extra/tui { Style }
 import ./app { App }
 import ./camera { Camera }
 import ./script { Script }
@@ -9,21 +10,24 @@ import ./summaries
 import ./times
 import ./wording
 
-const columns = [
-  ui.TableColumn { title: "Site" },
-  ui.TableColumn { title: "C2", width: :fixed(10) },
-  ui.TableColumn { title: "C3", width: :fixed(10) },
-  ui.TableColumn { title: "Totality", width: :fit, align: :right },
-  ui.TableColumn { title: "Shots", width: :fit, align: :right },
-  ui.TableColumn { title: "Verdict", width: :fixed(22) },
-]
+table Column | title: Str | width: ui.Length | align: ui.Align {
+  site       | "Site"     | :fill            | :left
+  begins     | "C2"       | :fixed(10)       | :left
+  ends       | "C3"       | :fixed(10)       | :left
+  totality   | "Totality" | :fit             | :right
+  shots      | "Shots"    | :fit             | :right
+  verdict    | "Verdict"  | :fixed(22)       | :left
+}
+
+const columns =
+  Column.all.map(it => ui.TableColumn { title: it.title, width: it.width, align: it.align })
 
 pub fn show(edit app: App) {
   fitted = app.fitted
   (scripts, cameras) = (fitted.scripts[..], fitted.plan.cameras[..])
   ui.separator()
   app.choose_site(ui.table_list("sites", columns, scripts.size, app.site_index, (row, column) => {
-    cell(scripts[row], cameras, column)
+    cell(scripts[row], cameras, Column.all[column])
   }))
 
   ui.separator()
@@ -37,17 +41,22 @@ pub fn show(edit app: App) {
   )
 }
 
-fn cell(script: Script, cameras: [Camera], column: Size) {
+fn cell(script: Script, cameras: [Camera], column: Column) {
   site = script.site
-  match column {
-    0 => ui.label(site.name)
-    1 => ui.label(times.clock_text(site.begins))
-    2 => ui.label(times.clock_text(site.clock_at(site.totality)))
-    3 => ui.label(times.stopwatch_text(site.totality), align: :right)
-    4 => ui.label("{script.total_tally().shots}", align: :right)
-    else => ui.label(
-      wording.site_verdict(script, cameras),
-      style: styles.of_verdict(script.total_tally().verdict()),
-    )
+  text: Text = match column {
+    :site => site.name
+    :begins => times.clock_text(site.begins)
+    :ends => times.clock_text(site.clock_at(site.totality))
+    :totality => times.stopwatch_text(site.totality)
+    :shots => "{script.total_tally().shots}"
+    :verdict => wording.site_verdict(script, cameras)
   }
+
+  style = if column == :verdict {
+    styles.of_verdict(script.total_tally().verdict())
+  } else {
+    Style {}
+  }
+
+  ui.label(text, style: style, align: column.align)
 }
