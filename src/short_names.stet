@@ -11,11 +11,11 @@ pub table Place | width: Size {
 }
 
 // Returns what to show for each camera.
-pub fn of(cameras: [Camera], place: Place) -> List<Text> { choose(cameras, place.width).0 }
+pub fn of(cameras: [Camera], place: Place) -> List<Text> { choose(cameras, place.width).texts }
 
 // Returns whether any place shows a camera's number.
 pub fn uses_numbers(cameras: [Camera]) -> Bool {
-  Place.all.any(place => choose(cameras, place.width).1)
+  Place.all.any(place => choose(cameras, place.width).has_numbers)
 }
 
 // The cameras page says whose each number is, in a column that grows with the screen.
@@ -27,15 +27,19 @@ pub fn on_cameras_page(at: Size, cameras: [Camera], width: Size, has_numbers: Bo
 
 fn number(camera: Size) -> Text { "#{camera + 1} " }
 
-// Returns the labels, and whether any has a number.
-fn choose(cameras: [Camera], width: Size) -> (List<Text>, Bool) {
+// What to show for each camera, and whether any of those has a number.
+data Labels { texts: List<Text>, has_numbers: Bool }
+
+fn choose(cameras: [Camera], width: Size) -> Labels {
   names = cameras.map(camera => camera.name[..])
   var labels = names.map(name => shortened(name, names, width)), with_numbers = Set<Size>()
 
   // No two numbers look alike, but a label with one may look like somebody's name, so this repeats.
   loop {
     alike = lookalikes(labels, names, width).filter(at => not with_numbers.has(at))
-    if alike.is_empty() { return (labels, not with_numbers.is_empty()) }
+    if alike.is_empty() {
+      return Labels { texts: labels, has_numbers: not with_numbers.is_empty() }
+    }
 
     // A name that fits is only changed if nothing else will do.
     too_long = alike.filter(at => display_width(names[at]) > width)
