@@ -1,8 +1,39 @@
 // The keys and the frame that all the pages share. Each page's own tests are beside it.
 import ./camera { Camera }
-import ./desk { desk_with, down, right, squeezed }
+import ./desk { desk_with, down, erase, left, right, squeezed }
 import ./helpers { burst, filter, quick_body, site_with }
 import ./site { Site }
+
+test "the first plan in README.md gives the tables that it shows" {
+  var desk = desk_with(Plan {})
+  desk.press("aRidge\t10:00:00\t10:02:00\r")
+  desk.press("aTele\r")
+  desk.press("aCorona\t\t\t\t{erase}1/125 2\t{erase}6\t\t{erase}r\r")
+  desk.press("aProminences\t\t{left}\t{erase}15\t\t{erase}20\r")
+  at_ridge = """
+    Clock      Tied to Camera What                 Shots Value Status
+    09:59:45.0 C2-15   Tele   FILTER OFF                       ok
+    10:00:15.0 C2+15   Tele   Prominences             20     5 ok
+    10:01:00.0 MID+0   Tele   Corona                  12   req ok
+    10:02:10.0 C3+10   Tele   FILTER ON                        ok
+    """
+
+  expect desk.shows("Keeps up: 32 shots") and desk.frame.text().contains(at_ridge)
+
+  desk.press("2aQuay\t10:00:30\t10:01:06\r1")
+  at_quay = """
+    Clock      Tied to Camera What                 Shots Value Status
+    10:00:15.0 C2-15   Tele   FILTER OFF                       ok
+    --         C2+15   Tele   Prominences             20     5 dropped: overlap
+    10:00:48.0 MID+0   Tele   Corona                  12   req ok
+    10:01:16.0 C3+10   Tele   FILTER ON                        ok
+    """
+
+  expect desk.shows("Trimmed: 12 shots, 1 burst dropped") and desk.frame.text().contains(at_quay)
+  expect desk.shows("Dropped at this site: it overlaps Corona.")
+  desk.press(left)
+  expect desk.frame.text().contains(at_ridge)
+}
 
 test "a filter reminder can't be deleted, and the example never replaces a plan" {
   var desk = desk_with(example.plan())
