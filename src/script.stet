@@ -227,6 +227,9 @@ pub fn Script.new(cameras: [Camera], site: Site) -> Script {
     }
 
     draft = fitting.fit(camera, site)
+
+    // The rows rest on this claim of the fit's, and a new search doesn't find it without the step.
+    prove is_fitted(draft, camera, site)
     cues.append(burst_cues(at, camera, draft, site))
     timelines.push(draft.layout.timeline)
   }
