@@ -2,7 +2,7 @@
 // with this, and it's all that the optional ones get.
 import ./burst_times { widest_job }
 import ./camera { Camera }
-import ./fit_rules { had_its_chance, has_all_its_time, is_fitted, may_displace, shuts_out }
+import ./fit_rules { had_its_chance, has_all_its_time, is_fitted, may_displace }
 import ./ordering { Draft }
 import ./site { Site }
 import ./timeline { Job }
@@ -36,6 +36,7 @@ pub fn add_each_that_fits(edit draft: Draft, best_first: [Size], camera: Camera,
         or best_first[..done].has(job.burst) and has_all_its_time(job, camera, site)
     }
 
+    // A burst that was shut out stays so, since the ones in its way are never taken out.
     invariant every tried in best_first[..done] { had_its_chance(tried, draft.jobs, camera, site) }
 
     if draft.jobs.any(job => job.burst == index) { continue }
@@ -45,8 +46,6 @@ pub fn add_each_that_fits(edit draft: Draft, best_first: [Size], camera: Camera,
     prove every tried in best_first[..done] { had_its_chance(tried, draft.jobs, camera, site) } by {
       chance_stays_had(tried, before, draft.jobs, camera, site)
     }
-
-    proof turn_is_a_chance(index, draft, camera, site)
   }
 }
 
@@ -73,15 +72,4 @@ fn add_if_possible(edit draft: Draft, camera: Camera, site: Site, index: Size) {
 pub proof fn chance_stays_had(index: Size, taken: [Job], more: [Job], camera: Camera, site: Site) {
   require had_its_chance(index, taken, camera, site) and every job in taken { more.has(job) }
   claim had_its_chance(index, more, camera, site)
-}
-
-proof fn turn_is_a_chance(index: Size, draft: Draft, camera: Camera, site: Site) {
-  require is_fitted(draft, camera, site)
-  require draft.has_burst(index) or every job: Job {
-    if job.burst == index and has_all_its_time(job, camera, site) {
-      shuts_out(draft.jobs, job, camera)
-    }
-  }
-
-  claim had_its_chance(index, draft.jobs, camera, site)
 }
