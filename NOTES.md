@@ -51,7 +51,7 @@
 - In any form, "Check" and a field's name appear at Enter, and go as soon as that field and those above it are valid.
 
 ### Files
-- If a save fails, it's tried again every two seconds. If it still fails at the end, the plan is printed and the program exits with 1. A file that something else has changed is never overwritten. In a live run, a save doesn't wait for another copy's to finish, but fails and is tried again.
+- If a save fails, the screen says so, and it's tried again every two seconds. If it still fails at the end, the plan is printed and the program exits with 1. A file that something else has changed is never overwritten. In a live run, a save doesn't wait for another copy's to finish, but fails and is tried again.
 - A sheet's form always offers `script.txt`, whatever I last called one. Spaces at the ends of the name don't count.
 - A sheet is UTF-8, with each camera's whole name and no number. A control character in a name is written as U+FFFD, so that it can't break a row.
 - Before a sheet replaces a file, all of that file is read, which takes seconds and twice its size in memory for one of gigabytes. If it can't be read, or it changes meanwhile, it's left alone. A file that holds just `{}` opens as an empty plan, so it counts as one. For a link, the form says that access is denied, or that the file is a plan.
